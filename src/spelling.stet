@@ -1,0 +1,76 @@
+// Turns a word's letters into rough sounds, by the rules in spelling.txt.
+import ./sounds { Sound }
+
+pub data Rule { before: Text, letters: Text, after: Text, sounds: List<Sound> }
+
+const rule_file: [u8] = embed "spelling.txt"
+
+// There's a list for each letter, of the rules whose letters begin with it.
+const rules: List<List<Rule>> = parse_rules(rule_file.utf8() else panic("the rules aren't UTF-8"))
+
+const vowel_letters = ascii_set("aeiouy")
+const long_endings: List<Text> = ["e", "es", "ed", "er", "ers", "ery", "ely", "eful", "ing"]
+
+fn parse_rules(text: Str) -> List<List<Rule>> {
+  var by_letter = List.filled(26, List<Rule>())
+  for line in text.lines() {
+    if line.is_blank() or line.starts_with(";") { continue }
+    (names, some(spellings)) = line.cut('=') else panic("a rule has no =")
+    made = names.words().map(name => sounds.named(name) else panic("no sound is named {name}"))
+    for spelling in spellings.words() {
+      (before, some(rest)) = spelling.cut('[') else panic("{spelling} has no [")
+      (letters, some(after)) = rest.cut(']') else panic("{spelling} has no ]")
+      by_letter[letters[0] - 'a'].push(Rule { before, letters, after, sounds: made })
+    }
+  }
+
+  by_letter
+}
+
+fn is_consonant_at(word: [u8], at: Int) -> Bool {
+  word.get(at) is some(letter) and not vowel_letters.has(letter)
+}
+
+// Matches a rule's context outward from `start`. `step` is 1 to go right, and -1 to go left.
+inline fn context_fits(context: [u8], word: [u8], start: Int, step: Int) -> Bool {
+  var at = start
+  for i in 0..context.size {
+    symbol = context[if step > 0 { i } else { context.size - 1 - i }]
+    if symbol is '*' | '+' {
+      while is_consonant_at(word, at) { at += step }
+      if symbol == '*' { continue }
+    }
+
+    letter = word.get(at) else return symbol == '#'
+    fits = match symbol {
+      'V' | '+' => vowel_letters.has(letter)
+      'C' => not vowel_letters.has(letter)
+      'F' => letter is 'e' | 'i' | 'y'
+      'E' => long_endings.any(ending => word[at..] == ending.bytes)
+      else => letter == symbol
+    }
+
+    if not fits { return false }
+    at += step
+  }
+
+  true
+}
+
+fn Rule.fits(self, word: [u8], at: Size) -> Bool {
+  word[at..].starts_with(@letters)
+    and context_fits(@after, word, at + @letters.size, 1)
+    and context_fits(@before, word, at - 1, -1)
+}
+
+// Reads a word of the letters a to z, and passes on each group of letters with the sounds that it
+// makes. A silent group makes none.
+pub fn read_word(word: [u8], add: fn(Size, Size, [Sound])) {
+  var at: Size = 0
+  while at < word.size {
+    rule = rules[word[at] - 'a'].first_where(rule => rule.fits(word, at))
+      else panic("every letter has a rule with no context")
+    add(at, at + rule.letters.size, rule.sounds)
+    at += rule.letters.size
+  }
+}
