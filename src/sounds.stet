@@ -63,6 +63,14 @@ pub fn name_of(sound: Sound) -> Text {
   if is_vowel(sound) { Vowel.all[sound].name } else { Consonant.all[sound - class_count].name }
 }
 
+// Whether two consonants run together at the start of a syllable, as in "bread" and "plum".
+pub fn is_blend(first: Sound, second: Sound) -> Bool {
+  require not is_vowel(first), not is_vowel(second)
+
+  Consonant.all[first - class_count].manner is :stop | :hiss
+    and Consonant.all[second - class_count].manner is :flowing
+}
+
 // A cost for each of the sixteen vowels, and for each of the sixteen consonants.
 pub data Tables { vowels: [u8; class_count], consonants: [u8; class_count] }
 

@@ -1,0 +1,176 @@
+// A line of text, with its sounds and where each of them is spelled.
+import unicode
+import ./sounds { Sound, is_vowel }
+import ./spelling
+
+// What lies between two sounds. A name can only cut its saying at some of these.
+pub type Joint =
+  | pause     // either end of the phrase, punctuation, or a word that can't be sounded out
+  | space     // a space or a hyphen
+  | syllable  // the start of a syllable, inside a word
+  | plural    // just before a word's final "s"
+  | fused     // anywhere else in a word
+
+pub data Segment {
+  sound: Sound,
+  joint: Joint,        // between the sound before and this one
+  letters_from: Size,  // in the phrase's letters
+  text_from: Size,     // in its text
+  text_to: Size,
+}
+
+pub type Phrase {
+  pub readonly text: Text,
+  // The words that were sounded out, as the letters a to z with nothing between them.
+  pub readonly letters: List<u8> = [],
+  pub readonly segments: List<Segment> = [],
+}
+
+// A word that's being read. An apostrophe or an accent doesn't end one.
+type Token {
+  letters: List<u8> = [],
+  spans: List<(Size, Size)> = [],  // where each letter is in the text
+  is_unreadable: Bool = false,
+}
+
+type Kind = letter(u8) | unreadable | accent | apostrophe | space | punctuation
+
+fn kind_of(c: Char) -> Kind {
+  match c {
+    'a'..='z' | 'A'..='Z' => :letter(u8(Int(c.lower_ascii())))
+    '0'..='9' => :unreadable
+    '\'' | '’' => :apostrophe
+    ' ' | '\t' | '-' | '\u{a0}' => :space
+    '\u{300}'..='\u{36f}' => :accent
+    else => {
+      if not unicode.is_letter(c) and not unicode.is_digit(c) { return :punctuation }
+      base = unicode.nfd("{c}")[0]
+      if base.is_letter() { :letter(base.lower_ascii()) } else { :unreadable }
+    }
+  }
+}
+
+pub fn Phrase.new(text: Str) -> Phrase {
+  var phrase = Phrase { text }, token = Token {}, joint = Joint.pause
+  phrase.letters.reserve(text.size)
+  phrase.segments.reserve(text.size)
+  for (at, c) in unicode.char_indices(text) {
+    end = at + c.utf8_size()
+    match kind_of(c) {
+      :letter(letter) => {
+        token.letters.push(letter)
+        token.spans.push((at, end))
+      }
+      :unreadable => token.is_unreadable = true
+      :accent => if edit token.spans.last() is some(span) { span.1 = end }
+      :apostrophe => {}
+      :space => joint = phrase.finish_word(edit token, joint)
+      :punctuation => {
+        _ = phrase.finish_word(edit token, joint)
+        joint = :pause
+      }
+    }
+  }
+
+  _ = phrase.finish_word(edit token, joint)
+  phrase
+}
+
+// Adds the token's sounds after `joint`, empties the token, and returns the joint that follows it.
+fn Phrase.finish_word(edit self, edit token: Token, joint: Joint) -> Joint {
+  size_before = @segments.size
+  if not token.is_unreadable { @add_sounds(token, joint) }
+  next: Joint = if @segments.size > size_before {
+    :space
+  } else if token.is_unreadable or not token.letters.is_empty() {
+    :pause
+  } else {
+    joint
+  }
+
+  token.letters.clear()
+  token.spans.clear()
+  token.is_unreadable = false
+  next
+}
+
+// Silent letters go with the sound before them, or at the start of a word, with the one after.
+fn Phrase.add_sounds(edit self, token: Token, joint: Joint) {
+  first = @segments.size
+  spelling.read_word(token.letters, (from, to, made) => {
+    text_to = token.spans[to - 1].1
+    if made.is_empty() and @segments.size > first {
+      @segments[@segments.size - 1].text_to = text_to
+    }
+
+    for sound in made {
+      is_first = @segments.size == first
+      start = if is_first { 0 } else { from }
+      @segments.push(Segment {
+        sound,
+        joint: if is_first { joint } else { :fused },
+        letters_from: @letters.size + start,
+        text_from: token.spans[start].0,
+        text_to,
+      })
+    }
+  })
+
+  if @segments.size == first { return }
+  @letters.extend(token.letters)
+  ends_in_s = token.letters.last() == 's'
+  mark_cuts(edit @segments[first..], if ends_in_s { @letters.size - 1 } else { none })
+}
+
+// Finds where a word can be cut. `final_s` is the position of its last letter, if that's an "s".
+fn mark_cuts(edit word: [Segment], final_s: Int?) {
+  first_vowel = word.find_where(segment => is_vowel(segment.sound)) else return
+  for at in first_vowel + 1..word.size {
+    // Letters that make two sounds, such as "x", can't be split.
+    if word[at].text_from < word[at - 1].text_to { continue }
+    if word[at].letters_from == final_s {
+      word[at].joint = :plural
+    } else if starts_syllable(word[at..]) {
+      word[at].joint = :syllable
+    }
+  }
+}
+
+// A syllable starts with a vowel, with one consonant before that, or with a pair such as "br".
+fn starts_syllable(rest: [Segment]) -> Bool {
+  match rest.first_items(3).find_where(segment => is_vowel(segment.sound)) {
+    some(0) | some(1) => true
+    some(2) => sounds.is_blend(rest[0].sound, rest[1].sound)
+    else => false
+  }
+}
+
+// The joint before the sound at this position. After the last sound, there's a pause.
+pub fn Phrase.joint(self, at: Size) -> Joint {
+  require at <= @segments.size
+
+  if at == @segments.size { :pause } else { @segments[at].joint }
+}
+
+// How many letters come before the sound at this position.
+pub fn Phrase.letters_before(self, at: Size) -> Size {
+  require at <= @segments.size
+
+  if at == @segments.size { @letters.size } else { @segments[at].letters_from }
+}
+
+pub fn Joint.is_word_edge(self) -> Bool { self is :pause | :space }
+
+// The sounds by name, with dots inside a word.
+pub fn Phrase.pronunciation(self) -> Text {
+  var out = ""
+  for at, segment in @segments {
+    if at > 0 {
+      out.add(if segment.joint.is_word_edge() { " " } else { "." })
+    }
+
+    out.add(sounds.name_of(segment.sound))
+  }
+
+  out
+}
