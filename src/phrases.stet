@@ -17,13 +17,20 @@ pub data Segment {
   letters_from: Size,  // in the phrase's letters
   text_from: Size,     // in its text
   text_to: Size,
+  is_in_minor_word: Bool,
 }
+
+// Words that are said so lightly that nobody would hear a pun on them.
+const minor_words: List<Text> = [
+  "a", "an", "and", "as", "at", "by", "for", "in", "is", "it", "its", "of", "on", "or", "the", "to",
+]
 
 pub type Phrase {
   pub readonly text: Text,
   // The words that were sounded out, as the letters a to z with nothing between them.
   pub readonly letters: List<u8> = [],
   pub readonly segments: List<Segment> = [],
+  pub readonly has_unreadable_word: Bool = false,
 }
 
 // A word that's being read. An apostrophe or an accent doesn't end one.
@@ -79,7 +86,7 @@ pub fn Phrase.new(text: Str) -> Phrase {
 // Adds the token's sounds after `joint`, empties the token, and returns the joint that follows it.
 fn Phrase.finish_word(edit self, edit token: Token, joint: Joint) -> Joint {
   size_before = @segments.size
-  if not token.is_unreadable { @add_sounds(token, joint) }
+  if token.is_unreadable { @has_unreadable_word = true } else { @add_sounds(token, joint) }
   next: Joint = if @segments.size > size_before {
     :space
   } else if token.is_unreadable or not token.letters.is_empty() {
@@ -97,6 +104,8 @@ fn Phrase.finish_word(edit self, edit token: Token, joint: Joint) -> Joint {
 // Silent letters go with the sound before them, or at the start of a word, with the one after.
 fn Phrase.add_sounds(edit self, token: Token, joint: Joint) {
   first = @segments.size
+  is_in_minor_word =
+    token.letters.size <= 3 and minor_words.any(word => word.bytes == token.letters)
   spelling.read_word(token.letters, (from, to, made) => {
     text_to = token.spans[to - 1].1
     if made.is_empty() and @segments.size > first {
@@ -112,6 +121,7 @@ fn Phrase.add_sounds(edit self, token: Token, joint: Joint) {
         letters_from: @letters.size + start,
         text_from: token.spans[start].0,
         text_to,
+        is_in_minor_word,
       })
     }
   })

@@ -1,0 +1,73 @@
+// The plain search, which checks one stretch at a time. It defines what the fast search has to
+// find, so keep it obvious, and don't share its loops.
+import ./phrases { Phrase, Segment }
+import ./scoring { Match, Score, Word, WordSound, joint_costs }
+import ./sounds
+
+// Returns each word's best place in each saying, if it earns `min_score`, in rank order.
+pub fn search(words: [Word], sayings: [Phrase], min_score: Score) -> List<Match> {
+  var matches = List<Match>()
+  for saying_index, saying in sayings {
+    for word_index, word in words {
+      var best: Match? = none
+      for start in 0..saying.segments.size {
+        for end in start + word.sounds.size - 1..start + word.sounds.size + 2 {
+          score = score_stretch(word, saying, start, end) else continue
+          if score < min_score { continue }
+          found = Match { score, word: word_index, saying: saying_index, start, end }
+          if best is some(other) and not found.beats(other) { continue }
+          best = found
+        }
+      }
+
+      if best is some(found) { matches.push(found) }
+    }
+  }
+
+  matches.sort_by(found => found.rank(words))
+  matches
+}
+
+// Returns none if the word can't go there.
+fn score_stretch(word: Word, saying: Phrase, start: Size, end: Size) -> Score? {
+  require (end - start - word.sounds.size).abs() <= 1
+
+  // A stretch stays inside its saying.
+  claim if result is not none { start < end <= saying.segments.size }
+
+  if start == end or end > saying.segments.size { return none }
+  cost = cutting_cost(saying, start, end) + sound_cost(word.sounds, saying.segments[start..end])
+  score = try scoring.score(cost, word.weight())
+  if scoring.changes_saying(word, saying, start, end) { score } else { none }
+}
+
+fn cutting_cost(saying: Phrase, start: Size, end: Size) -> Int {
+  scoring.start_cost(saying.segments[start])
+    + saying.segments[start + 1..end].sum(segment => Int(joint_costs(segment.joint).cross))
+    + joint_costs(saying.joint(end)).end
+}
+
+// If one side is longer, this tries leaving out each of its sounds.
+fn sound_cost(word: [WordSound], stretch: [Segment]) -> Int {
+  if word.size == stretch.size { return paired_cost(word, stretch) }
+  var best = Int.max_value()
+  for gap in 0..max(word.size, stretch.size) {
+    rest = if word.size > stretch.size {
+      word[gap].gap_cost + paired_cost(word[gap + 1..], stretch[gap..])
+    } else {
+      sounds.gap_costs.cost(stretch[gap].sound) + paired_cost(word[gap..], stretch[gap + 1..])
+    }
+
+    best = min(best, paired_cost(word[..gap], stretch[..gap]) + rest)
+  }
+
+  best
+}
+
+fn paired_cost(word: [WordSound], stretch: [Segment]) -> Int {
+  require word.size == stretch.size
+
+  var cost = 0
+  for i, sound in word { cost += sounds.distances[sound.role].cost(stretch[i].sound) }
+  cost
+}

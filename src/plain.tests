@@ -1,0 +1,46 @@
+import ./helpers { sayings_of, words_of }
+
+// Lists each match as its score, its word and the text that it replaces.
+fn found(word_texts: [Str], saying_texts: [Str], min_score: Score = 60) -> Text {
+  search(words_of(word_texts), sayings_of(saying_texts), min_score)
+    .map(found => {
+      saying = Phrase(saying_texts[found.saying])
+      from = saying.segments[found.start].text_from
+      replaced = saying.text[from..saying.segments[found.end - 1].text_to]
+      "{found.score} {word_texts[found.word]}/{replaced}"
+    })
+    .join(", ")
+}
+
+expect found(["knead"], ["All you need is love"]) == "100 knead/need"
+
+// These were worked out by hand. A word of three sounds weighs 90, and one of four weighs 110.
+expect found(["loaf"], ["love"]) == "74 loaf/love"          // oh for u costs 23
+expect found(["bread"], ["dead"]) == "73 bread/dead"        // b for d costs 13, and the extra r 16
+expect found(["wheat"], ["sweet"]) == "77 wheat/sweet"      // the dropped s costs 20
+expect found(["knead"], ["needs"]) == "96 knead/need"       // cutting before a plural costs 3
+expect found(["hair"], ["heritage"]) == "84 hair/her"       // cutting at a syllable costs 14
+expect found(["latte"], ["lat tay"]) == "61 latte/lat tay"  // a space costs 14, and a t 28
+
+test "a word doesn't reach across sayings, punctuation or what can't be read" {
+  expect found(["carpet"], ["car pet"], 80) == ""  // It's spelled the same.
+  expect found(["karpet"], ["car pit"], 80) == "90 karpet/car pit"
+  expect found(["karpet"], ["car", "pit"], 80) == ""
+  expect found(["karpet"], [each("car, pit", "car 54 pit")], 80) == ""
+}
+
+test "a word that's already there isn't a pun" {
+  expect found(["roll"], [each("Roll", "rolls", "rolling", "RÖLL")]) == ""
+  expect found(["rolls"], ["roll"]) == ""
+  expect found(["roll"], ["roll for a role"]) == "100 roll/role"
+}
+
+test "ties go to the longer word, the earlier saying, the earlier word and the earlier place" {
+  expect found(["dough", "knead"], ["doe", "need"], 90) == "100 knead/need, 100 dough/doe"
+  expect found(["flour", "knead"], ["need", "flower"], 90) == "100 flour/flower, 100 knead/need"
+  expect found(["sole", "knead"], ["need", "soul"], 90) == "100 knead/need, 100 sole/soul"
+  expect found(["sole", "knead"], ["need soul"], 90) == "100 sole/soul, 100 knead/need"
+  expect found(["sew"], ["so sow"], 90) == "100 sew/so"
+}
+
+expect Word.of(each("", "42", "7up", "寿司", "b2b sales", "h")) is none

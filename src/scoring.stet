@@ -1,0 +1,105 @@
+// What a match is, and the terms of its score. Both searches are built from these.
+//
+// A *stretch* is a run of one saying's sounds, as long as the word or one longer or shorter. Its
+// cost is the distance between the sounds that pair up, plus the gap cost of the one that's left
+// over, plus the cost of cutting the saying there.
+import ./phrases { Joint, Phrase, Segment }
+import ./sounds { Role, is_vowel }
+
+// A cost that no match can have. Sums that saturate here stay too high for any word.
+pub const impossible: u8 = 255
+
+// A score of 100 is a whole word that sounds just the same.
+pub type Score = Int where 0 <= it <= 100
+
+// The cost at which a word's score falls to 0. A longer word survives more damage.
+pub type Weight = Int where 0 < it < impossible
+
+pub data WordSound { role: Role, gap_cost: u8 }
+
+// One of the trade's words, which may be a term such as "cold brew".
+pub data Word { phrase: Phrase, sounds: List<WordSound> } where sounds.size > 0
+
+// Returns none if there's nothing to hear, or if a part of the text can't be sounded out.
+pub fn Word.of(text: Str) -> Word? {
+  phrase = Phrase(text)
+  if phrase.segments.is_empty() or phrase.has_unreadable_word { return none }
+  var word_sounds = List<WordSound>(), opens_word = true
+  for segment in phrase.segments {
+    if is_vowel(segment.sound) { opens_word = false }
+    word_sounds.push(WordSound {
+      role: sounds.role_of(segment.sound, opens_word),
+      gap_cost: sounds.gap_costs.cost(segment.sound),
+    })
+  }
+
+  Word { phrase, sounds: word_sounds }
+}
+
+pub fn Word.weight(self) -> Weight { 30 + 20 * min(@sounds.size, 11) }
+
+// Returns none if the cost is above the word's weight.
+pub fn score(cost: Int, weight: Weight) -> Score? {
+  require cost >= 0
+
+  if cost > weight { return none }
+  100 * (weight - cost) / weight
+}
+
+// The highest cost that still earns `min_score`.
+pub fn cost_limit(weight: Weight, min_score: Score) -> u8 {
+  claim result < impossible
+  claim every cost: u8 {
+    (cost <= result) == (score(cost, weight) is some(earned) and earned >= min_score)
+  }
+
+  u8((100 - min_score) * weight / 100)
+}
+
+// What it costs for a stretch to start at a joint, to run across it, and to end at it.
+pub data JointCosts { start: u8, cross: u8, end: u8 }
+
+pub table joint_costs(joint: Joint) -> JointCosts {
+  :pause    => JointCosts { start: 0, cross: impossible, end: 0 }
+  :space    => JointCosts { start: 0, cross: 14, end: 0 }
+  :syllable => JointCosts { start: 20, cross: 0, end: 14 }
+  :plural   => JointCosts { start: impossible, cross: 0, end: 3 }
+  :fused    => JointCosts { start: impossible, cross: 0, end: impossible }
+}
+
+pub fn start_cost(first: Segment) -> Int {
+  Int(joint_costs(first.joint).start) + if first.is_in_minor_word { 16 } else { 0 }
+}
+
+// Whether putting the word in place of these letters gives a reader something new. It doesn't if
+// the saying already spells the word there ("roll" in "rolling"), or if it only adds a plural.
+pub fn is_real_change(word: [u8], letters: [u8], from: Size, to: Size) -> Bool {
+  require from <= to <= letters.size
+
+  claim if result { letters[..from] + word + letters[to..] != letters }
+
+  replaced = letters[from..to]
+  not letters[from..].starts_with(word) and word.strip_suffix("s") != replaced
+}
+
+pub fn changes_saying(word: Word, saying: Phrase, start: Size, end: Size) -> Bool {
+  require start <= end <= saying.segments.size
+
+  from = saying.letters_before(start)
+  is_real_change(word.phrase.letters, saying.letters, from, saying.letters_before(end))
+}
+
+// A word, and the stretch of a saying that it can replace. Both are positions in their lists.
+pub data Match { score: Score, word: Size, saying: Size, start: Size, end: Size }
+
+// Of two places for a word in one saying, the better has the higher score, then comes first, and
+// then is the shorter.
+pub fn Match.beats(self, other: Match) -> Bool {
+  (-@score, @start, @end) < (-other.score, other.start, other.end)
+}
+
+// Matches are ranked by this, lowest first: by score, then with longer words first as they're the
+// rarer find, and then in the order that the sayings and the words were given.
+pub fn Match.rank(self, words: [Word]) -> (Int, Int, Int, Int) {
+  (-@score, -words[@word].sounds.size, @saying, @word)
+}
