@@ -1,0 +1,95 @@
+// Writes matches out as shop names, and picks a varied list of them.
+import unicode
+import ./phrases { Phrase }
+import ./scoring { Match, Word }
+
+pub data Suggestion { found: Match, name: Text }
+
+// A word that replaces only part of another is set off by hyphens, as in "Hair-itage".
+pub fn shop_name(word: Word, saying: Phrase, start: Size, end: Size) -> Text {
+  require start < end <= saying.segments.size
+
+  before = saying.text[..saying.segments[start].text_from]
+  after = saying.text[saying.segments[end - 1].text_to..]
+  opening = if saying.joint(start) is :syllable { "-" } else { "" }
+  closing = if saying.joint(end) is :syllable { "-" } else { "" }
+  title_case("{before}{opening}{title_case(word.phrase.text)}{closing}{after}")
+}
+
+// Capitalizes the first letter after each space, and leaves the others as they are.
+fn title_case(text: Str) -> Text {
+  var out = "", is_pending = true
+  for c in text.chars {
+    out.push_char(if is_pending { unicode.title_char(c) } else { c })
+    if c.is_space() {
+      is_pending = true
+    } else if unicode.is_letter(c) or unicode.is_digit(c) {
+      is_pending = false
+    }
+  }
+
+  out
+}
+
+// How often a word may appear unless the user says: twice, or more if there are too few words to
+// fill the list that way.
+pub fn fair_share(count: Size, word_count: Size) -> Size {
+  require word_count > 0
+
+  max(2, count.ceil_div(word_count))
+}
+
+// Goes down the ranking, and passes over a match if its saying or its name is already listed, or
+// if its word has had its share.
+pub fn pick(
+  ranked: [Match],
+  words: [Word],
+  sayings: [Phrase],
+  count: Size,
+  per_word: Size,
+) -> List<Suggestion> {
+  claim result.size <= count
+  claim every chosen in result { ranked.has(chosen.found) }
+  claim every saying: Size { result.count(chosen => chosen.found.saying == saying) <= 1 }
+  claim every word: Size {
+    result.count(chosen => chosen.found.word == word) <= per_word
+  }
+
+  var list = List<Suggestion>(), uses = List.filled(words.size, 0)
+  var is_taken = List.filled(sayings.size, false)
+  var seen_sayings = Set<List<u8>>(), seen_names = Set<List<u8>>()
+  for found in ranked {
+    invariant every index: Size {
+      list.count(chosen => chosen.found.saying == index) == Int(is_taken.get(index) == true)
+    }
+
+    invariant every index: Size {
+      list.count(chosen => chosen.found.word == index) == (uses.get(index) else 0) <= per_word
+    }
+
+    if list.size == count { break }
+    if is_taken[found.saying] or uses[found.word] >= per_word { continue }
+    saying = sayings[found.saying]
+    name = shop_name(words[found.word], saying, found.start, found.end)
+
+    // Comparing letters catches a saying that's given twice, even with other punctuation.
+    name_letters = Phrase(name).letters
+    if seen_sayings.has(saying.letters) or seen_names.has(name_letters) { continue }
+    seen_sayings.add(saying.letters)
+    seen_names.add(name_letters)
+    is_taken[found.saying] = true
+    uses[found.word] += 1
+    list.push(Suggestion { found, name })
+  }
+
+  list
+}
+
+pub fn format(list: [Suggestion], sayings: [Phrase]) -> Text {
+  var rows: List<List<Text>> = [["Score", "Shop name", "Saying"]]
+  for chosen in list {
+    rows.push(["{chosen.found.score}", chosen.name, sayings[chosen.found.saying].text])
+  }
+
+  unicode.format_table(rows, [:right])
+}
