@@ -8,7 +8,7 @@ import ./names
 import ./plain
 import ./scoring { Score }
 
-type Count = Size where it >= 1
+type Count = Int where it >= 1
 
 // Slips a trade's words into familiar sayings, and ranks the shop names that result.
 data Options {
@@ -17,7 +17,7 @@ data Options {
   sayings_file: cli.FileOrDash,  // read the sayings, one on each line (- for standard input)
   count: Count = 20,             // how many names to list
   per_word: Count?,              // how often a word may appear (twice, or enough to fill the list)
-  min_score: Score = 65,         // leave out names that score less, from 0 to 100
+  min_score: Score = 65,         // leave out names that score less
   sounds: Bool,                  // show how the words are sounded out, instead of listing names
 }
 

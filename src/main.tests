@@ -26,18 +26,24 @@ test "names are ranked, each beside its saying" with scenarios {
       "Score  Shop name              Saying",
       "  100  All You Knead Is Love  All you need is love",
       "  100  In Knead               In need",
-      "   74  Loaf At First Sight    Love at first sight",
+      "   77  Loaf At First Sight    Love at first sight",
     ])
   })
 }
 
 test "options shorten the list" with scenarios {
   with_tool(() => {
-    option = each("-n 1", "--per-word 1 --min-score 75")
+    option = each("-n 1", "--per-word 1 --min-score 80")
     expect run_command("-w words -s sayings {option}") == printed([
       "Score  Shop name              Saying",
       "  100  All You Knead Is Love  All you need is love",
     ])
+  })
+}
+
+test "any count can be asked for" with scenarios {
+  with_tool(() => {
+    expect run_command("knead -s sayings -n {Int.max_value()}").stdout.lines().size == 3
   })
 }
 

@@ -33,7 +33,7 @@ fn title_case(text: Str) -> Text {
 
 // How often a word may appear unless the user says: twice, or more if there are too few words to
 // fill the list that way.
-pub fn fair_share(count: Size, word_count: Size) -> Size {
+pub fn fair_share(count: Int, word_count: Size) -> Int {
   require word_count > 0
 
   max(2, count.ceil_div(word_count))
@@ -45,9 +45,11 @@ pub fn pick(
   ranked: [Match],
   words: [Word],
   sayings: [Phrase],
-  count: Size,
-  per_word: Size,
+  count: Int,
+  per_word: Int,
 ) -> List<Suggestion> {
+  require count >= 0, per_word >= 0
+
   claim result.size <= count
   claim every chosen in result { ranked.has(chosen.found) }
   claim every saying: Size { result.count(chosen => chosen.found.saying == saying) <= 1 }

@@ -8,7 +8,7 @@ pub type Joint =
   | pause     // either end of the phrase, punctuation, or a word that can't be sounded out
   | space     // a space or a hyphen
   | syllable  // the start of a syllable, inside a word
-  | plural    // just before a word's final "s"
+  | plural    // just before the "s" of what looks like a plural
   | fused     // anywhere else in a word
 
 pub data Segment {
@@ -128,11 +128,12 @@ fn Phrase.add_sounds(edit self, token: Token, joint: Joint) {
 
   if @segments.size == first { return }
   @letters.extend(token.letters)
-  ends_in_s = token.letters.last() == 's'
-  mark_cuts(edit @segments[first..], if ends_in_s { @letters.size - 1 } else { none })
+  is_plural =
+    token.letters.size > 3 and token.letters is [.., previous, 's'] and previous is not 'i' | 'u'
+  mark_cuts(edit @segments[first..], if is_plural { @letters.size - 1 } else { none })
 }
 
-// Finds where a word can be cut. `final_s` is the position of its last letter, if that's an "s".
+// Finds where a word can be cut. `final_s` is the position of its last letter, if it's a plural.
 fn mark_cuts(edit word: [Segment], final_s: Int?) {
   first_vowel = word.find_where(segment => is_vowel(segment.sound)) else return
   for at in first_vowel + 1..word.size {

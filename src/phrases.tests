@@ -23,9 +23,10 @@ expect Phrase("Crème brûlée").pronunciation() == Phrase("creme brulee").pronu
 expect Phrase("Don’t, CAFÉ").letters == "dontcafe".bytes
 
 expect cuts("Knead, well-made cakes!") == "|Knead|well made cake+s"
+expect cuts("this bus was Ann's") == "|this bus was Ann+s"
 expect cuts("beautiful") == "|beau-t-i-f-ul"
 expect cuts("April taxi") == "|A-p-r-il tax-i"
-expect cuts("it's cafe\u{301} time") == "|it+s ca-f-e\u{301} time"
+expect cuts("it's cafe\u{301} time") == "|its ca-f-e\u{301} time"
 
 // Words that can't be sounded out are left alone, and no stretch can reach across them.
 expect cuts("catch 22nd 寿司 now") == "|catch|now"

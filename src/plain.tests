@@ -15,7 +15,7 @@ fn found(word_texts: [Str], saying_texts: [Str], min_score: Score = 60) -> Text 
 expect found(["knead"], ["All you need is love"]) == "100 knead/need"
 
 // These were worked out by hand. A word of three sounds weighs 90, and one of four weighs 110.
-expect found(["loaf"], ["love"]) == "74 loaf/love"          // oh for u costs 23
+expect found(["loaf"], ["love"]) == "77 loaf/love"          // oh for u costs 20
 expect found(["bread"], ["dead"]) == "73 bread/dead"        // b for d costs 13, and the extra r 16
 expect found(["wheat"], ["sweet"]) == "77 wheat/sweet"      // the dropped s costs 20
 expect found(["knead"], ["needs"]) == "96 knead/need"       // cutting before a plural costs 3

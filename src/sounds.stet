@@ -16,7 +16,7 @@ pub table Vowel | from: (Int, Int) | to: (Int, Int) {
   oh            | (3, 2)           | (4, 2)  // dough
   uu            | (3, 1)           | (3, 1)  // cook
   oo            | (4, 0)           | (4, 0)  // fruit
-  u             | (3, 3)           | (3, 3)  // bun
+  u             | (3, 2)           | (3, 3)  // bun
   uh            | (2, 2)           | (2, 2)  // the weak vowel that ends "pasta"
   er            | (2, 2)           | (2, 1)  // stir
   ai            | (2, 4)           | (1, 1)  // rye

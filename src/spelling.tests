@@ -41,6 +41,9 @@ test "homophones sound the same" {
     ("pour", "poor"),
     ("bean", "been"),
     ("leek", "leak"),
+    ("buoy", "boy"),
+    ("chai", "shy"),
+    ("donut", "doughnut"),
   )
 
   expect say(a) == say(b)

@@ -13,19 +13,22 @@ o r    = #[are]#
 e r    = [air] [are]# [are]s# [are]d# [are]ful #*[ar]y# #*[arr]V #*[ar]ing
 e      = #[a]ny #m[a]ny s[ai]d ag[ai]n s[ay]s
 uh n   = +Ct[ain]#
+ai     = #ch[ai]# #th[ai]#
+a      = pl[ai]t pl[ai]d s[al]mon #[a]ster #m[a]ster #f[a]ster s[a]ster #pl[a]ster
+o      = [aa]
 ay     = [ai] [ay]
 a f    = l[augh]
 aw     = [augh] [au] [aw] w[a]ter #*[a]ll# #*[a]lls# #*[a]llE [a]lt #[a]lways [a]ld [al]k
 a      = [a]x h[al]f c[al]f h[al]ves #h[a]ve #h[a]ving
 o      = [al]m f[a]ther w[a]sh w[a]tch w[a]nt w[a]nd #w[a]s# wh[a]t sw[a]n sw[a]p qu[a]C sp[a]#
-aw r   = w[ar] qu[ar]
+aw r   = w[ar] wh[ar] qu[ar]
 er     = +C[ar]# +C[ar]s# +C[ar]d# +C[ar]y#
 a r    = [arr]
 o r    = [ar]C [ar]#
 i      = +C[a]ge# +C[a]ges#
 uh     = +C[a]ble +C[a]l# +C[a]ls# +C[a]n# +C[a]nt# +C[a]nce +[a]# +[a]s#
 ay     = [a]CE [a]Cle [a]tion [a]nge [a]stE [a]sty [a]stry #*[a]Cy# [a]ture b[a]con
-ay     = b[a]gel [a]Cor# [a]Cour
+ay     = c[a]nine b[a]gel [a]Cor# [a]Cour
 o      = [ah]
 a      = [a]
 
@@ -66,7 +69,7 @@ i      = t[e]d# d[e]d# s[e]s# c[e]s# g[e]s# x[e]s# z[e]s# sh[e]s# ch[e]s#
 uh     = +[e]l# +[e]ls# +[e]n# +[e]ns# +[e]nt# +[e]nce
        = +[e]# +[e]s# +[e]d# +[e]ly# +[e]ful +[e]less +[e]ment som[e] hom[e]C lif[e] tim[e] hors[e]
 e      = [e]x [e]ver
-ee     = #*[e]CE
+ee     = #*[e]CE f[e]line p[e]on m[e]ow
 i      = #b[e]CV #r[e]CV +[e]t# +[e]ts#
 e      = [e]
 
@@ -75,7 +78,7 @@ f      = [ff] [f]
 
 ; G
 k      = #[gh] [gg] [gu]F [g]et [g]ive [g]irl [g]ift [g]ill [g]ig be[g]in to[g]eth ti[g]er [g]ear
-k      = bur[g]er ba[g]el [g]ee
+k      = bur[g]er ba[g]el [g]ee cor[g]i
        = [gh] #[g]n [g]n#
 sh     = [g]F
 k      = [g]
@@ -88,6 +91,9 @@ h      = [h]V
 ; I
 ai     = #[i]# #[i]m# #[i]ve# [igh] #*[i]nd# #m[i]nd #f[i]nd #k[i]nd [i]ld [i]gn# #cl[i]mb #p[i]nt
 ai     = #*[ie]# #*[ie]s# #*[ie]d# #*[i]# #fr[i]day #[i]ron #[is]l #*[i]o #*[i]a #*[i]et
+ai     = #[i]ris #[i]vy #l[i]lac
+i      = f[i]llet
+y uh   = n[ie]l
 e      = fr[ie]nd
 i      = [i]x g[i]ve g[i]ving #l[i]ve# #l[i]ving r[i]ver l[i]ver +C[i]ve# +Ct[i]ce# #off[i]ce
 ee r   = [ier]C
@@ -114,12 +120,13 @@ m      = [mm] [mn]# [m]
 
 ; N
 n sh   = a[ng]e i[ng]e# gi[ng]er spo[ng]e
+n k    = [ng]le
 n      = [ng] [nn] [n]
 
 ; O
 w u    = #[o]ne# #[o]nes# #[o]nce any[o]ne every[o]ne some[o]ne
 oo     = #t[o]# #d[o]# #wh[o]# #tw[o] int[o]# sh[oe] m[o]ve pr[o]ve #l[o]se #l[o]sing #y[ou]#
-oo     = thr[ough] s[ou]p gr[ou]p y[ou]th #d[o]ing m[ou]sse
+oo     = thr[ough] s[ou]p gr[ou]p y[ou]th #d[o]ing m[ou]sse b[ou]quet
 u      = #[o]f# #l[o]ve gl[o]ve ab[o]ve #[o]ven c[o]ver sh[o]vel c[o]me c[o]ming s[o]me #d[o]ne
 u      = #n[o]ne #s[o]n# #t[o]n# #w[o]n# m[o]ney h[o]ney [o]ther n[o]thing fr[o]m fr[o]nt m[o]nk
 u      = m[o]nth w[o]nder c[o]lor c[o]lour d[oe]s bl[oo]d fl[oo]d t[ou]ch y[ou]ng [ou]ble c[ou]ple
@@ -140,7 +147,8 @@ uh     = +[ou]s# +C[o]n# +C[o]ns# +C[o]m# +C[o]t# +i[o]n #t[o]day #t[o]geth #t[o
 ow     = [ou] #h[ow] #n[ow]# #c[ow] #w[ow] #b[ow]# #v[ow] ch[ow] br[ow] pl[ow] all[ow] me[ow]
 ow     = d[ow]n t[ow]n cr[ow]n cl[ow]n g[ow]n fr[ow]n dr[ow]n p[ow] t[ow]e fl[ow]er sh[ow]er
 ow     = cr[ow]d #[ow]l f[ow]l gr[ow]l tr[ow]el
-o      = [o]x #g[o]ne #d[o]ll
+oh     = d[o]nut c[o]coa ar[o]ma p[o]sy r[o]sy
+o      = p[o]llen [o]x #g[o]ne #d[o]ll
 oh     = [ow] [oa] [oe] [oh] [o]# [o]s# [o]CE [o]ld [o]lt #*[o]ll# #*[o]llE #*[o]lls [ol]k
 oh     = m[o]st p[o]st h[o]st #b[o]th #[o]nly #d[o]nt #w[o]nt #c[o]mb [o]tion #[o]pen [o]ken
 oh     = #*[o]Cle #h[o]ly #p[o]ny #h[o]me #g[o]ing #m[o]cha #[o]cean #m[o]ment #cl[o]the
@@ -152,7 +160,7 @@ f      = [ph]
 p      = [pp] [p]
 
 ; Q
-k      = [que]#
+k      = [que]# bou[qu]et
 k w    = [qu]
 k      = [q]
 
@@ -172,6 +180,7 @@ t      = [tt] [t]
 
 ; U
 ai     = b[uy] g[uy]
+oy     = b[uoy]
 i      = b[ui]l b[u]sy b[u]si bisc[ui]t min[u]te
 uu     = p[u]ll f[u]ll b[u]ll p[u]sh b[u]sh #p[u]t# #p[u]ts s[u]gar p[u]dd b[u]tch
 uh     = +f[u]l +C[u]s# +C[u]m#
