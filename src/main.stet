@@ -7,23 +7,26 @@ import ./input
 import ./names
 import ./plain
 import ./scoring { Score }
+import ./stock { Trade }
 
 type Count = Int where it >= 1
 
 // Slips a trade's words into familiar sayings, and ranks the shop names that result.
 data Options {
-  words: List<Text>,             // the trade's words
-  words_file: cli.File?,         // read more words, separated by commas or lines
-  sayings_file: cli.FileOrDash,  // read the sayings, one on each line (- for standard input)
-  count: Count = 20,             // how many names to list
-  per_word: Count?,              // how often a word may appear (twice, or enough to fill the list)
-  min_score: Score = 65,         // leave out names that score less
-  sounds: Bool,                  // show how the words are sounded out, instead of listing names
+  words: List<Text>,              // the trade's words
+  words_file: cli.File?,          // read more words, separated by commas or lines
+  trade: Trade?,                  // add the built-in words of a trade
+  sayings_file: cli.FileOrDash?,  // read sayings, one on each line, in place of the built-in ones
+  count: Count = 20,              // how many names to list
+  per_word: Count?,               // how often a word may appear (twice, or enough to fill the list)
+  min_score: Score = 65,          // leave out names that score less
+  sounds: Bool,                   // show how the words are sounded out, instead of listing names
 }
 
 Options is cli.Cli {
   words as "WORD"
   words_file as "-w --words FILE"
+  trade as "-t --trade"
   sayings_file as "-s --sayings FILE"
   count as "-n --count"
 }
@@ -33,11 +36,13 @@ type Problem = no_words | no_sayings | no_names | input_not_utf8
 fn words_text(options: Options) -> Text {
   var lists = copy options.words
   if options.words_file is some(file) { lists.push(io.read_text(file.path())) }
+  if options.trade is some(trade) { lists.push(trade.words()) }
   lists.map(list => list.trim_prefix("\u{feff}")).join("\n")
 }
 
 fn sayings_text(options: Options) -> Text {
-  if options.sayings_file.path() is some(path) { return io.read_text(path) }
+  file = options.sayings_file else return stock.sayings()
+  if file.path() is some(path) { return io.read_text(path) }
   io.read_stdin().into_text() else fail Problem.input_not_utf8
 }
 
@@ -67,7 +72,7 @@ fn main() -> u8 {
   output = run(options) catch e {
     return match e {
       Problem(:no_names) => report(1, "no puns found: try more words, or a lower --min-score")
-      Problem(:no_words) => report(2, "no words were given (see --help)")
+      Problem(:no_words) => report(2, "give some words, or try --trade baker (see --help)")
       Problem(:no_sayings) => report(2, "there are no sayings to search")
       Problem(:input_not_utf8) => report(2, "standard input isn't UTF-8 text")
       input.UnreadableWord(word) =>

@@ -56,9 +56,16 @@ test "words can be arguments, and sayings can be piped in" with scenarios {
   })
 }
 
+test "the built-in stock has the baker's sign" with scenarios {
+  with_tool(() => {
+    expect run_command("knead").stdout.contains("  100  All You Knead Is Love  ")
+    expect run_command("--trade baker -s sayings").stdout.contains("Loaf At First Sight")
+  })
+}
+
 test "--sounds shows what was heard" with scenarios {
   with_tool(() => {
-    expect run_command("--sounds -w words -s -") == printed(["knead  n.ee.d", "loaf   l.oh.f"])
+    expect run_command("--sounds -w words") == printed(["knead  n.ee.d", "loaf   l.oh.f"])
   })
 }
 
@@ -66,7 +73,8 @@ test "each way to get no names says why" with scenarios {
   with_tool(() => {
     expect run_command("pumpernickel -s sayings")
       == refused(1, "no puns found: try more words, or a lower --min-score")
-    expect run_command("-w blank -s sayings") == refused(2, "no words were given (see --help)")
+    expect run_command("-w blank -s sayings")
+      == refused(2, "give some words, or try --trade baker (see --help)")
     expect run_command("rye -s blank") == refused(2, "there are no sayings to search")
     expect run_command("rye -s x") == refused(2, "\"x\": no such file or folder")
     expect run_command("7up -s sayings")
