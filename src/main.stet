@@ -6,6 +6,7 @@ import unicode
 import ./input
 import ./names
 import ./plain
+import ./sample
 import ./scoring { Score }
 import ./stock { Trade }
 
@@ -13,15 +14,16 @@ type Count = Int where it >= 1
 
 // Slips a trade's words into familiar sayings, and ranks the shop names that result.
 data Options {
-  words: List<Text>,              // the trade's words
-  words_file: cli.File?,          // read more words, separated by commas or lines
-  trade: Trade?,                  // add the built-in words of a trade
+  words: List<Text>,  // the trade's words
+  words_file: cli.File?,  // read more words, separated by commas or lines
+  trade: Trade?,  // add the built-in words of a trade
   sayings_file: cli.FileOrDash?,  // read sayings, one on each line, in place of the built-in ones
-  count: Count = 20,              // how many names to list
-  per_word: Count?,               // how often a word may appear (twice, or enough to fill the list)
-  min_score: Score = 65,          // leave out names that score less
-  sounds: Bool,                   // show how the words are sounded out, instead of listing names
-}
+  count: Count = 20,  // how many names to list
+  per_word: Count?,  // how often a word may appear (twice, or enough to fill the list)
+  min_score: Score = 65,  // leave out names that score less
+  sample: Bool,  // search 10,000 made-up sayings, with every trade's words if none are given
+  sounds: Bool,  // show how the words are sounded out, instead of listing names
+} where not sample or sayings_file is none, "--sample and --sayings can't be used together"
 
 Options is cli.Cli {
   words as "WORD"
@@ -37,10 +39,12 @@ fn words_text(options: Options) -> Text {
   var lists = copy options.words
   if options.words_file is some(file) { lists.push(io.read_text(file.path())) }
   if options.trade is some(trade) { lists.push(trade.words()) }
+  if options.sample and lists.is_empty() { return sample.words() }
   lists.map(list => list.trim_prefix("\u{feff}")).join("\n")
 }
 
 fn sayings_text(options: Options) -> Text {
+  if options.sample { return sample.sayings() }
   file = options.sayings_file else return stock.sayings()
   if file.path() is some(path) { return io.read_text(path) }
   io.read_stdin().into_text() else fail Problem.input_not_utf8

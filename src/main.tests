@@ -81,7 +81,7 @@ test "each way to get no names says why" with scenarios {
       == refused(2, "can't sound out \"7up\": spell it with the letters a to z")
     write_file("latin1", [u8(0xe9)])
     expect run_command("rye -s latin1") == refused(2, "\"latin1\": it isn't UTF-8 text")
-    for option in ["-n 0", "--per-word 0", "--min-score 101"] {
+    for option in ["-n 0", "--per-word 0", "--min-score 101", "--sample"] {
       expect run_command("rye -s sayings {option}").exit_code == 2
     }
   })
