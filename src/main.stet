@@ -3,6 +3,7 @@ import cli
 import io
 import system
 import unicode
+import ./fast
 import ./input
 import ./names
 import ./plain
@@ -22,6 +23,7 @@ data Options {
   per_word: Count?,  // how often a word may appear (twice, or enough to fill the list)
   min_score: Score = 65,  // leave out names that score less
   sample: Bool,  // search 10,000 made-up sayings, with every trade's words if none are given
+  plain: Bool,  // check one stretch at a time, which gives the same list slowly
   sounds: Bool,  // show how the words are sounded out, instead of listing names
 } where not sample or sayings_file is none, "--sample and --sayings can't be used together"
 
@@ -60,7 +62,12 @@ fn run(options: Options) -> Text {
 
   sayings = input.sayings(sayings_text(options))
   if sayings.is_empty() { fail Problem.no_sayings }
-  ranked = plain.search(words, sayings, options.min_score)
+  ranked = if options.plain {
+    plain.search(words, sayings, options.min_score)
+  } else {
+    fast.search(words, sayings, options.min_score)
+  }
+
   per_word = options.per_word else names.fair_share(options.count, words.size)
   list = names.pick(ranked, words, sayings, options.count, per_word)
   if list.is_empty() { fail Problem.no_names }

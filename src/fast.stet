@@ -1,0 +1,201 @@
+// The vector search. It finds just what plain.search does, for 64 starting places at a time.
+//
+// Each lane holds one place where a stretch can start. The sounds that follow those places are laid
+// out in columns, and each column is put through every role's tables once. That work is shared by
+// all the words, and leaves only loads, saturating additions and minimums for each of them.
+import masks
+import ./phrases { Phrase }
+import ./plain
+import ./scoring { Match, Score, Word, WordSound, impossible, joint_costs }
+import ./sounds { Tables, role_count }
+
+const lane_count = 64
+
+// A cost for each lane. Sums saturate at `impossible`, which is above every word's limit.
+type Row = [u8; lane_count]
+
+const impossible_row: Row = [impossible; lane_count]
+
+data Place { saying: Size, start: Size }
+
+// Column n is about the sound that's n after each lane's start.
+type Column {
+  sounds: Row = [0; lane_count],
+  // The cost of cutting out a stretch that ends with this sound. It's `impossible` past the end of
+  // the lane's saying, which is what makes it safe for the other rows to hold leftovers there.
+  cut: Row = impossible_row,
+  gap: Row = impossible_row,
+  distances: [Row; role_count] = [impossible_row; role_count],
+}
+
+// The costs of the stretches that are one sound shorter than a word, as long, and one longer.
+type Costs = [Row; 3]
+
+// The best match so far for each pair of a word and a saying.
+type Best {
+  matches: List<Match> = [],
+  latest: List<Size?>,  // for each word, where its last match is in `matches`
+}
+
+// A word's matches have to be offered in the order of their sayings.
+fn Best.offer(edit self, found: Match) {
+  if @latest[found.word] is some(at) and @matches[at].saying == found.saying {
+    if found.beats(@matches[at]) { @matches[at] = found }
+  } else {
+    @latest[found.word] = @matches.size
+    @matches.push(found)
+  }
+}
+
+pub fn search(words: [Word], sayings: [Phrase], min_score: Score) -> List<Match> {
+  tested claim same as plain.search
+
+  longest_word = words.map(word => word.sounds.size).max() else return []
+  limits = words.map(word => scoring.cost_limit(word.weight(), min_score))
+  var columns = List<Column>(), best = Best { latest: List.filled(words.size, none) }
+  for block in starting_places(sayings).chunks(lane_count) {
+    depth = fill_columns(edit columns, block, sayings, longest_word + 1)
+    look_up_costs(edit columns[..depth])
+    scan(words, limits, columns[..depth], block, sayings, edit best)
+  }
+
+  var matches = take best.matches
+  matches.sort_by(found => found.rank(words))
+  matches
+}
+
+fn starting_places(sayings: [Phrase]) -> List<Place> {
+  var places = List<Place>()
+  for saying, phrase in sayings {
+    for start, segment in phrase.segments {
+      if scoring.start_cost(segment) < impossible { places.push(Place { saying, start }) }
+    }
+  }
+
+  places
+}
+
+// Fills in the sounds and the cuts for stretches of up to `max_size` sounds, and returns how many
+// columns are in use. A word that needs more than that can't match anywhere in the block.
+fn fill_columns(
+  edit columns: List<Column>,
+  block: [Place],
+  sayings: [Phrase],
+  max_size: Int,
+) -> Int {
+  require block.size <= lane_count
+
+  longest_rest = block.map(place => sayings[place.saying].segments.size - place.start).max()
+    else panic("a block has at least one place")
+
+  // A word can be one longer than its stretch, and `costs_of` reads one column past the word.
+  depth = min(max_size, longest_rest + 2)
+  if columns.size < depth { columns.grow_to(depth, Column {}) }
+  for edit column in columns[..depth] { column.cut = impossible_row }
+  for lane, place in block {
+    saying = sayings[place.saying]
+    var cost = scoring.start_cost(saying.segments[place.start])
+    for n, segment in saying.segments[place.start..].first_items(depth) {
+      next = joint_costs(saying.joint(place.start + n + 1))
+      columns[n].sounds[lane] = segment.sound
+      columns[n].cut[lane] = u8(min(cost + next.end, Int(impossible)))
+      cost += next.cross
+    }
+  }
+
+  depth
+}
+
+simd fn look_up_costs(edit columns: [Column]) {
+  for edit column in columns {
+    heard = column.sounds
+    column.gap = look_up(sounds.gap_costs, heard)
+    for role in 0..role_count {
+      column.distances[role] = look_up(sounds.distances[role], heard)
+    }
+  }
+}
+
+// Each sixteen-entry table is read by a byte shuffle.
+inline fn look_up(tables: Tables, heard: Row) -> Row {
+  vowels = tables.vowels
+  consonants = tables.consonants
+  var row = [u8(0); lane_count]
+  for k in 0..lane_count {
+    class = Int(heard[k] & 15)
+    row[k] = if heard[k] < sounds.class_count { vowels[class] } else { consonants[class] }
+  }
+
+  row
+}
+
+simd fn scan(
+  words: [Word],
+  limits: [u8],
+  columns: [Column],
+  block: [Place],
+  sayings: [Phrase],
+  edit best: Best,
+) {
+  for index, word in words {
+    if word.sounds.size >= columns.size { continue }
+    costs = costs_of(word.sounds, columns)
+    limit = limits[index]
+    lowest = least(least(costs[0], costs[1]), costs[2])
+    var lanes = masks.bitmask_x64(k => lowest[k] <= limit)
+    while lanes != 0 {
+      lane = masks.first_set_bit(lanes)
+      lanes = masks.clear_first_set_bit(lanes)
+      Place { saying, start } = block[lane]
+      for extra in 0..3 {
+        cost = costs[extra][lane]
+        end = start + word.sounds.size - 1 + extra
+        if cost > limit or not scoring.changes_saying(word, sayings[saying], start, end) {
+          continue
+        }
+
+        score = scoring.score(cost, word.weight()) else panic("a limit is within its weight")
+        best.offer(Match { score, word: index, saying, start, end })
+      }
+    }
+  }
+}
+
+// Follows three alignments through the word. `level` has no gap, `short` has left out one of the
+// word's sounds, and `long` has left out one of the saying's. Each step takes the cheaper of having
+// the gap here and having had it earlier.
+inline fn costs_of(word: [WordSound], columns: [Column]) -> Costs {
+  require 0 < word.size < columns.size
+
+  first = word[0]
+  var short = [first.gap_cost; lane_count], level = columns[0].distances[first.role]
+  var long = sum(columns[0].gap, columns[1].distances[first.role])
+  for n in 1..word.size {
+    sound = word[n]
+    short = least(
+      sum(short, columns[n - 1].distances[sound.role]),
+      sum(level, [sound.gap_cost; lane_count]),
+    )
+    long = sum(least(long, sum(level, columns[n].gap)), columns[n + 1].distances[sound.role])
+    level = sum(level, columns[n].distances[sound.role])
+  }
+
+  long = least(long, sum(level, columns[word.size].gap))
+  [
+    if word.size > 1 { sum(short, columns[word.size - 2].cut) } else { impossible_row },
+    sum(level, columns[word.size - 1].cut),
+    sum(long, columns[word.size].cut),
+  ]
+}
+
+inline fn sum(a: Row, b: Row) -> Row {
+  var row = [u8(0); lane_count]
+  for k in 0..lane_count { row[k] = a[k].saturating_add(b[k]) }
+  row
+}
+
+inline fn least(a: Row, b: Row) -> Row {
+  var row = [u8(0); lane_count]
+  for k in 0..lane_count { row[k] = min(a[k], b[k]) }
+  row
+}

@@ -1,0 +1,67 @@
+import random
+import ./helpers { sayings_of, words_of }
+import ./input
+import ./stock
+
+fn check_agree(words: [Word], sayings: [Phrase], min_score: Score) {
+  expect search(words, sayings, min_score) == plain.search(words, sayings, min_score)
+}
+
+// Few pieces, so that near matches and ties are common. Together they make every kind of joint.
+const word_pieces: List<Text> = [
+  "b", "r", "s", "t", "n", "l", "x", "a", "ee", "o", "er", "ro", "ba", "the", "ick", " ",
+]
+
+const saying_pieces: List<Text> = word_pieces + [" ", " ", "s ", ", ", "-", "'", "é", "4", " of "]
+
+fn jumble(edit rng: random.Rng, pieces: [Text], max_pieces: Int) -> Text {
+  var text = ""
+  for _ in 0..rng.between(0, max_pieces) { text.add(pieces[rng.below(pieces.size)]) }
+  text
+}
+
+test "both searches agree on jumbled words and sayings" (seed: u32, min_score: Score) {
+  var rng = random.new(seed), words = List<Word>(), sayings = List<Phrase>()
+  for _ in 0..6 {
+    if Word.of(jumble(edit rng, word_pieces, 6)) is some(word) { words.push(word) }
+  }
+
+  for _ in 0..rng.below(40) { sayings.push(Phrase(jumble(edit rng, saying_pieces, 14))) }
+  check_agree(words, sayings, min_score)
+}
+
+test "both searches agree on the stock" {
+  words = input.words(stock.Trade.baker.words())
+  check_agree(words[..16], input.sayings(stock.sayings())[..60], each(0, 65))
+}
+
+test "a match is found in every lane, and never reaches into the next saying" {
+  words = words_of(["karpet", "knead"])
+  for padding in 0..70 {
+    sayings = sayings_of(["you ".repeat(padding) + "need car", "pit"])
+    matches = search(words, sayings, 80)
+    expect matches.map(found => (found.word, found.saying, found.start)) == [(1, 0, 2 * padding)]
+  }
+}
+
+test "ties that straddle two blocks keep their order" {
+  sayings = List.filled(70, Phrase("so sow so"))
+  matches = search(words_of(["sew", "soh"]), sayings, 100)
+  expect matches.size == 140
+  for at, found in matches {
+    expect found == Match { score: 100, word: at % 2, saying: at / 2, start: 0, end: 2 }
+  }
+}
+
+test "costs that overflow a byte don't wrap around into matches" {
+  words = words_of(["ba".repeat(20), "pa" + "ba".repeat(19), "o"])
+  sayings = sayings_of(["ba".repeat(21), "ab".repeat(20), "lee".repeat(20), "ba ".repeat(20), "a"])
+  check_agree(words, sayings, 0)
+}
+
+test "a word can be longer than any saying, and either list can be empty" {
+  expect search(words_of(["bread"]), sayings_of(["red"]), 0).size == 1
+  check_agree(words_of(["pumpernickel"]), sayings_of(["red", ""]), 0)
+  check_agree([], sayings_of(["red"]), 0)
+  check_agree(words_of(["bread"]), [], 0)
+}
