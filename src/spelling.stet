@@ -8,6 +8,12 @@ const rule_file: [u8] = embed "spelling.txt"
 // There's a list for each letter, of the rules whose letters begin with it.
 const rules: List<List<Rule>> = parse_rules(rule_file.utf8() else panic("the rules aren't UTF-8"))
 
+// The same rules by their first two letters, which leaves few to try. See `pair_index`.
+const rules_by_pair: List<List<Rule>> = List.filled_by(26 * 27, index => {
+  next = u8('a' + index % 27)
+  rules[index / 27].filter(rule => rule.allows_second_letter(next))
+})
+
 const vowel_letters = ascii_set("aeiouy")
 const long_endings: List<Text> = ["e", "es", "ed", "er", "ers", "ery", "ely", "eful", "ing"]
 
@@ -25,6 +31,20 @@ fn parse_rules(text: Str) -> List<List<Rule>> {
   }
 
   by_letter
+}
+
+// The end of the word counts as a 27th letter, after z.
+fn pair_index(word: [u8], at: Size) -> Int {
+  27 * Int(word[at] - 'a') + if word.get(at + 1) is some(next) { Int(next - 'a') } else { 26 }
+}
+
+// Only returns false if the rule can't fit. A symbol for a kind of letter is left to `fits`.
+fn Rule.allows_second_letter(self, letter: u8) -> Bool {
+  match (@letters + @after).get(1) {
+    some('#') => letter > 'z'
+    some(wanted) if wanted is 'a'..='z' => letter == wanted
+    else => true
+  }
 }
 
 fn is_consonant_at(word: [u8], at: Int) -> Bool {
@@ -68,7 +88,7 @@ fn Rule.fits(self, word: [u8], at: Size) -> Bool {
 pub fn read_word(word: [u8], add: fn(Size, Size, [Sound])) {
   var at: Size = 0
   while at < word.size {
-    rule = rules[word[at] - 'a'].first_where(rule => rule.fits(word, at))
+    rule = rules_by_pair[pair_index(word, at)].first_where(rule => rule.fits(word, at))
       else panic("every letter has a rule with no context")
     add(at, at + rule.letters.size, rule.sounds)
     at += rule.letters.size

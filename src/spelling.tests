@@ -64,3 +64,11 @@ test "each letter's last rule fits anywhere" {
     expect group.last() is some(rule) and rule.letters.size == 1 and rule.before + rule.after == ""
   }
 }
+
+test "looking rules up by two letters misses none that fit" (word: List<Letter>) {
+  letters = word.map(letter => u8(letter))
+  for at in 0..letters.size {
+    expect rules_by_pair[pair_index(letters, at)].filter(rule => rule.fits(letters, at))
+      == rules[letters[at] - 'a'].filter(rule => rule.fits(letters, at))
+  }
+}
