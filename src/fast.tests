@@ -1,5 +1,5 @@
 import random
-import ./helpers { sayings_of, words_of }
+import ./helpers { jumbled_sayings, jumbled_words, sayings_of, words_of }
 import ./input
 import ./stock
 
@@ -7,27 +7,10 @@ fn check_agree(words: [Word], sayings: [Phrase], min_score: Score) {
   expect search(words, sayings, min_score) == plain.search(words, sayings, min_score)
 }
 
-// Few pieces, so that near matches and ties are common. Together they make every kind of joint.
-const word_pieces: List<Text> = [
-  "b", "r", "s", "t", "n", "l", "x", "a", "ee", "o", "er", "ro", "ba", "the", "ick", " ",
-]
-
-const saying_pieces: List<Text> = word_pieces + [" ", " ", "s ", ", ", "-", "'", "é", "4", " of "]
-
-fn jumble(edit rng: random.Rng, pieces: [Text], max_pieces: Int) -> Text {
-  var text = ""
-  for _ in 0..rng.between(0, max_pieces) { text.add(pieces[rng.below(pieces.size)]) }
-  text
-}
-
 test "both searches agree on jumbled words and sayings" (seed: u32, min_score: Score) {
-  var rng = random.new(seed), words = List<Word>(), sayings = List<Phrase>()
-  for _ in 0..6 {
-    if Word.of(jumble(edit rng, word_pieces, 6)) is some(word) { words.push(word) }
-  }
-
-  for _ in 0..rng.below(40) { sayings.push(Phrase(jumble(edit rng, saying_pieces, 14))) }
-  check_agree(words, sayings, min_score)
+  var rng = random.new(seed)
+  words = jumbled_words(edit rng)
+  check_agree(words, jumbled_sayings(edit rng), min_score)
 }
 
 test "both searches agree on the stock" {

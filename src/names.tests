@@ -1,4 +1,6 @@
-import ./helpers { sayings_of, words_of }
+import random
+import ./fast
+import ./helpers { jumbled_sayings, jumbled_words, sayings_of, words_of }
 import ./plain
 
 fn listed(word_texts: [Str], saying_texts: [Str], count: Size = 9, per_word: Size = 9) -> Text {
@@ -31,3 +33,32 @@ test "a word that has had its share makes room for a weaker one" {
 }
 
 expect fair_share(20, 50) == 2 and fair_share(20, 3) == 7
+
+// What a reader would notice of a text, which leaves out case, accents, spacing and punctuation.
+fn bare(text: Str) -> List<u8> {
+  unicode.nfd(text).lower_ascii().bytes.filter(byte => byte.is_letter() or byte.is_digit())
+}
+
+// Checks the names as they're printed, without the sounds or positions that made them.
+test "a name is its saying with one word slipped in, and differs from it" (seed: u32) {
+  var rng = random.new(seed)
+  words = jumbled_words(edit rng)
+  sayings = jumbled_sayings(edit rng)
+  ranked = fast.search(words, sayings, 0)
+  for found in ranked {
+    word = bare(words[found.word].phrase.text)
+    saying = bare(sayings[found.saying].text)
+    name = bare(shop_name(words[found.word], sayings[found.saying], found.start, found.end))
+    expect name != saying
+    expect List.filled_by(name.size, at => at).any(at => {
+      name[at..].strip_prefix(word) is some(after)
+        and saying.starts_with(name[..at])
+        and saying[at..].ends_with(after)
+    })
+  }
+
+  list = pick(ranked, words, sayings, 10, 2)
+  expect list.is_empty() == ranked.is_empty()
+  expect list.map(chosen => -chosen.found.score).is_sorted()
+  expect Set.of(list.map(chosen => chosen.name)).size == list.size
+}

@@ -86,13 +86,13 @@ pub fn Phrase.new(text: Str) -> Phrase {
 // Adds the token's sounds after `joint`, empties the token, and returns the joint that follows it.
 fn Phrase.finish_word(edit self, edit token: Token, joint: Joint) -> Joint {
   size_before = @segments.size
-  if token.is_unreadable { @has_unreadable_word = true } else { @add_sounds(token, joint) }
-  next: Joint = if @segments.size > size_before {
-    :space
+  if not token.is_unreadable { @add_sounds(token, joint) }
+  var next = joint
+  if @segments.size > size_before {
+    next = :space
   } else if token.is_unreadable or not token.letters.is_empty() {
-    :pause
-  } else {
-    joint
+    @has_unreadable_word = true
+    next = :pause
   }
 
   token.letters.clear()

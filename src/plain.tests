@@ -43,4 +43,4 @@ test "ties go to the longer word, the earlier saying, the earlier word and the e
   expect found(["sew"], ["so sow"], 90) == "100 sew/so"
 }
 
-expect Word.of(each("", "42", "7up", "寿司", "b2b sales", "h")) is none
+expect Word.of(each("", "42", "7up", "寿司", "b2b sales", "h", "h at")) is none
