@@ -28,9 +28,26 @@ const minor_words: List<Text> = [
 pub type Phrase {
   pub readonly text: Text,
   // The words that were sounded out, as the letters a to z with nothing between them.
-  pub readonly letters: List<u8> = [],
-  pub readonly segments: List<Segment> = [],
-  pub readonly has_unreadable_word: Bool = false,
+  pub readonly letters: List<u8>,
+  pub readonly segments: List<Segment>,
+  pub readonly has_unreadable_word: Bool,
+} where are_in_order(segments, letters.size)
+
+fn are_in_order(segments: [Segment], letter_count: Size) -> Bool {
+  var previous = 0
+  for segment in segments {
+    if segment.letters_from < previous { return false }
+    previous = segment.letters_from
+  }
+
+  previous <= letter_count
+}
+
+// A phrase that's being read.
+type Draft {
+  letters: List<u8> = [],
+  segments: List<Segment> = [],
+  has_unreadable_word: Bool = false,
 }
 
 // A word that's being read. An apostrophe or an accent doesn't end one.
@@ -58,9 +75,9 @@ fn kind_of(c: Char) -> Kind {
 }
 
 pub fn Phrase.new(text: Str) -> Phrase {
-  var phrase = Phrase { text }, token = Token {}, joint = Joint.pause
-  phrase.letters.reserve(text.size)
-  phrase.segments.reserve(text.size)
+  var draft = Draft {}, token = Token {}, joint = Joint.pause
+  draft.letters.reserve(text.size)
+  draft.segments.reserve(text.size)
   for (at, c) in unicode.char_indices(text) {
     end = at + c.utf8_size()
     match kind_of(c) {
@@ -71,20 +88,21 @@ pub fn Phrase.new(text: Str) -> Phrase {
       :unreadable => token.is_unreadable = true
       :accent => if edit token.spans.last() is some(span) { span.1 = end }
       :apostrophe => {}
-      :space => joint = phrase.finish_word(edit token, joint)
+      :space => joint = draft.finish_word(edit token, joint)
       :punctuation => {
-        _ = phrase.finish_word(edit token, joint)
+        _ = draft.finish_word(edit token, joint)
         joint = :pause
       }
     }
   }
 
-  _ = phrase.finish_word(edit token, joint)
-  phrase
+  _ = draft.finish_word(edit token, joint)
+  Draft { letters, segments, has_unreadable_word } = take draft
+  Phrase { text, letters, segments, has_unreadable_word }
 }
 
 // Adds the token's sounds after `joint`, empties the token, and returns the joint that follows it.
-fn Phrase.finish_word(edit self, edit token: Token, joint: Joint) -> Joint {
+fn Draft.finish_word(edit self, edit token: Token, joint: Joint) -> Joint {
   size_before = @segments.size
   if not token.is_unreadable { @add_sounds(token, joint) }
   var next = joint
@@ -102,7 +120,7 @@ fn Phrase.finish_word(edit self, edit token: Token, joint: Joint) -> Joint {
 }
 
 // Silent letters go with the sound before them, or at the start of a word, with the one after.
-fn Phrase.add_sounds(edit self, token: Token, joint: Joint) {
+fn Draft.add_sounds(edit self, token: Token, joint: Joint) {
   first = @segments.size
   is_in_minor_word =
     token.letters.size <= 3 and minor_words.any(word => word.bytes == token.letters)
