@@ -85,17 +85,17 @@ fn fill_columns(
 ) -> Int {
   require block.size <= lane_count
 
-  longest_rest = block.map(place => sayings[place.saying].segments.size - place.start).max()
-    else panic("a block has at least one place")
-
-  // A word can be one longer than its stretch, and `costs_of` reads one column past the word.
-  depth = min(max_size, longest_rest + 2)
-  if columns.size < depth { columns.grow_to(depth, Column {}) }
-  for edit column in columns[..depth] { column.cut = impossible_row }
+  var reach = 0
   for lane, place in block {
     saying = sayings[place.saying]
     var cost = scoring.start_cost(saying.segments[place.start])
-    for n, segment in saying.segments[place.start..].first_items(depth) {
+    for n, segment in saying.segments[place.start..].first_items(max_size) {
+      if cost >= impossible { break }
+      if n == reach {
+        open_column(edit columns, n)
+        reach += 1
+      }
+
       next = joint_costs(saying.joint(place.start + n + 1))
       columns[n].sounds[lane] = segment.sound
       columns[n].cut[lane] = u8(min(cost + next.end, Int(impossible)))
@@ -103,7 +103,17 @@ fn fill_columns(
     }
   }
 
+  // A word can be one longer than its stretch, and `costs_of` reads one column past the word.
+  depth = min(max_size, reach + 2)
+  for n in reach..depth { open_column(edit columns, n) }
   depth
+}
+
+// Readies a column for a new block. No stretch ends in it until a lane says so.
+fn open_column(edit columns: List<Column>, n: Int) {
+  require 0 <= n <= columns.size
+
+  if n == columns.size { columns.push(Column {}) } else { columns[n].cut = impossible_row }
 }
 
 simd fn look_up_costs(edit columns: [Column]) {

@@ -1,0 +1,21 @@
+#!/bin/sh
+# Runs the built program, with its real vector instructions, on large inputs.
+set -eu
+
+# The whole list is the same from both searches. With no share to reach, only a better match for
+# the same saying or name keeps one out, and a low score lets in many ties.
+options='--sample --count 10000 --per-word 10000 --min-score 50'
+"$PROGRAM" $options > fast
+"$PROGRAM" $options --plain > plain
+cmp fast plain
+[ "$(wc -l < fast)" -gt 9000 ]
+
+# The sample takes about 40 ms, and the plain search about 4 s.
+timeout 2 "$PROGRAM" --sample > out
+[ "$(wc -l < out)" -eq 21 ]
+
+# A huge word and a huge saying don't multiply each other's time.
+awk 'BEGIN { for (i = 0; i < 5000; i++) printf "ba"; print ", knead" }' > words
+awk 'BEGIN { for (i = 0; i < 100000; i++) printf "all you need is love "; print "" }' > sayings
+timeout 20 "$PROGRAM" --words words --sayings sayings > out
+grep -q '^  100  All You Knead Is Love All You Need' out
