@@ -83,9 +83,11 @@ fn Rule.fits(self, word: [u8], at: Size) -> Bool {
     and context_fits(@before, word, at - 1, -1)
 }
 
-// Reads a word of the letters a to z, and passes on each group of letters with the sounds that it
-// makes. A silent group makes none.
+// Passes on where each group of letters starts and ends, with the sounds that it makes. A silent
+// group makes none.
 pub fn read_word(word: [u8], add: fn(Size, Size, [Sound])) {
+  require word.all(letter => letter is 'a'..='z')
+
   var at: Size = 0
   while at < word.size {
     rule = rules_by_pair[pair_index(word, at)].first_where(rule => rule.fits(word, at))
