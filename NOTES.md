@@ -15,3 +15,13 @@
    slipped in.
 5. Better names come first, and no saying, name or word takes over the list.
 6. A few hundred words against ten thousand sayings doesn't keep me waiting.
+
+## Other rules that a user would notice
+- Accents are ignored. A word with a digit or a letter of another alphabet can't be sounded out. In a
+  saying it's left alone, and as one of the trade's words it's refused.
+- A stretch can run across spaces and hyphens, but not across other punctuation or such a word.
+- A word that's given twice counts once. Two sayings, or two names, count as the same if they have
+  the same letters, leaving out the words that can't be sounded out.
+- Each word of a name starts with a capital, and the saying's other letters keep their case. "A" and
+  "an" aren't adjusted.
+- The sample is the same on every run.
