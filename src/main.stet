@@ -20,7 +20,7 @@ data Options {
   trade: Trade?,  // add the built-in words of a trade
   sayings_file: cli.FileOrDash?,  // read sayings, one on each line, in place of the built-in ones
   count: Count = 20,  // how many names to list
-  per_word: Count?,  // how often a word may appear (twice, or enough to fill the list)
+  per_word: Count?,  // how often a word may appear (twice, or its even share of --count)
   min_score: Score = 65,  // leave out names that score less
   sample: Bool,  // search 10,000 made-up sayings, with every trade's words if none are given
   plain: Bool,  // check one stretch at a time, which gives the same list slowly
