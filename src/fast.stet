@@ -6,7 +6,7 @@
 import masks
 import ./phrases { Phrase }
 import ./plain
-import ./scoring { Match, Score, Word, WordSound, impossible, joint_costs }
+import ./scoring { Ceiling, Match, Score, Word, WordSound, impossible, joint_costs }
 import ./sounds { Tables, role_count }
 
 const lane_count = 64
@@ -50,18 +50,37 @@ fn Best.offer(edit self, found: Match) {
 pub fn search(words: [Word], sayings: [Phrase], min_score: Score) -> List<Match> {
   tested claim same as plain.search
 
-  longest_word = words.map(word => word.sounds.size).max() else return []
-  limits = words.map(word => scoring.cost_limit(word.weight(), min_score))
-  var columns = List<Column>(), best = Best { latest: List.filled(words.size, none) }
-  for block in starting_places(sayings).chunks(lane_count) {
-    depth = fill_columns(edit columns, block, sayings, longest_word + 1)
-    look_up_costs(edit columns[..depth])
-    scan(words, limits, columns[..depth], block, sayings, edit best)
-  }
-
-  var matches = take best.matches
+  ceilings = words.map(word => scoring.ceiling(word.weight(), min_score))
+  var searcher = Searcher.new(), matches = searcher.find(words, ceilings, sayings)
   matches.sort_by(found => found.rank(words))
   matches
+}
+
+// Keeps its columns from one search to the next, since they're large.
+pub type Searcher { columns: List<Column> }
+
+pub fn Searcher.new() -> Searcher { Searcher { columns: [] } }
+
+// Returns each word's best place in each saying, if it costs less than the word's ceiling. They
+// aren't in rank order.
+pub fn Searcher.find(
+  edit self,
+  words: [Word],
+  ceilings: [Ceiling],
+  sayings: [Phrase],
+) -> List<Match> {
+  require ceilings.size == words.size
+
+  var longest_word = 0
+  for word in words { longest_word = max(longest_word, word.sounds.size) }
+  var best = Best { latest: List.filled(words.size, none) }
+  for block in starting_places(sayings).chunks(lane_count) {
+    depth = fill_columns(edit @columns, block, sayings, longest_word + 1)
+    look_up_costs(edit @columns[..depth])
+    scan(words, ceilings, @columns[..depth], block, sayings, edit best)
+  }
+
+  take best.matches
 }
 
 fn starting_places(sayings: [Phrase]) -> List<Place> {
@@ -141,18 +160,18 @@ inline fn look_up(tables: Tables, heard: Row) -> Row {
 
 simd fn scan(
   words: [Word],
-  limits: [u8],
+  ceilings: [Ceiling],
   columns: [Column],
   block: [Place],
   sayings: [Phrase],
   edit best: Best,
 ) {
   for index, word in words {
-    if word.sounds.size >= columns.size { continue }
+    ceiling = ceilings[index]
+    if ceiling == 0 or word.sounds.size >= columns.size { continue }
     costs = costs_of(word.sounds, columns)
-    limit = limits[index]
     lowest = least(least(costs[0], costs[1]), costs[2])
-    var lanes = masks.bitmask_x64(k => lowest[k] <= limit)
+    var lanes = masks.bitmask_x64(k => lowest[k] < ceiling)
     while lanes != 0 {
       lane = masks.first_set_bit(lanes)
       lanes = masks.clear_first_set_bit(lanes)
@@ -160,11 +179,11 @@ simd fn scan(
       for extra in 0..3 {
         cost = costs[extra][lane]
         end = start + word.sounds.size - 1 + extra
-        if cost > limit or not scoring.changes_saying(word, sayings[saying], start, end) {
+        if cost >= ceiling or not scoring.changes_saying(word, sayings[saying], start, end) {
           continue
         }
 
-        score = scoring.score(cost, word.weight()) else panic("a limit is within its weight")
+        score = scoring.score(cost, word.weight()) else panic("a ceiling is within its weight")
         best.offer(Match { score, word: index, saying, start, end })
       }
     }

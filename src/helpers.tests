@@ -1,4 +1,5 @@
 import random
+import ./names { Request }
 import ./phrases { Phrase }
 import ./scoring { Word }
 
@@ -34,4 +35,28 @@ pub fn jumbled_sayings(edit rng: random.Rng) -> List<Phrase> {
   var sayings = List<Phrase>()
   for _ in 0..rng.below(40) { sayings.push(Phrase(jumble(edit rng, saying_pieces, 14))) }
   sayings
+}
+
+const line_breaks: List<Text> = ["\n", "\n", "\n", "\r\n", "\r", " \n\n "]
+
+// A file of sayings, in which some lines come again, as they were or with other spacing.
+pub fn jumbled_lines(edit rng: random.Rng, max_lines: Int) -> Text {
+  var lines = List<Text>(), text = if rng.below(4) == 0 { "\u{feff}" } else { "" }
+  for _ in 0..rng.between(0, max_lines) {
+    line = match rng.below(8) {
+      0 if not lines.is_empty() => copy lines[rng.below(lines.size)]
+      1 if not lines.is_empty() => lines[rng.below(lines.size)].replace(" ", "")
+      else => jumble(edit rng, saying_pieces, 14)
+    }
+
+    text.add(line + line_breaks[rng.below(line_breaks.size)])
+    lines.push(line)
+  }
+
+  if rng.below(2) == 0 { text.trim_end() } else { text }
+}
+
+pub fn any_request(edit rng: random.Rng) -> Request {
+  min_score = if rng.below(2) == 0 { 65 } else { rng.between(0, 100) }
+  Request { count: rng.between(1, 12), per_word: rng.between(1, 3), min_score }
 }

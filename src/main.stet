@@ -3,10 +3,9 @@ import cli
 import io
 import system
 import unicode
-import ./fast
 import ./input
-import ./names
-import ./plain
+import ./listing
+import ./names { Request }
 import ./sample
 import ./scoring { Score }
 import ./stock { Trade }
@@ -60,18 +59,18 @@ fn run(options: Options) -> Text {
     return unicode.format_table(rows, [])
   }
 
-  sayings = input.sayings(sayings_text(options))
-  if sayings.is_empty() { fail Problem.no_sayings }
-  ranked = if options.plain {
-    plain.search(words, sayings, options.min_score)
+  per_word = options.per_word else names.fair_share(options.count, words.size)
+  request = Request { count: options.count, per_word, min_score: options.min_score }
+  text = sayings_text(options)
+  searched = if options.plain {
+    listing.plainly(words, text, request)
   } else {
-    fast.search(words, sayings, options.min_score)
+    listing.of_text(words, text, request)
   }
 
-  per_word = options.per_word else names.fair_share(options.count, words.size)
-  list = names.pick(ranked, words, sayings, options.count, per_word)
-  if list.is_empty() { fail Problem.no_names }
-  names.format(list, sayings)
+  found = searched else fail Problem.no_sayings
+  if found.list.is_empty() { fail Problem.no_names }
+  found.format()
 }
 
 fn report(exit_code: u8, message: Str) -> u8 {

@@ -1,9 +1,15 @@
 // Writes matches out as shop names, and picks a varied list of them.
 import unicode
 import ./phrases { Phrase }
-import ./scoring { Match, Word }
+import ./scoring { Match, Score, Word }
 
 pub data Suggestion { found: Match, name: Text }
+
+// What the user asked of the list.
+pub data Request { count: Int, per_word: Int, min_score: Score } where count >= 1, per_word >= 1
+
+// The names to print, and the sayings that their matches refer to.
+pub data Listing { list: List<Suggestion>, sayings: List<Phrase> }
 
 // A word that replaces only part of another is set off by hyphens, as in "Hair-itage".
 pub fn shop_name(word: Word, saying: Phrase, start: Size, end: Size) -> Text {
@@ -87,10 +93,10 @@ pub fn pick(
   list
 }
 
-pub fn format(list: [Suggestion], sayings: [Phrase]) -> Text {
+pub fn Listing.format(self) -> Text {
   var rows: List<List<Text>> = [["Score", "Shop name", "Saying"]]
-  for chosen in list {
-    rows.push(["{chosen.found.score}", chosen.name, sayings[chosen.found.saying].text])
+  for chosen in @list {
+    rows.push(["{chosen.found.score}", chosen.name, @sayings[chosen.found.saying].text])
   }
 
   unicode.format_table(rows, [:right])

@@ -46,14 +46,18 @@ pub fn score(cost: Int, weight: Weight) -> Score? {
   100 * (weight - cost) / weight
 }
 
-// The highest cost that still earns `min_score`.
-pub fn cost_limit(weight: Weight, min_score: Score) -> u8 {
-  claim result < impossible
+// The lowest cost that's too high for a word. At 0, the word isn't wanted anywhere.
+pub type Ceiling = u8
+
+// The ceiling that admits the costs that earn `min_score`. That may be more than any match earns.
+pub fn ceiling(weight: Weight, min_score: Int) -> Ceiling {
+  require min_score >= 0
+
   claim every cost: u8 {
-    (cost <= result) == (score(cost, weight) is some(earned) and earned >= min_score)
+    (cost < result) == (score(cost, weight) is some(earned) and earned >= min_score)
   }
 
-  u8((100 - min_score) * weight / 100)
+  if min_score > 100 { 0 } else { u8((100 - min_score) * weight / 100 + 1) }
 }
 
 // What it costs for a stretch to start at a joint, to run across it, and to end at it.
@@ -100,6 +104,12 @@ pub fn Match.beats(self, other: Match) -> Bool {
 
 // Matches are ranked by this, lowest first: by score, then with longer words first as they're the
 // rarer find, and then in the order that the sayings and the words were given.
-pub fn Match.rank(self, words: [Word]) -> (Int, Int, Int, Int) {
-  (-@score, -words[@word].sounds.size, @saying, @word)
+pub type Rank = (Int, Int, Int, Int)
+
+pub fn rank(earned: Score, sound_count: Size, saying: Size, word: Size) -> Rank {
+  (-earned, -sound_count, saying, word)
+}
+
+pub fn Match.rank(self, words: [Word]) -> Rank {
+  rank(@score, words[@word].sounds.size, @saying, @word)
 }

@@ -1,0 +1,143 @@
+// The matches that may still make the list, while the sayings are being read.
+//
+// Every so often it tries picking a list from what it has. Where that list fills up, or a word gets
+// its share, it sets a *cutoff*, and nothing that ranks after a cutoff is kept or looked for again.
+// That's a bet, since a later saying can knock two names off the list and add only one. So `finish`
+// checks that no cutoff made a difference.
+import xxh
+import ./names { Listing, Request, Suggestion }
+import ./phrases { Phrase }
+import ./scoring { Ceiling, Match, Rank, Weight, Word }
+
+// A match, whose saying is known by where its line starts in the input.
+pub type Candidate {
+  found: Match,
+  sound_count: Size,
+  // Hashes of the letters, which are near enough to what `names.pick` compares to bet on.
+  saying_hash: u64,
+  name_hash: u64,
+}
+
+pub fn Candidate.new(found: Match, word: Word, saying: Phrase, line_start: Size) -> Candidate {
+  require found.start <= found.end <= saying.segments.size
+
+  before = saying.letters[..saying.letters_before(found.start)]
+  after = saying.letters[saying.letters_before(found.end)..]
+  Candidate {
+    found: Match { ..found, saying: line_start },
+    sound_count: word.sounds.size,
+    saying_hash: xxh.xxh64(saying.letters),
+    name_hash: xxh.xxh64(concat([before, word.phrase.letters, after])),
+  }
+}
+
+fn Candidate.rank(self) -> Rank {
+  scoring.rank(@found.score, @sound_count, @found.saying, @found.word)
+}
+
+// What's known of one of the trade's words.
+type Standing { sound_count: Size, weight: Weight, cutoff: Rank = no_cutoff }
+
+// This ranks after every match.
+const no_cutoff: Rank = (1, 0, 0, 0)
+
+pub type Shortlist {
+  request: Request,
+  margin: Int,  // cutoffs are set for a list, and for shares, this many times as large
+  standings: List<Standing>,
+  cutoff: Rank = no_cutoff,
+  candidates: List<Candidate> = [],
+  tried_count: Size = 0,  // how many candidates were left after the last try
+  sayings: Map<Size, Text> = Map(),
+}
+
+pub fn Shortlist.new(words: [Word], request: Request, margin: Int) -> Shortlist {
+  standings = words.map(word => Standing { sound_count: word.sounds.size, weight: word.weight() })
+  Shortlist { request, margin, standings }
+}
+
+// What each word has to cost less than, in the lines that start at `line_start` or later.
+pub fn Shortlist.ceilings(self, line_start: Size) -> List<Ceiling> {
+  List.filled_by(@standings.size, word => {
+    standing = @standings[word]
+    cutoff = min(standing.cutoff, @cutoff)
+    tying_score =
+      scoring.Score.of(-cutoff.0) else return scoring.ceiling(standing.weight, @request.min_score)
+    wins_tie = scoring.rank(tying_score, standing.sound_count, line_start, word) <= cutoff
+    scoring.ceiling(standing.weight, if wins_tie { tying_score } else { tying_score + 1 })
+  })
+}
+
+// Takes some matches, and the text of their sayings by where each line starts.
+pub fn Shortlist.add(edit self, candidates: [Candidate], take sayings: List<(Size, Text)>) {
+  @candidates.extend(candidates)
+  for (line_start, text) in take sayings { @sayings.put(line_start, text) }
+
+  // A try takes time for each candidate, so a long shortlist waits until it has about doubled.
+  if @candidates.size - @tried_count > max(@tried_count / 32, @tried_count - 2000) {
+    @try_picking()
+  }
+}
+
+// Follows `names.pick` to bring the cutoffs forward, and drops the candidates that are past them.
+fn Shortlist.try_picking(edit self) {
+  @candidates.sort_by(candidate => candidate.rank())
+  var uses = List.filled(@standings.size, 0), listed = 0
+  var seen_sayings = Set<u64>(), seen_names = Set<u64>()
+  var kept: Size = 0
+  for at in 0..@candidates.size {
+    candidate = @candidates[at]
+    rank = candidate.rank()
+    word = candidate.found.word
+    if rank > @cutoff { break }
+    if rank > @standings[word].cutoff { continue }
+    @candidates[kept] = candidate
+    kept += 1
+
+    if seen_sayings.has(candidate.saying_hash) or not seen_names.add(candidate.name_hash) {
+      continue
+    }
+
+    seen_sayings.add(candidate.saying_hash)
+    uses[word] += 1
+    listed += 1
+    if uses[word] == @request.per_word.saturating_mul(@margin) { @standings[word].cutoff = rank }
+    if listed == @request.count.saturating_mul(@margin) { @cutoff = rank }
+  }
+
+  @candidates.truncate(kept)
+  @tried_count = kept
+}
+
+// Picks the list. Returns none if a match that was passed over might have belonged in it.
+pub fn Shortlist.finish(edit self, words: [Word]) -> Listing? {
+  require words.size == @standings.size
+
+  @try_picking()
+  var line_starts = Set<Size>()
+  for candidate in @candidates { line_starts.add(candidate.found.saying) }
+  sayings = line_starts.map(line_start => Phrase(@sayings[line_start]))
+  ranked = @candidates.map(candidate => {
+    saying = line_starts.position(candidate.found.saying) else panic("its line was just added")
+    Match { ..candidate.found, saying }
+  })
+
+  list = names.pick(ranked, words, sayings, @request.count, @request.per_word)
+  picks =
+    list.map(chosen => Match { ..chosen.found, saying: line_starts.key_at(chosen.found.saying) })
+  if not @cutoffs_hold(picks, words) { return none }
+  Listing { list, sayings }
+}
+
+// Whether, by each cutoff, the list was full or the word had its share, so that `names.pick` would
+// have refused all that came after. No pick is past its cutoffs, as those have been dropped.
+fn Shortlist.cutoffs_hold(self, picks: [Match], words: [Word]) -> Bool {
+  full_at = if picks.size == @request.count { picks[picks.size - 1].rank(words) } else { no_cutoff }
+  var uses = List.filled(@standings.size, 0)
+  for found in picks { uses[found.word] += 1 }
+  for word, standing in @standings {
+    if uses[word] < @request.per_word and min(standing.cutoff, @cutoff) < full_at { return false }
+  }
+
+  true
+}
