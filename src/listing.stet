@@ -1,10 +1,13 @@
 // The ways to get from words and sayings to a list of names. They all give the same list, or none
 // if there are no sayings.
+import cores
+import io
 import unicode
 import ./fast
 import ./input
 import ./names { Listing, Request }
 import ./phrases { Phrase }
+import ./pieces { Dealer, NotUtf8, Pieces }
 import ./plain
 import ./scanner { Scanner, Shared }
 import ./scoring { Match, Word }
@@ -13,6 +16,9 @@ import ./shortlist { Shortlist }
 // Up to this many bytes of sayings, it's quickest to find every match.
 const short_size = 4096
 
+// A piece is large enough to be worth a read, and small enough to stay in a core's cache.
+const piece_size = 64 * 1024
+
 // Finds every match, one stretch at a time, and then picks among them.
 pub fn plainly(words: [Word], text: Str, request: Request) -> Listing? {
   sayings = input.sayings(text)
@@ -20,9 +26,36 @@ pub fn plainly(words: [Word], text: Str, request: Request) -> Listing? {
 }
 
 pub fn of_text(words: [Word], text: Str, request: Request) -> Listing? {
-  if text.size > short_size { return shortlisted(words, text, request) }
+  if text.size > short_size { return of_long_text(words, text, request, piece_size) }
   sayings = input.sayings(text)
   pick_from_all(fast.search(words, sayings, request.min_score), words, sayings, request)
+}
+
+fn of_long_text(words: [Word], text: Str, request: Request, size: Size) -> Listing? {
+  shortlisted(words, request, text.size, size, (at, edit buffer) => {
+    pieces.copy_out(text, at, edit buffer)
+  }) catch NotUtf8(_) {
+    panic("whole lines of text are UTF-8")
+  }
+}
+
+// Reads a long file in pieces. Anything else is read whole, and so is a file that changes
+// meanwhile.
+pub fn of_file(words: [Word], file: io.File, request: Request) -> Listing? {
+  stat = file.stat()
+  if stat.kind is :file and stat.size > piece_size {
+    _ = {
+      return file.fail_if_changed(() => {
+        shortlisted(words, request, file.size(), piece_size, (at, edit buffer) => {
+          file.read_at(at, edit buffer)
+        }) catch NotUtf8(_) {
+          fail file.error(:not_utf8)
+        }
+      })
+    } catch io.Error { reason: :changed, .. } {}
+  }
+
+  of_text(words, file.read_all().into_text() else fail file.error(:not_utf8), request)
 }
 
 fn pick_from_all(
@@ -37,17 +70,34 @@ fn pick_from_all(
 
 // Keeps only the matches that may make the list. In the rare case that it was wrong about one, it
 // starts again with a wider margin, and one that's wide enough drops nothing.
-fn shortlisted(words: [Word], text: Str, request: Request) -> Listing? {
-  lines = text.trim_prefix("\u{feff}")
-  if unicode.trim(lines).is_empty() { return none }
+fn shortlisted<E: Copy>(
+  words: [Word],
+  request: Request,
+  input_size: Size,
+  size: Size,
+  read_at: concurrent fn(Size, edit [u8]) -> Size fails E,
+) -> Listing? {
+  // A core has to learn the sayings' words for itself, so it only pays if it gets several pieces.
+  core_count = if input_size < 8 * size { 1 } else { min(cores.count(), input_size / (4 * size)) }
   var margin = 1
   loop {
-    with Shared = Shortlist.new(words, request, margin) {
-      var reader = Scanner.new()
-      reader.add(words, lines, 0)
+    with Pieces = Dealer.new(input_size, size), Shared = Shortlist.new(words, request, margin) {
+      saw_sayings = cores.map(List.filled(core_count, 0), _ => scan_pieces(words, read_at))
+      if not saw_sayings.has(true) { return none }
       if Shared.finish(words) is some(found) { return found }
     }
 
     margin *= 4
   }
+}
+
+// One core's part of the work. Returns whether any of its lines wasn't blank.
+fn scan_pieces<E>(words: [Word], read_at: fn(Size, edit [u8]) -> Size fails E) -> Bool {
+  var reader = Scanner.new(), saw_saying = false
+  pieces.take_turns(read_at, (lines, offset) => {
+    saw_saying = saw_saying or not unicode.trim(lines).is_empty()
+    reader.add(words, lines, offset)
+  })
+
+  saw_saying
 }

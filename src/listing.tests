@@ -4,21 +4,21 @@ import ./stock
 
 fn printed(found: Listing?) -> Text? { found.map(listing => listing.format()) }
 
-fn check_agree(words: [Word], text: Str, request: Request) {
-  expect printed(shortlisted(words, text, request)) == printed(plainly(words, text, request))
+fn check_agree(words: [Word], text: Str, request: Request, size: Size) {
+  expect printed(of_long_text(words, text, request, size)) == printed(plainly(words, text, request))
 }
 
 test "a shortlist gives the plain list for jumbled words and sayings" (seed: u32) {
   var rng = random.new(seed)
   words = jumbled_words(edit rng)
   text = jumbled_lines(edit rng, 120)
-  check_agree(words, text, any_request(edit rng))
+  check_agree(words, text, any_request(edit rng), rng.between(1, 3000))
 }
 
 test "a shortlist gives the plain list for the stock" {
   words = input.words(stock.Trade.baker.words())
   request = Request { count: each(5, Int.max_value()), per_word: 2, min_score: 65 }
-  check_agree(words[..12], stock.sayings(), request)
+  check_agree(words[..12], stock.sayings(), request, 500)
 }
 
 // "Knead" has its share after the first line, so the second is passed over. Then the last line
@@ -27,11 +27,23 @@ test "a match that was passed over comes back if a later saying knocks a name of
   padding = "oh\n".repeat(40)
   text = "need flour\n{padding}need me\n{padding}knead flower"
   request = Request { count: 2, per_word: 1, min_score: 65 }
-  found = shortlisted(words_of(["knead", "flour"]), text, request) else panic("it has sayings")
+  found =
+    of_long_text(words_of(["knead", "flour"]), text, request, 999) else panic("it has sayings")
   expect found.list.map(chosen => chosen.name) == ["Knead Flour", "Knead Me"]
 }
 
 test "blank lines aren't sayings" {
   request = Request { count: 1, per_word: 1, min_score: 65 }
-  expect shortlisted(words_of(["rye"]), each("", "\u{feff}", " \r\n\u{a0}\n"), request) is none
+  text = each("", "\u{feff}", " \r\n\u{a0}\n")
+  expect of_long_text(words_of(["rye"]), text, request, 2) is none
+}
+
+test "the list is the same in whatever order the cores get to the shortlist" {
+  words = words_of(["knead", "flour", "loaf"])
+  text = "love me\nneed flour\nflower\nneed me\nknead flower\nlove\nneed me\nflow\n".repeat(2)
+  request = Request { count: 4, per_word: 2, min_score: 65 }
+  expected = printed(plainly(words, text, request))
+  simulate(only: [], () => {
+    expect printed(of_long_text(words, text, request, 9)) == expected
+  })
 }

@@ -5,9 +5,9 @@ import system
 import unicode
 import ./input
 import ./listing
-import ./names { Request }
+import ./names { Listing, Request }
 import ./sample
-import ./scoring { Score }
+import ./scoring { Score, Word }
 import ./stock { Trade }
 
 type Count = Int where it >= 1
@@ -51,6 +51,23 @@ fn sayings_text(options: Options) -> Text {
   io.read_stdin().into_text() else fail Problem.input_not_utf8
 }
 
+fn search(words: [Word], options: Options, request: Request) -> Listing? {
+  if options.plain {
+    return listing.plainly(words, sayings_text(options), request)
+  }
+
+  if options.sayings_file is some(file) {
+    if file.path() is some(path) { return listing.of_file(words, io.open(path), request) }
+    if io.open_stdin() is some(redirected) {
+      return listing.of_file(words, redirected, request) catch io.Error { reason: :not_utf8, .. } {
+        fail Problem.input_not_utf8
+      }
+    }
+  }
+
+  listing.of_text(words, sayings_text(options), request)
+}
+
 fn run(options: Options) -> Text {
   words = input.words(words_text(options))
   if words.is_empty() { fail Problem.no_words }
@@ -61,14 +78,7 @@ fn run(options: Options) -> Text {
 
   per_word = options.per_word else names.fair_share(options.count, words.size)
   request = Request { count: options.count, per_word, min_score: options.min_score }
-  text = sayings_text(options)
-  searched = if options.plain {
-    listing.plainly(words, text, request)
-  } else {
-    listing.of_text(words, text, request)
-  }
-
-  found = searched else fail Problem.no_sayings
+  found = search(words, options, request) else fail Problem.no_sayings
   if found.list.is_empty() { fail Problem.no_names }
   found.format()
 }

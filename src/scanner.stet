@@ -2,6 +2,7 @@
 import unicode
 import ./fast { Searcher }
 import ./phrases { Phrase }
+import ./pieces { line_ends }
 import ./scoring { Ceiling, Word }
 import ./shortlist { Candidate, Shortlist }
 
@@ -9,8 +10,6 @@ pub locked port Shared = Shortlist { add, ceilings, finish }
 
 // Enough lines to fill a few blocks of the vector search.
 const batch_size = 16
-
-const line_ends = ascii_set("\r\n")
 
 pub type Scanner {
   searcher: Searcher,
