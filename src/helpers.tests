@@ -60,3 +60,10 @@ pub fn any_request(edit rng: random.Rng) -> Request {
   min_score = if rng.below(2) == 0 { 65 } else { rng.between(0, 100) }
   Request { count: rng.between(1, 12), per_word: rng.between(1, 3), min_score }
 }
+
+// Short runs of letters, each of which makes a sound.
+pub fn jumbled_tokens(edit rng: random.Rng) -> List<Text> {
+  List
+    .filled_by(8, _ => jumble(edit rng, word_pieces, 4).replace(" ", ""))
+    .filter(token => not Phrase(token).segments.is_empty())
+}

@@ -142,3 +142,5 @@ pub const gap_costs: Tables = Tables.of(
     else => 28
   },
 )
+
+pub const least_gap_cost: u8 = min(gap_costs.vowels.min() else 0, gap_costs.consonants.min() else 0)
