@@ -6,15 +6,9 @@
 import masks
 import ./phrases { Phrase }
 import ./plain
+import ./rows { Row, impossible_row, lane_count, least, plus, sum }
 import ./scoring { Ceiling, Match, Score, Word, WordSound, impossible, joint_costs }
 import ./sounds { Tables, role_count }
-
-const lane_count = 64
-
-// A cost for each lane. Sums saturate at `impossible`, which is above every word's limit.
-type Row = [u8; lane_count]
-
-const impossible_row: Row = [impossible; lane_count]
 
 data Place { saying: Size, start: Size }
 
@@ -201,10 +195,7 @@ inline fn costs_of(word: [WordSound], columns: [Column]) -> Costs {
   var long = sum(columns[0].gap, columns[1].distances[first.role])
   for n in 1..word.size {
     sound = word[n]
-    short = least(
-      sum(short, columns[n - 1].distances[sound.role]),
-      sum(level, [sound.gap_cost; lane_count]),
-    )
+    short = least(sum(short, columns[n - 1].distances[sound.role]), plus(level, sound.gap_cost))
     long = sum(least(long, sum(level, columns[n].gap)), columns[n + 1].distances[sound.role])
     level = sum(level, columns[n].distances[sound.role])
   }
@@ -215,16 +206,4 @@ inline fn costs_of(word: [WordSound], columns: [Column]) -> Costs {
     sum(level, columns[word.size - 1].cut),
     sum(long, columns[word.size].cut),
   ]
-}
-
-inline fn sum(a: Row, b: Row) -> Row {
-  var row = [u8(0); lane_count]
-  for k in 0..lane_count { row[k] = a[k].saturating_add(b[k]) }
-  row
-}
-
-inline fn least(a: Row, b: Row) -> Row {
-  var row = [u8(0); lane_count]
-  for k in 0..lane_count { row[k] = min(a[k], b[k]) }
-  row
 }

@@ -48,7 +48,8 @@ pub table Consonant | manner: Manner | place: Int {
 }
 
 // A sound is a number, so that it fits in a vector's lane. The vowels come first.
-pub type Sound = u8 where it < 2 * class_count
+pub const sound_count = 2 * class_count
+pub type Sound = u8 where it < sound_count
 
 pub fn Vowel.sound(self) -> Sound { u8(Int(self)) }
 pub fn Consonant.sound(self) -> Sound { u8(class_count + Int(self)) }
