@@ -1,0 +1,217 @@
+// What each token that a core has met can do for the trade's words. A million sayings use the same
+// few thousand tokens again and again, so each is sounded out and tried just once.
+import ./lineup { GroupCeilings, Lineup, Steps, max_heard }
+import ./partials { Heard, Partial }
+import ./phrases { Phrase }
+import ./scoring { Ceiling, Word }
+
+// A token's first 16 bytes, in lower case and padded with zeros. If there's no padding, it stands
+// for every token that starts that way.
+pub data Key { low: u64, high: u64 }
+
+pub const key_size = 16
+
+// Two neighbors can only be part of a match if the first's `opens` and the second's `closes` have a
+// bit in common. Bit 0 is for a match inside the second, and the rest are from `Lineup.bit`.
+pub data Entry { key: Key, opens: u64 = inside_bit, closes: u64 }
+
+pub const inside_bit: u64 = 1
+
+fn pair_bits(bits: u64) -> u64 { (bits & ~inside_bit) | (bits & inside_bit) << 1 }
+
+// A position in `entries`. Nothing has 0, which marks an empty slot.
+pub type Token = u16
+
+data Span { from: u32 = 0, to: u32 = 0 }
+
+type Details {
+  heard: Span = Span {},
+  partials: Span = Span {},  // the matches that start in the token, and end in it or leave it
+  version: u32 = 0,          // of the ceilings that it was last judged by
+}
+
+const first_slot_bits = 12
+const slots_per_token = 8  // so that a token is nearly always in the first slot that's tried
+const max_partials = 1 << 20
+
+pub type Vocabulary {
+  words: [Word],
+  lineup: read Lineup,
+  pub readonly ceilings: List<Ceiling>,
+  arranged: List<GroupCeilings>,
+  version: u32 = 0,
+  pub readonly slots: List<Token> = List.filled(1 << first_slot_bits, 0),
+  pub readonly entries: List<Entry> = [Entry { key: Key { low: 0, high: 0 }, closes: 0 }],
+  details: List<Details> = [Details {}],
+  heard: List<Heard> = [],
+  partials: List<Partial> = [],
+  starters: List<u32> = [],  // scratch space
+}
+
+pub fn Vocabulary.new(
+  words: [Word],
+  lineup: read Lineup,
+  take ceilings: List<Ceiling>,
+) -> Vocabulary {
+  Vocabulary { words, lineup, arranged: lineup.arrange(ceilings), ceilings }
+}
+
+// No ceiling may be higher than it was. What's known of a token then stays safe to go by, and is
+// only brought up to date once it raises an alarm.
+pub fn Vocabulary.lower_ceilings(edit self, take ceilings: List<Ceiling>) {
+  if ceilings == @ceilings { return }
+  @arranged = @lineup.arrange(ceilings)
+  @ceilings = ceilings
+  @version += 1
+}
+
+// Forgets every token if there may not be room for this many more.
+pub fn Vocabulary.make_room(edit self, token_count: Size) {
+  if @entries.size + token_count <= Token.max_value() and @partials.size <= max_partials { return }
+  @slots.fill(0)
+  @entries.truncate(1)
+  @details.truncate(1)
+  @heard.clear()
+  @partials.clear()
+}
+
+pub inline fn Key.first_slot(self, slot_count: Size) -> Int {
+  Int(((@low +% @high) *% 0x9e37_79b9_7f4a_7c15).mul_high(u64(slot_count)))
+}
+
+// Where the key is, or else the empty slot where it belongs.
+fn Vocabulary.slot_of(self, key: Key) -> Int {
+  var slot = key.first_slot(@slots.size)
+  while @slots[slot] != 0 and @entries[@slots[slot]].key != key {
+    slot = (slot + 1) & (@slots.size - 1)
+  }
+
+  slot
+}
+
+// Learns the token if it's new.
+pub fn Vocabulary.find(edit self, key: Key) -> Token {
+  slot = @slot_of(key)
+  if @slots[slot] != 0 { return @slots[slot] }
+  token = Token(@entries.size)
+  @learn(key)
+  @slots[slot] = token
+  if @entries.size * slots_per_token > @slots.size {
+    @slots = List.filled(2 * @slots.size, 0)
+    for known in 1..@entries.size { @slots[@slot_of(@entries[known].key)] = Token(known) }
+  }
+
+  token
+}
+
+fn Vocabulary.learn(edit self, key: Key) {
+  var bytes = [u8(0); key_size]
+  bytes.store_le64(0, key.low)
+  bytes.store_le64(8, key.high)
+  size = bytes.find(0) else return @add_unheard(key, inside_bit)
+  token = Phrase(bytes[..size].utf8() else panic("tokens are cut at ASCII characters"))
+  if token.segments.size > max_heard { return @add_unheard(key, inside_bit) }
+
+  // A match may be able to run across a token that makes no sound, such as an apostrophe.
+  if token.segments.is_empty() { return @add_unheard(key, ~inside_bit) }
+
+  (heard_from, partials_from) = (u32(@heard.size), u32(@partials.size))
+  partials.add_heard(edit @heard, token)
+  heard = Span { from: heard_from, to: u32(@heard.size) }
+  steps = Steps(@heard[heard_from..])
+  for start in 0..token.segments.size { @add_partials(token, heard, steps, start) }
+  @details.push(Details { heard, partials: Span { from: partials_from, to: u32(@partials.size) } })
+  @entries.push(Entry { key, closes: 0 })
+  @judge(Token(@entries.size - 1), steps)
+}
+
+fn Vocabulary.add_unheard(edit self, key: Key, closes: u64) {
+  @entries.push(Entry { key, closes })
+  @details.push(Details {})
+}
+
+// Adds the matches that start at one of the token's sounds.
+fn Vocabulary.add_partials(edit self, token: Phrase, heard: Span, steps: Steps, start: Size) {
+  cost = u8.of(scoring.start_cost(token.segments[start])) else return
+  if cost == scoring.impossible { return }
+  @starters.clear()
+  @lineup.find_starters(@arranged, steps, start, cost, edit @starters)
+  rest = @heard[heard.from + start..heard.to]
+  for index in @starters {
+    word = @words[index]
+    partials.follow(
+      Partial { word: index, cost },
+      word.sounds,
+      rest,
+      @ceilings[index],
+      (partial, left) => {
+        // What isn't a real change in the token alone isn't one in any saying.
+        if not partial.has_ended
+            or scoring.changes_saying(word, token, start, token.segments.size - left) {
+          @partials.push(partial)
+        }
+      },
+    )
+  }
+}
+
+// Drops the token's matches that cost too much by now, and works out its bits.
+fn Vocabulary.judge(edit self, token: Token, steps: Steps) {
+  edit details = @details[token]
+  var opens = inside_bit, closes = pair_bits(@lineup.continuations(@arranged, steps))
+  var kept = details.partials.from
+  for at in details.partials.from..details.partials.to {
+    partial = @partials[at]
+    if partial.cost >= @ceilings[partial.word] { continue }
+    @partials[kept] = partial
+    kept += 1
+    if partial.has_ended { closes |= inside_bit } else { opens |= pair_bits(@lineup.bit(partial)) }
+  }
+
+  details.partials.to = kept
+  details.version = @version
+  (@entries[token].opens, @entries[token].closes) = (opens, closes)
+}
+
+// Returns the token's entry as the present ceilings make it.
+pub fn Vocabulary.current(edit self, token: Token) -> Entry {
+  Details { heard, version, .. } = @details[token]
+  if version != @version and heard.from < heard.to {
+    @judge(token, Steps(@heard[heard.from..heard.to]))
+  }
+
+  @entries[token]
+}
+
+// Adds the matches that leave the token and have one of these bits.
+pub fn Vocabulary.add_leaving(self, token: Token, bits: u64, edit under_way: List<Partial>) {
+  span = @details[token].partials
+  for partial in @partials[span.from..span.to] {
+    if not partial.has_ended and pair_bits(@lineup.bit(partial)) & bits != 0 {
+      under_way.push(partial)
+    }
+  }
+}
+
+// Replaces the matches with those that get past the token, and returns whether any ended in it.
+pub fn Vocabulary.carry_through(self, token: Token, edit under_way: List<Partial>) -> Bool {
+  span = @details[token].heard
+  count = under_way.size
+  var has_match = false
+  for at in 0..count {
+    partial = under_way[at]
+    word = @words[partial.word].sounds
+    partials.follow(
+      partial,
+      word,
+      @heard[span.from..span.to],
+      @ceilings[partial.word],
+      (next, _) => {
+        if next.has_ended { has_match = true } else { under_way.push(next) }
+      },
+    )
+  }
+
+  under_way.remove_range(0, count)
+  has_match
+}

@@ -1,0 +1,53 @@
+import ./helpers { words_of }
+
+fn key_of(text: [u8]) -> Key {
+  padded = concat([text, [u8(0); key_size]])
+  Key { low: padded.load_le64(0), high: padded.load_le64(8) }
+}
+
+fn Vocabulary.entry_of(edit self, text: Str) -> Entry { @current(@find(key_of(text))) }
+
+fn Vocabulary.has_match_inside(edit self, text: Str) -> Bool {
+  @entry_of(text).closes & inside_bit != 0
+}
+
+test "a token has a match inside while a real change to it is cheap enough" {
+  words = words_of(["loaf"])
+  lineup = Lineup(words)
+  var known = Vocabulary(words, lineup, [21])
+  expect known.has_match_inside("love")
+  expect not known.has_match_inside("loaf") and not known.has_match_inside("moon")
+  known.lower_ceilings([20])
+  expect not known.has_match_inside("love")
+}
+
+test "a token that's too long to judge is taken to have a match" {
+  words = words_of(["loaf"])
+  lineup = Lineup(words)
+  var known = Vocabulary(words, lineup, [21])
+  expect known.has_match_inside(each("responsibilities", "aéééééééé", "axxxxxxxxx"))
+}
+
+test "a match is carried from token to token until it ends" {
+  words = words_of(["karpeto"])
+  lineup = Lineup(words)
+  var known = Vocabulary(words, lineup, [29]), under_way = List<Partial>()
+  expect known.entry_of("car").opens & known.entry_of("pet").closes != 0
+  known.add_leaving(known.find(key_of("car")), known.entry_of("pet").closes, edit under_way)
+  expect not known.carry_through(known.find(key_of("pet")), edit under_way)
+  expect not known.carry_through(known.find(key_of("'")), edit under_way)
+  expect known.carry_through(known.find(key_of("oh")), edit under_way)
+}
+
+test "tokens keep their numbers as the table grows, until room has to be made" {
+  lineup = Lineup([])
+  var known = Vocabulary([], lineup, [])
+  for _ in 0..2 {
+    for n in 1..1200 { expect known.find(key_of("{n}")) == n }
+  }
+
+  known.make_room(100)
+  expect known.find(key_of("7")) == 7
+  known.make_room(65_000)
+  expect known.find(key_of("7")) == 1
+}
