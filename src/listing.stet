@@ -5,6 +5,7 @@ import io
 import unicode
 import ./fast
 import ./input
+import ./lineup { Lineup }
 import ./names { Listing, Request }
 import ./phrases { Phrase }
 import ./pieces { Dealer, NotUtf8, Pieces }
@@ -79,10 +80,11 @@ fn shortlisted<E: Copy>(
 ) -> Listing? {
   // A core has to learn the sayings' words for itself, so it only pays if it gets several pieces.
   core_count = if input_size < 8 * size { 1 } else { min(cores.count(), input_size / (4 * size)) }
+  lineup = Lineup(words)
   var margin = 1
   loop {
     with Pieces = Dealer.new(input_size, size), Shared = Shortlist.new(words, request, margin) {
-      saw_sayings = cores.map(List.filled(core_count, 0), _ => scan_pieces(words, read_at))
+      saw_sayings = cores.map(List.filled(core_count, 0), _ => scan_pieces(words, lineup, read_at))
       if not saw_sayings.has(true) { return none }
       if Shared.finish(words) is some(found) { return found }
     }
@@ -92,11 +94,15 @@ fn shortlisted<E: Copy>(
 }
 
 // One core's part of the work. Returns whether any of its lines wasn't blank.
-fn scan_pieces<E>(words: [Word], read_at: fn(Size, edit [u8]) -> Size fails E) -> Bool {
-  var reader = Scanner.new(), saw_saying = false
+fn scan_pieces<E>(
+  words: [Word],
+  lineup: Lineup,
+  read_at: fn(Size, edit [u8]) -> Size fails E,
+) -> Bool {
+  var reader = Scanner(words, lineup), saw_saying = false
   pieces.take_turns(read_at, (lines, offset) => {
     saw_saying = saw_saying or not unicode.trim(lines).is_empty()
-    reader.add(words, lines, offset)
+    reader.add(lines, offset)
   })
 
   saw_saying

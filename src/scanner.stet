@@ -1,50 +1,81 @@
-// Reads lines of sayings, and searches them a few at a time for what the shortlist still wants.
+// One core's work: it sifts lines of sayings, and searches those that get through a few at a time,
+// for what the shortlist still wants.
 import unicode
 import ./fast { Searcher }
+import ./lineup { Lineup }
 import ./phrases { Phrase }
 import ./pieces { line_ends }
-import ./scoring { Ceiling, Word }
+import ./scoring { Word }
 import ./shortlist { Candidate, Shortlist }
+import ./sieve { Sieve, block_size }
+import ./vocabulary { Vocabulary }
 
 pub locked port Shared = Shortlist { add, ceilings, finish }
 
 // Enough lines to fill a few blocks of the vector search.
 const batch_size = 16
 
+const max_remembered = 4096
+
 pub type Scanner {
+  words: [Word],
+  known: Vocabulary,
+  sieve: Sieve,
   searcher: Searcher,
-  ceilings: List<Ceiling>,
-  sayings: List<Phrase> = [],  // the batch that's waiting to be searched
+  searched: Set<Text> = Set(),  // some of the sayings that it has searched
+  sayings: List<Phrase> = [],   // the batch that's waiting to be searched
   line_starts: List<Size> = [],
 }
 
-pub fn Scanner.new() -> Scanner {
-  Scanner { searcher: Searcher.new(), ceilings: Shared.ceilings(0) }
+pub fn Scanner.new(words: [Word], lineup: read Lineup) -> Scanner {
+  known = Vocabulary(words, lineup, Shared.ceilings(0))
+  Scanner { words, known, sieve: Sieve.new(), searcher: Searcher.new() }
 }
 
 // Takes whole lines, which start at `offset` in the input. Each call's have to follow the last's.
-pub fn Scanner.add(edit self, words: [Word], lines: Str, offset: Size) {
+pub fn Scanner.add(edit self, lines: Str, offset: Size) {
+  @known.lower_ceilings(Shared.ceilings(offset))
   var at: Size = 0
-  while at < lines.size {
-    end = at + lines.bytes[at..].find_in_or_end(line_ends)
-    @add_saying(words, unicode.trim(lines[at..end]), offset + at)
-    at = end + 1
+  while at < lines.size and @known.ceilings.any(ceiling => ceiling > 0) {
+    rest = lines.bytes[at..]
+    size = if rest.size <= block_size { rest.size } else { sieve.line_start(rest[..block_size]) }
+    if size > 0 {
+      @add_block(lines[at..at + size], offset + at)
+      at += size
+    } else {
+      // A line that's longer than a block isn't sifted.
+      end = at + rest.find_in_or_end(line_ends)
+      @add_saying(lines[at..end], offset + at)
+      at = end
+    }
   }
 
-  @search_batch(words)
+  @search_batch()
 }
 
-fn Scanner.add_saying(edit self, words: [Word], text: Str, line_start: Size) {
+fn Scanner.add_block(edit self, block: Str, offset: Size) {
+  @sieve.load(block)
+  while @sieve.next_line(block, edit @known) is some((start, end)) {
+    @add_saying(block[start..end], offset + start)
+  }
+}
+
+fn Scanner.add_saying(edit self, line: Str, line_start: Size) {
+  // A repeat of a saying can't make the list, since each of its matches ranks after the first's.
+  text = unicode.trim(line)
+  if @searched.size == max_remembered { @searched.clear() }
+  if not @searched.add(text) { return }
+
   @sayings.push(Phrase(text))
   @line_starts.push(line_start)
-  if @sayings.size == batch_size { @search_batch(words) }
+  if @sayings.size == batch_size { @search_batch() }
 }
 
-fn Scanner.search_batch(edit self, words: [Word]) {
+fn Scanner.search_batch(edit self) {
   last_start = @line_starts.last() else return
-  matches = @searcher.find(words, @ceilings, @sayings)
+  matches = @searcher.find(@words, @known.ceilings, @sayings)
   candidates = matches.map(found => {
-    Candidate(found, words[found.word], @sayings[found.saying], @line_starts[found.saying])
+    Candidate(found, @words[found.word], @sayings[found.saying], @line_starts[found.saying])
   })
 
   var texts = List<(Size, Text)>()
@@ -55,7 +86,7 @@ fn Scanner.search_batch(edit self, words: [Word]) {
   }
 
   if not matches.is_empty() { Shared.add(candidates, texts) }
-  @ceilings = Shared.ceilings(last_start)
+  @known.lower_ceilings(Shared.ceilings(last_start))
   @sayings.clear()
   @line_starts.clear()
 }

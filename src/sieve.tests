@@ -1,0 +1,46 @@
+import random
+import unicode
+import ./helpers { jumbled_lines, jumbled_words, words_of }
+import ./input
+import ./lineup { Lineup }
+import ./plain
+import ./scoring { Score, Word }
+
+fn let_through(words: [Word], text: Str, min_score: Score) -> List<Text> {
+  lineup = Lineup(words)
+  ceilings = words.map(word => scoring.ceiling(word.weight(), min_score))
+  var known = Vocabulary(words, lineup, ceilings), sieve = Sieve.new(), lines = List<Text>()
+  sieve.load(text)
+  while sieve.next_line(text, edit known) is some((start, end)) {
+    lines.push(unicode.trim(text[start..end]))
+  }
+
+  lines
+}
+
+test "only the lines with a match get through" {
+  text = "All you NEED is love\rknead\ncar, pit\ncar\npit\nmy car-pit\r\ncar ' pit\ncar moon\nnééd"
+  expect let_through(words_of(["knead", "karpet"]), text, 85)
+    == ["All you NEED is love", "my car-pit", "car ' pit", "nééd"]
+}
+
+test "a token is found at every place in a row, and in a full block" {
+  words = words_of(["knead"])
+  for padding in 0..70 {
+    expect let_through(words, "\n".repeat(padding) + "need", 90) == ["need"]
+  }
+
+  expect let_through(words, "a\n".repeat(block_size / 2 - 2) + "need", 90) == ["need"]
+  expect let_through(words, "a\n".repeat(block_size / 2), 90).is_empty()
+}
+
+test "no line with a match is held back" (seed: u32, min_score: Score) {
+  var rng = random.new(seed)
+  words = jumbled_words(edit rng)
+  text = jumbled_lines(edit rng, 40)
+  passed = let_through(words, text.trim_prefix("\u{feff}"), min_score)
+  sayings = input.sayings(text)
+  for found in plain.search(words, sayings, min_score) {
+    expect passed.has(sayings[found.saying].text)
+  }
+}
