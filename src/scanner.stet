@@ -7,7 +7,8 @@ import ./phrases { Phrase }
 import ./pieces { line_ends }
 import ./scoring { Word }
 import ./shortlist { Candidate, Shortlist }
-import ./sieve { Sieve, block_size }
+import ./sieve { Sieve }
+import ./tokens { block_size }
 import ./vocabulary { Vocabulary }
 
 pub locked port Shared = Shortlist { add, ceilings, finish }

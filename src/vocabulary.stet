@@ -4,23 +4,19 @@ import ./lineup { GroupCeilings, Lineup, Steps, max_heard }
 import ./partials { Heard, Partial }
 import ./phrases { Phrase }
 import ./scoring { Ceiling, Word }
-
-// A token's first 16 bytes, in lower case and padded with zeros. If there's no padding, it stands
-// for every token that starts that way.
-pub data Key { low: u64, high: u64 }
-
-pub const key_size = 16
+import ./token_index { Token, TokenIndex }
+import ./tokens
 
 // Two neighbors can only be part of a match if the first's `opens` and the second's `closes` have a
 // bit in common. Bit 0 is for a match inside the second, and the rest are from `Lineup.bit`.
-pub data Entry { key: Key, opens: u64 = inside_bit, closes: u64 }
+pub data Entry { hash: u64, opens: u64 = inside_bit, closes: u64 }
 
 pub const inside_bit: u64 = 1
 
 fn pair_bits(bits: u64) -> u64 { (bits & ~inside_bit) | (bits & inside_bit) << 1 }
 
-// A position in `entries`. Nothing has 0, which marks an empty slot.
-pub type Token = u16
+// This is token 0's, which stands for any that's too long.
+const unjudged_entry = Entry { hash: 0, closes: inside_bit }
 
 data Span { from: u32 = 0, to: u32 = 0 }
 
@@ -30,8 +26,9 @@ type Details {
   version: u32 = 0,          // of the ceilings that it was last judged by
 }
 
-const first_slot_bits = 12
-const slots_per_token = 8  // so that a token is nearly always in the first slot that's tried
+// A longer token is let through without being sounded out.
+const max_token_size = 48
+
 const max_partials = 1 << 20
 
 pub type Vocabulary {
@@ -40,8 +37,9 @@ pub type Vocabulary {
   pub readonly ceilings: List<Ceiling>,
   arranged: List<GroupCeilings>,
   version: u32 = 0,
-  pub readonly slots: List<Token> = List.filled(1 << first_slot_bits, 0),
-  pub readonly entries: List<Entry> = [Entry { key: Key { low: 0, high: 0 }, closes: 0 }],
+  pub readonly index: TokenIndex = TokenIndex.new(),
+  others: Map<Text, Token> = Map(),  // the tokens that aren't simple
+  pub readonly entries: List<Entry> = [unjudged_entry],
   details: List<Details> = [Details {}],
   heard: List<Heard> = [],
   partials: List<Partial> = [],
@@ -68,52 +66,32 @@ pub fn Vocabulary.lower_ceilings(edit self, take ceilings: List<Ceiling>) {
 // Forgets every token if there may not be room for this many more.
 pub fn Vocabulary.make_room(edit self, token_count: Size) {
   if @entries.size + token_count <= Token.max_value() and @partials.size <= max_partials { return }
-  @slots.fill(0)
+  @index = TokenIndex.new()
+  @others.clear()
   @entries.truncate(1)
   @details.truncate(1)
   @heard.clear()
   @partials.clear()
 }
 
-pub inline fn Key.first_slot(self, slot_count: Size) -> Int {
-  Int(((@low +% @high) *% 0x9e37_79b9_7f4a_7c15).mul_high(u64(slot_count)))
-}
-
-// Where the key is, or else the empty slot where it belongs.
-fn Vocabulary.slot_of(self, key: Key) -> Int {
-  var slot = key.first_slot(@slots.size)
-  while @slots[slot] != 0 and @entries[@slots[slot]].key != key {
-    slot = (slot + 1) & (@slots.size - 1)
-  }
-
-  slot
-}
-
 // Learns the token if it's new.
-pub fn Vocabulary.find(edit self, key: Key) -> Token {
-  slot = @slot_of(key)
-  if @slots[slot] != 0 { return @slots[slot] }
-  token = Token(@entries.size)
-  @learn(key)
-  @slots[slot] = token
-  if @entries.size * slots_per_token > @slots.size {
-    @slots = List.filled(2 * @slots.size, 0)
-    for known in 1..@entries.size { @slots[@slot_of(@entries[known].key)] = Token(known) }
-  }
+pub fn Vocabulary.find(edit self, text: Str) -> Token {
+  if text.size > max_token_size { return 0 }
+  hash = tokens.simple_hash(text)
+  found = if hash is some(simple) { @index.find(simple) } else { @others.get(text) }
+  if found is some(token) { return token }
 
+  token = @index.add(hash)
+  if hash is none { @others[text] = token }
+  @learn(Phrase(text), hash else 0)
   token
 }
 
-fn Vocabulary.learn(edit self, key: Key) {
-  var bytes = [u8(0); key_size]
-  bytes.store_le64(0, key.low)
-  bytes.store_le64(8, key.high)
-  size = bytes.find(0) else return @add_unheard(key, inside_bit)
-  token = Phrase(bytes[..size].utf8() else panic("tokens are cut at ASCII characters"))
-  if token.segments.size > max_heard { return @add_unheard(key, inside_bit) }
+fn Vocabulary.learn(edit self, token: Phrase, hash: u64) {
+  if token.segments.size > max_heard { return @add_unheard(hash, inside_bit) }
 
   // A match may be able to run across a token that makes no sound, such as an apostrophe.
-  if token.segments.is_empty() { return @add_unheard(key, ~inside_bit) }
+  if token.segments.is_empty() { return @add_unheard(hash, ~inside_bit) }
 
   (heard_from, partials_from) = (u32(@heard.size), u32(@partials.size))
   partials.add_heard(edit @heard, token)
@@ -121,12 +99,12 @@ fn Vocabulary.learn(edit self, key: Key) {
   steps = Steps(@heard[heard_from..])
   for start in 0..token.segments.size { @add_partials(token, heard, steps, start) }
   @details.push(Details { heard, partials: Span { from: partials_from, to: u32(@partials.size) } })
-  @entries.push(Entry { key, closes: 0 })
+  @entries.push(Entry { hash, closes: 0 })
   @judge(Token(@entries.size - 1), steps)
 }
 
-fn Vocabulary.add_unheard(edit self, key: Key, closes: u64) {
-  @entries.push(Entry { key, closes })
+fn Vocabulary.add_unheard(edit self, hash: u64, closes: u64) {
+  @entries.push(Entry { hash, closes })
   @details.push(Details {})
 }
 

@@ -1,11 +1,6 @@
 import ./helpers { words_of }
 
-fn key_of(text: [u8]) -> Key {
-  padded = concat([text, [u8(0); key_size]])
-  Key { low: padded.load_le64(0), high: padded.load_le64(8) }
-}
-
-fn Vocabulary.entry_of(edit self, text: Str) -> Entry { @current(@find(key_of(text))) }
+fn Vocabulary.entry_of(edit self, text: Str) -> Entry { @current(@find(text)) }
 
 fn Vocabulary.has_match_inside(edit self, text: Str) -> Bool {
   @entry_of(text).closes & inside_bit != 0
@@ -16,6 +11,7 @@ test "a token has a match inside while a real change to it is cheap enough" {
   lineup = Lineup(words)
   var known = Vocabulary(words, lineup, [21])
   expect known.has_match_inside("love")
+  expect known.has_match_inside("LÖVE")
   expect not known.has_match_inside("loaf") and not known.has_match_inside("moon")
   known.lower_ceilings([20])
   expect not known.has_match_inside("love")
@@ -25,7 +21,7 @@ test "a token that's too long to judge is taken to have a match" {
   words = words_of(["loaf"])
   lineup = Lineup(words)
   var known = Vocabulary(words, lineup, [21])
-  expect known.has_match_inside(each("responsibilities", "aéééééééé", "axxxxxxxxx"))
+  expect known.has_match_inside(each("a".repeat(49), "axxxxxxxxx"))
 }
 
 test "a match is carried from token to token until it ends" {
@@ -33,21 +29,25 @@ test "a match is carried from token to token until it ends" {
   lineup = Lineup(words)
   var known = Vocabulary(words, lineup, [29]), under_way = List<Partial>()
   expect known.entry_of("car").opens & known.entry_of("pet").closes != 0
-  known.add_leaving(known.find(key_of("car")), known.entry_of("pet").closes, edit under_way)
-  expect not known.carry_through(known.find(key_of("pet")), edit under_way)
-  expect not known.carry_through(known.find(key_of("'")), edit under_way)
-  expect known.carry_through(known.find(key_of("oh")), edit under_way)
+  known.add_leaving(known.find("car"), known.entry_of("pet").closes, edit under_way)
+  expect not known.carry_through(known.find("pet"), edit under_way)
+  expect not known.carry_through(known.find("'"), edit under_way)
+  expect known.carry_through(known.find("oh"), edit under_way)
+}
+
+fn spelled(n: Size) -> Text {
+  Text.from_latin1("{n}".bytes.map(digit => digit - '0' + 'a'))
 }
 
 test "tokens keep their numbers as the table grows, until room has to be made" {
   lineup = Lineup([])
   var known = Vocabulary([], lineup, [])
   for _ in 0..2 {
-    for n in 1..1200 { expect known.find(key_of("{n}")) == n }
+    for n in 1..1200 { expect known.find(spelled(n)) == n }
   }
 
   known.make_room(100)
-  expect known.find(key_of("7")) == 7
+  expect known.find(spelled(7)) == 7
   known.make_room(65_000)
-  expect known.find(key_of("7")) == 1
+  expect known.find(spelled(7)) == 1
 }

@@ -1,0 +1,105 @@
+// Numbers the tokens, and finds a simple token's number from its hash with no search.
+//
+// A hash picks a bucket, and that bucket's seed picks a slot for it. When two tokens want the same
+// slot, the newer one's bucket gets another seed. So the hot loop never has to try a second slot.
+
+// Nothing has the number 0, which marks an empty slot.
+pub type Token = u16
+
+// There are this many bits in a bucket's number, and one more in a slot's.
+type Bits = Int where 0 < it <= 16
+
+const first_bits = 10
+const first_seed: u16 = 0x9e37
+const max_tries = 200
+
+pub type TokenIndex {
+  bits: Bits = first_bits,
+  seeds: List<u16> = List.filled(1 << first_bits, first_seed),
+  slots: List<Token> = List.filled(2 << first_bits, 0),
+  newest: List<Token> = List.filled(1 << first_bits, 0),  // in each bucket
+  older: List<Token> = [0],                               // for each token, the next in its bucket
+  hashes: List<u64> = [0],                                // 0 if the token isn't simple
+} where seeds.size == 1 << bits, slots.size == 2 << bits
+
+pub fn TokenIndex.new() -> TokenIndex { TokenIndex {} }
+
+inline fn TokenIndex.bucket_of(self, hash: u64) -> Int { Int(hash >> (64 - @bits)) }
+
+inline fn TokenIndex.slot_of(self, hash: u64, seed: u16) -> Int {
+  Int((hash *% u64(seed)) >> (63 - @bits))
+}
+
+// The token with this hash, nearly always. If there isn't one, it's any token or 0.
+pub inline fn TokenIndex.guess(self, hash: u64) -> Token {
+  @slots[@slot_of(hash, @seeds[@bucket_of(hash)])]
+}
+
+pub fn TokenIndex.find(self, hash: u64) -> Token? {
+  var token = @newest[@bucket_of(hash)]
+  while token != 0 {
+    if @hashes[token] == hash { return token }
+    token = @older[token]
+  }
+
+  none
+}
+
+// Gives the next number to a new token, which has no hash unless it's simple.
+pub fn TokenIndex.add(edit self, hash: u64?) -> Token {
+  token = Token(@hashes.size)
+  @hashes.push(hash else 0)
+  @older.push(0)
+  if @hashes.size <= @seeds.size {
+    @place(token)
+    return token
+  }
+
+  bits = Bits(@bits + 1)
+  self = TokenIndex {
+    bits,
+    seeds: List.filled(1 << bits, first_seed),
+    slots: List.filled(2 << bits, 0),
+    newest: List.filled(1 << bits, 0),
+    older: @older.take(),
+    hashes: @hashes.take(),
+  }
+
+  for known in 1..@hashes.size { @place(Token(known)) }
+  token
+}
+
+fn TokenIndex.place(edit self, token: Token) {
+  hash = @hashes[token]
+  if hash == 0 { return }
+  bucket = @bucket_of(hash)
+  @older[token] = @newest[bucket]
+  @newest[bucket] = token
+  if @claim_slot(token, @seeds[bucket]) { return }
+
+  // If no seed will do, the bucket's tokens go without slots, and only `find` knows them.
+  @release_slots(bucket)
+  for _ in 0..max_tries {
+    @seeds[bucket] = @seeds[bucket] *% 25_173 +% 13_849
+    var member = token
+    while member != 0 and @claim_slot(member, @seeds[bucket]) { member = @older[member] }
+    if member == 0 { return }
+    @release_slots(bucket)
+  }
+}
+
+fn TokenIndex.claim_slot(edit self, token: Token, seed: u16) -> Bool {
+  slot = @slot_of(@hashes[token], seed)
+  if @slots[slot] != 0 { return false }
+  @slots[slot] = token
+  true
+}
+
+fn TokenIndex.release_slots(edit self, bucket: Size) {
+  var member = @newest[bucket]
+  while member != 0 {
+    slot = @slot_of(@hashes[member], @seeds[bucket])
+    if @slots[slot] == member { @slots[slot] = 0 }
+    member = @older[member]
+  }
+}

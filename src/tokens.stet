@@ -1,0 +1,186 @@
+// Cuts a block of text into tokens, and hashes them, with vector instructions.
+import masks
+import ./rows { lane_count }
+
+// A block is small enough to stay in the fastest cache.
+pub const block_size = 4096
+const max_count = block_size / 2
+const row_count = block_size / lane_count
+
+// Each byte of a token has a code of five bits, and the bytes between tokens have 0. The letters
+// are 1 to 26 in either case. A digit silences its whole word, so cutting there only adds matches.
+const apostrophe: u8 = 27
+const foreign: u8 = 31  // any byte outside ASCII
+
+inline fn code_of(byte: u8) -> u8 {
+  letter = (byte | 0x20) -% 'a'
+  if letter < 26 {
+    letter + 1
+  } else if byte >= 0x80 {
+    foreign
+  } else if byte == '\'' {
+    apostrophe
+  } else {
+    0
+  }
+}
+
+// No stretch runs across a line's end, a digit or any of ASCII's other marks.
+pub const pauses = ascii_set_where(c => code_of(c) == 0 and c is not ' ' | '\t' | '-')
+
+// A token is *simple* if it's ASCII and has fewer bytes than this. A hash is made from this many
+// codes and loses none of their bits, so no other token has a simple one's hash.
+const hashed_size = 12
+
+// `low` has the first eight codes, and `high` has the next four twice. Those go in the spare bits.
+inline fn hash_of(low: u64, high: u64) -> u64 {
+  (low | (high & 0x0707_0707) << 5 | (high & 0x1818_1818_0000_0000) << 2) *% 0x9e37_79b9_7f4a_7c15
+}
+
+type Offset = u16
+
+// The arrays have room for the loops to run past the last token.
+pub type Tokens {
+  codes: [u8; block_size + 2 * lane_count] = [0; block_size + 2 * lane_count],
+  starts: [Offset; max_count + 32] = [0; max_count + 32],  // and after those, the block's end
+  // A hash may be made up, but then it's never that of a simple token.
+  pub readonly hashes: [u64; max_count + 8] = [0; max_count + 8],
+  pub readonly count: Size = 0,
+} where count <= max_count
+
+pub fn Tokens.new() -> Tokens { Tokens {} }
+
+pub simd fn Tokens.load(edit self, block: [u8]) {
+  require block.size <= block_size
+
+  var firsts = [u64(0); row_count]
+  rows_used = encode(block, edit @codes, edit firsts)
+  count = list_starts(firsts, rows_used, edit @starts)
+  @starts[count] = Offset(block.size)
+  @count = count
+  for first in 0..count by 8 {
+    hash_eight(@codes, @starts[first..first + 16], edit @hashes[first..first + 8])
+  }
+}
+
+// Sets a bit in `firsts` for each byte that starts a token, and returns how many rows there are.
+inline fn encode(block: [u8], edit codes: [u8], edit firsts: [u64; row_count]) -> Size {
+  require block.size <= block_size <= codes.size
+
+  whole_rows = block.size / lane_count
+  var carry: u64 = 0
+  for row in 0..whole_rows {
+    firsts[row] =
+      encode_row(block.chunk(row, lane_count), edit codes.chunk(row, lane_count), edit carry)
+  }
+
+  rest = block[whole_rows * lane_count..]
+  if rest.is_empty() { return whole_rows }
+  var padded = [u8(0); lane_count]
+  padded[..rest.size].copy_from(rest)
+  firsts[whole_rows] = encode_row(padded, edit codes.chunk(whole_rows, lane_count), edit carry)
+  whole_rows + 1
+}
+
+// `carry` is 1 if the byte before the row is in a token.
+inline fn encode_row(bytes: [u8], edit codes: [u8], edit carry: u64) -> u64 {
+  require bytes.size == lane_count, codes.size == lane_count
+
+  var row = [u8(0); lane_count]
+  for k in 0..lane_count { row[k] = code_of(bytes[k]) }
+  for k in 0..lane_count { codes[k] = row[k] }
+  inside = masks.bitmask_x64(k => row[k] != 0)
+  firsts = inside & ~(inside <<% 1 | carry)
+  carry = inside >> 63
+  firsts
+}
+
+// Turns the bits into offsets, for eight rows at a time, and returns how many there are. It writes
+// sixteen for each row, since a branch on the real number would be hard to predict.
+inline fn list_starts(firsts: [u64; row_count], rows_used: Size, edit starts: [Offset]) -> Size {
+  require rows_used <= row_count
+
+  var count: Size = 0
+  for first_row in 0..rows_used by 8 {
+    var rest = [u64(0); 8]
+    for k in 0..8 { rest[k] = firsts[first_row + k] }
+    early = take_eight_bits(edit rest)
+    late = take_eight_bits(edit rest)
+    for row in 0..8 {
+      base = u16((first_row + row) * lane_count)
+      var offsets = [u16(0); 16]
+      for k in 0..16 {
+        offsets[k] = base + if k < 8 { early[8 * row + k % 8] } else { late[8 * row + k % 8] }
+      }
+
+      edit out = starts[count..count + 16]
+      for k in 0..16 { out[k] = offsets[k] }
+      var at = count + 16
+      rows.each_lane(rest[row], lane => {
+        starts[at] = Offset(base + lane)
+        at += 1
+      })
+
+      count += firsts[first_row + row].count_ones()
+    }
+  }
+
+  count
+}
+
+// Clears the lowest eight bits that are set in each mask, and returns where they were.
+inline fn take_eight_bits(edit bits: [u64; 8]) -> [u8; lane_count] {
+  var packed = [u64(0); 8], places = [u8(0); lane_count]
+  for n in 0..8 {
+    for k in 0..8 {
+      below = bits[k] -% 1
+      packed[k] |= u64((below & ~bits[k]).count_ones()) << (8 * n)
+      bits[k] &= below
+    }
+  }
+
+  for k in 0..8 { places.store_le64(8 * k, packed[k]) }
+  places
+}
+
+// Shuffles eight tokens out of the row that starts with the first. One that runs past that row gets
+// a foreign code. All that's between a token and the next is zeros, which do as padding.
+inline fn hash_eight(codes: [u8], starts: [Offset], edit hashes: [u64]) {
+  require codes.size == block_size + 2 * lane_count, starts.size == 16, hashes.size == 8
+
+  base = starts[0]
+  window = codes[base..Int(base) + lane_count]
+  var row = [u8(0); lane_count], places = [u8(0); 16]
+  for k in 0..lane_count {
+    row[k] = window[k] | if k == lane_count - 1 { foreign } else { 0 }
+  }
+
+  for k in 0..16 { places[k] = u8(min(starts[k] -% base, 2 * lane_count)) }
+
+  var low = [u8(0); lane_count], high = [u8(0); lane_count]
+  for k in 0..lane_count {
+    (start, end) = (places[k / 8], places[k / 8 + 1])
+    (near, far) = (start +% u8(k % 8), start +% u8(8 + k % 4))
+    low[k] = if near < end { row[Int(min(near, 63))] } else { 0 }
+    high[k] = if far < end { row[Int(min(far, 63))] } else { 0 }
+  }
+
+  for k in 0..8 {
+    hashes[k] = hash_of(low.load_le64(8 * k), high.load_le64(8 * k))
+  }
+}
+
+// Where a token starts. After the last one, this is the block's end.
+pub fn Tokens.start(self, at: Size) -> Size { @starts[at] }
+
+pub fn Tokens.end(self, at: Size) -> Size {
+  @starts[at] + @codes[@starts[at]..@starts[at + 1]].find_or_end(0)
+}
+
+// Returns none if the token isn't simple.
+pub fn simple_hash(token: [u8]) -> u64? {
+  if token.size >= hashed_size or not token.is_ascii() { return none }
+  var codes = [u8(0); hashed_size]
+  for at, byte in token { codes[at] = code_of(byte) }
+  hash_of(codes.load_le64(0), u64(codes.load_le32(8)) * 0x1_0000_0001)
+}
