@@ -49,15 +49,23 @@ pub type Shortlist {
   candidates: List<Candidate> = [],
   tried_count: Size = 0,  // how many candidates were left after the last try
   sayings: Map<Size, Text> = Map(),
+  // Lines from here on come after every cutoff's saying, so they all have the same ceilings.
+  late_start: Size = 0,
+  late_ceilings: List<Ceiling>,
 }
 
 pub fn Shortlist.new(words: [Word], request: Request, margin: Int) -> Shortlist {
   standings = words.map(word => Standing { sound_count: word.sounds.size, weight: word.weight() })
-  Shortlist { request, margin, standings }
+  late_ceilings = words.map(word => scoring.ceiling(word.weight(), request.min_score))
+  Shortlist { request, margin, standings, late_ceilings }
 }
 
 // What each word has to cost less than, in the lines that start at `line_start` or later.
 pub fn Shortlist.ceilings(self, line_start: Size) -> List<Ceiling> {
+  if line_start >= @late_start { @late_ceilings } else { @work_out_ceilings(line_start) }
+}
+
+fn Shortlist.work_out_ceilings(self, line_start: Size) -> List<Ceiling> {
   List.filled_by(@standings.size, word => {
     standing = @standings[word]
     cutoff = min(standing.cutoff, @cutoff)
@@ -84,6 +92,8 @@ fn Shortlist.try_picking(edit self) {
   @candidates.sort_by(candidate => candidate.rank())
   var uses = List.filled(@standings.size, 0), listed = 0
   var seen_sayings = Set<u64>(), seen_names = Set<u64>()
+  seen_sayings.reserve(@candidates.size)
+  seen_names.reserve(@candidates.size)
   var kept: Size = 0
   for at in 0..@candidates.size {
     candidate = @candidates[at]
@@ -101,12 +111,14 @@ fn Shortlist.try_picking(edit self) {
     seen_sayings.add(candidate.saying_hash)
     uses[word] += 1
     listed += 1
+    @late_start = max(@late_start, candidate.found.saying + 1)
     if uses[word] == @request.per_word.saturating_mul(@margin) { @standings[word].cutoff = rank }
     if listed == @request.count.saturating_mul(@margin) { @cutoff = rank }
   }
 
   @candidates.truncate(kept)
   @tried_count = kept
+  @late_ceilings = @work_out_ceilings(@late_start)
 }
 
 // Picks the list. Returns none if a match that was passed over might have belonged in it.
