@@ -2,7 +2,7 @@
 // a match for. It can name too many, but never too few.
 import ./partials { Heard, Partial }
 import ./rows { Row, impossible_row, lane_count, least, plus, sum }
-import ./scoring { Ceiling, Word, impossible, joint_costs }
+import ./scoring { Ceiling, Word, WordSound, impossible, joint_costs }
 import ./sounds { Role, Sound, role_count, sound_count }
 
 // The most sounds that a token can have here.
@@ -20,15 +20,13 @@ type Position {
   distances: [Row; sound_count],  // from each sound that a token can have
   gap: Row,
   is_end: Row,  // 0 where the word has no more sounds
+  bit_numbers: Row,
 }
 
 // Up to 64 words of about the same length, one in each lane.
 type Group { words: List<u32>, positions: List<Position> }
 
-pub type Lineup {
-  groups: List<Group>,
-  seats: List<Size>,  // for each word, 64 times its group's number plus its lane
-}
+pub type Lineup { groups: List<Group> }
 
 // For each sound, its distance from each role. The entries after those are for "no sound".
 const distances_by_sound: List<Row> = List.filled_by(sound_count, sound => {
@@ -39,9 +37,7 @@ const distances_by_sound: List<Row> = List.filled_by(sound_count, sound => {
 
 pub fn Lineup.new(words: [Word]) -> Lineup {
   order = List.filled_by(words.size, word => u32(word)).sorted_by(word => words[word].sounds.size)
-  var seats = List<Size>.filled(words.size, 0)
-  for seat, word in order { seats[word] = seat }
-  Lineup { groups: order.chunks(lane_count).map(members => lay_out(members, words)), seats }
+  Lineup { groups: order.chunks(lane_count).map(members => lay_out(members, words)) }
 }
 
 simd fn lay_out(members: [u32], words: [Word]) -> Group {
@@ -50,10 +46,14 @@ simd fn lay_out(members: [u32], words: [Word]) -> Group {
   positions.reserve_exact(depth + 1)
   for done in 0..=depth {
     var roles = [u8(role_count); lane_count], gap = impossible_row, is_end = impossible_row
+    var bit_numbers = [u8(0); lane_count]
     for lane, word in members {
-      if words[word].sounds.size == done { is_end[lane] = 0 }
-      if words[word].sounds.get(done) is some(sound) {
+      rest = words[word].sounds.slice(done, words[word].sounds.size) else continue
+      bit_numbers[lane] = bit_number(rest)
+      if rest.first() is some(sound) {
         (roles[lane], gap[lane]) = (sound.role, sound.gap_cost)
+      } else {
+        is_end[lane] = 0
       }
     }
 
@@ -63,7 +63,7 @@ simd fn lay_out(members: [u32], words: [Word]) -> Group {
       for k in 0..lane_count { distances[sound][k] = table[Int(roles[k] & 63)] }
     }
 
-    positions.push(Position { distances, gap, is_end })
+    positions.push(Position { distances, gap, is_end, bit_numbers })
   }
 
   Group { words: members, positions }
@@ -133,20 +133,29 @@ pub simd fn Lineup.continuations(self, ceilings: [GroupCeilings], token: Steps) 
       cost = if done == 0 { space_cost + sounds.least_gap_cost } else { space_cost }
       if cost >= ceilings[index].highest { continue }
       costs = least_costs(group.positions[done..], token.steps[..token.size + 3], cost)
-      bits |= rows.lanes_below(costs, ceilings[index].row).rotate_left(rotation(index, done))
+      rows.each_lane(rows.lanes_below(costs, ceilings[index].row), lane => {
+        bits |= u64(1) << group.positions[done].bit_numbers[lane]
+      })
     }
   }
 
   bits
 }
 
-// Many matches share each of the 64 bits.
-pub fn Lineup.bit(self, partial: Partial) -> u64 {
-  seat = @seats[partial.word]
-  (u64(1) << (seat % lane_count)).rotate_left(rotation(seat / lane_count, partial.done))
+// Which of bits 1 to 63 stands for a match that has these sounds to come. Words that end alike go
+// on in the same tokens, so giving them one bit leaves the others clear.
+fn bit_number(rest: [WordSound]) -> u8 {
+  var hash: u64 = 0
+  for sound in rest.first_items(3) {
+    hash = (hash +% u64(sound.role + 1)) *% 0x9e37_79b9_7f4a_7c15
+  }
+
+  u8(1 + hash.mul_high(63))
 }
 
-fn rotation(group: Size, done: Size) -> Int { (7 * group + 23 * done) % lane_count }
+pub fn bit_of(partial: Partial, words: [Word]) -> u64 {
+  u64(1) << bit_number(words[partial.word].sounds[partial.done..])
+}
 
 // The least that it can cost each word to end in the token or to leave it, from the first of these
 // positions and the second of these steps. The three alignments are those of `fast.costs_of`.

@@ -37,7 +37,7 @@ fn check_none_missed(words: [Word], ceilings: [Ceiling], first: [Heard], second:
       ) {
         expect starters.has(u32(index))
         if not next.has_ended and not reached(next, word, second, ceilings[index]).is_empty() {
-          expect continuations & lineup.bit(next) != 0
+          expect continuations & bit_of(next, words) != 0
         }
       }
     }

@@ -1,6 +1,6 @@
 // What each token that a core has met can do for the trade's words. A million sayings use the same
 // few thousand tokens again and again, so each is sounded out and tried just once.
-import ./lineup { GroupCeilings, Lineup, Steps, max_heard }
+import ./lineup { GroupCeilings, Lineup, Steps, bit_of, max_heard }
 import ./partials { Heard, Partial }
 import ./phrases { Phrase }
 import ./scoring { Ceiling, Word }
@@ -8,12 +8,10 @@ import ./token_index { Token, TokenIndex }
 import ./tokens
 
 // Two neighbors can only be part of a match if the first's `opens` and the second's `closes` have a
-// bit in common. Bit 0 is for a match inside the second, and the rest are from `Lineup.bit`.
+// bit in common. Bit 0 is for a match inside the second, and the rest are from `bit_of`.
 pub data Entry { hash: u64, opens: u64 = inside_bit, closes: u64 }
 
 pub const inside_bit: u64 = 1
-
-fn pair_bits(bits: u64) -> u64 { (bits & ~inside_bit) | (bits & inside_bit) << 1 }
 
 // This is token 0's, which stands for any that's too long.
 const unjudged_entry = Entry { hash: 0, closes: inside_bit }
@@ -136,14 +134,14 @@ fn Vocabulary.add_partials(edit self, token: Phrase, heard: Span, steps: Steps, 
 // Drops the token's matches that cost too much by now, and works out its bits.
 fn Vocabulary.judge(edit self, token: Token, steps: Steps) {
   edit details = @details[token]
-  var opens = inside_bit, closes = pair_bits(@lineup.continuations(@arranged, steps))
+  var opens = inside_bit, closes = @lineup.continuations(@arranged, steps)
   var kept = details.partials.from
   for at in details.partials.from..details.partials.to {
     partial = @partials[at]
     if partial.cost >= @ceilings[partial.word] { continue }
     @partials[kept] = partial
     kept += 1
-    if partial.has_ended { closes |= inside_bit } else { opens |= pair_bits(@lineup.bit(partial)) }
+    if partial.has_ended { closes |= inside_bit } else { opens |= bit_of(partial, @words) }
   }
 
   details.partials.to = kept
@@ -165,9 +163,7 @@ pub fn Vocabulary.current(edit self, token: Token) -> Entry {
 pub fn Vocabulary.add_leaving(self, token: Token, bits: u64, edit under_way: List<Partial>) {
   span = @details[token].partials
   for partial in @partials[span.from..span.to] {
-    if not partial.has_ended and pair_bits(@lineup.bit(partial)) & bits != 0 {
-      under_way.push(partial)
-    }
+    if not partial.has_ended and bit_of(partial, @words) & bits != 0 { under_way.push(partial) }
   }
 }
 
