@@ -10,6 +10,9 @@ import ./rows { Row, impossible_row, lane_count, least, plus, sum }
 import ./scoring { Ceiling, Match, Score, Word, WordSound, impossible, joint_costs }
 import ./sounds { Tables, role_count }
 
+// Room is made for up to this many columns at once, so that they seldom have to be moved.
+const usual_depth = 32
+
 data Place { saying: Size, start: Size }
 
 // Column n is about the sound that's n after each lane's start.
@@ -67,6 +70,7 @@ pub fn Searcher.find(
 
   var longest_word = 0
   for word in words { longest_word = max(longest_word, word.sounds.size) }
+  if @columns.is_empty() { @columns.reserve_exact(min(longest_word + 1, usual_depth)) }
   var best = Best { latest: List.filled(words.size, none) }
   for block in starting_places(sayings).chunks(lane_count) {
     depth = fill_columns(edit @columns, block, sayings, longest_word + 1)

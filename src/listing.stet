@@ -78,8 +78,9 @@ fn shortlisted<E: Copy>(
   size: Size,
   read_at: concurrent fn(Size, edit [u8]) -> Size fails E,
 ) -> Listing? {
-  // A core has to learn the sayings' words for itself, so it only pays if it gets several pieces.
-  core_count = if input_size < 8 * size { 1 } else { min(cores.count(), input_size / (4 * size)) }
+  // A core has to learn the tokens for itself, so it only pays if it gets a good many pieces.
+  useful_cores = input_size / (16 * size)
+  core_count = if useful_cores < 2 { 1 } else { min(cores.count(), useful_cores) }
   lineup = Lineup(words)
   var margin = 1
   loop {

@@ -12,7 +12,7 @@ test "a shortlist gives the plain list for jumbled words and sayings" (seed: u32
   var rng = random.new(seed)
   words = jumbled_words(edit rng)
   text = jumbled_lines(edit rng, 120)
-  check_agree(words, text, any_request(edit rng), rng.between(1, 3000))
+  check_agree(words, text, any_request(edit rng), 1 << rng.below(13))
 }
 
 test "a shortlist gives the plain list for the stock" {
@@ -44,6 +44,6 @@ test "the list is the same in whatever order the cores get to the shortlist" {
   request = Request { count: 4, per_word: 2, min_score: 65 }
   expected = printed(plainly(words, text, request))
   simulate(only: [], () => {
-    expect printed(of_long_text(words, text, request, 9)) == expected
+    expect printed(of_long_text(words, text, request, 2)) == expected
   })
 }

@@ -35,6 +35,7 @@ pub fn take_turns<E>(read_at: fn(Size, edit [u8]) -> Size fails E, add: fn(Str, 
     // The byte before the piece says whether a line starts right at it.
     from = max(piece.start - 1, 0)
     last = piece.end - 1 - from
+    if buffer.is_empty() { buffer.reserve_exact(piece.end - piece.start + overrun) }
     var filled = read_more(edit buffer, 0, last + overrun, from, piece.input_size, read_at)
     var first: Size = 0
     if piece.start > 0 {

@@ -6,6 +6,8 @@
 // Nothing has the number 0, which marks an empty slot.
 pub type Token = u16
 
+pub const max_tokens = Int(Token.max_value())
+
 // There are this many bits in a bucket's number, and one more in a slot's.
 type Bits = Int where 0 < it <= 16
 
@@ -22,7 +24,12 @@ pub type TokenIndex {
   hashes: List<u64> = [0],                                // 0 if the token isn't simple
 } where seeds.size == 1 << bits, slots.size == 2 << bits
 
-pub fn TokenIndex.new() -> TokenIndex { TokenIndex {} }
+pub fn TokenIndex.new() -> TokenIndex {
+  var index = TokenIndex {}
+  index.older.reserve(max_tokens)
+  index.hashes.reserve(max_tokens)
+  index
+}
 
 inline fn TokenIndex.bucket_of(self, hash: u64) -> Int { Int(hash >> (64 - @bits)) }
 

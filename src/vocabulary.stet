@@ -4,7 +4,7 @@ import ./lineup { GroupCeilings, Lineup, Steps, bit_of, max_heard }
 import ./partials { Heard, Partial }
 import ./phrases { Phrase }
 import ./scoring { Ceiling, Word }
-import ./token_index { Token, TokenIndex }
+import ./token_index { Token, TokenIndex, max_tokens }
 import ./tokens
 
 // Two neighbors can only be part of a match if the first's `opens` and the second's `closes` have a
@@ -49,7 +49,14 @@ pub fn Vocabulary.new(
   lineup: read Lineup,
   take ceilings: List<Ceiling>,
 ) -> Vocabulary {
-  Vocabulary { words, lineup, arranged: lineup.arrange(ceilings), ceilings }
+  var known = Vocabulary { words, lineup, arranged: lineup.arrange(ceilings), ceilings }
+
+  // Room costs no memory until it's used, while a list that grows leaves its old blocks behind.
+  known.entries.reserve(max_tokens)
+  known.details.reserve(max_tokens)
+  known.heard.reserve(4 * max_tokens)
+  known.partials.reserve(max_tokens)
+  known
 }
 
 // No ceiling may be higher than it was. What's known of a token then stays safe to go by, and is
@@ -63,7 +70,7 @@ pub fn Vocabulary.lower_ceilings(edit self, take ceilings: List<Ceiling>) {
 
 // Forgets every token if there may not be room for this many more.
 pub fn Vocabulary.make_room(edit self, token_count: Size) {
-  if @entries.size + token_count <= Token.max_value() and @partials.size <= max_partials { return }
+  if @entries.size + token_count <= max_tokens and @partials.size <= max_partials { return }
   @index = TokenIndex.new()
   @others.clear()
   @entries.truncate(1)
