@@ -81,10 +81,9 @@ pub fn Shortlist.add(edit self, candidates: [Candidate], take sayings: List<(Siz
   @candidates.extend(candidates)
   for (line_start, text) in take sayings { @sayings.put(line_start, text) }
 
-  // A try takes time for each candidate, so a long shortlist waits until it has about doubled.
-  if @candidates.size - @tried_count > max(@tried_count / 32, @tried_count - 2000) {
-    @try_picking()
-  }
+  // A try holds the other cores up, so it waits for a quarter more candidates, or for a long
+  // shortlist to about double.
+  if @candidates.size - @tried_count > max(@tried_count / 4, @tried_count - 2000) { @try_picking() }
 }
 
 // Follows `names.pick` to bring the cutoffs forward, and drops the candidates that are past them.
