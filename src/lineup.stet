@@ -115,12 +115,9 @@ pub simd fn Lineup.find_starters(
   require start < token.size
 
   for index, group in @groups {
-    if cost >= ceilings[index].highest { continue }
-    costs = least_costs(group.positions, token.steps[start..token.size + 3], cost)
-    rows.each_lane(
-      rows.lanes_below(costs, ceilings[index].row),
-      lane => found.push(group.words[lane]),
-    )
+    lanes =
+      hopeful_lanes(group.positions, ceilings[index], token.steps[start..token.size + 3], cost)
+    rows.each_lane(lanes, lane => found.push(group.words[lane]))
   }
 }
 
@@ -128,14 +125,13 @@ pub simd fn Lineup.find_starters(
 pub simd fn Lineup.continuations(self, ceilings: [GroupCeilings], token: Steps) -> u64 {
   var bits: u64 = 0
   for index, group in @groups {
+    if ceilings[index].highest <= space_cost { continue }
     for done in 0..min(group.positions.size, max_done + 1) {
       // A match that has none of its word behind it has had its gap.
       cost = if done == 0 { space_cost + sounds.least_gap_cost } else { space_cost }
-      if cost >= ceilings[index].highest { continue }
-      costs = least_costs(group.positions[done..], token.steps[..token.size + 3], cost)
-      rows.each_lane(rows.lanes_below(costs, ceilings[index].row), lane => {
-        bits |= u64(1) << group.positions[done].bit_numbers[lane]
-      })
+      positions = group.positions[done..]
+      lanes = hopeful_lanes(positions, ceilings[index], token.steps[..token.size + 3], cost)
+      rows.each_lane(lanes, lane => { bits |= u64(1) << positions[0].bit_numbers[lane] })
     }
   }
 
@@ -157,8 +153,37 @@ pub fn bit_of(partial: Partial, words: [Word]) -> u64 {
   u64(1) << bit_number(words[partial.word].sounds[partial.done..])
 }
 
-// The least that it can cost each word to end in the token or to leave it, from the first of these
-// positions and the second of these steps. The three alignments are those of `fast.costs_of`.
+// The words that can end in the token or leave it under their ceilings, having cost this much up to
+// the first of these positions and the second of these steps.
+inline fn hopeful_lanes(
+  positions: [Position],
+  ceilings: GroupCeilings,
+  steps: [Step],
+  cost: u8,
+) -> u64 {
+  if cost >= ceilings.highest { return 0 }
+  costs = if ceilings.highest - cost > sounds.least_gap_cost {
+    least_costs(positions, steps, cost)
+  } else {
+    least_costs_with_no_gap(positions, steps, cost)
+  }
+
+  rows.lanes_below(costs, ceilings.row)
+}
+
+inline fn least_costs_with_no_gap(positions: [Position], steps: [Step], cost: u8) -> Row {
+  var level = [cost; lane_count], best = impossible_row
+  for n in 1..min(positions.size, steps.size - 2) {
+    step = steps[n]
+    level = sum(level, positions[n - 1].distances[step.sound])
+    stop = least(plus(positions[n].is_end, step.end), [step.leave; lane_count])
+    best = least(best, sum(level, stop))
+  }
+
+  best
+}
+
+// The three alignments are those of `fast.costs_of`.
 inline fn least_costs(positions: [Position], steps: [Step], cost: u8) -> Row {
   require positions.size > 0, steps.size >= 3
 

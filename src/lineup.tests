@@ -47,7 +47,8 @@ fn check_none_missed(words: [Word], ceilings: [Ceiling], first: [Heard], second:
 test "no match is missed in jumbled tokens" (seed: u32) {
   var rng = random.new(seed)
   words = jumbled_words(edit rng)
-  ceilings = words.map(_ => u8(rng.below(130)))
+  highest = rng.between(1, if rng.below(2) == 0 { 33 } else { 130 })
+  ceilings = words.map(_ => u8(rng.between(highest / 2, highest)))
   tokens = jumbled_tokens(edit rng)
   for at in 1..tokens.size {
     check_none_missed(words, ceilings, heard_in(tokens[at - 1]), heard_in(tokens[at]))
