@@ -47,3 +47,10 @@ test "the list is the same in whatever order the cores get to the shortlist" {
     expect printed(of_long_text(words, text, request, 2)) == expected
   })
 }
+
+test "a line that's longer than a block is searched, and so are its neighbors" {
+  long_line = "oh ".repeat(each(1363, 1364, 1365, 1500)) + "love"
+  request = Request { count: 9, per_word: 9, min_score: 65 }
+  text = "need\n{long_line}\n\nflower\n{long_line}s"
+  check_agree(words_of(["knead", "loaf", "flour"]), text, request, each(100, 20_000))
+}

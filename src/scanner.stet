@@ -47,6 +47,7 @@ pub fn Scanner.add(edit self, lines: Str, offset: Size) {
       // A line that's longer than a block isn't sifted.
       end = at + rest.find_in_or_end(line_ends)
       @add_saying(lines[at..end], offset + at)
+      @search_batch()
       at = end
     }
   }
@@ -57,17 +58,14 @@ pub fn Scanner.add(edit self, lines: Str, offset: Size) {
 fn Scanner.add_block(edit self, block: Str, offset: Size) {
   @sieve.load(block)
   while @sieve.next_line(block, edit @known) is some((start, end)) {
-    @add_saying(block[start..end], offset + start)
+    // A repeat of a saying can't make the list, since each of its matches ranks after the first's.
+    if @searched.size == max_remembered { @searched.clear() }
+    if @searched.add(block[start..end]) { @add_saying(block[start..end], offset + start) }
   }
 }
 
 fn Scanner.add_saying(edit self, line: Str, line_start: Size) {
-  // A repeat of a saying can't make the list, since each of its matches ranks after the first's.
-  text = unicode.trim(line)
-  if @searched.size == max_remembered { @searched.clear() }
-  if not @searched.add(text) { return }
-
-  @sayings.push(Phrase(text))
+  @sayings.push(Phrase(unicode.trim(line)))
   @line_starts.push(line_start)
   if @sayings.size == batch_size { @search_batch() }
 }

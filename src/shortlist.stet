@@ -18,15 +18,18 @@ pub type Candidate {
   name_hash: u64,
 }
 
+// A huge saying can have a match for every word, so only this much of each part of it is hashed.
+const hashed_letters = 256
+
 pub fn Candidate.new(found: Match, word: Word, saying: Phrase, line_start: Size) -> Candidate {
   require found.start <= found.end <= saying.segments.size
 
-  before = saying.letters[..saying.letters_before(found.start)]
-  after = saying.letters[saying.letters_before(found.end)..]
+  before = saying.letters[..saying.letters_before(found.start)].last_items(hashed_letters)
+  after = saying.letters[saying.letters_before(found.end)..].first_items(hashed_letters)
   Candidate {
     found: Match { ..found, saying: line_start },
     sound_count: word.sounds.size,
-    saying_hash: xxh.xxh64(saying.letters),
+    saying_hash: xxh.xxh64(saying.letters.first_items(hashed_letters), u64(saying.letters.size)),
     name_hash: xxh.xxh64(concat([before, word.phrase.letters, after])),
   }
 }
@@ -80,6 +83,9 @@ fn Shortlist.work_out_ceilings(self, line_start: Size) -> List<Ceiling> {
 pub fn Shortlist.add(edit self, candidates: [Candidate], take sayings: List<(Size, Text)>) {
   @candidates.extend(candidates)
   for (line_start, text) in take sayings { @sayings.put(line_start, text) }
+
+  // No cutoff can be set until there are sayings enough to fill the list or a share.
+  if @sayings.size < min(@request.count, @request.per_word) { return }
 
   // A try holds the other cores up, so it waits for a quarter more candidates, or for a long
   // shortlist to about double.

@@ -10,7 +10,12 @@ pub type Sieve {
   tokens: Tokens = Tokens.new(),
   next: Size = 0,  // the first token that hasn't been sifted
   under_way: List<Partial> = [],
+  effort: Size = 0,  // how many partial matches have been followed in this block
 }
+
+// Following this many takes about as long as searching a whole block does. That only happens when
+// the words are long and the ceilings high, and then it's quicker to let the lines through.
+const max_effort = block_size / 4
 
 pub fn Sieve.new() -> Sieve { Sieve {} }
 
@@ -19,7 +24,7 @@ pub fn Sieve.load(edit self, block: [u8]) {
   require block.size <= block_size
 
   @tokens.load(block)
-  @next = 0
+  (@next, @effort) = (0, 0)
 }
 
 // This is the hot loop. It counts the tokens that are known and raise no alarm, and returns that
@@ -54,7 +59,7 @@ pub fn Sieve.next_line(edit self, block: Str, edit known: Vocabulary) -> (Size, 
     if known.entries[token].closes & opens_before != 0 {
       closes = known.current(token).closes
       if closes & inside_bit != 0 { return @skip_line(block, at) }
-      if closes & opens_before != 0 and @has_match_from(at - 1, closes, block, edit known) {
+      if closes & opens_before != 0 and @may_match_from(at - 1, closes, block, edit known) {
         return @skip_line(block, at)
       }
     }
@@ -69,19 +74,21 @@ fn Sieve.token(self, at: Size, block: Str, edit known: Vocabulary) -> Token {
   known.find(block[@tokens.start(at)..@tokens.end(at)])
 }
 
-// Whether a match starts in this token, with one of these bits, and ends in a later one.
-fn Sieve.has_match_from(
+// Whether a match may start in this token, with one of these bits, and end in a later one.
+fn Sieve.may_match_from(
   edit self,
   first: Size,
   bits: u64,
   block: Str,
   edit known: Vocabulary,
 ) -> Bool {
+  if @effort > max_effort { return true }
   token = @token(first, block, edit known)
   if known.current(token).opens & bits == 0 { return false }
   @under_way.clear()
   known.add_leaving(token, bits, edit @under_way)
   for at in first + 1..@tokens.count {
+    @effort += @under_way.size
     if @under_way.is_empty()
         or block.bytes[@tokens.start(at - 1)..@tokens.start(at)].find_in(pauses) is not none {
       break

@@ -44,3 +44,10 @@ test "no line with a match is held back" (seed: u32, min_score: Score) {
     expect passed.has(sayings[found.saying].text)
   }
 }
+
+test "lines are let through once following their matches is too much work" {
+  words = words_of(["ba".repeat(12) + "moo"])
+  text = "ba ba ba ba ba ba ba ba\n".repeat(100)
+  expect let_through(words, text[..24], 0).is_empty()
+  expect 0 < let_through(words, text, 0).size < 100
+}
