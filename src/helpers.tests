@@ -14,7 +14,8 @@ const word_pieces: List<Text> = [
   "b", "r", "s", "t", "n", "l", "x", "a", "ee", "o", "er", "ro", "ba", "the", "ick", " ", "h",
 ]
 
-const saying_pieces: List<Text> = word_pieces + [" ", " ", "s ", ", ", "-", "'", "é", "4", " of "]
+const saying_pieces: List<Text> = word_pieces
+  + [" ", " ", "s ", ", ", "-", "'", "é", "4", " of ", "—", "\u{a0}", "’", "寿", "\u{301}", "R"]
 
 fn jumble(edit rng: random.Rng, pieces: [Text], max_pieces: Int) -> Text {
   var text = ""

@@ -51,3 +51,11 @@ test "lines are let through once following their matches is too much work" {
   expect let_through(words, text[..24], 0).is_empty()
   expect 0 < let_through(words, text, 0).size < 100
 }
+
+// "Ro4" can't be sounded out, so the saying doesn't spell "purr" as its token "pur—ro" seems to.
+test "a word that a digit silences doesn't hide a real change before it" {
+  words = words_of(["purr"])
+  text = "pur" + each("—", "\u{a0}") + "ro4"
+  expect plain.search(words, input.sayings(text), 65).size == 1
+  expect let_through(words, text, 65) == [text]
+}

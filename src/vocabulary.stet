@@ -128,8 +128,10 @@ fn Vocabulary.add_partials(edit self, token: Phrase, heard: Span, steps: Steps, 
       rest,
       @ceilings[index],
       (partial, left) => {
-        // What isn't a real change in the token alone isn't one in any saying.
+        // What isn't a real change to a word alone isn't one in any saying. If the token has more
+        // words, a digit after it may silence the last, so that its letters don't count.
         if not partial.has_ended
+            or token.segments[1..].any(segment => segment.joint.is_word_edge())
             or scoring.changes_saying(word, token, start, token.segments.size - left) {
           @partials.push(partial)
         }
