@@ -14,7 +14,7 @@
 4. Each name is shown beside the saying that it came from, and is that saying with one of my words
    slipped in.
 5. Better names come first, and no saying, name or word takes over the list.
-6. A few hundred words against ten thousand sayings doesn't keep me waiting.
+6. A few hundred words against ten thousand sayings, or a million, doesn't keep me waiting.
 
 ## Other rules that a user would notice
 - Accents are ignored. A word with a digit or a letter of another alphabet can't be sounded out. In a

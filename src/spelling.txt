@@ -6,6 +6,9 @@
 ;   C  a consonant letter        *  any number of consonant letters
 ;   +  a vowel letter anywhere further from the brackets
 ;   E  an ending that lengthens the vowel before it, as in bake, bakes, baker and baking
+;
+; A spelling can look at eight letters on each side of its opening bracket, and "#*" or "+" can only
+; be at its start.
 
 ; A
 uh     = #[a]# #[a]bout #[a]bove #[a]way #[a]gain #[a]round #[a]live #[a]lone #[a]head #[a]nother

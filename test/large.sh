@@ -10,7 +10,7 @@ options='--sample --count 10000 --per-word 10000 --min-score 50'
 cmp fast plain
 [ "$(wc -l < fast)" -gt 9000 ]
 
-# The sample takes about 4 ms, and the plain search about 3 s.
+# The sample takes about 3 ms, and the plain search about 1.5 s.
 timeout 2 "$PROGRAM" --sample > out
 [ "$(wc -l < out)" -eq 21 ]
 
