@@ -45,6 +45,26 @@ test "no line with a match is held back" (seed: u32, min_score: Score) {
   }
 }
 
+test "no line is held back once the tokens have been forgotten" (seed: u32, min_score: Score) {
+  var rng = random.new(seed)
+  words = jumbled_words(edit rng)
+  lineup = Lineup(words)
+  ceilings = words.map(word => scoring.ceiling(word.weight(), min_score))
+  var known = Vocabulary(words, lineup, ceilings), sieve = Sieve.new(), passed = List<Text>()
+  text = jumbled_lines(edit rng, 20).repeat(2).replace("\u{feff}", "")
+  sieve.load(text)
+  while sieve.next_line(text, edit known) is some((start, end)) {
+    passed.push(unicode.trim(text[start..end]))
+    if rng.below(3) == 0 { known.make_room(token_index.max_tokens) }
+  }
+
+  sayings = input.sayings(text)
+  for found in plain.search(words, sayings, min_score) {
+    line = sayings[found.saying].text
+    expect passed.count(other => other == line) == sayings.count(other => other.text == line)
+  }
+}
+
 test "lines are let through once following their matches is too much work" {
   words = words_of(["ba".repeat(12) + "moo"])
   text = "ba ba ba ba ba ba ba ba\n".repeat(100)
