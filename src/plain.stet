@@ -1,17 +1,32 @@
 // The plain search, which checks one stretch at a time. It defines what the fast search has to
 // find, so keep it obvious, and don't share its loops.
+part proofs/plain
+
+import ./model { covers, is_match, sounds_of }
 import ./phrases { Phrase, Segment }
 import ./scoring { Match, Score, Word, WordSound, joint_costs }
-import ./sounds
+import ./sounds { Sound }
 
 // Returns each word's best place in each saying, if it earns `min_score`, in rank order.
 pub fn search(words: [Word], sayings: [Phrase], min_score: Score) -> List<Match> {
+  claim model.are_best_places(result, words, sayings, min_score)
+  claim model.is_ranked(result, words)
+
   var matches = List<Match>()
   for saying_index, saying in sayings {
+    invariant are_best_before(matches, words, sayings, min_score, (saying_index, 0))
+
     for word_index, word in words {
+      invariant are_best_before(matches, words, sayings, min_score, (saying_index, word_index))
+
+      spec pair = (saying_index, word_index)
       var best: Match? = none
       for start in 0..saying.segments.size {
+        invariant is_best_before(best, words, sayings, min_score, pair, (start, 0))
+
         for end in start + word.sounds.size - 1..start + word.sounds.size + 2 {
+          invariant is_best_before(best, words, sayings, min_score, pair, (start, end))
+
           score = score_stretch(word, saying, start, end) else continue
           if score < min_score { continue }
           found = Match { score, word: word_index, saying: saying_index, start, end }
@@ -24,7 +39,9 @@ pub fn search(words: [Word], sayings: [Phrase], min_score: Score) -> List<Match>
     }
   }
 
+  spec unranked = matches
   matches.sort_by(found => found.rank(words))
+  proof model.sorting_ranks(matches, unranked, words, sayings, min_score)
   matches
 }
 
@@ -34,6 +51,7 @@ fn score_stretch(word: Word, saying: Phrase, start: Size, end: Size) -> Score? {
 
   // A stretch stays inside its saying.
   claim if result is not none { start < end <= saying.segments.size }
+  claim result == model.stretch_score(word, saying, start, end)
 
   if start == end or end > saying.segments.size { return none }
   cost = cutting_cost(saying, start, end) + sound_cost(word.sounds, saying.segments[start..end])
@@ -42,6 +60,9 @@ fn score_stretch(word: Word, saying: Phrase, start: Size, end: Size) -> Score? {
 }
 
 fn cutting_cost(saying: Phrase, start: Size, end: Size) -> Int {
+  proved require model.is_inside(saying, start, end)
+  claim result == model.cutting_cost(saying, start, end)
+
   scoring.start_cost(saying.segments[start])
     + saying.segments[start + 1..end].sum(segment => Int(joint_costs(segment.joint).cross))
     + joint_costs(saying.joint(end)).end
@@ -49,9 +70,27 @@ fn cutting_cost(saying: Phrase, start: Size, end: Size) -> Int {
 
 // If one side is longer, this tries leaving out each of its sounds.
 fn sound_cost(word: [WordSound], stretch: [Segment]) -> Int {
+  proved require -1 <= word.size - stretch.size <= 1
+  claim result == model.pairing_cost(word, sounds_of(stretch), word.size, stretch.size)
+
+  spec heard = sounds_of(stretch)
+  proof pairing_is_least(word, heard, word.size, heard.size)
   if word.size == stretch.size { return paired_cost(word, stretch) }
   var best = Int.max_value()
   for gap in 0..max(word.size, stretch.size) {
+    invariant if gap == 0 {
+      best == Int.max_value()
+    } else {
+      best == least_with_gap(word, heard, word.size, heard.size, gap)
+    }
+
+    proof paired_part(word, stretch, 0, 0, gap)
+    proof if word.size > stretch.size {
+      paired_part(word, stretch, gap + 1, gap, stretch.size - gap)
+    } else {
+      paired_part(word, stretch, gap, gap + 1, word.size - gap)
+    }
+
     rest = if word.size > stretch.size {
       word[gap].gap_cost + paired_cost(word[gap + 1..], stretch[gap..])
     } else {
@@ -66,8 +105,14 @@ fn sound_cost(word: [WordSound], stretch: [Segment]) -> Int {
 
 fn paired_cost(word: [WordSound], stretch: [Segment]) -> Int {
   require word.size == stretch.size
+  claim result == paired(word, sounds_of(stretch), 0, 0, word.size)
 
   var cost = 0
-  for i, sound in word { cost += sounds.distances[sound.role].cost(stretch[i].sound) }
+  for i, sound in word {
+    invariant cost == paired(word, sounds_of(stretch), 0, 0, i)
+
+    cost += sounds.distances[sound.role].cost(stretch[i].sound)
+  }
+
   cost
 }

@@ -3,6 +3,7 @@
 // A *stretch* is a run of one saying's sounds, as long as the word or one longer or shorter. Its
 // cost is the distance between the sounds that pair up, plus the gap cost of the one that's left
 // over, plus the cost of cutting the saying there.
+import ./model
 import ./phrases { Joint, Phrase, Segment }
 import ./sounds { Role, is_vowel }
 
@@ -88,6 +89,8 @@ pub fn is_real_change(word: [u8], letters: [u8], from: Size, to: Size) -> Bool {
 
 pub fn changes_saying(word: Word, saying: Phrase, start: Size, end: Size) -> Bool {
   require start <= end <= saying.segments.size
+
+  claim result == model.is_change(word, saying, start, end)
 
   from = saying.letters_before(start)
   is_real_change(word.phrase.letters, saying.letters, from, saying.letters_before(end))

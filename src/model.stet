@@ -1,0 +1,183 @@
+// What a search has to find, in terms that only claims use. Both searches are proved to find just
+// this, so neither's proof mentions the other.
+import ./phrases { Phrase, Segment }
+import ./scoring { Match, Score, Word, WordSound, joint_costs }
+import ./sounds { Sound }
+
+// Whether the stretch has sounds, and they're all this saying's.
+pub spec fn is_inside(saying: Phrase, start: Int, end: Int) -> Bool {
+  0 <= start < end <= saying.segments.size
+}
+
+pub spec fn letters_before(saying: Phrase, at: Int) -> Int {
+  if 0 <= at < saying.segments.size {
+    saying.segments[at].letters_from
+  } else {
+    saying.letters.size
+  }
+}
+
+// The saying doesn't already spell the word there, and the word isn't just the stretch's plural.
+pub spec fn is_change(word: Word, saying: Phrase, start: Int, end: Int) -> Bool {
+  opaque
+
+  (from, to) = (letters_before(saying, start), letters_before(saying, end))
+  0 <= from <= to <= saying.letters.size
+    and not word.phrase.letters.is_prefix_of(saying.letters[from..])
+    and word.phrase.letters != saying.letters[from..to] + ['s']
+}
+
+pub spec fn distance(sound: WordSound, heard: Sound) -> u8 {
+  opaque
+
+  sounds.distances[sound.role].cost(heard)
+}
+
+pub spec fn gap_cost(heard: Sound) -> u8 {
+  opaque
+
+  sounds.gap_costs.cost(heard)
+}
+
+// The least that it costs to pair the word's first `n` sounds with the first `m` that are heard. If
+// one side has more, one of its sounds goes without a partner.
+pub spec fn pairing_cost(word: [WordSound], heard: [Sound], n: Int, m: Int) -> Int {
+  decreases n + m
+  claim result >= 0
+
+  if not (0 <= n <= word.size and 0 <= m <= heard.size) or n + m == 0 { return 0 }
+  if m == 0 {
+    return pairing_cost(word, heard, n - 1, 0) + word[n - 1].gap_cost
+  }
+
+  if n == 0 {
+    return pairing_cost(word, heard, 0, m - 1) + gap_cost(heard[m - 1])
+  }
+
+  paired = pairing_cost(word, heard, n - 1, m - 1) + distance(word[n - 1], heard[m - 1])
+  if n > m {
+    min(paired, pairing_cost(word, heard, n - 1, m) + word[n - 1].gap_cost)
+  } else if n < m {
+    min(paired, pairing_cost(word, heard, n, m - 1) + gap_cost(heard[m - 1]))
+  } else {
+    paired
+  }
+}
+
+pub spec fn sounds_of(stretch: [Segment]) -> [Sound] { stretch.map(segment => segment.sound) }
+
+// What it costs to start a stretch, and to run across the joints inside it.
+pub spec fn running_cost(saying: Phrase, start: Int, end: Int) -> Int {
+  require is_inside(saying, start, end)
+  decreases end - start
+  claim result >= scoring.start_cost(saying.segments[start])
+
+  if end == start + 1 { return scoring.start_cost(saying.segments[start]) }
+  running_cost(saying, start, end - 1) + joint_costs(saying.segments[end - 1].joint).cross
+}
+
+pub spec fn cutting_cost(saying: Phrase, start: Int, end: Int) -> Int {
+  require is_inside(saying, start, end)
+
+  running_cost(saying, start, end) + joint_costs(saying.joint(end)).end
+}
+
+pub spec fn stretch_cost(word: Word, saying: Phrase, start: Int, end: Int) -> Int {
+  require is_inside(saying, start, end)
+  claim result >= 0
+
+  cutting_cost(saying, start, end) + pairing_cost(
+    word.sounds,
+    sounds_of(saying.segments[start..end]),
+    word.sounds.size,
+    end - start,
+  )
+}
+
+// Returns none if the word can't go there.
+pub spec fn stretch_score(word: Word, saying: Phrase, start: Int, end: Int) -> Score? {
+  opaque
+
+  claim if result is not none {
+    is_inside(saying, start, end) and is_change(word, saying, start, end)
+  }
+
+  claim if result is not none { -1 <= end - start - word.sounds.size <= 1 }
+
+  if not is_inside(saying, start, end) or not (-1 <= end - start - word.sounds.size <= 1) {
+    return none
+  }
+
+  cost = stretch_cost(word, saying, start, end)
+  if cost > word.weight() or not is_change(word, saying, start, end) { return none }
+  scoring.score(cost, word.weight())
+}
+
+// Whether the word can go there, and earns that score.
+pub spec fn is_match(found: Match, words: [Word], sayings: [Phrase]) -> Bool {
+  found.word < words.size
+    and found.saying < sayings.size
+    and stretch_score(words[found.word], sayings[found.saying], found.start, found.end)
+      == found.score
+}
+
+pub spec fn are_rivals(a: Match, b: Match) -> Bool { a.word == b.word and a.saying == b.saying }
+
+// Whether the list has this match, or a better place for its word in its saying.
+pub spec fn covers(matches: [Match], found: Match) -> Bool {
+  any kept in matches { are_rivals(kept, found) and not found.beats(kept) }
+}
+
+pub spec fn has_no_rivals(matches: [Match]) -> Bool {
+  every j in 0..matches.size {
+    every i in 0..j { not are_rivals(matches[i], matches[j]) }
+  }
+}
+
+// Whether these are each word's best place in each saying, of those that earn `min_score`.
+pub spec fn are_best_places(
+  matches: [Match],
+  words: [Word],
+  sayings: [Phrase],
+  min_score: Int,
+) -> Bool {
+  (every found in matches { is_match(found, words, sayings) and found.score >= min_score })
+    and has_no_rivals(matches)
+    and every found: Match {
+      if is_match(found, words, sayings) and found.score >= min_score { covers(matches, found) }
+    }
+}
+
+// By score, then with longer words first, and then by the order of the sayings and of the words.
+pub spec fn ranks_before(a: Match, b: Match, words: [Word]) -> Bool {
+  a.word < words.size and b.word < words.size and a.rank(words) < b.rank(words)
+}
+
+pub spec fn is_ranked(matches: [Match], words: [Word]) -> Bool {
+  every j in 0..matches.size {
+    every i in 0..j { ranks_before(matches[i], matches[j], words) }
+  }
+}
+
+// Sorting the best places by rank keeps them all, and leaves no ties.
+pub proof fn sorting_ranks(
+  ranked: [Match],
+  matches: [Match],
+  words: [Word],
+  sayings: [Phrase],
+  min_score: Int,
+) {
+  require are_best_places(matches, words, sayings, min_score), is_permutation(ranked, matches)
+  require every found in ranked { found.word < words.size }
+  require every j in 0..ranked.size {
+    every i in 0..j { not ranks_before(ranked[j], ranked[i], words) }
+  }
+
+  claim are_best_places(ranked, words, sayings, min_score), is_ranked(ranked, words)
+
+  prove has_no_rivals(ranked)
+  prove every found in matches { ranked.has(found) }
+  prove every found: Match {
+    if covers(matches, found) { covers(ranked, found) }
+  }
+}
