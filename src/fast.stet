@@ -3,12 +3,15 @@
 // Each lane holds one place where a stretch can start. The sounds that follow those places are laid
 // out in columns, and each column is put through every role's tables once. That work is shared by
 // all the words, and leaves only loads, saturating additions and minimums for each of them.
+part proofs/columns
+
 import masks
+import ./model
 import ./phrases { Phrase }
 import ./plain
 import ./rows { Row, impossible_row, lane_count, least, plus, sum }
 import ./scoring { Ceiling, Match, Score, Word, WordSound, impossible, joint_costs }
-import ./sounds { Tables, role_count }
+import ./sounds { Sound, Tables, role_count }
 
 // Room is made for up to this many columns at once, so that they seldom have to be moved.
 const usual_depth = 32
@@ -17,7 +20,7 @@ data Place { saying: Size, start: Size }
 
 // Column n is about the sound that's n after each lane's start.
 type Column {
-  sounds: Row = [0; lane_count],
+  sounds: [Sound; lane_count] = [0; lane_count],
   // The cost of cutting out a stretch that ends with this sound. It's `impossible` past the end of
   // the lane's saying, which is what makes it safe for the other rows to hold leftovers there.
   cut: Row = impossible_row,
@@ -101,12 +104,33 @@ fn fill_columns(
   max_size: Int,
 ) -> Int {
   require block.size <= lane_count
+  proved require max_size > 0
+  claim 0 < result <= min(max_size, columns.size)
+  claim every n in 0..result { is_filled(columns[n], n, block, sayings, block.size) }
+  claim if result < max_size {
+    result >= 2 and are_closed(block, sayings, result - 2, max_size)
+  }
 
   var reach = 0
   for lane, place in block {
+    invariant 0 <= reach <= min(max_size, columns.size)
+    invariant every n in 0..reach { is_filled(columns[n], n, block, sayings, lane) }
+    invariant are_closed(block[..lane], sayings, reach, max_size)
+
     saying = sayings[place.saying]
     var cost = scoring.start_cost(saying.segments[place.start])
     for n, segment in saying.segments[place.start..].first_items(max_size) {
+      invariant n <= reach <= min(max_size, columns.size)
+      invariant every m in 0..reach {
+        is_filled(columns[m], m, block, sayings, if m < n { lane + 1 } else { lane })
+      }
+
+      invariant are_closed(block[..lane], sayings, reach, max_size)
+      invariant if place.start + n < saying.segments.size {
+        cost == model.running_cost(saying, place.start, place.start + n + 1)
+      }
+
+      proof stays_closed(place, sayings, n, max_size)
       if cost >= impossible { break }
       if n == reach {
         open_column(edit columns, n)
@@ -122,7 +146,13 @@ fn fill_columns(
 
   // A word can be one longer than its stretch, and `costs_of` reads one column past the word.
   depth = min(max_size, reach + 2)
-  for n in reach..depth { open_column(edit columns, n) }
+  for n in reach..depth {
+    invariant n <= columns.size
+    invariant every m in 0..n { is_filled(columns[m], m, block, sayings, block.size) }
+
+    open_column(edit columns, n)
+  }
+
   depth
 }
 
@@ -134,17 +164,34 @@ fn open_column(edit columns: List<Column>, n: Int) {
 }
 
 simd fn look_up_costs(edit columns: [Column]) {
-  for edit column in columns {
-    heard = column.sounds
-    column.gap = look_up(sounds.gap_costs, heard)
-    for role in 0..role_count {
-      column.distances[role] = look_up(sounds.distances[role], heard)
+  claim columns.size == (old columns).size
+  claim every n, column in columns {
+    is_looked_up(column)
+      and column.sounds == (old columns)[n].sounds
+      and column.cut == (old columns)[n].cut
+  }
+
+  for edit column in columns { look_up_column(edit column) }
+}
+
+inline fn look_up_column(edit column: Column) {
+  claim is_looked_up(column), column.sounds == old column.sounds, column.cut == old column.cut
+
+  heard = column.sounds
+  column.gap = look_up(sounds.gap_costs, heard)
+  for role in 0..role_count {
+    invariant every done in 0..role {
+      has_costs(column.distances[done], sounds.distances[done], heard)
     }
+
+    column.distances[role] = look_up(sounds.distances[role], heard)
   }
 }
 
 // Each sixteen-entry table is read by a byte shuffle.
-inline fn look_up(tables: Tables, heard: Row) -> Row {
+inline fn look_up(tables: Tables, heard: [Sound; lane_count]) -> Row {
+  claim has_costs(result, tables, heard)
+
   vowels = tables.vowels
   consonants = tables.consonants
   var row = [u8(0); lane_count]
@@ -164,6 +211,8 @@ simd fn scan(
   sayings: [Phrase],
   edit best: Best,
 ) {
+  proved require every column in columns { is_looked_up(column) }
+
   for index, word in words {
     ceiling = ceilings[index]
     if ceiling == 0 or word.sounds.size >= columns.size { continue }
@@ -193,12 +242,39 @@ simd fn scan(
 // the gap here and having had it earlier.
 inline fn costs_of(word: [WordSound], columns: [Column]) -> Costs {
   require 0 < word.size < columns.size
+  proved require every column in columns { is_looked_up(column) }
+  claim every k in 0..lane_count {
+    result[0][k] == lane_cost(word, columns, k, word.size - 1)
+      and result[1][k] == lane_cost(word, columns, k, word.size)
+      and result[2][k] == lane_cost(word, columns, k, word.size + 1)
+  }
 
   first = word[0]
+  proof {
+    looked_up(columns[0], first)
+    looked_up(columns[1], first)
+  }
+
   var short = [first.gap_cost; lane_count], level = columns[0].distances[first.role]
   var long = sum(columns[0].gap, columns[1].distances[first.role])
   for n in 1..word.size {
+    invariant every k in 0..lane_count {
+      short[k] == capped(lane_pairing(word, columns, k, n, n - 1))
+    }
+
+    invariant every k in 0..lane_count { level[k] == capped(lane_pairing(word, columns, k, n, n)) }
+    invariant every k in 0..lane_count {
+      min(long[k], Int(level[k]) + columns[n].gap[k])
+        == capped(lane_pairing(word, columns, k, n, n + 1))
+    }
+
     sound = word[n]
+    proof {
+      looked_up(columns[n - 1], sound)
+      looked_up(columns[n], sound)
+      looked_up(columns[n + 1], sound)
+    }
+
     short = least(sum(short, columns[n - 1].distances[sound.role]), plus(level, sound.gap_cost))
     long = sum(least(long, sum(level, columns[n].gap)), columns[n + 1].distances[sound.role])
     level = sum(level, columns[n].distances[sound.role])

@@ -10,6 +10,8 @@ pub type Row = [u8; lane_count]
 pub const impossible_row: Row = [impossible; lane_count]
 
 pub inline fn sum(a: Row, b: Row) -> Row {
+  claim every k in 0..lane_count { result[k] == min(a[k] + b[k], impossible) }
+
   var row = [u8(0); lane_count]
   for k in 0..lane_count { row[k] = a[k].saturating_add(b[k]) }
   row
@@ -18,6 +20,8 @@ pub inline fn sum(a: Row, b: Row) -> Row {
 pub inline fn plus(a: Row, cost: u8) -> Row { sum(a, [cost; lane_count]) }
 
 pub inline fn least(a: Row, b: Row) -> Row {
+  claim every k in 0..lane_count { result[k] == min(a[k], b[k]) }
+
   var row = [u8(0); lane_count]
   for k in 0..lane_count { row[k] = min(a[k], b[k]) }
   row

@@ -1,0 +1,77 @@
+// Why each lane of the vector search has the model's costs.
+part of fast
+
+spec fn capped(cost: Int) -> Int { min(cost, Int(impossible)) }
+
+// Whether a stretch from this place can run on as far as the sound in column `n`.
+spec fn is_open(place: Place, sayings: [Phrase], n: Int) -> Bool {
+  place.saying < sayings.size
+    and model.is_inside(sayings[place.saying], place.start, place.start + n + 1)
+    and model.running_cost(sayings[place.saying], place.start, place.start + n + 1) < impossible
+}
+
+spec fn are_closed(places: [Place], sayings: [Phrase], from: Int, to: Int) -> Bool {
+  every place in places {
+    every n in from..to { not is_open(place, sayings, n) }
+  }
+}
+
+proof fn stays_closed(place: Place, sayings: [Phrase], from: Int, to: Int) {
+  require from >= 0
+  claim if not is_open(place, sayings, from) {
+    every n in from..to { not is_open(place, sayings, n) }
+  }
+}
+
+// Column `n` has the sounds and cuts of the first `count` lanes, and no other stretch ends in it.
+spec fn is_filled(column: Column, n: Int, block: [Place], sayings: [Phrase], count: Int) -> Bool {
+  every k in 0..lane_count {
+    if k < count and k < block.size and is_open(block[k], sayings, n) {
+      (saying, start) = (sayings[block[k].saying], block[k].start)
+      column.sounds[k] == saying.segments[start + n].sound
+        and column.cut[k] == capped(model.cutting_cost(saying, start, start + n + 1))
+    } else {
+      column.cut[k] == impossible
+    }
+  }
+}
+
+spec fn has_costs(row: Row, tables: Tables, heard: [Sound; lane_count]) -> Bool {
+  every k in 0..lane_count { row[k] == tables.cost(heard[k]) }
+}
+
+spec fn is_looked_up(column: Column) -> Bool {
+  opaque
+
+  has_costs(column.gap, sounds.gap_costs, column.sounds) and every role in 0..role_count {
+    has_costs(column.distances[role], sounds.distances[role], column.sounds)
+  }
+}
+
+proof fn looked_up(column: Column, sound: WordSound) {
+  require is_looked_up(column)
+  claim every k in 0..lane_count {
+    column.gap[k] == model.gap_cost(column.sounds[k])
+      and column.distances[sound.role][k] == model.distance(sound, column.sounds[k])
+  }
+}
+
+spec fn lane_sounds(columns: [Column], k: Int) -> [Sound] {
+  require 0 <= k < lane_count
+
+  columns.map(column => column.sounds[k])
+}
+
+spec fn lane_pairing(word: [WordSound], columns: [Column], k: Int, n: Int, m: Int) -> Int {
+  require 0 <= k < lane_count
+
+  model.pairing_cost(word, lane_sounds(columns, k), n, m)
+}
+
+// The cost of a lane's stretch of `size` sounds, going by what's in the columns.
+spec fn lane_cost(word: [WordSound], columns: [Column], k: Int, size: Int) -> Int {
+  require 0 <= k < lane_count
+
+  if not (0 < size <= columns.size) { return impossible }
+  capped(lane_pairing(word, columns, k, word.size, size) + columns[size - 1].cut[k])
+}
