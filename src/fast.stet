@@ -3,10 +3,10 @@
 // Each lane holds one place where a stretch can start. The sounds that follow those places are laid
 // out in columns, and each column is put through every role's tables once. That work is shared by
 // all the words, and leaves only loads, saturating additions and minimums for each of them.
-part proofs/columns
+part proofs/columns, proofs/offers
 
 import masks
-import ./model
+import ./model { are_rivals, covers }
 import ./phrases { Phrase }
 import ./plain
 import ./rows { Row, impossible_row, lane_count, least, plus, sum }
@@ -17,6 +17,9 @@ import ./sounds { Sound, Tables, role_count }
 const usual_depth = 32
 
 data Place { saying: Size, start: Size }
+
+// What one search is for.
+data Query { words: [Word], ceilings: [Ceiling], sayings: [Phrase] }
 
 // Column n is about the sound that's n after each lane's start.
 type Column {
@@ -36,9 +39,23 @@ type Best {
   matches: List<Match> = [],
   latest: List<Size?>,  // for each word, where its last match is in `matches`
 }
+  claim model.has_no_rivals(@matches)
+  claim every word, last in @latest {
+    if last is some(at) { at < @matches.size and @matches[at].word == word }
+  }
+  claim every kept in @matches {
+    kept.word < @latest.size
+      and @latest[kept.word] is some(at)
+      and at < @matches.size
+      and kept.saying <= @matches[at].saying
+  }
 
-// A word's matches have to be offered in the order of their sayings.
 fn Best.offer(edit self, found: Match) {
+  // A word's matches have to be offered in the order of their sayings.
+  proved require ends_by(@matches, found.word, found.saying)
+  claim covers(@matches, found), covers_all(@matches, old @matches)
+  claim every kept in @matches { kept == found or (old @matches).has(kept) }
+
   if @latest[found.word] is some(at) and @matches[at].saying == found.saying {
     if found.beats(@matches[at]) { @matches[at] = found }
   } else {
@@ -70,24 +87,58 @@ pub fn Searcher.find(
   sayings: [Phrase],
 ) -> List<Match> {
   require ceilings.size == words.size
+  claim model.are_best_under(result, words, ceilings, sayings)
 
   var longest_word = 0
-  for word in words { longest_word = max(longest_word, word.sounds.size) }
+  for index, word in words {
+    invariant longest_word >= 0,
+      every earlier in words[..index] { earlier.sounds.size <= longest_word }
+
+    longest_word = max(longest_word, word.sounds.size)
+  }
+
   if @columns.is_empty() { @columns.reserve_exact(min(longest_word + 1, usual_depth)) }
   var best = Best { latest: List.filled(words.size, none) }
-  for block in starting_places(sayings).chunks(lane_count) {
+  query = Query { words, ceilings, sayings }
+  places = starting_places(sayings)
+  for first in 0..places.size by lane_count {
+    invariant every kept in best.matches { query.wants(kept) }
+    invariant every kept in best.matches {
+      if first < places.size { kept.saying <= places[first].saying }
+    }
+
+    invariant covers_places(best.matches, places[..min(first, places.size)], query)
+
+    block = places[first..].first_items(lane_count)
     depth = fill_columns(edit @columns, block, sayings, longest_word + 1)
     look_up_costs(edit @columns[..depth])
-    scan(words, ceilings, @columns[..depth], block, sayings, edit best)
+    scan(query, @columns[..depth], block, edit best)
   }
 
   take best.matches
 }
 
 fn starting_places(sayings: [Phrase]) -> List<Place> {
+  claim are_in_order(result)
+  claim every place: Place {
+    if is_open(place, sayings, 0) { result.has(place) }
+  }
+
   var places = List<Place>()
   for saying, phrase in sayings {
+    invariant are_in_order(places), every place in places { place.saying < saying }
+    invariant every place: Place {
+      if is_open(place, sayings, 0) and place.saying < saying { places.has(place) }
+    }
+
     for start, segment in phrase.segments {
+      invariant are_in_order(places), every place in places { place.saying <= saying }
+      invariant every place: Place {
+        if is_open(place, sayings, 0) and (place.saying, place.start) < (saying, start) {
+          places.has(place)
+        }
+      }
+
       if scoring.start_cost(segment) < impossible { places.push(Place { saying, start }) }
     }
   }
@@ -203,37 +254,120 @@ inline fn look_up(tables: Tables, heard: [Sound; lane_count]) -> Row {
   row
 }
 
-simd fn scan(
-  words: [Word],
-  ceilings: [Ceiling],
-  columns: [Column],
-  block: [Place],
-  sayings: [Phrase],
-  edit best: Best,
-) {
-  proved require every column in columns { is_looked_up(column) }
+simd fn scan(query: Query, columns: [Column], block: [Place], edit best: Best) {
+  proved require 0 < block.size <= lane_count,
+    are_in_order(block),
+    are_ready(columns, block, query.sayings)
+  proved require every word in query.words {
+    is_deep_enough(columns.size, word, block, query.sayings)
+  }
 
-  for index, word in words {
-    ceiling = ceilings[index]
-    if ceiling == 0 or word.sounds.size >= columns.size { continue }
-    costs = costs_of(word.sounds, columns)
-    lowest = least(least(costs[0], costs[1]), costs[2])
-    var lanes = masks.bitmask_x64(k => lowest[k] < ceiling)
-    while lanes != 0 {
-      lane = masks.first_set_bit(lanes)
-      lanes = masks.clear_first_set_bit(lanes)
-      Place { saying, start } = block[lane]
-      for extra in 0..3 {
-        cost = costs[extra][lane]
-        end = start + word.sounds.size - 1 + extra
-        if cost >= ceiling or not scoring.changes_saying(word, sayings[saying], start, end) {
-          continue
-        }
+  proved require every kept in best.matches { kept.saying <= block[0].saying }
+  spec last_saying = block[block.size - 1].saying
+  claim adds_only(best.matches, old best.matches, 0, query.words.size, last_saying, query)
+  claim covers_places(best.matches, block, query)
 
-        score = scoring.score(cost, word.weight()) else panic("a ceiling is within its weight")
-        best.offer(Match { score, word: index, saying, start, end })
+  for index, word in query.words {
+    invariant adds_only(best.matches, old best.matches, 0, index, last_saying, query)
+    invariant every found: Match {
+      if found.word < index and starts_in(found, block) and query.wants(found) {
+        covers(best.matches, found)
       }
     }
+
+    ceiling = query.ceilings[index]
+    proof if word.sounds.size >= columns.size { too_long(columns.size, index, block, query) }
+
+    if ceiling == 0 or word.sounds.size >= columns.size { continue }
+    costs = costs_of(word.sounds, columns)
+    prove every k in 0..lane_count { has_lane_costs(costs, k, word, block, query.sayings) } by {
+      lane_is_stretch(word, columns, k, word.sounds.size - 1, block, query.sayings)
+      lane_is_stretch(word, columns, k, word.sounds.size, block, query.sayings)
+      lane_is_stretch(word, columns, k, word.sounds.size + 1, block, query.sayings)
+    }
+
+    offer_lanes(costs, index, query, block, edit best)
+  }
+}
+
+// Offers one word's stretches, from the lanes in which any of them is under its ceiling.
+inline fn offer_lanes(costs: Costs, index: Size, query: Query, block: [Place], edit best: Best) {
+  proved require 0 < block.size <= lane_count,
+    are_in_order(block),
+    index < query.words.size,
+    index < query.ceilings.size
+  proved require every k in 0..lane_count {
+    has_lane_costs(costs, k, query.words[index], block, query.sayings)
+  }
+
+  proved require ends_by(best.matches, index, block[0].saying)
+  spec last_saying = block[block.size - 1].saying
+  claim adds_only(best.matches, old best.matches, index, index + 1, last_saying, query)
+  claim every found: Match {
+    if found.word == index and starts_in(found, block) and query.wants(found) {
+      covers(best.matches, found)
+    }
+  }
+
+  ceiling = query.ceilings[index]
+  lowest = least(least(costs[0], costs[1]), costs[2])
+  var lanes = masks.bitmask_x64(k => lowest[k] < ceiling)
+  spec var from = 0
+  while lanes != 0 {
+    invariant 0 <= from <= block.size
+    invariant every k in 0..lane_count { has_bit(lanes, k) == (k >= from and lowest[k] < ceiling) }
+
+    spec reached = block[max(from - 1, 0)].saying
+
+    invariant adds_only(best.matches, old best.matches, index, index + 1, reached, query)
+    invariant every k in 0..from {
+      if lowest[k] < ceiling { covers_place(best.matches, index, block[k], query) }
+    }
+
+    lane = masks.first_set_bit(lanes)
+    lanes = masks.clear_first_set_bit(lanes)
+    spec from = lane + 1
+    offer_lane(costs, lane, index, query, block, edit best)
+  }
+}
+
+inline fn offer_lane(
+  costs: Costs,
+  lane: Int,
+  index: Size,
+  query: Query,
+  block: [Place],
+  edit best: Best,
+) {
+  proved require 0 <= lane < min(block.size, lane_count),
+    index < query.words.size,
+    index < query.ceilings.size
+  proved require has_lane_costs(costs, lane, query.words[index], block, query.sayings)
+  proved require ends_by(best.matches, index, block[lane].saying)
+  claim adds_only(best.matches, old best.matches, index, index + 1, block[lane].saying, query)
+  claim covers_place(best.matches, index, block[lane], query)
+
+  word = query.words[index]
+  Place { saying, start } = block[lane]
+  for extra in 0..3 {
+    invariant adds_only(best.matches, old best.matches, index, index + 1, saying, query)
+    invariant every found: Match {
+      if (found.word, found.saying, found.start) == (index, saying, start)
+          and found.end < start + word.sounds.size - 1 + extra
+          and query.wants(found) {
+        covers(best.matches, found)
+      }
+    }
+
+    cost = costs[extra][lane]
+    end = start + word.sounds.size - 1 + extra
+    if cost >= query.ceilings[index]
+        or not scoring.changes_saying(word, query.sayings[saying], start, end) {
+      continue
+    }
+
+    score = scoring.score(cost, word.weight()) else panic("a ceiling is within its weight")
+    best.offer(Match { score, word: index, saying, start, end })
   }
 }
 

@@ -1,7 +1,7 @@
 // What a search has to find, in terms that only claims use. Both searches are proved to find just
 // this, so neither's proof mentions the other.
 import ./phrases { Phrase, Segment }
-import ./scoring { Match, Score, Word, WordSound, joint_costs }
+import ./scoring { Ceiling, Match, Score, Word, WordSound, joint_costs }
 import ./sounds { Sound }
 
 // Whether the stretch has sounds, and they're all this saying's.
@@ -145,6 +145,33 @@ pub spec fn are_best_places(
     and has_no_rivals(matches)
     and every found: Match {
       if is_match(found, words, sayings) and found.score >= min_score { covers(matches, found) }
+    }
+}
+
+pub spec fn is_under_ceiling(
+  found: Match,
+  words: [Word],
+  ceilings: [Ceiling],
+  sayings: [Phrase],
+) -> Bool {
+  is_match(found, words, sayings)
+    and found.word < ceilings.size
+    and stretch_cost(words[found.word], sayings[found.saying], found.start, found.end)
+      < ceilings[found.word]
+}
+
+// Whether these are each word's best place in each saying, of those that cost less than its
+// ceiling.
+pub spec fn are_best_under(
+  matches: [Match],
+  words: [Word],
+  ceilings: [Ceiling],
+  sayings: [Phrase],
+) -> Bool {
+  (every found in matches { is_under_ceiling(found, words, ceilings, sayings) })
+    and has_no_rivals(matches)
+    and every found: Match {
+      if is_under_ceiling(found, words, ceilings, sayings) { covers(matches, found) }
     }
 }
 

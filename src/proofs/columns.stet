@@ -75,3 +75,69 @@ spec fn lane_cost(word: [WordSound], columns: [Column], k: Int, size: Int) -> In
   if not (0 < size <= columns.size) { return impossible }
   capped(lane_pairing(word, columns, k, word.size, size) + columns[size - 1].cut[k])
 }
+
+spec fn are_ready(columns: [Column], block: [Place], sayings: [Phrase]) -> Bool {
+  every n, column in columns {
+    is_looked_up(column) and is_filled(column, n, block, sayings, block.size)
+  }
+}
+
+// The cost of a lane's stretch of `size` sounds, going by its saying.
+spec fn place_cost(word: Word, block: [Place], sayings: [Phrase], k: Int, size: Int) -> Int {
+  if not (0 <= k < block.size) or block[k].saying >= sayings.size { return impossible }
+  (saying, start) = (sayings[block[k].saying], block[k].start)
+  if not model.is_inside(saying, start, start + size) { return impossible }
+  capped(model.stretch_cost(word, saying, start, start + size))
+}
+
+spec fn has_lane_costs(
+  costs: Costs,
+  k: Int,
+  word: Word,
+  block: [Place],
+  sayings: [Phrase],
+) -> Bool {
+  require 0 <= k < lane_count
+
+  costs[0][k] == place_cost(word, block, sayings, k, word.sounds.size - 1)
+    and costs[1][k] == place_cost(word, block, sayings, k, word.sounds.size)
+    and costs[2][k] == place_cost(word, block, sayings, k, word.sounds.size + 1)
+}
+
+// What's heard after a stretch makes no difference, so a column's leftovers do no harm.
+proof fn later_sounds_are_ignored(word: [WordSound], a: [Sound], b: [Sound], n: Int, m: Int) {
+  require 0 <= n, 0 <= m <= min(a.size, b.size), every i in 0..m { a[i] == b[i] }
+  decreases n + m
+  claim model.pairing_cost(word, a, n, m) == model.pairing_cost(word, b, n, m)
+
+  if n > 0 { later_sounds_are_ignored(word, a, b, n - 1, m) }
+  if m > 0 { later_sounds_are_ignored(word, a, b, n, m - 1) }
+  if n > 0 and m > 0 { later_sounds_are_ignored(word, a, b, n - 1, m - 1) }
+}
+
+proof fn lane_is_stretch(
+  word: Word,
+  columns: [Column],
+  k: Int,
+  size: Int,
+  block: [Place],
+  sayings: [Phrase],
+) {
+  require 0 <= k < lane_count, 0 <= size <= columns.size, are_ready(columns, block, sayings)
+  claim lane_cost(word.sounds, columns, k, size) == place_cost(word, block, sayings, k, size)
+
+  if size > 0 {
+    prove is_filled(columns[size - 1], size - 1, block, sayings, block.size)
+  }
+
+  if size > 0 and k < block.size and is_open(block[k], sayings, size - 1) {
+    spec heard =
+      model.sounds_of(sayings[block[k].saying].segments[block[k].start..block[k].start + size])
+    prove every n in 0..size { lane_sounds(columns, k)[n] == heard[n] } by {
+      stays_closed(block[k], sayings, n, size)
+      prove is_filled(columns[n], n, block, sayings, block.size)
+    }
+
+    later_sounds_are_ignored(word.sounds, lane_sounds(columns, k), heard, word.sounds.size, size)
+  }
+}
