@@ -52,7 +52,8 @@ type Best {
 
 fn Best.offer(edit self, found: Match) {
   // A word's matches have to be offered in the order of their sayings.
-  proved require ends_by(@matches, found.word, found.saying)
+  proved require found.word < @latest.size, ends_by(@matches, found.word, found.saying)
+  claim @latest.size == (old @latest).size
   claim covers(@matches, found), covers_all(@matches, old @matches)
   claim every kept in @matches { kept == found or (old @matches).has(kept) }
 
@@ -65,11 +66,22 @@ fn Best.offer(edit self, found: Match) {
 }
 
 pub fn search(words: [Word], sayings: [Phrase], min_score: Score) -> List<Match> {
-  tested claim same as plain.search
+  claim same as plain.search
+  claim model.are_best_places(result, words, sayings, min_score), model.is_ranked(result, words)
 
   ceilings = words.map(word => scoring.ceiling(word.weight(), min_score))
   var searcher = Searcher.new(), matches = searcher.find(words, ceilings, sayings)
-  matches.sort_by(found => found.rank(words))
+  proof model.ceilings_keep_scores(matches, words, ceilings, sayings, min_score)
+  spec unranked = matches
+  scoring.sort_by_rank(edit matches, words)
+  proof model.sorting_ranks(matches, unranked, words, sayings, min_score)
+  proof model.only_one_ranking(
+    matches,
+    plain.search(words, sayings, min_score),
+    words,
+    sayings,
+    min_score,
+  )
   matches
 }
 
@@ -87,6 +99,7 @@ pub fn Searcher.find(
   sayings: [Phrase],
 ) -> List<Match> {
   require ceilings.size == words.size
+  require every index, word in words { ceilings[index] <= word.weight() + 1 }
   claim model.are_best_under(result, words, ceilings, sayings)
 
   var longest_word = 0
@@ -119,20 +132,22 @@ pub fn Searcher.find(
 }
 
 fn starting_places(sayings: [Phrase]) -> List<Place> {
-  claim are_in_order(result)
+  claim are_in_order(result), every place in result { is_open(place, sayings, 0) }
   claim every place: Place {
     if is_open(place, sayings, 0) { result.has(place) }
   }
 
   var places = List<Place>()
   for saying, phrase in sayings {
-    invariant are_in_order(places), every place in places { place.saying < saying }
+    invariant are_in_order(places),
+      every place in places { place.saying < saying and is_open(place, sayings, 0) }
     invariant every place: Place {
       if is_open(place, sayings, 0) and place.saying < saying { places.has(place) }
     }
 
     for start, segment in phrase.segments {
-      invariant are_in_order(places), every place in places { place.saying <= saying }
+      invariant are_in_order(places),
+        every place in places { place.saying <= saying and is_open(place, sayings, 0) }
       invariant every place: Place {
         if is_open(place, sayings, 0) and (place.saying, place.start) < (saying, start) {
           places.has(place)
@@ -155,7 +170,7 @@ fn fill_columns(
   max_size: Int,
 ) -> Int {
   require block.size <= lane_count
-  proved require max_size > 0
+  proved require max_size > 0, every place in block { is_open(place, sayings, 0) }
   claim 0 < result <= min(max_size, columns.size)
   claim every n in 0..result { is_filled(columns[n], n, block, sayings, block.size) }
   claim if result < max_size {
@@ -255,15 +270,18 @@ inline fn look_up(tables: Tables, heard: [Sound; lane_count]) -> Row {
 }
 
 simd fn scan(query: Query, columns: [Column], block: [Place], edit best: Best) {
-  proved require 0 < block.size <= lane_count,
+  proved require query.is_valid(),
+    0 < block.size <= lane_count,
     are_in_order(block),
     are_ready(columns, block, query.sayings)
   proved require every word in query.words {
     is_deep_enough(columns.size, word, block, query.sayings)
   }
 
-  proved require every kept in best.matches { kept.saying <= block[0].saying }
+  proved require best.latest.size == query.words.size,
+    every kept in best.matches { kept.saying <= block[0].saying }
   spec last_saying = block[block.size - 1].saying
+  claim best.latest.size == (old best.latest).size
   claim adds_only(best.matches, old best.matches, 0, query.words.size, last_saying, query)
   claim covers_places(best.matches, block, query)
 
@@ -295,13 +313,14 @@ inline fn offer_lanes(costs: Costs, index: Size, query: Query, block: [Place], e
   proved require 0 < block.size <= lane_count,
     are_in_order(block),
     index < query.words.size,
-    index < query.ceilings.size
+    query.is_valid()
   proved require every k in 0..lane_count {
     has_lane_costs(costs, k, query.words[index], block, query.sayings)
   }
 
-  proved require ends_by(best.matches, index, block[0].saying)
+  proved require index < best.latest.size, ends_by(best.matches, index, block[0].saying)
   spec last_saying = block[block.size - 1].saying
+  claim best.latest.size == (old best.latest).size
   claim adds_only(best.matches, old best.matches, index, index + 1, last_saying, query)
   claim every found: Match {
     if found.word == index and starts_in(found, block) and query.wants(found) {
@@ -339,11 +358,10 @@ inline fn offer_lane(
   block: [Place],
   edit best: Best,
 ) {
-  proved require 0 <= lane < min(block.size, lane_count),
-    index < query.words.size,
-    index < query.ceilings.size
+  proved require 0 <= lane < min(block.size, lane_count), index < query.words.size, query.is_valid()
   proved require has_lane_costs(costs, lane, query.words[index], block, query.sayings)
-  proved require ends_by(best.matches, index, block[lane].saying)
+  proved require index < best.latest.size, ends_by(best.matches, index, block[lane].saying)
+  claim best.latest.size == (old best.latest).size
   claim adds_only(best.matches, old best.matches, index, index + 1, block[lane].saying, query)
   claim covers_place(best.matches, index, block[lane], query)
 

@@ -208,3 +208,56 @@ pub proof fn sorting_ranks(
     if covers(matches, found) { covers(ranked, found) }
   }
 }
+
+// The ceilings that are made for a score admit just the matches that earn it.
+pub proof fn ceilings_keep_scores(
+  matches: [Match],
+  words: [Word],
+  ceilings: [Ceiling],
+  sayings: [Phrase],
+  min_score: Score,
+) {
+  require ceilings.size == words.size, are_best_under(matches, words, ceilings, sayings)
+  require every index, word in words {
+    ceilings[index] == scoring.ceiling(word.weight(), min_score)
+  }
+
+  claim are_best_places(matches, words, sayings, min_score)
+
+  prove every found: Match {
+    if is_match(found, words, sayings) {
+      is_under_ceiling(found, words, ceilings, sayings) == (found.score >= min_score)
+    }
+  } by {
+    ceiling_keeps_score(found, words, sayings, min_score)
+  }
+}
+
+pub proof fn ceiling_keeps_score(found: Match, words: [Word], sayings: [Phrase], min_score: Size) {
+  require is_match(found, words, sayings)
+
+  spec cost = stretch_cost(words[found.word], sayings[found.saying], found.start, found.end)
+  claim (cost < scoring.ceiling(words[found.word].weight(), min_score))
+    == (found.score >= min_score)
+
+  prove cost <= words[found.word].weight()
+  prove scoring.score(u8(cost), words[found.word].weight()) == found.score
+}
+
+// The model leaves nothing open, even among ties.
+pub proof fn only_one_ranking(
+  a: [Match],
+  b: [Match],
+  words: [Word],
+  sayings: [Phrase],
+  min_score: Int,
+) {
+  require are_best_places(a, words, sayings, min_score), is_ranked(a, words)
+  require are_best_places(b, words, sayings, min_score), is_ranked(b, words)
+  claim a == b
+
+  prove every found in a { b.has(found) }
+  prove every found in b { a.has(found) }
+
+  same_members_sorted(a, b, (x, y) => ranks_before(x, y, words))
+}

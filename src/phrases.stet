@@ -34,8 +34,20 @@ pub type Phrase {
 } where are_in_order(segments, letters.size)
 
 fn are_in_order(segments: [Segment], letter_count: Size) -> Bool {
+  claim if result {
+    every j, later in segments {
+      later.letters_from <= letter_count
+        and every i in 0..j { segments[i].letters_from <= later.letters_from }
+    }
+  }
+
   var previous = 0
-  for segment in segments {
+  for at, segment in segments {
+    invariant every j in 0..at {
+      segments[j].letters_from <= previous
+        and every i in 0..j { segments[i].letters_from <= segments[j].letters_from }
+    }
+
     if segment.letters_from < previous { return false }
     previous = segment.letters_from
   }

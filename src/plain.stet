@@ -40,7 +40,7 @@ pub fn search(words: [Word], sayings: [Phrase], min_score: Score) -> List<Match>
   }
 
   spec unranked = matches
-  matches.sort_by(found => found.rank(words))
+  scoring.sort_by_rank(edit matches, words)
   proof model.sorting_ranks(matches, unranked, words, sayings, min_score)
   matches
 }

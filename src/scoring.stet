@@ -116,3 +116,14 @@ pub fn rank(earned: Score, sound_count: Size, saying: Size, word: Size) -> Rank 
 pub fn Match.rank(self, words: [Word]) -> Rank {
   rank(@score, words[@word].sounds.size, @saying, @word)
 }
+
+pub fn sort_by_rank(edit matches: List<Match>, words: [Word]) {
+  proved require every found in matches { found.word < words.size }
+  claim never panics
+  claim is_permutation(matches, old matches)
+  claim every j in 0..matches.size {
+    every i in 0..j { not model.ranks_before(matches[j], matches[i], words) }
+  }
+
+  matches.sort_by(found => found.rank(words))
+}

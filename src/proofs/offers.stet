@@ -1,6 +1,11 @@
 // Why the vector search keeps each word's best place in each saying, and nothing else.
 part of fast
 
+spec fn Query.is_valid(self) -> Bool {
+  @ceilings.size == @words.size
+    and every index, word in @words { @ceilings[index] <= word.weight() + 1 }
+}
+
 spec fn Query.wants(self, found: Match) -> Bool {
   model.is_under_ceiling(found, @words, @ceilings, @sayings)
 }
