@@ -66,7 +66,7 @@ fn pick_from_all(
   request: Request,
 ) -> Listing? {
   if sayings.is_empty() { return none }
-  Listing { list: names.pick(ranked, words, sayings, request.count, request.per_word), sayings }
+  names.pick(ranked, words, names.numbered(sayings), request)
 }
 
 // Keeps only the matches that may make the list. In the rare case that it was wrong about one, it

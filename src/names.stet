@@ -9,7 +9,7 @@ pub data Suggestion { found: Match, name: Text }
 pub data Request { count: Int, per_word: Int, min_score: Score } where count >= 1, per_word >= 1
 
 // The names to print, and the sayings that their matches refer to.
-pub data Listing { list: List<Suggestion>, sayings: List<Phrase> }
+pub data Listing { list: List<Suggestion>, sayings: Map<Size, Phrase> }
 
 // A word that replaces only part of another is set off by hyphens, as in "Hair-itage".
 pub fn shop_name(word: Word, saying: Phrase, start: Size, end: Size) -> Text {
@@ -46,37 +46,38 @@ pub fn fair_share(count: Int, word_count: Size) -> Int {
 }
 
 // Goes down the ranking, and passes over a match if its saying or its name is already listed, or
-// if its word has had its share.
+// if its word has had its share. The sayings are by the numbers that the matches have for them.
 pub fn pick(
   ranked: [Match],
   words: [Word],
-  sayings: [Phrase],
-  count: Int,
-  per_word: Int,
-) -> List<Suggestion> {
-  require count >= 0, per_word >= 0
-
-  claim result.size <= count
-  claim every chosen in result { ranked.has(chosen.found) }
-  claim every saying: Size { result.count(chosen => chosen.found.saying == saying) <= 1 }
-  claim every word: Size {
-    result.count(chosen => chosen.found.word == word) <= per_word
+  take sayings: Map<Size, Phrase>,
+  request: Request,
+) -> Listing {
+  claim result.list.size <= request.count
+  claim every chosen in result.list { ranked.has(chosen.found) }
+  claim every saying: Size {
+    result.list.count(chosen => chosen.found.saying == saying) <= 1
   }
 
-  var list = List<Suggestion>(), uses = List.filled(words.size, 0)
-  var is_taken = List.filled(sayings.size, false)
+  claim every word: Size {
+    result.list.count(chosen => chosen.found.word == word) <= request.per_word
+  }
+
+  var list = List<Suggestion>(), uses = List.filled(words.size, 0), taken = Set<Size>()
   var seen_sayings = Set<List<u8>>(), seen_names = Set<List<u8>>()
   for found in ranked {
     invariant every index: Size {
-      list.count(chosen => chosen.found.saying == index) == Int(is_taken.get(index) == true)
+      list.count(chosen => chosen.found.saying == index) == Int(taken.has(index))
     }
 
     invariant every index: Size {
-      list.count(chosen => chosen.found.word == index) == (uses.get(index) else 0) <= per_word
+      list.count(chosen => chosen.found.word == index)
+        == (uses.get(index) else 0)
+        <= request.per_word
     }
 
-    if list.size == count { break }
-    if is_taken[found.saying] or uses[found.word] >= per_word { continue }
+    if list.size == request.count { break }
+    if uses[found.word] >= request.per_word or taken.has(found.saying) { continue }
     saying = sayings[found.saying]
     name = shop_name(words[found.word], saying, found.start, found.end)
 
@@ -85,12 +86,19 @@ pub fn pick(
     if seen_sayings.has(saying.letters) or seen_names.has(name_letters) { continue }
     seen_sayings.add(saying.letters)
     seen_names.add(name_letters)
-    is_taken[found.saying] = true
+    taken.add(found.saying)
     uses[found.word] += 1
     list.push(Suggestion { found, name })
   }
 
-  list
+  Listing { list, sayings }
+}
+
+// Numbers the sayings by their positions, as a search does.
+pub fn numbered(take sayings: List<Phrase>) -> Map<Size, Phrase> {
+  var by_position = Map<Size, Phrase>()
+  for position, saying in take sayings { by_position[position] = saying }
+  by_position
 }
 
 pub fn Listing.format(self) -> Text {

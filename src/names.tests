@@ -7,7 +7,8 @@ fn listed(word_texts: [Str], saying_texts: [Str], count: Size = 9, per_word: Siz
   words = words_of(word_texts)
   sayings = sayings_of(saying_texts)
   ranked = plain.search(words, sayings, 60)
-  pick(ranked, words, sayings, count, per_word).map(chosen => chosen.name).join("; ")
+  request = Request { count, per_word, min_score: 60 }
+  pick(ranked, words, numbered(sayings), request).list.map(chosen => chosen.name).join("; ")
 }
 
 expect listed(["knead"], ["All you need is love"]) == "All You Knead Is Love"
@@ -57,7 +58,8 @@ test "a name is its saying with one word slipped in, and differs from it" (seed:
     })
   }
 
-  list = pick(ranked, words, sayings, 10, 2)
+  list =
+    pick(ranked, words, numbered(sayings), Request { count: 10, per_word: 2, min_score: 0 }).list
   expect list.is_empty() == ranked.is_empty()
   expect list.map(chosen => -chosen.found.score).is_sorted()
   expect Set.of(list.map(chosen => chosen.name)).size == list.size

@@ -5,7 +5,7 @@
 // That's a bet, since a later saying can knock two names off the list and add only one. So `finish`
 // checks that no cutoff made a difference.
 import xxh
-import ./names { Listing, Request, Suggestion }
+import ./names { Listing, Request }
 import ./phrases { Phrase }
 import ./scoring { Ceiling, Match, Rank, Weight, Word }
 
@@ -131,19 +131,14 @@ pub fn Shortlist.finish(edit self, words: [Word]) -> Listing? {
   require words.size == @standings.size
 
   @try_picking()
-  var line_starts = Set<Size>()
-  for candidate in @candidates { line_starts.add(candidate.found.saying) }
-  sayings = line_starts.map(line_start => Phrase(@sayings[line_start]))
-  ranked = @candidates.map(candidate => {
-    saying = line_starts.position(candidate.found.saying) else panic("its line was just added")
-    Match { ..candidate.found, saying }
-  })
+  var sayings = Map<Size, Phrase>()
+  ranked = @candidates.map(candidate => candidate.found)
+  for found in ranked {
+    if not sayings.has(found.saying) { sayings[found.saying] = Phrase(@sayings[found.saying]) }
+  }
 
-  list = names.pick(ranked, words, sayings, @request.count, @request.per_word)
-  picks =
-    list.map(chosen => Match { ..chosen.found, saying: line_starts.key_at(chosen.found.saying) })
-  if not @cutoffs_hold(picks, words) { return none }
-  Listing { list, sayings }
+  listing = names.pick(ranked, words, sayings, @request)
+  if @cutoffs_hold(listing.list.map(chosen => chosen.found), words) { listing } else { none }
 }
 
 // Whether, by each cutoff, the list was full or the word had its share, so that `names.pick` would
