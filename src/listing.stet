@@ -6,6 +6,7 @@ import unicode
 import ./fast
 import ./input
 import ./lineup { Lineup }
+import ./model
 import ./names { Listing, Request }
 import ./phrases { Phrase }
 import ./pieces { Dealer, NotUtf8, Pieces }
@@ -65,6 +66,8 @@ fn pick_from_all(
   take sayings: List<Phrase>,
   request: Request,
 ) -> Listing? {
+  proved require model.is_ranked(ranked, words)
+
   if sayings.is_empty() { return none }
   names.pick(ranked, words, names.numbered(sayings), request)
 }

@@ -1,5 +1,6 @@
 // Writes matches out as shop names, and picks a varied list of them.
 import unicode
+import ./model
 import ./phrases { Phrase }
 import ./scoring { Match, Score, Word }
 
@@ -8,12 +9,40 @@ pub data Suggestion { found: Match, name: Text }
 // What the user asked of the list.
 pub data Request { count: Int, per_word: Int, min_score: Score } where count >= 1, per_word >= 1
 
-// The names to print, and the sayings that their matches refer to.
-pub data Listing { list: List<Suggestion>, sayings: Map<Size, Phrase> }
+// The names to print, and the sayings that their matches refer to. Only `pick` makes one, so these
+// claims hold of whatever is printed, however it was found.
+pub type Listing {
+  pub readonly list: List<Suggestion>,
+  pub readonly sayings: Map<Size, Phrase>,
+  words: ProofOnly<List<Word>>,
+}
+  // Better names come first.
+  claim every j in 0..@list.size {
+    every i in 0..j { @list[i].found.score >= @list[j].found.score }
+  }
+  // Each name is made from its match, which stays inside its saying and really changes it.
+  claim every chosen in @list { is_made_from(chosen, @words, @sayings) }
+
+spec fn is_made_from(chosen: Suggestion, words: [Word], sayings: Map<Size, Phrase>) -> Bool {
+  found = chosen.found
+  found.word < words.size
+    and sayings.get(found.saying) is some(saying)
+    and model.is_inside(saying, found.start, found.end)
+    and model.is_change(words[found.word], saying, found.start, found.end)
+    and name_if_any(words[found.word], saying, found.start, found.end) == chosen.name
+}
+
+// To a proof, this is none if the call doesn't return.
+fn name_if_any(word: Word, saying: Phrase, start: Size, end: Size) -> Text? {
+  shop_name(word, saying, start, end)
+}
 
 // A word that replaces only part of another is set off by hyphens, as in "Hair-itage".
 pub fn shop_name(word: Word, saying: Phrase, start: Size, end: Size) -> Text {
+  // The searches are proved to meet these. They're checked as well, since on long input a match and
+  // its saying get here by way of code that isn't proved.
   require start < end <= saying.segments.size
+  require scoring.changes_saying(word, saying, start, end)
 
   before = saying.text[..saying.segments[start].text_from]
   after = saying.text[saying.segments[end - 1].text_to..]
@@ -53,6 +82,10 @@ pub fn pick(
   take sayings: Map<Size, Phrase>,
   request: Request,
 ) -> Listing {
+  proved require every j in 0..ranked.size {
+    every i in 0..j { ranked[i].score >= ranked[j].score }
+  }
+
   claim result.list.size <= request.count
   claim every chosen in result.list { ranked.has(chosen.found) }
   claim every saying: Size {
@@ -65,7 +98,15 @@ pub fn pick(
 
   var list = List<Suggestion>(), uses = List.filled(words.size, 0), taken = Set<Size>()
   var seen_sayings = Set<List<u8>>(), seen_names = Set<List<u8>>()
-  for found in ranked {
+  for at, found in ranked {
+    invariant every chosen in list {
+      is_made_from(chosen, words, sayings) and ranked[..at].has(chosen.found)
+    }
+
+    invariant every j in 0..list.size {
+      every i in 0..j { list[i].found.score >= list[j].found.score }
+    }
+
     invariant every index: Size {
       list.count(chosen => chosen.found.saying == index) == Int(taken.has(index))
     }
@@ -91,7 +132,7 @@ pub fn pick(
     list.push(Suggestion { found, name })
   }
 
-  Listing { list, sayings }
+  Listing { list, sayings, words: proof_only(words) }
 }
 
 // Numbers the sayings by their positions, as a search does.

@@ -38,6 +38,12 @@ fn Candidate.rank(self) -> Rank {
   scoring.rank(@found.score, @sound_count, @found.saying, @found.word)
 }
 
+spec fn are_in_order(candidates: [Candidate]) -> Bool {
+  every j in 0..candidates.size {
+    every i in 0..j { candidates[i].rank() <= candidates[j].rank() }
+  }
+}
+
 // What's known of one of the trade's words.
 type Standing { sound_count: Size, weight: Weight, cutoff: Rank = no_cutoff }
 
@@ -94,13 +100,21 @@ pub fn Shortlist.add(edit self, candidates: [Candidate], take sayings: List<(Siz
 
 // Follows `names.pick` to bring the cutoffs forward, and drops the candidates that are past them.
 fn Shortlist.try_picking(edit self) {
+  claim are_in_order(@candidates)
+
   @candidates.sort_by(candidate => candidate.rank())
   var uses = List.filled(@standings.size, 0), listed = 0
   var seen_sayings = Set<u64>(), seen_names = Set<u64>()
   seen_sayings.reserve(@candidates.size)
   seen_names.reserve(@candidates.size)
   var kept: Size = 0
+  spec sorted = @candidates
   for at in 0..@candidates.size {
+    invariant kept <= at, @candidates.size == sorted.size
+    invariant every i in at..sorted.size { @candidates[i] == sorted[i] }
+    invariant are_in_order(@candidates[..kept])
+    invariant every i in 0..kept { sorted[..at].has(@candidates[i]) }
+
     candidate = @candidates[at]
     rank = candidate.rank()
     word = candidate.found.word
