@@ -5,9 +5,10 @@
 // That's a bet, since a later saying can knock two names off the list and add only one. So `finish`
 // checks that no cutoff made a difference.
 import xxh
+import ./cutoffs { Cutoffs, no_cutoff }
 import ./names { Listing, Request }
 import ./phrases { Phrase }
-import ./scoring { Ceiling, Match, Rank, Weight, Word }
+import ./scoring { Ceiling, Match, Rank, Word }
 
 // A match, whose saying is known by where its line starts in the input.
 pub type Candidate {
@@ -44,49 +45,44 @@ spec fn are_in_order(candidates: [Candidate]) -> Bool {
   }
 }
 
-// What's known of one of the trade's words.
-type Standing { sound_count: Size, weight: Weight, cutoff: Rank = no_cutoff }
-
-// This ranks after every match.
-const no_cutoff: Rank = (1, 0, 0, 0)
-
 pub type Shortlist {
   request: Request,
   margin: Int,  // cutoffs are set for a list, and for shares, this many times as large
-  standings: List<Standing>,
-  cutoff: Rank = no_cutoff,
+  pub readonly cutoffs: Cutoffs,
   candidates: List<Candidate> = [],
   tried_count: Size = 0,  // how many candidates were left after the last try
   sayings: Map<Size, Text> = Map(),
-  // Lines from here on come after every cutoff's saying, so they all have the same ceilings.
-  late_start: Size = 0,
   late_ceilings: List<Ceiling>,
+}
+  claim @cutoffs.has_ceilings(@late_ceilings, @cutoffs.late_start)
+  claim every candidate in @candidates { candidate.is_for(@cutoffs) }
+  claim every method { @cutoffs.follows(old @cutoffs) }
+
+fn Candidate.is_for(self, limits: Cutoffs) -> Bool {
+  @found.score >= limits.min_score
+    and limits.standings.get(@found.word)?.sound_count == @sound_count
 }
 
 pub fn Shortlist.new(words: [Word], request: Request, margin: Int) -> Shortlist {
-  standings = words.map(word => Standing { sound_count: word.sounds.size, weight: word.weight() })
-  late_ceilings = words.map(word => scoring.ceiling(word.weight(), request.min_score))
-  Shortlist { request, margin, standings, late_ceilings }
+  limits = Cutoffs(words, request.min_score)
+  Shortlist { request, margin, late_ceilings: limits.ceilings(limits.late_start), cutoffs: limits }
 }
 
 // What each word has to cost less than, in the lines that start at `line_start` or later.
 pub fn Shortlist.ceilings(self, line_start: Size) -> List<Ceiling> {
-  if line_start >= @late_start { @late_ceilings } else { @work_out_ceilings(line_start) }
-}
+  claim @cutoffs.has_ceilings(result, line_start)
 
-fn Shortlist.work_out_ceilings(self, line_start: Size) -> List<Ceiling> {
-  List.filled_by(@standings.size, word => {
-    standing = @standings[word]
-    cutoff = min(standing.cutoff, @cutoff)
-    tying_score =
-      scoring.Score.of(-cutoff.0) else return scoring.ceiling(standing.weight, @request.min_score)
-    wins_tie = scoring.rank(tying_score, standing.sound_count, line_start, word) <= cutoff
-    scoring.ceiling(standing.weight, if wins_tie { tying_score } else { tying_score + 1 })
-  })
+  if line_start < @cutoffs.late_start { return @cutoffs.ceilings(line_start) }
+  proof cutoffs.late_lines_are_alike(@cutoffs, @late_ceilings, line_start)
+  @late_ceilings
 }
 
 // Takes some matches, and the text of their sayings by where each line starts.
 pub fn Shortlist.add(edit self, candidates: [Candidate], take sayings: List<(Size, Text)>) {
+  if not candidates.all(candidate => candidate.is_for(@cutoffs)) {
+    panic("a match is from another search")
+  }
+
   @candidates.extend(candidates)
   for (line_start, text) in take sayings { @sayings.put(line_start, text) }
 
@@ -100,16 +96,17 @@ pub fn Shortlist.add(edit self, candidates: [Candidate], take sayings: List<(Siz
 
 // Follows `names.pick` to bring the cutoffs forward, and drops the candidates that are past them.
 fn Shortlist.try_picking(edit self) {
-  claim are_in_order(@candidates)
+  claim are_in_order(@candidates), @cutoffs.follows(old @cutoffs)
 
   @candidates.sort_by(candidate => candidate.rank())
-  var uses = List.filled(@standings.size, 0), listed = 0
+  var uses = List.filled(@cutoffs.standings.size, 0), listed = 0
   var seen_sayings = Set<u64>(), seen_names = Set<u64>()
   seen_sayings.reserve(@candidates.size)
   seen_names.reserve(@candidates.size)
   var kept: Size = 0
   spec sorted = @candidates
   for at in 0..@candidates.size {
+    invariant @cutoffs.follows(old @cutoffs)
     invariant kept <= at, @candidates.size == sorted.size
     invariant every i in at..sorted.size { @candidates[i] == sorted[i] }
     invariant are_in_order(@candidates[..kept])
@@ -118,8 +115,8 @@ fn Shortlist.try_picking(edit self) {
     candidate = @candidates[at]
     rank = candidate.rank()
     word = candidate.found.word
-    if rank > @cutoff { break }
-    if rank > @standings[word].cutoff { continue }
+    if rank > @cutoffs.overall { break }
+    if rank > @cutoffs.of(word) { continue }
     @candidates[kept] = candidate
     kept += 1
 
@@ -130,19 +127,23 @@ fn Shortlist.try_picking(edit self) {
     seen_sayings.add(candidate.saying_hash)
     uses[word] += 1
     listed += 1
-    @late_start = max(@late_start, candidate.found.saying + 1)
-    if uses[word] == @request.per_word.saturating_mul(@margin) { @standings[word].cutoff = rank }
-    if listed == @request.count.saturating_mul(@margin) { @cutoff = rank }
+    if uses[word] == @request.per_word.saturating_mul(@margin) {
+      @cutoffs.cut_at(candidate.found, is_for_all: false)
+    }
+
+    if listed == @request.count.saturating_mul(@margin) {
+      @cutoffs.cut_at(candidate.found, is_for_all: true)
+    }
   }
 
   @candidates.truncate(kept)
   @tried_count = kept
-  @late_ceilings = @work_out_ceilings(@late_start)
+  @late_ceilings = @cutoffs.ceilings(@cutoffs.late_start)
 }
 
 // Picks the list. Returns none if a match that was passed over might have belonged in it.
 pub fn Shortlist.finish(edit self, words: [Word]) -> Listing? {
-  require words.size == @standings.size
+  require @cutoffs.is_for(words)
 
   @try_picking()
   var sayings = Map<Size, Phrase>()
@@ -159,10 +160,10 @@ pub fn Shortlist.finish(edit self, words: [Word]) -> Listing? {
 // have refused all that came after. No pick is past its cutoffs, as those have been dropped.
 fn Shortlist.cutoffs_hold(self, picks: [Match], words: [Word]) -> Bool {
   full_at = if picks.size == @request.count { picks[picks.size - 1].rank(words) } else { no_cutoff }
-  var uses = List.filled(@standings.size, 0)
+  var uses = List.filled(@cutoffs.standings.size, 0)
   for found in picks { uses[found.word] += 1 }
-  for word, standing in @standings {
-    if uses[word] < @request.per_word and min(standing.cutoff, @cutoff) < full_at { return false }
+  for word, use_count in uses {
+    if use_count < @request.per_word and @cutoffs.of(word) < full_at { return false }
   }
 
   true

@@ -63,6 +63,12 @@ pub fn Vocabulary.new(
 // only brought up to date once it raises an alarm.
 pub fn Vocabulary.lower_ceilings(edit self, take ceilings: List<Ceiling>) {
   if ceilings == @ceilings { return }
+  for word, ceiling in ceilings {
+    if ceiling > @ceilings[word] {
+      panic("a ceiling has risen, so a known token may be misjudged")
+    }
+  }
+
   @arranged = @lineup.arrange(ceilings)
   @ceilings = ceilings
   @version += 1

@@ -1,3 +1,5 @@
+import sim
+import tasks
 import ./helpers { words_of }
 
 fn Vocabulary.entry_of(edit self, text: Str) -> Entry { @current(@find(text)) }
@@ -15,6 +17,19 @@ test "a token has a match inside while a real change to it is cheap enough" {
   expect not known.has_match_inside("loaf") and not known.has_match_inside("moon")
   known.lower_ceilings([20])
   expect not known.has_match_inside("love")
+}
+
+fn change_ceilings(take from: List<Ceiling>, take to: List<Ceiling>) {
+  words = words_of(["loaf", "knead"])
+  lineup = Lineup(words)
+  var known = Vocabulary(words, lineup, from)
+  known.lower_ceilings(to)
+}
+
+test "a ceiling can't be raised" {
+  sim.allow_panics(1)
+  expect tasks.isolated(() => change_ceilings([21, 21], [20, 21])) succeeds
+  expect tasks.isolated(() => change_ceilings([21, 21], [20, 22])) fails _
 }
 
 test "a token that's too long to judge is taken to have a match" {
