@@ -6,9 +6,9 @@ import unicode
 import ./fast
 import ./input
 import ./lineup { Lineup }
-import ./model
 import ./names { Listing, Request }
 import ./phrases { Phrase }
+import ./picking
 import ./pieces { Dealer, NotUtf8, Pieces }
 import ./plain
 import ./scanner { Scanner, Shared }
@@ -66,7 +66,7 @@ fn pick_from_all(
   take sayings: List<Phrase>,
   request: Request,
 ) -> Listing? {
-  proved require model.is_ranked(ranked, words)
+  proved require picking.is_in_order(ranked, words)
 
   if sayings.is_empty() { return none }
   names.pick(ranked, words, names.numbered(sayings), request)

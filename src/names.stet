@@ -1,7 +1,10 @@
 // Writes matches out as shop names, and picks a varied list of them.
+part proofs/names
+
 import unicode
 import ./model
 import ./phrases { Phrase }
+import ./picking { accounts_for, is_varied, letters_of_name }
 import ./scoring { Match, Score, Word }
 
 pub data Suggestion { found: Match, name: Text }
@@ -82,10 +85,7 @@ pub fn pick(
   take sayings: Map<Size, Phrase>,
   request: Request,
 ) -> Listing {
-  proved require every j in 0..ranked.size {
-    every i in 0..j { ranked[i].score >= ranked[j].score }
-  }
-
+  proved require picking.is_in_order(ranked, words)
   claim result.list.size <= request.count
   claim every chosen in result.list { ranked.has(chosen.found) }
   claim every saying: Size {
@@ -96,6 +96,14 @@ pub fn pick(
     result.list.count(chosen => chosen.found.word == word) <= request.per_word
   }
 
+  claim identical(result.sayings, old sayings)
+  claim is_varied(result.list, words, result.sayings, request)
+
+  // No match is left off without a reason.
+  claim every found in ranked {
+    accounts_for(found, result.list, words, result.sayings, request)
+  }
+
   var list = List<Suggestion>(), uses = List.filled(words.size, 0), taken = Set<Size>()
   var seen_sayings = Set<List<u8>>(), seen_names = Set<List<u8>>()
   for at, found in ranked {
@@ -103,8 +111,11 @@ pub fn pick(
       is_made_from(chosen, words, sayings) and ranked[..at].has(chosen.found)
     }
 
-    invariant every j in 0..list.size {
-      every i in 0..j { list[i].found.score >= list[j].found.score }
+    invariant is_varied(list, words, sayings, request)
+    invariant every done in ranked[..at] { accounts_for(done, list, words, sayings, request) }
+    invariant have_been_seen(list, words, sayings, seen_sayings, seen_names)
+    invariant every index in taken {
+      any chosen in list { chosen.found.saying == index }
     }
 
     invariant every index: Size {
@@ -117,6 +128,7 @@ pub fn pick(
         <= request.per_word
     }
 
+    prove every chosen in list { picking.is_ahead(chosen, found, words) }
     if list.size == request.count { break }
     if uses[found.word] >= request.per_word or taken.has(found.saying) { continue }
     saying = sayings[found.saying]
@@ -124,11 +136,20 @@ pub fn pick(
 
     // Comparing letters catches a saying that's given twice, even with other punctuation.
     name_letters = Phrase(name).letters
+    prove letters_of_name(found, words, sayings) == name_letters
     if seen_sayings.has(saying.letters) or seen_names.has(name_letters) { continue }
     seen_sayings.add(saying.letters)
     seen_names.add(name_letters)
     taken.add(found.saying)
     uses[found.word] += 1
+    proof adding_keeps_reasons(
+      ranked[..at],
+      list,
+      Suggestion { found, name },
+      words,
+      sayings,
+      request,
+    )
     list.push(Suggestion { found, name })
   }
 

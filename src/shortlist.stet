@@ -152,6 +152,10 @@ pub fn Shortlist.finish(edit self, words: [Word]) -> Listing? {
     if not sayings.has(found.saying) { sayings[found.saying] = Phrase(@sayings[found.saying]) }
   }
 
+  prove every index, found in ranked {
+    found.word < words.size and found.rank(words) == @candidates[index].rank()
+  }
+
   listing = names.pick(ranked, words, sayings, @request)
   if @cutoffs_hold(listing.list.map(chosen => chosen.found), words) { listing } else { none }
 }
