@@ -1,5 +1,7 @@
 // Which matches a list has to hold, in terms that only claims use. A match is only left off for a
 // reason, and that leaves just one list.
+part proofs/picking
+
 import ./model { ranks_before }
 import ./names { Request, Suggestion }
 import ./phrases { Phrase }
@@ -78,4 +80,39 @@ pub spec fn accounts_for(
   has_no_room(found, list, words, request) or any chosen in list {
     is_ahead(chosen, found, words) and are_alike(chosen.found, found, words, sayings)
   }
+}
+
+// Whether each of the first list's matches is on the second, or has a reason to be left off.
+pub spec fn accounts_for_all(
+  other: [Suggestion],
+  list: [Suggestion],
+  words: [Word],
+  sayings: Map<Size, Phrase>,
+  request: Request,
+) -> Bool {
+  every chosen in other {
+    chosen.found.word < words.size and accounts_for(chosen.found, list, words, sayings, request)
+  }
+}
+
+// Two varied lists that account for each other's matches are the same list, as long as they agree
+// on a word's place in a saying.
+pub proof fn only_one_list(
+  a: [Suggestion],
+  b: [Suggestion],
+  words: [Word],
+  sayings: Map<Size, Phrase>,
+  request: Request,
+) {
+  require is_varied(a, words, sayings, request), accounts_for_all(b, a, words, sayings, request)
+  require is_varied(b, words, sayings, request), accounts_for_all(a, b, words, sayings, request)
+  require every x in a {
+    every y in b { not model.are_rivals(x.found, y.found) or x == y }
+  }
+
+  claim a == b
+
+  lists_start_alike(a, b, min(a.size, b.size), words, sayings, request)
+  if a.size < b.size { next_is_no_later(a, b, a.size, words, sayings, request) }
+  if b.size < a.size { next_is_no_later(b, a, b.size, words, sayings, request) }
 }
