@@ -17,7 +17,7 @@ pub data Request { count: Int, per_word: Int, min_score: Score } where count >= 
 pub type Listing {
   pub readonly list: List<Suggestion>,
   pub readonly sayings: Map<Size, Phrase>,
-  words: ProofOnly<List<Word>>,
+  pub readonly words: ProofOnly<List<Word>>,
 }
   // Better names come first.
   claim every j in 0..@list.size {
@@ -96,7 +96,7 @@ pub fn pick(
     result.list.count(chosen => chosen.found.word == word) <= request.per_word
   }
 
-  claim identical(result.sayings, old sayings)
+  claim identical(result.sayings, old sayings), result.words == words
   claim is_varied(result.list, words, result.sayings, request)
 
   // No match is left off without a reason.

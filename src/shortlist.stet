@@ -4,10 +4,14 @@
 // its share, it sets a *cutoff*, and nothing that ranks after a cutoff is kept or looked for again.
 // That's a bet, since a later saying can knock two names off the list and add only one. So `finish`
 // checks that no cutoff made a difference.
+part proofs/shortlist
+
 import xxh
 import ./cutoffs { Cutoffs, no_cutoff }
-import ./names { Listing, Request }
+import ./model
+import ./names { Listing, Request, Suggestion }
 import ./phrases { Phrase }
+import ./picking
 import ./scoring { Ceiling, Match, Rank, Word }
 
 // A match, whose saying is known by where its line starts in the input.
@@ -39,12 +43,6 @@ fn Candidate.rank(self) -> Rank {
   scoring.rank(@found.score, @sound_count, @found.saying, @found.word)
 }
 
-spec fn are_in_order(candidates: [Candidate]) -> Bool {
-  every j in 0..candidates.size {
-    every i in 0..j { candidates[i].rank() <= candidates[j].rank() }
-  }
-}
-
 pub type Shortlist {
   request: Request,
   margin: Int,  // cutoffs are set for a list, and for shares, this many times as large
@@ -53,7 +51,10 @@ pub type Shortlist {
   tried_count: Size = 0,  // how many candidates were left after the last try
   sayings: Map<Size, Text> = Map(),
   late_ceilings: List<Ceiling>,
+  given: ProofOnly<List<Match>> = proof_only([]),
 }
+  // It keeps each match that it has been given, unless that's past its cutoff, and makes none up.
+  claim has_kept(@candidates, @given, @cutoffs)
   claim @cutoffs.has_ceilings(@late_ceilings, @cutoffs.late_start)
   claim every candidate in @candidates { candidate.is_for(@cutoffs) }
   claim every method { @cutoffs.follows(old @cutoffs) }
@@ -79,11 +80,14 @@ pub fn Shortlist.ceilings(self, line_start: Size) -> List<Ceiling> {
 
 // Takes some matches, and the text of their sayings by where each line starts.
 pub fn Shortlist.add(edit self, candidates: [Candidate], take sayings: List<(Size, Text)>) {
+  claim @given == old @given + candidates.map(candidate => candidate.found)
+
   if not candidates.all(candidate => candidate.is_for(@cutoffs)) {
     panic("a match is from another search")
   }
 
   @candidates.extend(candidates)
+  @given = proof_only(@given + candidates.map(candidate => candidate.found))
   for (line_start, text) in take sayings { @sayings.put(line_start, text) }
 
   // No cutoff can be set until there are sayings enough to fill the list or a share.
@@ -97,6 +101,8 @@ pub fn Shortlist.add(edit self, candidates: [Candidate], take sayings: List<(Siz
 // Follows `names.pick` to bring the cutoffs forward, and drops the candidates that are past them.
 fn Shortlist.try_picking(edit self) {
   claim are_in_order(@candidates), @cutoffs.follows(old @cutoffs)
+  claim @given == old @given, @request == old @request, identical(@sayings, old @sayings)
+  claim every candidate in @candidates { not @cutoffs.excludes(candidate.found) }
 
   @candidates.sort_by(candidate => candidate.rank())
   var uses = List.filled(@cutoffs.standings.size, 0), listed = 0
@@ -111,6 +117,10 @@ fn Shortlist.try_picking(edit self) {
     invariant every i in at..sorted.size { @candidates[i] == sorted[i] }
     invariant are_in_order(@candidates[..kept])
     invariant every i in 0..kept { sorted[..at].has(@candidates[i]) }
+    invariant every i in 0..kept { not @cutoffs.excludes(@candidates[i].found) }
+    invariant every candidate in sorted[..at] {
+      @candidates[..kept].has(candidate) or @cutoffs.excludes(candidate.found)
+    }
 
     candidate = @candidates[at]
     rank = candidate.rank()
@@ -137,6 +147,10 @@ fn Shortlist.try_picking(edit self) {
   }
 
   @candidates.truncate(kept)
+  prove every candidate in sorted {
+    @candidates.has(candidate) or @cutoffs.excludes(candidate.found)
+  }
+
   @tried_count = kept
   @late_ceilings = @cutoffs.ceilings(@cutoffs.late_start)
 }
@@ -144,11 +158,20 @@ fn Shortlist.try_picking(edit self) {
 // Picks the list. Returns none if a match that was passed over might have belonged in it.
 pub fn Shortlist.finish(edit self, words: [Word]) -> Listing? {
   require @cutoffs.is_for(words)
+  claim @given == old @given
+  claim if result is some(listing) { @has_finished_with(listing, words) }
+
+  // It only gives up because of a cutoff.
+  claim if result is none {
+    any word in 0..words.size { @cutoffs.of(word) < no_cutoff }
+  }
 
   @try_picking()
   var sayings = Map<Size, Phrase>()
   ranked = @candidates.map(candidate => candidate.found)
   for found in ranked {
+    invariant @has_texts_of(sayings)
+
     if not sayings.has(found.saying) { sayings[found.saying] = Phrase(@sayings[found.saying]) }
   }
 
@@ -157,18 +180,103 @@ pub fn Shortlist.finish(edit self, words: [Word]) -> Listing? {
   }
 
   listing = names.pick(ranked, words, sayings, @request)
-  if @cutoffs_hold(listing.list.map(chosen => chosen.found), words) { listing } else { none }
+  if @cutoffs_hold(listing.list, words) { listing } else { none }
 }
 
 // Whether, by each cutoff, the list was full or the word had its share, so that `names.pick` would
 // have refused all that came after. No pick is past its cutoffs, as those have been dropped.
-fn Shortlist.cutoffs_hold(self, picks: [Match], words: [Word]) -> Bool {
-  full_at = if picks.size == @request.count { picks[picks.size - 1].rank(words) } else { no_cutoff }
-  var uses = List.filled(@cutoffs.standings.size, 0)
-  for found in picks { uses[found.word] += 1 }
+fn Shortlist.cutoffs_hold(self, list: [Suggestion], words: [Word]) -> Bool {
+  proved require @cutoffs.is_for(words),
+    picking.is_in_order(list.map(chosen => chosen.found), words)
+  proved require every chosen in list { not @cutoffs.excludes(chosen.found) }
+  claim if result {
+    every found: Match {
+      if @cutoffs.excludes(found) { picking.has_no_room(found, list, words, @request) }
+    }
+  }
+
+  claim result or any word in 0..words.size { @cutoffs.of(word) < no_cutoff }
+
+  full_at = if list.size == @request.count {
+    list[list.size - 1].found.rank(words)
+  } else {
+    no_cutoff
+  }
+
+  var uses = List.filled(words.size, 0)
+  for at, chosen in list {
+    invariant every word in 0..words.size { uses[word] == picking.uses_of(word, list[..at]) }
+
+    uses[chosen.found.word] += 1
+  }
+
   for word, use_count in uses {
+    invariant every done in 0..word {
+      uses[done] >= @request.per_word or @cutoffs.of(done) >= full_at
+    }
+
     if use_count < @request.per_word and @cutoffs.of(word) < full_at { return false }
   }
 
+  prove every i, chosen in list {
+    chosen.found == list.map(each => each.found)[i] and chosen.found.rank(words) <= full_at
+  }
+
   true
+}
+
+// The list is of matches that were given. Every other match that was given, or that's past a cutoff
+// and so may never have been looked for, has a reason to be left off.
+spec fn Shortlist.has_finished_with(self, listing: Listing, words: [Word]) -> Bool {
+  listing.words == words
+    and picking.is_varied(listing.list, words, listing.sayings, @request)
+    and @has_texts_of(listing.sayings)
+    and (every chosen in listing.list { @given.has(chosen.found) })
+    and every found: Match {
+      if @given.has(found) or @cutoffs.excludes(found) {
+        picking.accounts_for(found, listing.list, words, listing.sayings, @request)
+      }
+    }
+}
+
+spec fn Shortlist.has_texts_of(self, sayings: Map<Size, Phrase>) -> Bool {
+  every line_start, saying in sayings {
+    @sayings.get(line_start) is some(text) and phrase_if_any(text) == saying
+  }
+}
+
+// To a proof, this is none if the call doesn't return.
+fn phrase_if_any(text: Str) -> Phrase? { Phrase(text) }
+
+// A shortlist that finishes has lost no name. Its list is the one that's picked from all the
+// matches, as long as it was given each of those that isn't past a cutoff, and their sayings.
+pub proof fn no_name_is_lost(
+  kept: Shortlist,
+  listing: Listing,
+  ranked: [Match],
+  words: [Word],
+  sayings: Map<Size, Phrase>,
+) {
+  require kept.has_finished_with(listing, words)
+  require picking.is_in_order(ranked, words), model.has_no_rivals(ranked)
+  require every found in kept.given { ranked.has(found) }
+  require every found in ranked { kept.given.has(found) or kept.cutoffs.excludes(found) }
+  require every line_start, text in kept.sayings { sayings.get(line_start) == phrase_if_any(text) }
+  claim if names.pick(ranked, words, sayings, kept.request) returns whole {
+    listing.list == whole.list
+  }
+
+  if names.pick(ranked, words, sayings, kept.request) returns whole {
+    prove every line_start, saying in listing.sayings { sayings.get(line_start) == saying }
+    more_sayings_change_nothing(listing, whole.list, words, sayings, kept.request)
+    prove every x in listing.list {
+      every y in whole.list { not model.are_rivals(x.found, y.found) or x.found == y.found }
+    }
+
+    prove every x in listing.list {
+      every y in whole.list { x.found != y.found or x.name == y.name }
+    }
+
+    picking.only_one_list(listing.list, whole.list, words, sayings, kept.request)
+  }
 }

@@ -1,0 +1,31 @@
+// Why a shortlist loses no name.
+part of shortlist
+
+spec fn are_in_order(candidates: [Candidate]) -> Bool {
+  every j in 0..candidates.size {
+    every i in 0..j { candidates[i].rank() <= candidates[j].rank() }
+  }
+}
+
+spec fn has_kept(candidates: [Candidate], given: [Match], limits: Cutoffs) -> Bool {
+  (every candidate in candidates { given.has(candidate.found) }) and every found in given {
+    limits.excludes(found) or any candidate in candidates { candidate.found == found }
+  }
+}
+
+// A listing only holds the sayings of its candidates, but the others would make no difference.
+proof fn more_sayings_change_nothing(
+  listing: Listing,
+  other: [Suggestion],
+  words: [Word],
+  sayings: Map<Size, Phrase>,
+  request: Request,
+) {
+  require every line_start, saying in listing.sayings { sayings.get(line_start) == saying }
+  require picking.is_varied(listing.list, words, listing.sayings, request)
+  require picking.accounts_for_all(other, listing.list, words, listing.sayings, request)
+  claim picking.is_varied(listing.list, words, sayings, request)
+  claim picking.accounts_for_all(other, listing.list, words, sayings, request)
+
+  prove every chosen in listing.list { listing.sayings.has(chosen.found.saying) }
+}
