@@ -1,4 +1,6 @@
 // Cuts a block of text into tokens, and hashes them, with vector instructions.
+part proofs/hashes
+
 import masks
 import ./rows { lane_count }
 
@@ -13,6 +15,8 @@ const apostrophe: u8 = 27
 const foreign: u8 = 31  // any byte outside ASCII
 
 inline fn code_of(byte: u8) -> u8 {
+  claim result <= foreign
+
   letter = (byte | 0x20) -% 'a'
   if letter < 26 {
     letter + 1
@@ -34,6 +38,13 @@ const hashed_size = 12
 
 // `low` has the first eight codes, and `high` has the next four twice. Those go in the spare bits.
 inline fn hash_of(low: u64, high: u64) -> u64 {
+  proved require are_codes(low, high)
+  claim every at in 0..8 { code_in(result, at) == byte_of(low, at) }
+  claim every at in 0..4 { code_in(result, 8 + at) == byte_of(high, at) }
+
+  spec packed = low | (high & 0x0707_0707) << 5 | (high & 0x1818_1818_0000_0000) << 2
+  proof unmixing_undoes(packed)
+  proof packing_loses_nothing(low, high, packed)
   (low | (high & 0x0707_0707) << 5 | (high & 0x1818_1818_0000_0000) << 2) *% 0x9e37_79b9_7f4a_7c15
 }
 
@@ -47,6 +58,7 @@ pub type Tokens {
   pub readonly hashes: [u64; max_count + 8] = [0; max_count + 8],
   pub readonly count: Size = 0,
 } where count <= max_count
+  claim every code in @codes { code <= foreign }
 
 pub fn Tokens.new() -> Tokens { Tokens {} }
 
@@ -66,6 +78,8 @@ pub simd fn Tokens.load(edit self, block: [u8]) {
 // Sets a bit in `firsts` for each byte that starts a token, and returns how many rows there are.
 inline fn encode(block: [u8], edit codes: [u8], edit firsts: [u64; row_count]) -> Size {
   require block.size <= block_size <= codes.size
+  proved require every code in codes { code <= foreign }
+  claim every code in codes { code <= foreign }
 
   whole_rows = block.size / lane_count
   var carry: u64 = 0
@@ -85,6 +99,7 @@ inline fn encode(block: [u8], edit codes: [u8], edit firsts: [u64; row_count]) -
 // `carry` is 1 if the byte before the row is in a token.
 inline fn encode_row(bytes: [u8], edit codes: [u8], edit carry: u64) -> u64 {
   require bytes.size == lane_count, codes.size == lane_count
+  claim every k in 0..lane_count { codes[k] == code_of(bytes[k]) }
 
   var row = [u8(0); lane_count]
   for k in 0..lane_count { row[k] = code_of(bytes[k]) }
@@ -147,6 +162,12 @@ inline fn take_eight_bits(edit bits: [u64; 8]) -> [u8; lane_count] {
 // a foreign code. All that's between a token and the next is zeros, which do as padding.
 inline fn hash_eight(codes: [u8], starts: [Offset], edit hashes: [u64]) {
   require codes.size == block_size + 2 * lane_count, starts.size == 16, hashes.size == 8
+  proved require every code in codes { code <= foreign }
+  claim every n in 0..8 {
+    if starts[0] <= starts[n] <= starts[n + 1] {
+      is_hash_of(hashes[n], codes, starts[n], starts[n + 1])
+    }
+  }
 
   base = starts[0]
   window = codes[base..Int(base) + lane_count]
@@ -155,10 +176,16 @@ inline fn hash_eight(codes: [u8], starts: [Offset], edit hashes: [u64]) {
     row[k] = window[k] | if k == lane_count - 1 { foreign } else { 0 }
   }
 
+  prove every code in row { code <= foreign }
   for k in 0..16 { places[k] = u8(min(starts[k] -% base, 2 * lane_count)) }
 
   var low = [u8(0); lane_count], high = [u8(0); lane_count]
   for k in 0..lane_count {
+    invariant every i in 0..k {
+      low[i] == shuffled(row, places, i / 8, i % 8)
+        and high[i] == shuffled(row, places, i / 8, 8 + i % 4)
+    }
+
     (start, end) = (places[k / 8], places[k / 8 + 1])
     (near, far) = (start +% u8(k % 8), start +% u8(8 + k % 4))
     low[k] = if near < end { row[Int(min(near, 63))] } else { 0 }
@@ -166,7 +193,29 @@ inline fn hash_eight(codes: [u8], starts: [Offset], edit hashes: [u64]) {
   }
 
   for k in 0..8 {
+    invariant every n in 0..k { is_shuffled(hashes[n], row, places, n) }
+
+    proof {
+      loaded_word_has_bytes(low, 8 * k)
+      loaded_word_has_bytes(high, 8 * k)
+    }
+
+    prove every at in 0..8 {
+      low[8 * k + at] == shuffled(row, places, k, at)
+        and high[8 * k + at] == shuffled(row, places, k, 8 + at % 4)
+    }
+
+    proof words_are_codes(low.load_le64(8 * k), high.load_le64(8 * k), row, places, k)
     hashes[k] = hash_of(low.load_le64(8 * k), high.load_le64(8 * k))
+    proof words_are_shuffled(hashes[k], low.load_le64(8 * k), high.load_le64(8 * k), row, places, k)
+  }
+
+  prove every n in 0..8 {
+    if starts[0] <= starts[n] <= starts[n + 1] {
+      is_hash_of(hashes[n], codes, starts[n], starts[n + 1])
+    }
+  } by {
+    shuffling_is_safe(hashes[n], codes, starts, row, places, n)
   }
 }
 
@@ -179,8 +228,40 @@ pub fn Tokens.end(self, at: Size) -> Size {
 
 // Returns none if the token isn't simple.
 pub fn simple_hash(token: [u8]) -> u64? {
+  claim (result is not none) == (token.size < hashed_size and token.is_ascii())
+  claim if result is some(hash) {
+    every at in 0..hashed_size { code_in(hash, at) == code_at(token, at) }
+  }
+
   if token.size >= hashed_size or not token.is_ascii() { return none }
   var codes = [u8(0); hashed_size]
-  for at, byte in token { codes[at] = code_of(byte) }
+  for at, byte in token {
+    invariant every i in 0..hashed_size { codes[i] == code_at(token[..at], i) }
+
+    codes[at] = code_of(byte)
+  }
+
+  proof {
+    loaded_word_has_bytes(codes, 0)
+    doubling_repeats_bytes(codes)
+  }
+
   hash_of(codes.load_le64(0), u64(codes.load_le32(8)) * 0x1_0000_0001)
+}
+
+// The code of this byte of some text, or 0 if it's past either end.
+spec fn code_at(text: [u8], at: Int) -> u8 {
+  claim result <= foreign
+
+  if 0 <= at < text.size { code_of(text[at]) } else { 0 }
+}
+
+// Two tokens only have the same simple hash if they differ in nothing but case.
+pub proof fn simple_hashes_differ(a: [u8], b: [u8]) {
+  require every byte in a + b { code_of(byte) != 0 }
+  require simple_hash(a) is not none, simple_hash(a) == simple_hash(b)
+  claim a.size == b.size and every at in 0..a.size { a[at].lower_ascii() == b[at].lower_ascii() }
+
+  prove every at in 0..hashed_size { code_at(a, at) == code_at(b, at) }
+  prove code_at(a, b.size) == 0 and code_at(b, a.size) == 0
 }
