@@ -1,5 +1,5 @@
 // Cuts a block of text into tokens, and hashes them, with vector instructions.
-part proofs/hashes
+part proofs/hashes, proofs/starts
 
 import masks
 import ./rows { lane_count }
@@ -64,13 +64,19 @@ pub fn Tokens.new() -> Tokens { Tokens {} }
 
 pub simd fn Tokens.load(edit self, block: [u8]) {
   require block.size <= block_size
+  claim @is_loaded(block)
 
   var firsts = [u64(0); row_count]
   rows_used = encode(block, edit @codes, edit firsts)
   count = list_starts(firsts, rows_used, edit @starts)
+  proof listed_starts_are_tokens(@starts[..count], firsts, rows_used * lane_count, block)
   @starts[count] = Offset(block.size)
   @count = count
   for first in 0..count by 8 {
+    invariant every at in 0..min(first, count) {
+      is_hash_of(@hashes[at], @codes, @starts[at], @starts[at + 1])
+    }
+
     hash_eight(@codes, @starts[first..first + 16], edit @hashes[first..first + 8])
   }
 }
@@ -79,11 +85,17 @@ pub simd fn Tokens.load(edit self, block: [u8]) {
 inline fn encode(block: [u8], edit codes: [u8], edit firsts: [u64; row_count]) -> Size {
   require block.size <= block_size <= codes.size
   proved require every code in codes { code <= foreign }
+  proved require every mask in firsts { mask == 0 }
   claim every code in codes { code <= foreign }
+  claim result == block.size.ceil_div(lane_count), is_encoded(codes, firsts, block, result)
 
   whole_rows = block.size / lane_count
   var carry: u64 = 0
   for row in 0..whole_rows {
+    invariant is_encoded(codes, firsts, block, row),
+      carry == u64(code_at(block, row * lane_count - 1) != 0)
+    invariant every code in codes { code <= foreign }
+
     firsts[row] =
       encode_row(block.chunk(row, lane_count), edit codes.chunk(row, lane_count), edit carry)
   }
@@ -100,12 +112,20 @@ inline fn encode(block: [u8], edit codes: [u8], edit firsts: [u64; row_count]) -
 inline fn encode_row(bytes: [u8], edit codes: [u8], edit carry: u64) -> u64 {
   require bytes.size == lane_count, codes.size == lane_count
   claim every k in 0..lane_count { codes[k] == code_of(bytes[k]) }
+  proved require carry <= 1
+  claim carry == u64(code_of(bytes[lane_count - 1]) != 0)
+  claim every k in 0..lane_count {
+    has_bit(result, k)
+      == (code_of(bytes[k]) != 0
+        and if k == 0 { old carry == 0 } else { code_of(bytes[k - 1]) == 0 })
+  }
 
   var row = [u8(0); lane_count]
   for k in 0..lane_count { row[k] = code_of(bytes[k]) }
   for k in 0..lane_count { codes[k] = row[k] }
   inside = masks.bitmask_x64(k => row[k] != 0)
   firsts = inside & ~(inside <<% 1 | carry)
+  proof firsts_follow_gaps(inside, carry)
   carry = inside >> 63
   firsts
 }
@@ -114,28 +134,38 @@ inline fn encode_row(bytes: [u8], edit codes: [u8], edit carry: u64) -> u64 {
 // sixteen for each row, since a branch on the real number would be hard to predict.
 inline fn list_starts(firsts: [u64; row_count], rows_used: Size, edit starts: [Offset]) -> Size {
   require rows_used <= row_count
+  proved require every row in rows_used..row_count { firsts[row] == 0 }
+  claim result <= starts.size, are_listed(starts[..result], firsts, rows_used * lane_count)
 
   var count: Size = 0
   for first_row in 0..rows_used by 8 {
+    invariant count <= starts.size, are_listed(starts[..count], firsts, first_row * lane_count)
+
     var rest = [u64(0); 8]
     for k in 0..8 { rest[k] = firsts[first_row + k] }
     early = take_eight_bits(edit rest)
     late = take_eight_bits(edit rest)
     for row in 0..8 {
+      invariant count <= starts.size,
+        are_listed(starts[..count], firsts, (first_row + row) * lane_count)
+
       base = u16((first_row + row) * lane_count)
+      spec mask = firsts[first_row + row]
+      spec before = starts[..count]
+      proof {
+        dropping_adds_up(mask, 8, 8)
+        later_eight(mask)
+      }
+
       var offsets = [u16(0); 16]
       for k in 0..16 {
+        invariant every n in 0..k { offsets[n] == base + nth_bit(mask, n) }
+
         offsets[k] = base + if k < 8 { early[8 * row + k % 8] } else { late[8 * row + k % 8] }
       }
 
-      edit out = starts[count..count + 16]
-      for k in 0..16 { out[k] = offsets[k] }
-      var at = count + 16
-      rows.each_lane(rest[row], lane => {
-        starts[at] = Offset(base + lane)
-        at += 1
-      })
-
+      write_starts(offsets, rest[row], base, count, edit starts, proof_only(mask))
+      proof row_is_listed(starts, count, firsts, first_row + row, mask.count_ones())
       count += firsts[first_row + row].count_ones()
     }
   }
@@ -143,18 +173,67 @@ inline fn list_starts(firsts: [u64; row_count], rows_used: Size, edit starts: [O
   count
 }
 
+// Writes a row's first sixteen offsets from `from` on, and then those of any bits that are left.
+inline fn write_starts(
+  offsets: [u16; 16],
+  rest: u64,
+  base: u16,
+  from: Size,
+  edit starts: [Offset],
+  mask: ProofOnly<u64>,
+) {
+  proved require rest == without_bits(mask, 16),
+    every n in 0..16 { offsets[n] == base + nth_bit(mask, n) }
+  claim from + mask.count_ones() <= starts.size, starts[..from] == (old starts)[..from]
+  claim every n in 0..mask.count_ones() { starts[from + n] == base + nth_bit(mask, n) }
+
+  edit out = starts[from..from + 16]
+  for k in 0..16 { out[k] = offsets[k] }
+  var at = from + 16, left = rest
+  while left != 0 {
+    invariant from + 16 <= at <= starts.size, left == without_bits(mask, at - from)
+    invariant starts[..from] == (old starts)[..from]
+    invariant every n in 0..at - from { starts[from + n] == base + nth_bit(mask, n) }
+
+    starts[at] = Offset(base + masks.first_set_bit(left))
+    left = masks.clear_first_set_bit(left)
+    at += 1
+  }
+
+  proof bits_run_out(mask, at - from)
+}
+
 // Clears the lowest eight bits that are set in each mask, and returns where they were.
 inline fn take_eight_bits(edit bits: [u64; 8]) -> [u8; lane_count] {
+  claim every k in 0..8 {
+    bits[k] == without_bits((old bits)[k], 8)
+      and every n in 0..8 { result[8 * k + n] == nth_bit((old bits)[k], n) }
+  }
+
   var packed = [u64(0); 8], places = [u8(0); lane_count]
   for n in 0..8 {
+    invariant every k in 0..8 { has_taken(packed[k], bits[k], (old bits)[k], n) }
+
     for k in 0..8 {
+      invariant every i in 0..8 {
+        has_taken(packed[i], bits[i], (old bits)[i], if i < k { n + 1 } else { n })
+      }
+
+      proof taking_one_more(packed[k], bits[k], (old bits)[k], n)
       below = bits[k] -% 1
       packed[k] |= u64((below & ~bits[k]).count_ones()) << (8 * n)
       bits[k] &= below
     }
   }
 
-  for k in 0..8 { places.store_le64(8 * k, packed[k]) }
+  for k in 0..8 {
+    invariant every i in 0..k {
+      every n in 0..8 { places[8 * i + n] == byte_of(packed[i], n) }
+    }
+
+    places.store_le64(8 * k, packed[k])
+  }
+
   places
 }
 
@@ -264,4 +343,55 @@ pub proof fn simple_hashes_differ(a: [u8], b: [u8]) {
 
   prove every at in 0..hashed_size { code_at(a, at) == code_at(b, at) }
   prove code_at(a, b.size) == 0 and code_at(b, a.size) == 0
+}
+
+spec fn starts_token(block: [u8], at: Int) -> Bool {
+  code_at(block, at) != 0 and code_at(block, at - 1) == 0
+}
+
+// It has each of the block's tokens, in order, with its hash.
+spec fn Tokens.is_loaded(self, block: [u8]) -> Bool {
+  block.size <= block_size
+    and @starts[@count] == block.size
+    and are_tokens(@starts[..@count], block)
+    and (every at, byte in block { @codes[at] == code_of(byte) })
+    and every at in 0..@count {
+      is_hash_of(@hashes[at], @codes, @starts[at], @starts[at + 1])
+    }
+}
+
+spec fn are_tokens(starts: [Offset], block: [u8]) -> Bool {
+  (every j, start in starts {
+    starts_token(block, start) and every i in 0..j { starts[i] < start }
+  })
+    and every at in 0..block.size {
+      if starts_token(block, at) {
+        any start in starts { start == at }
+      }
+    }
+}
+
+// If one of a block's tokens has a simple token's hash, it's that token, apart from case.
+pub proof fn no_other_token_has_its_hash(loaded: Tokens, block: [u8], index: Size, simple: [u8]) {
+  require loaded.is_loaded(block), index < loaded.count
+  require simple.size > 0, every byte in simple { code_of(byte) != 0 }
+  require simple_hash(simple) == loaded.hashes[index]
+
+  spec start = Int(loaded.starts[index])
+  claim start + simple.size <= block.size, code_at(block, start + simple.size) == 0
+  claim every at, byte in simple { block[start + at].lower_ascii() == byte.lower_ascii() }
+
+  spec end = Int(loaded.starts[index + 1])
+  prove start < end <= block.size, end == block.size or starts_token(block, end)
+  prove every at in 0..hashed_size {
+    code_in(loaded.hashes[index], at) == code_at(simple, at) and code_at(simple, at) != foreign
+  }
+
+  prove code_at(simple, 0) != 0
+  prove every at in 0..hashed_size {
+    code_at(simple, at) == if start + at < end { code_at(block, start + at) } else { 0 }
+  }
+
+  prove code_at(simple, simple.size - 1) != 0 and code_at(simple, simple.size) == 0
+  prove every at in 0..simple.size { code_at(simple, at) == code_at(block, start + at) }
 }
