@@ -186,6 +186,38 @@ pub spec fn is_ranked(matches: [Match], words: [Word]) -> Bool {
   }
 }
 
+// No change to the costs, or to the test for a real change, may let a match do these harms.
+pub proof fn matches_do_no_harm(found: Match, words: [Word], sayings: [Phrase]) {
+  require is_match(found, words, sayings)
+
+  spec saying = sayings[found.saying]
+  spec from = letters_before(saying, found.start)
+  spec to = letters_before(saying, found.end)
+
+  // It doesn't spill out of its saying, or run across a pause in it.
+  claim found.start < found.end <= saying.segments.size
+  claim every at in found.start + 1..found.end { saying.segments[at].joint is not :pause }
+
+  // It doesn't cut a word except at a syllable, or before a plural's "s".
+  claim saying.joint(found.start) is :pause | :space | :syllable,
+    saying.joint(found.end) is not :fused
+
+  // It doesn't give the saying's own letters back.
+  claim saying.letters[..from] + words[found.word].phrase.letters + saying.letters[to..]
+    != saying.letters
+
+  prove cutting_cost(saying, found.start, found.end) < scoring.impossible
+  pauses_are_impossible(saying, found.start, found.end)
+}
+
+proof fn pauses_are_impossible(saying: Phrase, start: Int, end: Int) {
+  require is_inside(saying, start, end), running_cost(saying, start, end) < scoring.impossible
+  decreases end - start
+  claim every at in start + 1..end { saying.segments[at].joint is not :pause }
+
+  if end > start + 1 { pauses_are_impossible(saying, start, end - 1) }
+}
+
 // Sorting the best places by rank keeps them all, and leaves no ties.
 pub proof fn sorting_ranks(
   ranked: [Match],

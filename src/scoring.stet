@@ -43,6 +43,9 @@ pub fn Word.weight(self) -> Weight { 30 + 20 * min(@sounds.size, 11) }
 pub fn score(cost: Int, weight: Weight) -> Score? {
   require cost >= 0
 
+  // Only a match that costs nothing is perfect.
+  claim (result == 100) == (cost == 0)
+
   if cost > weight { return none }
   100 * (weight - cost) / weight
 }
