@@ -79,3 +79,48 @@ test "a word that a digit silences doesn't hide a real change before it" {
   expect plain.search(words, input.sayings(text), 65).size == 1
   expect let_through(words, text, 65) == [text]
 }
+
+// The ceiling is the lowest that admits the line's best match, so the sieve has nothing to spare.
+fn check_barely_let_through(words: [Word], line: Str) {
+  if plain.search(words, input.sayings(line), 0).first() is some(best) {
+    expect let_through(words, line, best.score) == [unicode.trim(line)]
+  }
+}
+
+// The text itself, and the text with a letter dropped, added or changed at this place.
+fn near_misses(text: Str, at: Size) -> List<Text> {
+  (before, after) = (text[..at], text[min(at + 1, text.size)..])
+  ["{text}", "{before}{after}", "{before}l{text[at..]}", "{before}g{after}"]
+}
+
+test "a near miss gets through at its very ceiling, wherever it's split" {
+  word = each("red", "ink", "elk", "crab", "loaf")
+  space = each(" ", "\t", "-", " ' ")
+  words = words_of([word])
+  for at in 0..=word.size {
+    for text in near_misses(word, at) {
+      for split in 0..=text.size {
+        check_barely_let_through(words, "{text[..split]}{space}{text[split..]}")
+      }
+    }
+  }
+}
+
+test "a near miss gets through when it's split into the longest tokens that are judged" {
+  word = "ba".repeat(8) + each("", "t") + "mo".repeat(each(8, 9))
+  words = words_of([word])
+  for at in [0, 8, 16, 24, word.size - 1] {
+    for text in near_misses(word, at) {
+      for split in 15..=17 {
+        check_barely_let_through(words, "{text[..split]} {text[split..]}")
+      }
+    }
+  }
+}
+
+// "Mass" for "mas" isn't a real change, but for "mas l" it is.
+test "a word that's done at a token's end can still have its gap in the next" {
+  words = words_of(["mass"])
+  expect plain.search(words, input.sayings("mas l"), 0).map(found => found.end) == [4]
+  check_barely_let_through(words, "mas l")
+}

@@ -1,0 +1,69 @@
+import random
+import ./helpers { any_request, jumbled_lines, jumbled_words, words_of }
+import ./listing
+import ./names { Request }
+
+// Whole lines, and where they start in the input.
+type Part { lines: Text, offset: Size }
+
+fn parts_of(texts: [Text]) -> List<Part> {
+  List.filled_by(texts.size, at => {
+    Part { lines: texts[at], offset: texts[..at].sum(text => text.size) }
+  })
+}
+
+// Gives each part to a scanner of its own, in this order, as if that many cores had raced.
+fn check_agree(words: [Word], texts: [Text], order: [Size], request: Request) {
+  lineup = Lineup(words)
+  parts = parts_of(texts)
+  var margin = 1
+  loop {
+    with Shared = Shortlist.new(words, request, margin) {
+      for at in order {
+        var reader = Scanner(words, lineup)
+        reader.add(parts[at].lines, parts[at].offset)
+      }
+
+      if Shared.finish(words) is some(found) {
+        expect found.format() == listing.plainly(words, texts.join(""), request)?.format()
+        return
+      }
+    }
+
+    margin *= 4
+  }
+}
+
+test "the parts of the input can be scanned in any order" (seed: u32) {
+  var rng = random.new(seed), order: List<Size> = [0, 1, 2, 3]
+  words = jumbled_words(edit rng)
+  texts =
+    List.filled_by(4, _ => "oh\n" + jumbled_lines(edit rng, 30).replace("\u{feff}", "") + "\n")
+  rng.shuffle(edit order)
+  check_agree(words, texts, order, any_request(edit rng))
+}
+
+// The weaker lines fill a batch, after which the scanner asks for the ceilings again.
+test "an earlier line wins a tie with one that another core has already found" {
+  weaker = List.filled_by(each(0, 2 * batch_size), n => "love {n}\n").join("")
+  texts: List<Text> = ["{weaker}need me\n", "need you\nneed us\n"]
+  request = Request { count: 3, per_word: 2, min_score: 65 }
+  check_agree(words_of(["knead", "loaf"]), texts, [1, 0], request)
+}
+
+test "an earlier line wins a tie with the very next one, even for a later word" {
+  request = Request { count: 1, per_word: 1, min_score: 65 }
+  check_agree(words_of(["knead", "sole"]), ["soul\n", "need\n"], [1, 0], request)
+}
+
+test "a line that's longer than a block keeps its place among ties" {
+  long_line = "oh ".repeat(block_size / 3) + "need\n"
+  texts: List<Text> = ["oh\nneed me\n", long_line, "need you\n"]
+  request = Request { count: 3, per_word: 3, min_score: 65 }
+  check_agree(words_of(["knead"]), texts, [2, 1, 0], request)
+}
+
+test "it goes on looking while only a perfect match will do" {
+  request = Request { count: 2, per_word: 2, min_score: 100 }
+  check_agree(words_of(["knead"]), ["neat\nneed me\n", "need you\n"], [0, 1], request)
+}
