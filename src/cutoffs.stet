@@ -106,15 +106,6 @@ pub fn Cutoffs.ceilings(self, line_start: Size) -> List<Ceiling> {
   List.filled_by(@standings.size, word => @ceiling(word, line_start))
 }
 
-pub proof fn late_lines_are_alike(cutoffs: Cutoffs, ceilings: [Ceiling], line_start: Size) {
-  require cutoffs.has_ceilings(ceilings, cutoffs.late_start), line_start >= cutoffs.late_start
-  claim cutoffs.has_ceilings(ceilings, line_start)
-
-  prove every word in 0..ceilings.size {
-    cutoffs.needed_score(word, line_start) == cutoffs.needed_score(word, cutoffs.late_start)
-  }
-}
-
 // A word's ceiling is never higher later in the run, or further on in the input.
 pub proof fn ceilings_only_fall(
   earlier: Cutoffs,
@@ -125,8 +116,6 @@ pub proof fn ceilings_only_fall(
 ) {
   require later.follows(earlier), word < later.standings.size, from <= to
   claim later.ceiling(word, to) <= earlier.ceiling(word, from)
-
-  prove later.needed_score(word, to) >= earlier.needed_score(word, from)
 }
 
 // A ceiling for some line keeps out no match from there on, unless it scores too little or is past

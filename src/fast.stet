@@ -115,11 +115,6 @@ pub fn Searcher.find(
   query = Query { words, ceilings, sayings }
   places = starting_places(sayings)
   for first in 0..places.size by lane_count {
-    invariant every kept in best.matches { query.wants(kept) }
-    invariant every kept in best.matches {
-      if first < places.size { kept.saying <= places[first].saying }
-    }
-
     invariant covers_places(best.matches, places[..min(first, places.size)], query)
 
     block = places[first..].first_items(lane_count)
@@ -139,12 +134,6 @@ fn starting_places(sayings: [Phrase]) -> List<Place> {
 
   var places = List<Place>()
   for saying, phrase in sayings {
-    invariant are_in_order(places),
-      every place in places { place.saying < saying and is_open(place, sayings, 0) }
-    invariant every place: Place {
-      if is_open(place, sayings, 0) and place.saying < saying { places.has(place) }
-    }
-
     for start, segment in phrase.segments {
       invariant are_in_order(places),
         every place in places { place.saying <= saying and is_open(place, sayings, 0) }
@@ -179,7 +168,6 @@ fn fill_columns(
 
   var reach = 0
   for lane, place in block {
-    invariant 0 <= reach <= min(max_size, columns.size)
     invariant every n in 0..reach { is_filled(columns[n], n, block, sayings, lane) }
     invariant are_closed(block[..lane], sayings, reach, max_size)
 
@@ -191,12 +179,10 @@ fn fill_columns(
         is_filled(columns[m], m, block, sayings, if m < n { lane + 1 } else { lane })
       }
 
-      invariant are_closed(block[..lane], sayings, reach, max_size)
       invariant if place.start + n < saying.segments.size {
         cost == model.running_cost(saying, place.start, place.start + n + 1)
       }
 
-      proof stays_closed(place, sayings, n, max_size)
       if cost >= impossible { break }
       if n == reach {
         open_column(edit columns, n)
@@ -213,7 +199,6 @@ fn fill_columns(
   // A word can be one longer than its stretch, and `costs_of` reads one column past the word.
   depth = min(max_size, reach + 2)
   for n in reach..depth {
-    invariant n <= columns.size
     invariant every m in 0..n { is_filled(columns[m], m, block, sayings, block.size) }
 
     open_column(edit columns, n)
@@ -246,10 +231,6 @@ inline fn look_up_column(edit column: Column) {
   heard = column.sounds
   column.gap = look_up(sounds.gap_costs, heard)
   for role in 0..role_count {
-    invariant every done in 0..role {
-      has_costs(column.distances[done], sounds.distances[done], heard)
-    }
-
     column.distances[role] = look_up(sounds.distances[role], heard)
   }
 }
@@ -287,6 +268,8 @@ simd fn scan(query: Query, columns: [Column], block: [Place], edit best: Best) {
 
   for index, word in query.words {
     invariant adds_only(best.matches, old best.matches, 0, index, last_saying, query)
+
+    // The earlier words have had all their stretches in this block offered.
     invariant every found: Match {
       if found.word < index and starts_in(found, block) and query.wants(found) {
         covers(best.matches, found)
@@ -294,8 +277,6 @@ simd fn scan(query: Query, columns: [Column], block: [Place], edit best: Best) {
     }
 
     ceiling = query.ceilings[index]
-    proof if word.sounds.size >= columns.size { too_long(columns.size, index, block, query) }
-
     if ceiling == 0 or word.sounds.size >= columns.size { continue }
     costs = costs_of(word.sounds, columns)
     prove every k in 0..lane_count { has_lane_costs(costs, k, word, block, query.sayings) } by {
@@ -333,7 +314,6 @@ inline fn offer_lanes(costs: Costs, index: Size, query: Query, block: [Place], e
   var lanes = masks.bitmask_x64(k => lowest[k] < ceiling)
   spec var from = 0
   while lanes != 0 {
-    invariant 0 <= from <= block.size
     invariant every k in 0..lane_count { has_bit(lanes, k) == (k >= from and lowest[k] < ceiling) }
 
     spec reached = block[max(from - 1, 0)].saying

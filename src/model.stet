@@ -205,17 +205,6 @@ pub proof fn matches_do_no_harm(found: Match, words: [Word], sayings: [Phrase]) 
   // It doesn't give the saying's own letters back.
   claim saying.letters[..from] + words[found.word].phrase.letters + saying.letters[to..]
     != saying.letters
-
-  prove cutting_cost(saying, found.start, found.end) < scoring.impossible
-  pauses_are_impossible(saying, found.start, found.end)
-}
-
-proof fn pauses_are_impossible(saying: Phrase, start: Int, end: Int) {
-  require is_inside(saying, start, end), running_cost(saying, start, end) < scoring.impossible
-  decreases end - start
-  claim every at in start + 1..end { saying.segments[at].joint is not :pause }
-
-  if end > start + 1 { pauses_are_impossible(saying, start, end - 1) }
 }
 
 // Sorting the best places by rank keeps them all, and leaves no ties.
@@ -233,12 +222,6 @@ pub proof fn sorting_ranks(
   }
 
   claim are_best_places(ranked, words, sayings, min_score), is_ranked(ranked, words)
-
-  prove has_no_rivals(ranked)
-  prove every found in matches { ranked.has(found) }
-  prove every found: Match {
-    if covers(matches, found) { covers(ranked, found) }
-  }
 }
 
 // The ceilings that are made for a score admit just the matches that earn it.
@@ -255,25 +238,6 @@ pub proof fn ceilings_keep_scores(
   }
 
   claim are_best_places(matches, words, sayings, min_score)
-
-  prove every found: Match {
-    if is_match(found, words, sayings) {
-      is_under_ceiling(found, words, ceilings, sayings) == (found.score >= min_score)
-    }
-  } by {
-    ceiling_keeps_score(found, words, sayings, min_score)
-  }
-}
-
-pub proof fn ceiling_keeps_score(found: Match, words: [Word], sayings: [Phrase], min_score: Size) {
-  require is_match(found, words, sayings)
-
-  spec cost = stretch_cost(words[found.word], sayings[found.saying], found.start, found.end)
-  claim (cost < scoring.ceiling(words[found.word].weight(), min_score))
-    == (found.score >= min_score)
-
-  prove cost <= words[found.word].weight()
-  prove scoring.score(u8(cost), words[found.word].weight()) == found.score
 }
 
 // The model leaves nothing open, even among ties.
@@ -287,9 +251,6 @@ pub proof fn only_one_ranking(
   require are_best_places(a, words, sayings, min_score), is_ranked(a, words)
   require are_best_places(b, words, sayings, min_score), is_ranked(b, words)
   claim a == b
-
-  prove every found in a { b.has(found) }
-  prove every found in b { a.has(found) }
 
   same_members_sorted(a, b, (x, y) => ranks_before(x, y, words))
 }

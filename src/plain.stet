@@ -14,8 +14,6 @@ pub fn search(words: [Word], sayings: [Phrase], min_score: Score) -> List<Match>
 
   var matches = List<Match>()
   for saying_index, saying in sayings {
-    invariant are_best_before(matches, words, sayings, min_score, (saying_index, 0))
-
     for word_index, word in words {
       invariant are_best_before(matches, words, sayings, min_score, (saying_index, word_index))
 
@@ -39,9 +37,7 @@ pub fn search(words: [Word], sayings: [Phrase], min_score: Score) -> List<Match>
     }
   }
 
-  spec unranked = matches
   scoring.sort_by_rank(edit matches, words)
-  proof model.sorting_ranks(matches, unranked, words, sayings, min_score)
   matches
 }
 
@@ -108,11 +104,7 @@ fn paired_cost(word: [WordSound], stretch: [Segment]) -> Int {
   claim result == paired(word, sounds_of(stretch), 0, 0, word.size)
 
   var cost = 0
-  for i, sound in word {
-    invariant cost == paired(word, sounds_of(stretch), 0, 0, i)
-
-    cost += sounds.distances[sound.role].cost(stretch[i].sound)
-  }
+  for i, sound in word { cost += sounds.distances[sound.role].cost(stretch[i].sound) }
 
   cost
 }

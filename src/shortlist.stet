@@ -74,7 +74,6 @@ pub fn Shortlist.ceilings(self, line_start: Size) -> List<Ceiling> {
   claim @cutoffs.has_ceilings(result, line_start)
 
   if line_start < @cutoffs.late_start { return @cutoffs.ceilings(line_start) }
-  proof cutoffs.late_lines_are_alike(@cutoffs, @late_ceilings, line_start)
   @late_ceilings
 }
 
@@ -218,10 +217,6 @@ fn Shortlist.cutoffs_hold(self, list: [Suggestion], words: [Word]) -> Bool {
     if use_count < @request.per_word and @cutoffs.of(word) < full_at { return false }
   }
 
-  prove every i, chosen in list {
-    chosen.found == list.map(each => each.found)[i] and chosen.found.rank(words) <= full_at
-  }
-
   true
 }
 
@@ -267,7 +262,6 @@ pub proof fn no_name_is_lost(
   }
 
   if names.pick(ranked, words, sayings, kept.request) returns whole {
-    prove every line_start, saying in listing.sayings { sayings.get(line_start) == saying }
     more_sayings_change_nothing(listing, whole.list, words, sayings, kept.request)
     prove every x in listing.list {
       every y in whole.list { not model.are_rivals(x.found, y.found) or x.found == y.found }

@@ -69,7 +69,6 @@ pub simd fn Tokens.load(edit self, block: [u8]) {
   var firsts = [u64(0); row_count]
   rows_used = encode(block, edit @codes, edit firsts)
   count = list_starts(firsts, rows_used, edit @starts)
-  proof listed_starts_are_tokens(@starts[..count], firsts, rows_used * lane_count, block)
   @starts[count] = Offset(block.size)
   @count = count
   for first in 0..count by 8 {
@@ -94,7 +93,6 @@ inline fn encode(block: [u8], edit codes: [u8], edit firsts: [u64; row_count]) -
   for row in 0..whole_rows {
     invariant is_encoded(codes, firsts, block, row),
       carry == u64(code_at(block, row * lane_count - 1) != 0)
-    invariant every code in codes { code <= foreign }
 
     firsts[row] =
       encode_row(block.chunk(row, lane_count), edit codes.chunk(row, lane_count), edit carry)
@@ -125,7 +123,6 @@ inline fn encode_row(bytes: [u8], edit codes: [u8], edit carry: u64) -> u64 {
   for k in 0..lane_count { codes[k] = row[k] }
   inside = masks.bitmask_x64(k => row[k] != 0)
   firsts = inside & ~(inside <<% 1 | carry)
-  proof firsts_follow_gaps(inside, carry)
   carry = inside >> 63
   firsts
 }
@@ -139,19 +136,17 @@ inline fn list_starts(firsts: [u64; row_count], rows_used: Size, edit starts: [O
 
   var count: Size = 0
   for first_row in 0..rows_used by 8 {
-    invariant count <= starts.size, are_listed(starts[..count], firsts, first_row * lane_count)
-
     var rest = [u64(0); 8]
     for k in 0..8 { rest[k] = firsts[first_row + k] }
     early = take_eight_bits(edit rest)
     late = take_eight_bits(edit rest)
     for row in 0..8 {
+      // What's written past `count` is spare, and the next row writes over it.
       invariant count <= starts.size,
         are_listed(starts[..count], firsts, (first_row + row) * lane_count)
 
       base = u16((first_row + row) * lane_count)
       spec mask = firsts[first_row + row]
-      spec before = starts[..count]
       proof {
         dropping_adds_up(mask, 8, 8)
         later_eight(mask)
@@ -192,7 +187,6 @@ inline fn write_starts(
   var at = from + 16, left = rest
   while left != 0 {
     invariant from + 16 <= at <= starts.size, left == without_bits(mask, at - from)
-    invariant starts[..from] == (old starts)[..from]
     invariant every n in 0..at - from { starts[from + n] == base + nth_bit(mask, n) }
 
     starts[at] = Offset(base + masks.first_set_bit(left))
@@ -215,10 +209,6 @@ inline fn take_eight_bits(edit bits: [u64; 8]) -> [u8; lane_count] {
     invariant every k in 0..8 { has_taken(packed[k], bits[k], (old bits)[k], n) }
 
     for k in 0..8 {
-      invariant every i in 0..8 {
-        has_taken(packed[i], bits[i], (old bits)[i], if i < k { n + 1 } else { n })
-      }
-
       proof taking_one_more(packed[k], bits[k], (old bits)[k], n)
       below = bits[k] -% 1
       packed[k] |= u64((below & ~bits[k]).count_ones()) << (8 * n)
@@ -255,16 +245,10 @@ inline fn hash_eight(codes: [u8], starts: [Offset], edit hashes: [u64]) {
     row[k] = window[k] | if k == lane_count - 1 { foreign } else { 0 }
   }
 
-  prove every code in row { code <= foreign }
   for k in 0..16 { places[k] = u8(min(starts[k] -% base, 2 * lane_count)) }
 
   var low = [u8(0); lane_count], high = [u8(0); lane_count]
   for k in 0..lane_count {
-    invariant every i in 0..k {
-      low[i] == shuffled(row, places, i / 8, i % 8)
-        and high[i] == shuffled(row, places, i / 8, 8 + i % 4)
-    }
-
     (start, end) = (places[k / 8], places[k / 8 + 1])
     (near, far) = (start +% u8(k % 8), start +% u8(8 + k % 4))
     low[k] = if near < end { row[Int(min(near, 63))] } else { 0 }
@@ -320,11 +304,7 @@ pub fn simple_hash(token: [u8]) -> u64? {
     codes[at] = code_of(byte)
   }
 
-  proof {
-    loaded_word_has_bytes(codes, 0)
-    doubling_repeats_bytes(codes)
-  }
-
+  proof doubling_repeats_bytes(codes)
   hash_of(codes.load_le64(0), u64(codes.load_le32(8)) * 0x1_0000_0001)
 }
 
@@ -392,6 +372,5 @@ pub proof fn no_other_token_has_its_hash(loaded: Tokens, block: [u8], index: Siz
     code_at(simple, at) == if start + at < end { code_at(block, start + at) } else { 0 }
   }
 
-  prove code_at(simple, simple.size - 1) != 0 and code_at(simple, simple.size) == 0
   prove every at in 0..simple.size { code_at(simple, at) == code_at(block, start + at) }
 }

@@ -16,13 +16,6 @@ spec fn are_closed(places: [Place], sayings: [Phrase], from: Int, to: Int) -> Bo
   }
 }
 
-proof fn stays_closed(place: Place, sayings: [Phrase], from: Int, to: Int) {
-  require from >= 0
-  claim if not is_open(place, sayings, from) {
-    every n in from..to { not is_open(place, sayings, n) }
-  }
-}
-
 // Column `n` has the sounds and cuts of the first `count` lanes, and no other stretch ends in it.
 spec fn is_filled(column: Column, n: Int, block: [Place], sayings: [Phrase], count: Int) -> Bool {
   every k in 0..lane_count {
@@ -126,17 +119,9 @@ proof fn lane_is_stretch(
   require 0 <= k < lane_count, 0 <= size <= columns.size, are_ready(columns, block, sayings)
   claim lane_cost(word.sounds, columns, k, size) == place_cost(word, block, sayings, k, size)
 
-  if size > 0 {
-    prove is_filled(columns[size - 1], size - 1, block, sayings, block.size)
-  }
-
   if size > 0 and k < block.size and is_open(block[k], sayings, size - 1) {
     spec heard =
       model.sounds_of(sayings[block[k].saying].segments[block[k].start..block[k].start + size])
-    prove every n in 0..size { lane_sounds(columns, k)[n] == heard[n] } by {
-      stays_closed(block[k], sayings, n, size)
-      prove is_filled(columns[n], n, block, sayings, block.size)
-    }
 
     later_sounds_are_ignored(word.sounds, lane_sounds(columns, k), heard, word.sounds.size, size)
   }

@@ -20,9 +20,7 @@ proof fn unmixing_undoes(packed: u64) {
 
   spec hash = packed *% 0x9e37_79b9_7f4a_7c15
   spec wraps = Int(packed) * 0x9e37_79b9_7f4a_7c15 / (1 << 64)
-  prove hash == Int(packed) * 0x9e37_79b9_7f4a_7c15 - wraps * (1 << 64)
   spec total_wraps = Int(packed) * 0x957b_bf35_006e_d677 - wraps * 0xf1de_83e1_9937_733d
-  prove Int(hash) * 0xf1de_83e1_9937_733d == packed + total_wraps * (1 << 64)
   wraps_to(hash, 0xf1de_83e1_9937_733d, packed, total_wraps)
 }
 
@@ -54,13 +52,6 @@ proof fn packing_loses_nothing(low: u64, high: u64, packed: u64) {
   prove every at in 4..8 {
     byte_of(packed, at) == byte_of(low, at) | (byte_of(high, at) & 0x18) << 2
   } by bits
-
-  prove every code in 0..32 {
-    every other in 0..32 {
-      (u8(other) | (u8(code) & 7) << 5) >> 5 == u8(code) & 7
-        and (u8(other) | (u8(code) & 0x18) << 2) >> 5 == u8(code) >> 3
-    }
-  }
 }
 
 // Reads one of the codes back out of a hash.
@@ -73,13 +64,6 @@ spec fn code_in(hash: u64, at: Int) -> u8 {
 proof fn doubling_repeats_bytes(codes: [u8; hashed_size]) {
   claim every at in 0..8 {
     byte_of(u64(codes.load_le32(8)) * 0x1_0000_0001, at) == codes[8 + at % 4]
-  }
-
-  spec half = codes.load_le32(8)
-  prove every at in 0..4 { byte_of(u64(half), at) == codes[8 + at] }
-  prove u64(half) * 0x1_0000_0001 == u64(half) << 32 | u64(half)
-  prove every at in 0..8 {
-    byte_of(u64(half) << 32 | u64(half), at) == byte_of(u64(half), at % 4)
   }
 }
 
@@ -117,18 +101,6 @@ proof fn shuffling_is_safe(
     places[n + 1] == min(starts[n + 1] - starts[0], 128)
   require is_shuffled(hash, row, places, n)
   claim is_hash_of(hash, codes, starts[n], starts[n + 1])
-
-  spec edge = max(63 - places[n], 0)
-  if edge < hashed_size and places[n] + edge < places[n + 1] {
-    prove code_in(hash, edge) == foreign
-  } else if edge == 0 {
-    prove code_in(hash, 0) == 0
-  } else {
-    prove every at in 0..hashed_size {
-      code_in(hash, at)
-        == if starts[n] + at < starts[n + 1] { codes.get(starts[n] + at) else 0 } else { 0 }
-    }
-  }
 }
 
 spec fn is_shuffled(hash: u64, row: [u8; lane_count], places: [u8; 16], n: Int) -> Bool {
@@ -164,6 +136,4 @@ proof fn words_are_shuffled(
   }
 
   claim is_shuffled(hash, row, places, n)
-
-  prove every at in 8..hashed_size { code_in(hash, at) == byte_of(high, at - 8) }
 }

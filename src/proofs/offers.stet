@@ -68,12 +68,3 @@ spec fn is_deep_enough(depth: Int, word: Word, block: [Place], sayings: [Phrase]
     or (word.sounds.size >= 2
       and are_closed(block, sayings, word.sounds.size - 2, word.sounds.size + 1))
 }
-
-proof fn too_long(depth: Int, word: Int, block: [Place], query: Query) {
-  require 0 <= word < query.words.size,
-    query.words[word].sounds.size >= depth,
-    is_deep_enough(depth, query.words[word], block, query.sayings)
-  claim every found: Match {
-    not (found.word == word and starts_in(found, block) and query.wants(found))
-  }
-}

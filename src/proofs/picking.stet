@@ -19,9 +19,6 @@ proof fn next_is_no_later(
   spec next = b[n].found
   if n == a.size or not is_ahead(a[n], next, words) {
     prove every i in n..a.size { not is_ahead(a[i], next, words) }
-    prove every i in 0..n {
-      a[i] == b[i] and not are_alike(a[i].found, next, words, sayings)
-    }
 
     prove uses_of(next.word, b[..n]) < uses_of(next.word, b)
     prove if every chosen in a {
@@ -29,9 +26,6 @@ proof fn next_is_no_later(
     } {
       uses_of(next.word, a[n..]) == 0 and uses_of(next.word, a) == uses_of(next.word, a[..n])
     }
-
-    prove not has_no_room(next, a, words, request)
-    prove not accounts_for(next, a, words, sayings, request)
   }
 }
 
@@ -57,6 +51,5 @@ proof fn lists_start_alike(
     lists_start_alike(a, b, n - 1, words, sayings, request)
     next_is_no_later(a, b, n - 1, words, sayings, request)
     next_is_no_later(b, a, n - 1, words, sayings, request)
-    prove a[n - 1] == b[n - 1]
   }
 }

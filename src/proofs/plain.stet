@@ -26,11 +26,6 @@ proof fn paired_part(
   spec heard = sounds_of(stretch[heard_from..heard_from + count])
   claim paired(word[from..from + count], heard, 0, 0, count)
     == paired(word, sounds_of(stretch), from, heard_from, count)
-
-  prove every n in 0..count + 1 {
-    paired(word[from..from + count], heard, 0, 0, n)
-      == paired(word, sounds_of(stretch), from, heard_from, n)
-  }
 }
 
 // The cost of pairing `n` of the word's sounds with `m` that are heard, with the gap at `gap`.

@@ -15,14 +15,6 @@ spec fn is_encoded(codes: [u8], firsts: [u64; row_count], block: [u8], rows_done
     }
 }
 
-proof fn firsts_follow_gaps(inside: u64, carry: u64) {
-  require carry <= 1
-  claim every k in 0..64 {
-    has_bit(inside & ~(inside <<% 1 | carry), k)
-      == (has_bit(inside, k) and if k == 0 { carry == 0 } else { not has_bit(inside, k - 1) })
-  }
-}
-
 // The mask without the lowest `count` of its bits that are set.
 spec fn without_bits(mask: u64, count: Int) -> u64 {
   decreases count
@@ -43,9 +35,7 @@ proof fn dropping_adds_up(mask: u64, first: Int, more: Int) {
 }
 
 proof fn later_eight(mask: u64) {
-  claim every n in 8..16 { nth_bit(mask, n) == nth_bit(without_bits(mask, 8), n - 8) } by {
-    dropping_adds_up(mask, 8, n - 8)
-  }
+  claim every n in 8..16 { nth_bit(mask, n) == nth_bit(without_bits(mask, 8), n - 8) }
 }
 
 proof fn clearing_takes_one(mask: u64) {
@@ -141,14 +131,12 @@ proof fn row_is_listed(
   spec mask = firsts[row]
   spec base = row * lane_count
   bits_run_out(mask, count)
-  prove every at in base..base + lane_count { is_set(firsts, at) == has_bit(mask, at - base) }
   if count > 0 {
     row_is_listed(starts, from, firsts, row, count - 1)
     bits_run_out(mask, count - 1)
     later_bits_are_left(mask, count - 1)
     spec last = nth_bit(mask, count - 1)
     prove last < nth_bit(mask, count), has_bit(mask, last), starts[from + count - 1] == base + last
-    prove every k in last + 1..nth_bit(mask, count) { not has_bit(mask, k) }
     listing_one_more(starts[..from + count], firsts, base + nth_bit(mask, count))
   }
 }
@@ -162,26 +150,4 @@ proof fn listing_one_more(starts: [Offset], firsts: [u64; row_count], end: Int) 
   require every at in last + 1..end { not is_set(firsts, at) }
 
   claim are_listed(starts, firsts, end)
-}
-
-proof fn listed_starts_are_tokens(
-  starts: [Offset],
-  firsts: [u64; row_count],
-  end: Int,
-  block: [u8],
-) {
-  require block.size <= end <= block_size, end % lane_count == 0, are_listed(starts, firsts, end)
-  require every row in 0..end / lane_count {
-    every k in 0..lane_count {
-      has_bit(firsts[row], k) == starts_token(block, row * lane_count + k)
-    }
-  }
-
-  claim are_tokens(starts, block)
-
-  prove every at in 0..end {
-    is_set(firsts, at) == starts_token(block, at / lane_count * lane_count + at % lane_count)
-  }
-
-  prove every at in 0..end { is_set(firsts, at) == starts_token(block, at) }
 }
