@@ -57,7 +57,7 @@ pub type Shortlist {
   claim has_kept(@candidates, @given, @cutoffs)
   claim @cutoffs.has_ceilings(@late_ceilings, @cutoffs.late_start)
   claim every candidate in @candidates { candidate.is_for(@cutoffs) }
-  claim every method { @cutoffs.follows(old @cutoffs) }
+  claim every method { @cutoffs.follows(old @cutoffs) and @request == old @request }
 
 fn Candidate.is_for(self, limits: Cutoffs) -> Bool {
   @found.score >= limits.min_score
@@ -65,6 +65,9 @@ fn Candidate.is_for(self, limits: Cutoffs) -> Bool {
 }
 
 pub fn Shortlist.new(words: [Word], request: Request, margin: Int) -> Shortlist {
+  claim result.request == request, result.given.is_empty()
+  claim result.cutoffs.is_for(words), result.cutoffs.min_score == request.min_score
+
   limits = Cutoffs(words, request.min_score)
   Shortlist { request, margin, late_ceilings: limits.ceilings(limits.late_start), cutoffs: limits }
 }
