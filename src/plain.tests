@@ -35,6 +35,11 @@ test "a word that's already there isn't a pun" {
   expect found(["roll"], ["roll for a role"]) == "100 roll/role"
 }
 
+test "a pun isn't lost because the next word starts with its last letter" {
+  expect found(["sow"], ["So what"], 90) == "100 sow/So"
+  expect found(["bee"], [each("be excellent", "let it be, everyone")], 90) == "100 bee/be"
+}
+
 test "ties go to the longer word, the earlier saying, the earlier word and the earlier place" {
   expect found(["dough", "knead"], ["doe", "need"], 90) == "100 knead/need, 100 dough/doe"
   expect found(["flour", "knead"], ["need", "flower"], 90) == "100 flour/flower, 100 knead/need"
