@@ -1,4 +1,5 @@
-import ./helpers { sayings_of, words_of }
+import random
+import ./helpers { jumbled_words, sayings_of, words_of }
 
 // Lists each match as its score, its word and the text that it replaces.
 fn found(word_texts: [Str], saying_texts: [Str], min_score: Score = 60) -> Text {
@@ -38,6 +39,24 @@ test "a word that's already there isn't a pun" {
 test "a pun isn't lost because the next word starts with its last letter" {
   expect found(["sow"], ["So what"], 90) == "100 sow/So"
   expect found(["bee"], [each("be excellent", "let it be, everyone")], 90) == "100 bee/be"
+}
+
+fn best_score(word: Word, saying: Str) -> Int {
+  search([word], [Phrase(saying)], 0).first()?.score else -1
+}
+
+// The new word goes on spelling the trade's word, but doesn't end where that does.
+test "adding a word to a saying takes no pun away" (seed: u32) {
+  var rng = random.new(seed)
+  for word in jumbled_words(edit rng) {
+    text = word.phrase.text
+    for cut in 1..text.size {
+      for between in [" ", "-", ", ", " 4 "] {
+        longer = "{text[..cut]}{between}{text[cut..].replace(" ", "")}um"
+        expect best_score(word, longer) >= best_score(word, text[..cut])
+      }
+    }
+  }
 }
 
 test "ties go to the longer word, the earlier saying, the earlier word and the earlier place" {
