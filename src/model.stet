@@ -17,13 +17,20 @@ pub spec fn letters_before(saying: Phrase, at: Int) -> Int {
   }
 }
 
-// The saying doesn't already spell the word there, and the word isn't just the stretch's plural.
+// Whether a word starts or ends after this many of the saying's letters.
+pub spec fn is_word_edge(saying: Phrase, at: Int) -> Bool {
+  at == saying.letters.size or saying.word_starts.get(at) is some(:pause | :space)
+}
+
+// The words that the stretch is in don't already spell the word there, and the word isn't just the
+// stretch's plural.
 pub spec fn is_change(word: Word, saying: Phrase, start: Int, end: Int) -> Bool {
   opaque
 
   (from, to) = (letters_before(saying, start), letters_before(saying, end))
   0 <= from <= to <= saying.letters.size
-    and not word.phrase.letters.is_prefix_of(saying.letters[from..])
+    and (not word.phrase.letters.is_prefix_of(saying.letters[from..])
+      or any at in to..from + word.phrase.letters.size { is_word_edge(saying, at) })
     and word.phrase.letters != saying.letters[from..to] + ['s']
 }
 

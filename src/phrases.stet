@@ -29,9 +29,11 @@ pub type Phrase {
   pub readonly text: Text,
   // The words that were sounded out, as the letters a to z with nothing between them.
   pub readonly letters: List<u8>,
+  // For each letter, the joint before it if it starts a word, and otherwise :fused.
+  pub readonly word_starts: List<Joint>,
   pub readonly segments: List<Segment>,
   pub readonly has_unreadable_word: Bool,
-} where are_in_order(segments, letters.size)
+} where are_in_order(segments, letters.size), word_starts.size == letters.size
 
 fn are_in_order(segments: [Segment], letter_count: Size) -> Bool {
   claim if result {
@@ -53,6 +55,7 @@ fn are_in_order(segments: [Segment], letter_count: Size) -> Bool {
 // A phrase that's being read.
 type Draft {
   letters: List<u8> = [],
+  word_starts: List<Joint> = [],
   segments: List<Segment> = [],
   has_unreadable_word: Bool = false,
 }
@@ -84,6 +87,7 @@ fn kind_of(c: Char) -> Kind {
 pub fn Phrase.new(text: Str) -> Phrase {
   var draft = Draft {}, token = Token {}, joint = Joint.pause
   draft.letters.reserve(text.size)
+  draft.word_starts.reserve(text.size)
   draft.segments.reserve(text.size)
   for (at, c) in unicode.char_indices(text) {
     end = at + c.utf8_size()
@@ -104,8 +108,8 @@ pub fn Phrase.new(text: Str) -> Phrase {
   }
 
   _ = draft.finish_word(edit token, joint)
-  Draft { letters, segments, has_unreadable_word } = take draft
-  Phrase { text, letters, segments, has_unreadable_word }
+  Draft { letters, word_starts, segments, has_unreadable_word } = take draft
+  Phrase { text, letters, word_starts, segments, has_unreadable_word }
 }
 
 // Adds the token's sounds after `joint`, empties the token, and returns the joint that follows it.
@@ -153,6 +157,8 @@ fn Draft.add_sounds(edit self, token: Token, joint: Joint) {
 
   if @segments.size == first { return }
   @letters.extend(token.letters)
+  @word_starts.push(joint)
+  @word_starts.grow_to(@letters.size, :fused)
   is_plural =
     token.letters.size > 3 and token.letters is [.., previous, 's'] and previous is not 'i' | 'u'
   mark_cuts(edit @segments[first..], if is_plural { @letters.size - 1 } else { none })
@@ -196,6 +202,13 @@ pub fn Phrase.letters_before(self, at: Size) -> Size {
 }
 
 pub fn Joint.is_word_edge(self) -> Bool { self is :pause | :space }
+
+// Whether a word starts or ends after this many letters.
+pub fn Phrase.has_word_edge(self, letter_count: Size) -> Bool {
+  require letter_count <= @letters.size
+
+  letter_count == @letters.size or @word_starts[letter_count].is_word_edge()
+}
 
 // The sounds by name, with dots inside a word.
 pub fn Phrase.pronunciation(self) -> Text {

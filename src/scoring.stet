@@ -79,24 +79,24 @@ pub fn start_cost(first: Segment) -> Int {
   Int(joint_costs(first.joint).start) + if first.is_in_minor_word { 16 } else { 0 }
 }
 
-// Whether putting the word in place of these letters gives a reader something new. It doesn't if
-// the saying already spells the word there ("roll" in "rolling"), or if it only adds a plural.
-pub fn is_real_change(word: [u8], letters: [u8], from: Size, to: Size) -> Bool {
-  require from <= to <= letters.size
-
-  claim if result { letters[..from] + word + letters[to..] != letters }
-
-  replaced = letters[from..to]
-  not letters[from..].starts_with(word) and word.strip_suffix("s") != replaced
-}
-
+// Whether putting the word in place of this stretch gives a reader something new. It doesn't if the
+// saying already spells the word there ("roll" in "rolling"), or if it only adds a plural.
 pub fn changes_saying(word: Word, saying: Phrase, start: Size, end: Size) -> Bool {
   require start <= end <= saying.segments.size
 
   claim result == model.is_change(word, saying, start, end)
 
-  from = saying.letters_before(start)
-  is_real_change(word.phrase.letters, saying.letters, from, saying.letters_before(end))
+  (from, to) = (saying.letters_before(start), saying.letters_before(end))
+  not is_spelled_there(word.phrase.letters, saying, from, to)
+    and word.phrase.letters.strip_suffix("s") != saying.letters[from..to]
+}
+
+// The spelling may go on past `to`, but not into another word, so "so what" doesn't spell "sow".
+fn is_spelled_there(word: [u8], saying: Phrase, from: Size, to: Size) -> Bool {
+  require from <= to <= saying.letters.size
+
+  saying.letters[from..].starts_with(word)
+    and every at in to..from + word.size { not saying.has_word_edge(at) }
 }
 
 // A word, and the stretch of a saying that it can replace. Both are positions in their lists.
