@@ -36,6 +36,11 @@ test "a word that's already there isn't a pun" {
   expect found(["roll"], ["roll for a role"]) == "100 roll/role"
 }
 
+test "a word that's already there isn't a pun a sound earlier or later" {
+  expect found(["cappuccino"], ["I need a cappuccino"]) == ""
+  expect found(["T-shirt"], ["got the T-shirt"]) == ""
+}
+
 test "a pun isn't lost because the next word starts with its last letter" {
   expect found(["sow"], ["So what"], 90) == "100 sow/So"
   expect found(["bee"], [each("be excellent", "let it be, everyone")], 90) == "100 bee/be"
