@@ -22,6 +22,14 @@ pub spec fn is_word_edge(saying: Phrase, at: Int) -> Bool {
   at == saying.letters.size or saying.word_starts.get(at) is some(:pause | :space)
 }
 
+// Whether one or more of the saying's words, from this letter on, have just these letters.
+pub spec fn has_whole(saying: Phrase, letters: [u8], at: Int) -> Bool {
+  0 <= at <= saying.letters.size
+    and letters.is_prefix_of(saying.letters[at..])
+    and is_word_edge(saying, at)
+    and is_word_edge(saying, at + letters.size)
+}
+
 // The words that the stretch is in don't already spell the word there, and the word isn't just the
 // stretch's plural.
 pub spec fn is_change(word: Word, saying: Phrase, start: Int, end: Int) -> Bool {
@@ -212,6 +220,12 @@ pub proof fn matches_do_no_harm(found: Match, words: [Word], sayings: [Phrase]) 
   // It doesn't give the saying's own letters back.
   claim saying.letters[..from] + words[found.word].phrase.letters + saying.letters[to..]
     != saying.letters
+
+  // Wherever the saying already has the word, it leaves that alone.
+  spec word = words[found.word].phrase.letters
+  claim every at: Int {
+    if has_whole(saying, word, at) { at + word.size <= from or to <= at }
+  }
 }
 
 // Sorting the best places by rank keeps them all, and leaves no ties.
