@@ -80,7 +80,8 @@ pub fn start_cost(first: Segment) -> Int {
 }
 
 // Whether putting the word in place of this stretch gives a reader something new. It doesn't if the
-// saying already spells the word there ("roll" in "rolling"), or if it only adds a plural.
+// saying already spells the word there ("roll" in "rolling"), if it only adds a plural, or if the
+// word would replace any of itself.
 pub fn changes_saying(word: Word, saying: Phrase, start: Size, end: Size) -> Bool {
   require start <= end <= saying.segments.size
 
@@ -89,6 +90,7 @@ pub fn changes_saying(word: Word, saying: Phrase, start: Size, end: Size) -> Boo
   (from, to) = (saying.letters_before(start), saying.letters_before(end))
   not is_spelled_there(word.phrase.letters, saying, from, to)
     and word.phrase.letters.strip_suffix("s") != saying.letters[from..to]
+    and not overlaps_whole(word.phrase.letters, saying, from, to)
 }
 
 // The spelling may go on past `to`, but not into another word, so "so what" doesn't spell "sow".
@@ -97,6 +99,18 @@ fn is_spelled_there(word: [u8], saying: Phrase, from: Size, to: Size) -> Bool {
 
   saying.letters[from..].starts_with(word)
     and every at in to..from + word.size { not saying.has_word_edge(at) }
+}
+
+// Whether whole words of the saying spell this one, and have any letters in `from..to`.
+fn overlaps_whole(word: [u8], saying: Phrase, from: Size, to: Size) -> Bool {
+  require to <= saying.letters.size
+  claim result == any at in from - word.size + 1..to { model.has_whole(saying, word, at) }
+
+  any at in max(from - word.size + 1, 0)..to {
+    saying.has_word_edge(at)
+      and saying.letters[at..].starts_with(word)
+      and saying.has_word_edge(at + word.size)
+  }
 }
 
 // A word, and the stretch of a saying that it can replace. Both are positions in their lists.
