@@ -41,6 +41,12 @@ test "a word that's already there isn't a pun a sound earlier or later" {
   expect found(["T-shirt"], ["got the T-shirt"]) == ""
 }
 
+test "a word with another ending isn't a pun" {
+  expect found(["daisy"], ["pushing up daisies"]) == ""
+  expect found(["bake"], ["baking"]) == ""
+  expect found(["rolled"], ["rock and roll"]) == ""
+}
+
 test "a pun isn't lost because the next word starts with its last letter" {
   expect found(["sow"], ["So what"], 90) == "100 sow/So"
   expect found(["bee"], [each("be excellent", "let it be, everyone")], 90) == "100 bee/be"
