@@ -47,6 +47,56 @@ test "a word with another ending isn't a pun" {
   expect found(["rolled"], ["rock and roll"]) == ""
 }
 
+// There's a word here for each regular way that English spells -s, -ed and -ing.
+const families: List<Text> = [
+  "roll rolls rolled rolling",
+  "bake bakes baked baking",
+  "brush brushes brushed brushing",
+  "mix mixes mixed mixing",
+  "buzz buzzes buzzed buzzing",
+  "press presses pressed pressing",
+  "trim trims trimmed trimming",
+  "quip quips quipped quipping",
+  "fry fries fried frying",
+  "spray sprays sprayed spraying",
+  "steam steams steamed steaming",
+  "dye dyes dyed dyeing",
+  "kennel kennels kenneled kennelled kenneling kennelling",
+  "tomato tomatoes",
+  "loaf loaves",
+  "knife knives",
+]
+
+test "no form of a word is a pun on another, at any score" {
+  for family in families {
+    for word in family.words() {
+      for form in family.words() {
+        expect found([word], [form], 0) == ""
+        expect found(["hot {word}"], ["hot {form}"], 0) == ""
+      }
+    }
+  }
+}
+
+test "a word that only seems to have another's ending is still a pun on it" {
+  pair = each(
+    "seed see",
+    "shed she",
+    "beard bear",
+    "butter but",
+    "manes man",
+    "wined win",
+    "mane manning",
+    "dye dying",
+    "bee being",
+    "toes to",
+    "rise surprising",
+  )
+
+  [word, saying] = pair.words().list() else panic("it's a pair")
+  expect found([word], [saying], 0) != ""
+}
+
 test "a pun isn't lost because the next word starts with its last letter" {
   expect found(["sow"], ["So what"], 90) == "100 sow/So"
   expect found(["bee"], [each("be excellent", "let it be, everyone")], 90) == "100 bee/be"
