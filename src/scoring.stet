@@ -3,6 +3,7 @@
 // A *stretch* is a run of one saying's sounds, as long as the word or one longer or shorter. Its
 // cost is the distance between the sounds that pair up, plus the gap cost of the one that's left
 // over, plus the cost of cutting the saying there.
+import ./endings
 import ./model
 import ./phrases { Joint, Phrase, Segment }
 import ./sounds { Role, is_vowel }
@@ -19,7 +20,11 @@ pub type Weight = Int where 0 < it < impossible
 pub data WordSound { role: Role, gap_cost: u8 }
 
 // One of the trade's words, which may be a term such as "cold brew".
-pub data Word { phrase: Phrase, sounds: List<WordSound> } where sounds.size > 0
+pub data Word {
+  phrase: Phrase,
+  sounds: List<WordSound>,
+  forms: List<List<u8>>,  // its letters, as they are and with other endings
+} where sounds.size > 0, forms.has(phrase.letters)
 
 // Returns none if there's nothing to hear, or if a part of the text can't be sounded out.
 pub fn Word.of(text: Str) -> Word? {
@@ -34,7 +39,7 @@ pub fn Word.of(text: Str) -> Word? {
     })
   }
 
-  Word { phrase, sounds: word_sounds }
+  Word { forms: endings.forms(phrase.letters), phrase, sounds: word_sounds }
 }
 
 pub fn Word.weight(self) -> Weight { 30 + 20 * min(@sounds.size, 11) }
@@ -81,7 +86,7 @@ pub fn start_cost(first: Segment) -> Int {
 
 // Whether putting the word in place of this stretch gives a reader something new. It doesn't if the
 // saying already spells the word there ("roll" in "rolling"), if it only adds a plural, or if the
-// word would replace any of itself.
+// word would replace any of itself, with whatever ending.
 pub fn changes_saying(word: Word, saying: Phrase, start: Size, end: Size) -> Bool {
   require start <= end <= saying.segments.size
 
@@ -90,7 +95,7 @@ pub fn changes_saying(word: Word, saying: Phrase, start: Size, end: Size) -> Boo
   (from, to) = (saying.letters_before(start), saying.letters_before(end))
   not is_spelled_there(word.phrase.letters, saying, from, to)
     and word.phrase.letters.strip_suffix("s") != saying.letters[from..to]
-    and not overlaps_whole(word.phrase.letters, saying, from, to)
+    and not word.forms.any(form => overlaps_whole(form, saying, from, to))
 }
 
 // The spelling may go on past `to`, but not into another word, so "so what" doesn't spell "sow".
