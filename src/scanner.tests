@@ -1,5 +1,5 @@
 import random
-import ./helpers { any_request, jumbled_lines, jumbled_words, words_of }
+import ./helpers { any_request, jumbled_lines, jumbled_tokens, jumbled_words, words_of }
 import ./listing
 import ./names { Request }
 
@@ -66,4 +66,38 @@ test "a line that's longer than a block keeps its place among ties" {
 test "it goes on looking while only a perfect match will do" {
   request = Request { count: 2, per_word: 2, min_score: 100 }
   check_agree(words_of(["knead"]), ["neat\nneed me\n", "need you\n"], [0, 1], request)
+}
+
+fn count_passed_on(words: [Word], lines: Str) -> Int {
+  lineup = Lineup(words)
+  request = Request { count: 1000, per_word: 1000, min_score: 50 }
+  with Shared = Shortlist.new(words, request, 1) {
+    earlier = Shared.add.calls.size
+    var reader = Scanner(words, lineup)
+    reader.add(lines, 0)
+    Shared.add.calls[earlier..].sum(call => call.args.candidates.size)
+  }
+}
+
+const spaces: List<Text> = [" ", "  ", "\t", "-", "\u{a0}", "' "]
+const labels: List<Text> = ["", "12. ", "a3f9 ", "寿司 ", "“", "* "]
+
+// The same saying, written in another way that sounds no different.
+fn disguised(edit rng: random.Rng, tokens: [Text]) -> Text {
+  text = labels[rng.below(labels.size)] + tokens.join(spaces[rng.below(spaces.size)])
+  if rng.below(2) == 0 { text.upper_ascii() } else { text.replace("e", "é") }
+}
+
+test "a saying's matches are passed on once, however it's written again" (seed: u32) {
+  var rng = random.new(seed), tokens = jumbled_tokens(edit rng)
+  if rng.below(8) == 0 { tokens.push("4".repeat(block_size)) }
+  words = jumbled_words(edit rng)
+  lines = List.filled_by(5, _ => disguised(edit rng, tokens))
+  expect count_passed_on(words, lines.join("\n")) == count_passed_on(words, lines[0])
+}
+
+test "a saying with the same letters but other words or pauses is still searched" {
+  request = Request { count: 1, per_word: 1, min_score: 50 }
+  first = each("love car, pit", "love car 4 pit", "love ca rpit")
+  check_agree(words_of(["karpet", "loaf"]), ["{first}\nlove car pit"], [0], request)
 }
