@@ -131,13 +131,14 @@ pub fn pick(
     prove every chosen in list { picking.is_ahead(chosen, found, words) }
     if list.size == request.count { break }
     if uses[found.word] >= request.per_word or taken.has(found.saying) { continue }
-    saying = sayings[found.saying]
-    name = shop_name(words[found.word], saying, found.start, found.end)
 
     // Comparing letters catches a saying that's given twice, even with other punctuation.
+    saying = sayings[found.saying]
+    if seen_sayings.has(saying.letters) { continue }
+    name = shop_name(words[found.word], saying, found.start, found.end)
     name_letters = Phrase(name).letters
     prove letters_of_name(found, words, sayings) == name_letters
-    if seen_sayings.has(saying.letters) or seen_names.has(name_letters) { continue }
+    if seen_names.has(name_letters) { continue }
     seen_sayings.add(saying.letters)
     seen_names.add(name_letters)
     taken.add(found.saying)

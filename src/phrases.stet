@@ -69,7 +69,9 @@ type Token {
 
 type Kind = letter(u8) | unreadable | accent | apostrophe | space | punctuation
 
-fn kind_of(c: Char) -> Kind {
+// It goes by the capital, so that making "ı" into "I" in a name doesn't change its letters.
+fn kind_of(written: Char) -> Kind {
+  c = if Int(written) < 128 { written } else { unicode.title_char(written) }
   match c {
     'a'..='z' | 'A'..='Z' => :letter(u8(Int(c.lower_ascii())))
     '0'..='9' => :unreadable
@@ -208,6 +210,19 @@ pub fn Phrase.has_word_edge(self, letter_count: Size) -> Bool {
   require letter_count <= @letters.size
 
   letter_count == @letters.size or @word_starts[letter_count].is_word_edge()
+}
+
+// The letters, with a comma for each pause and a space between other words. Sayings with the same
+// wording have the same matches, and those give names with the same letters.
+pub fn Phrase.wording(self) -> Text {
+  var out = ""
+  for at, letter in @letters {
+    if @word_starts[at] is :pause { out.push(',') }
+    if @word_starts[at] is :space { out.push(' ') }
+    out.push(letter)
+  }
+
+  out
 }
 
 // The sounds by name, with dots inside a word.

@@ -42,3 +42,15 @@ test "the segments of any text are in order, and on its characters" (text: Text)
     }
   }
 }
+
+expect Phrase("1. Don't  well-made, CAFÉ 2 go!").wording() == ",dont well made,cafe,go"
+
+test "a capital is read like its small letter" {
+  for code in 0..0x2_0000 {
+    c = Char.of(u32(code)) else continue
+    capital = unicode.title_char(c)
+    if capital != c {
+      expect Phrase("a{c}b").wording() == Phrase("a{capital}b").wording()
+    }
+  }
+}

@@ -16,15 +16,31 @@ pub locked port Shared = Shortlist { add, ceilings, finish }
 // Enough lines to fill a few blocks of the vector search.
 const batch_size = 16
 
-const max_remembered = 4096
+const max_remembered_bytes = 128 * 1024
+
+// A set that starts afresh whenever it's full.
+type Recent { keys: Set<Text> = Set(), bytes: Int = 0 }
+
+// Returns false if it remembers the key.
+fn Recent.add(edit self, key: Str) -> Bool {
+  if @keys.has(key) { return false }
+  if @bytes > max_remembered_bytes {
+    @keys.clear()
+    @bytes = 0
+  }
+
+  @bytes += key.size
+  @keys.add(key)
+}
 
 pub type Scanner {
   words: [Word],
   known: Vocabulary,
   sieve: Sieve,
   searcher: Searcher,
-  searched: Set<Text> = Set(),  // some of the sayings that it has searched
-  sayings: List<Phrase> = [],   // the batch that's waiting to be searched
+  seen_lines: Recent = Recent {},
+  seen_wordings: Recent = Recent {},
+  sayings: List<Phrase> = [],  // the batch that's waiting to be searched
   line_starts: List<Size> = [],
 }
 
@@ -58,14 +74,18 @@ pub fn Scanner.add(edit self, lines: Str, offset: Size) {
 fn Scanner.add_block(edit self, block: Str, offset: Size) {
   @sieve.load(block)
   while @sieve.next_line(block, edit @known) is some((start, end)) {
-    // A repeat of a saying can't make the list, since each of its matches ranks after the first's.
-    if @searched.size == max_remembered { @searched.clear() }
-    if @searched.add(block[start..end]) { @add_saying(block[start..end], offset + start) }
+    @add_saying(block[start..end], offset + start)
   }
 }
 
 fn Scanner.add_saying(edit self, line: Str, line_start: Size) {
-  @sayings.push(Phrase(unicode.trim(line)))
+  // A repeat of a saying can't make the list, since each of its matches ranks after the first's. An
+  // exact one needn't even be sounded out.
+  if not @seen_lines.add(line) { return }
+  saying = Phrase(unicode.trim(line))
+  if not @seen_wordings.add(saying.wording()) { return }
+
+  @sayings.push(saying)
   @line_starts.push(line_start)
   if @sayings.size == batch_size { @search_batch() }
 }
