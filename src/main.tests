@@ -57,6 +57,13 @@ test "words can be arguments, and sayings can be piped in" with scenarios {
   })
 }
 
+test "a tab is printed as a space" with scenarios {
+  with_tool(() => {
+    expect run_command("flour -s -", input: "1\tFlower power")
+      == printed(["Score  Shop name      Saying", "  100  1 Flour Power  1 Flower power"])
+  })
+}
+
 test "the built-in stock has the baker's sign" with scenarios {
   with_tool(() => {
     expect run_command("knead").stdout.contains("  100  All You Knead Is Love  ")
