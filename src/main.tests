@@ -64,6 +64,22 @@ test "a tab is printed as a space" with scenarios {
   })
 }
 
+test "no kind of blank is printed as a broken character, in either table" with scenarios {
+  blanks = List
+    .filled_by(0x3001, code => Char.of(u32(code)) else panic("it's no surrogate"))
+    .filter(c => c.is_space() and c is not '\n' | '\r')
+  with_tool(() => {
+    for blank in blanks {
+      write_file("term", "ice{blank}cream")
+      for options in ["-s -", "--sounds"] {
+        result = run_command("-w term {options}", input: "so{blank}I scream")
+        expect result.exit_code == 0
+        expect not result.stdout.contains("\u{fffd}")
+      }
+    }
+  })
+}
+
 test "the built-in stock has the baker's sign" with scenarios {
   with_tool(() => {
     expect run_command("knead").stdout.contains("  100  All You Knead Is Love  ")
