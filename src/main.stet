@@ -2,13 +2,13 @@
 import cli
 import io
 import system
-import unicode
 import ./input
 import ./listing
 import ./names { Listing, Request }
 import ./sample
 import ./scoring { Score, Word }
 import ./stock { Trade }
+import ./tables
 
 type Count = Int where it >= 1
 
@@ -73,7 +73,7 @@ fn run(options: Options) -> Text {
   if words.is_empty() { fail Problem.no_words }
   if options.sounds {
     rows: List<List<Text>> = words.map(word => [word.phrase.text, word.phrase.pronunciation()])
-    return unicode.format_table(rows, [])
+    return tables.format(rows, [])
   }
 
   per_word = options.per_word else names.fair_share(options.count, words.size)

@@ -6,6 +6,7 @@ import ./model
 import ./phrases { Phrase }
 import ./picking { accounts_for, is_varied, letters_of_name }
 import ./scoring { Match, Score, Word }
+import ./tables
 
 pub data Suggestion { found: Match, name: Text }
 
@@ -170,5 +171,5 @@ pub fn Listing.format(self) -> Text {
     rows.push(["{chosen.found.score}", chosen.name, @sayings[chosen.found.saying].text])
   }
 
-  unicode.format_table(rows, [:right])
+  tables.format(rows, [:right])
 }
