@@ -16,7 +16,8 @@ pub locked port Shared = Shortlist { add, ceilings, finish }
 // Enough lines to fill a few blocks of the vector search.
 const batch_size = 16
 
-const max_remembered_bytes = 128 * 1024
+const max_remembered = 4096
+const max_remembered_bytes = max_remembered * block_size
 
 // A set that starts afresh whenever it's full.
 type Recent { keys: Set<Text> = Set(), bytes: Int = 0 }
@@ -24,7 +25,7 @@ type Recent { keys: Set<Text> = Set(), bytes: Int = 0 }
 // Returns false if it remembers the key.
 fn Recent.add(edit self, key: Str) -> Bool {
   if @keys.has(key) { return false }
-  if @bytes > max_remembered_bytes {
+  if @keys.size == max_remembered or @bytes > max_remembered_bytes {
     @keys.clear()
     @bytes = 0
   }
