@@ -30,6 +30,10 @@ test "a word doesn't reach across sayings, punctuation or what can't be read" {
   expect found(["karpet"], [each("car, pit", "car 54 pit")], 80) == ""
 }
 
+test "a word reaches across a non-breaking hyphen" {
+  expect found(["karpet"], ["car\u{2011}pit"], 80) == "90 karpet/car\u{2011}pit"
+}
+
 test "a word that's already there isn't a pun" {
   expect found(["roll"], [each("Roll", "rolls", "rolling", "RÖLL")]) == ""
   expect found(["rolls"], ["roll"]) == ""
