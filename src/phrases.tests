@@ -54,3 +54,12 @@ test "a capital is read like its small letter" {
     }
   }
 }
+
+test "every kind of space and hyphen parts two words without a pause" {
+  for code in 0..0x1_0000 {
+    c = Char.of(u32(code)) else continue
+    if unicode.category(c).label == "Zs" or c is '-' | '\u{2010}' | '\u{2011}' {
+      expect Phrase("car{c}pit").wording() == ",car pit"
+    }
+  }
+}
