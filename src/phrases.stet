@@ -76,9 +76,10 @@ fn kind_of(written: Char) -> Kind {
     'a'..='z' | 'A'..='Z' => :letter(u8(Int(c.lower_ascii())))
     '0'..='9' => :unreadable
     '\'' | '’' => :apostrophe
-    ' ' | '\t' | '-' | '\u{a0}' => :space
+    ' ' | '\t' | '-' | '\u{2010}' | '\u{2011}' => :space
     '\u{300}'..='\u{36f}' => :accent
     else => {
+      if unicode.category(c) is :space_separator { return :space }
       if not unicode.is_letter(c) and not unicode.is_digit(c) { return :punctuation }
       base = unicode.nfd("{c}")[0]
       if base.is_letter() { :letter(base.lower_ascii()) } else { :unreadable }
