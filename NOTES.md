@@ -4,7 +4,15 @@
 - The spec doesn't say how long a stretch is. Here it may be one sound longer or shorter than the
   word, since otherwise "bread" could never stand in for "dead".
 - It doesn't say what "really changes" means. Here a change of case, accents, spacing or punctuation
-  isn't one, and nor is adding or dropping the word's own ending ("roll" for "rolls").
+  isn't one, and a word never replaces any of itself, even with another of the endings -s, -ed and
+  -ing ("daisy" for "daisies"). Endings go by spelling, so "baker" for "bake" and "rose" for "rise"
+  are changes, while "icing" for "ice in" isn't.
+- Should a plural be respelled? Here the saying's "s" is kept as it is, so "puppy" in "tall poppies"
+  gives "Tall Puppys".
+- Are sayings that differ only in a number the same? Here they are, which suits a numbered list, but
+  only one of "7 deadly sins" and "9 deadly sins" can be listed.
+- Should ø, ł, æ, œ and ß be sounded out? Here they count as letters of another alphabet, so
+  "smørrebrød" is refused.
 
 ## Rules that must always hold
 1. The fast search gives me the same scores, in the same order, as checking one stretch at a time,
@@ -22,6 +30,7 @@
 - A stretch can run across spaces and hyphens, but not across other punctuation or such a word.
 - A word that's given twice counts once. Two sayings, or two names, count as the same if they have
   the same letters, leaving out the words that can't be sounded out.
-- Each word of a name starts with a capital, and the saying's other letters keep their case. "A" and
-  "an" aren't adjusted.
+- A name has a capital at its start, after each space and on the trade's word. The saying's other
+  letters keep their case, as in "Well-made". "A" and "an" aren't adjusted.
+- A tab or another blank control character is printed as a space, and any other as U+FFFD.
 - The sample is the same on every run.
