@@ -80,6 +80,61 @@ test "no kind of blank is printed as a broken character, in either table" with s
   })
 }
 
+test "a plural is respelled, and other leftovers aren't" with scenarios {
+  with_tool(() => {
+    search = each("-s -", "--plain -s -")
+    expect run_command(
+      "{search} fry puppy buoy",
+      input: "Time flies\nTall poppies\nBoys will be boys\n",
+    )
+      == printed([
+        "Score  Shop name           Saying",
+        "   95  Buoys Will Be Boys  Boys will be boys",
+        "   86  Time Fries          Time flies",
+        "   76  Tall Puppies        Tall poppies",
+      ])
+
+    expect run_command(
+      "{search} leash leaf knife proof",
+      input: "Autumn leaves\nThick as thieves\nNine lives\nRaise the roofs\n",
+    )
+      == printed([
+        "Score  Shop name         Saying",
+        "   76  Nine Knives       Nine lives",
+        "   75  Thick As Leaves   Thick as thieves",
+        "   71  Raise The Proofs  Raise the roofs",
+        "   68  Autumn Leashes    Autumn leaves",
+      ])
+
+    expect run_command(
+      "{search} plaice bangs brush tress",
+      input: "Going places\nSecond chances\nTeenage crushes\nParty dresses\n",
+    )
+      == printed([
+        "Score  Shop name        Saying",
+        "   87  Going Plaices    Going places",
+        "   79  Party Tresses    Party dresses",
+        "   73  Teenage Brushes  Teenage crushes",
+        "   66  Second Bangs     Second chances",
+      ])
+
+    expect run_command(
+      "{search} tabby hair",
+      input: "Babies' day out\nBaby's first step\nThere's no place like home\nA proud heritage\n",
+    )
+      == printed([
+        "Score  Shop name                  Saying",
+        "   85  Tabbies' Day Out           Babies' day out",
+        "   85  Tabby's First Step         Baby's first step",
+        "   84  A Proud Hair-itage         A proud heritage",
+        "   80  Hair's No Place Like Home  There's no place like home",
+      ])
+
+    expect run_command("{search} fry", input: "TIME FLIES\n")
+      == printed(["Score  Shop name   Saying", "   86  TIME Fries  TIME FLIES"])
+  })
+}
+
 test "the built-in stock has the baker's sign" with scenarios {
   with_tool(() => {
     expect run_command("knead").stdout.contains("  100  All You Knead Is Love  ")
