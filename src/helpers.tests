@@ -68,3 +68,22 @@ pub fn jumbled_tokens(edit rng: random.Rng) -> List<Text> {
     .filled_by(8, _ => jumble(edit rng, word_pieces, 4).replace(" ", ""))
     .filter(token => not Phrase(token).segments.is_empty())
 }
+
+pub fn nouns() -> List<Word> {
+  words_of(["berry", "ferry", "leaf", "wife", "leash", "plaice", "bangs"])
+}
+
+const stems: List<Text> = ["berri", "berry", "harri", "leav", "wiv", "liv", "plac", "leash", "bang"]
+const prefixes: List<Text> = ["", "", "straw", "mid", "so ", "so—"]
+const suffixes: List<Text> = ["", "s", "es", "es", "ES", "és", "'s", "e’s", "'es", "es'", "es4"]
+
+// One or two words that are like `nouns`, and have a plural's ending or something close to one.
+pub fn near_plurals(edit rng: random.Rng) -> Text {
+  var text = ""
+  for _ in 0..rng.between(1, 2) {
+    for pieces in [prefixes, stems, suffixes] { text.add(pieces[rng.below(pieces.size)]) }
+    text.add(" ")
+  }
+
+  text.trim_end()
+}

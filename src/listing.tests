@@ -1,5 +1,5 @@
 import random
-import ./helpers { any_request, jumbled_lines, jumbled_words, words_of }
+import ./helpers { any_request, jumbled_lines, jumbled_words, near_plurals, nouns, words_of }
 import ./stock
 
 fn printed(found: Listing?) -> Text? { found.map(listing => listing.format()) }
@@ -13,6 +13,14 @@ test "a shortlist gives the plain list for jumbled words and sayings" (seed: u32
   words = jumbled_words(edit rng)
   text = jumbled_lines(edit rng, 120)
   check_agree(words, text, any_request(edit rng), 1 << rng.below(13))
+}
+
+test "a shortlist gives the plain list for plurals, and sayings with their letters" (seed: u32) {
+  var rng = random.new(seed)
+  text = List.filled_by(40, _ => near_plurals(edit rng)).join("\n")
+  whole_list = Request { count: 40, per_word: 40, min_score: 50 }
+  request = if rng.below(2) == 0 { whole_list } else { any_request(edit rng) }
+  check_agree(nouns(), text, request, 1 << rng.below(13))
 }
 
 test "a shortlist gives the plain list for the stock" {

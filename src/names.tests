@@ -35,6 +35,51 @@ test "a word that has had its share makes room for a weaker one" {
 
 expect fair_share(20, 50) == 2 and fair_share(20, 3) == 7
 
+// The name in which the word takes the place of the part of the saying that's in square brackets.
+fn slipped_in(word: Str, marked: Str) -> Text? {
+  (from, to) = (try marked.find('['), try marked.find(']') - 1)
+  saying = Phrase(marked.replace("[", "").replace("]", ""))
+  start = try saying.segments.find_where(segment => segment.text_from == from)
+  last = try saying.segments.find_last_where(segment => segment.text_to == to)
+  shop_name(try Word.of(word), saying, start, last + 1)
+}
+
+// Each line has words that one of the five rules fits, and the last two have near misses too.
+const plurals: List<Text> = [
+  "Bangs/Bangs, Fries/Fries, SUDS/SUDS, Luigi's/Luigi's, Bakers'/Bakers'",
+  "Tress/Tresses, Iris/Irises, Crocus/Crocuses, Wax/Waxes, Buzz/Buzzes, Perch/Perches, FISH/FISHes",
+  "Fry/Fries, PUPPY/PUPPies, Stir-fry/Stir-fries, Fry!/Fries!, Lac\u{327}y/Lac\u{327}ies",
+  "Leaf/Leaves, Calf/Calves, KNIFE/KNIves, Meat Loaf/Meat Loaves, Wife\u{301}/Wives",
+  "Buoy/Buoys, RAY/RAYs, Whey/Wheys, Guy/Guys, Plan Y/Plan Ys, Bath/Baths, Proof/Proofs",
+  "Puff/Puffs, Motif/Motifs, Cafe\u{301}/Cafe\u{301}s, Afro/Afros, Plaice/Plaices, Mouse/Mouses",
+]
+
+test "a word is a plural where just s or es is left, and nowhere else" {
+  follows = each("", "'", "’ Day", " Go", "-by", "!", ", 4")
+  for pair in plurals.join(", ").split_text(", ") {
+    (word, some(plural)) = pair.cut('/') else panic("it's a pair")
+    for saying in [
+      "[cat]s", "[flie]s", "[FLIE]S", "[plac]es", "[BOX]ES", "[glac]és", "[rock'er]s",
+    ] {
+      expect slipped_in(word, saying + follows) == plural + follows
+    }
+
+    expect slipped_in(word, "Car[pet]s{follows}") == "Car-{plural}{follows}"
+    for (saying, left) in [
+      ("[cats]", ""),
+      ("[baby]'s", "'s"),
+      ("[BABY]’S", "’S"),
+      ("[plac]e's", "-e's"),
+      ("[box]'es", "-'es"),
+      ("[cat]-s", "-s"),
+      ("[bab]ies", "-ies"),
+      ("[host]ess", "-ess"),
+    ] {
+      expect slipped_in(word, saying + follows) == "{word}{left}{follows}"
+    }
+  }
+}
+
 // What a reader would notice of a text, which leaves out case, accents, spacing and punctuation.
 fn bare(text: Str) -> List<u8> {
   unicode.nfd(text).lower_ascii().bytes.filter(byte => byte.is_letter() or byte.is_digit())
