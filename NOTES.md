@@ -7,8 +7,6 @@
   isn't one, and a word never replaces any of itself, even with another of the endings -s, -ed and
   -ing ("daisy" for "daisies"). Endings go by spelling, so "baker" for "bake" and "rose" for "rise"
   are changes, while "icing" for "ice in" isn't.
-- Should a plural be respelled? Here the saying's "s" is kept as it is, so "puppy" in "tall poppies"
-  gives "Tall Puppys".
 - Are sayings that differ only in a number the same? Here they are, which suits a numbered list, but
   only one of "7 deadly sins" and "9 deadly sins" can be listed.
 - Should ø, ł, æ, œ and ß be sounded out? Here they count as letters of another alphabet, so
@@ -32,5 +30,7 @@
   the same letters, leaving out the words that can't be sounded out.
 - A name has a capital at its start, after each space and on the trade's word. The saying's other
   letters keep their case, as in "Well-made". "A" and "an" aren't adjusted.
+- A plural is made from a term's last letters, and any punctuation after them stays there, so "fry!"
+  becomes "Fries!".
 - A tab or another blank control character is printed as a space, and any other as U+FFFD.
 - The sample is the same on every run.

@@ -17,6 +17,18 @@ pub fn forms(word: [u8]) -> List<List<u8>> {
   found
 }
 
+// How to make a word plural: how many letters to drop from its end, and what to add.
+pub fn plural(word: [u8]) -> (Size, Text) {
+  match word {
+    [.., 's' | 'i' | 'u', 's'] | [.., 'x' | 'z'] | [.., 'c' | 's', 'h'] => (0, "es")
+    [.., 's'] => (0, "")
+    [.., previous, 'y'] if not is_vowel(previous) => (1, "ies")
+    [.., 'a' | 'l', 'f'] => (1, "ves")
+    [.., 'i', 'f', 'e'] => (2, "ves")
+    else => (0, "s")
+  }
+}
+
 // What a word may have been, if this is how it's spelled before an ending.
 fn possible_bases(stem: [u8]) -> List<List<u8>> {
   shorter = stem[..stem.size - 1]

@@ -41,7 +41,8 @@ fn name_if_any(word: Word, saying: Phrase, start: Size, end: Size) -> Text? {
   shop_name(word, saying, start, end)
 }
 
-// A word that replaces only part of another is set off by hyphens, as in "Hair-itage".
+// A word that replaces only part of another is set off by hyphens, as in "Hair-itage". If it
+// leaves just "s" or "es", its plural replaces that too.
 pub fn shop_name(word: Word, saying: Phrase, start: Size, end: Size) -> Text {
   // The searches are proved to meet these. They're checked as well, since on long input a match and
   // its saying get here by way of code that isn't proved.
@@ -49,10 +50,11 @@ pub fn shop_name(word: Word, saying: Phrase, start: Size, end: Size) -> Text {
   require scoring.changes_saying(word, saying, start, end)
 
   before = saying.text[..saying.segments[start].text_from]
-  after = saying.text[saying.segments[end - 1].text_to..]
+  rest = saying.past_ending(end)
+  after = saying.text[saying.segments[rest - 1].text_to..]
   opening = if saying.joint(start) is :syllable { "-" } else { "" }
-  closing = if saying.joint(end) is :syllable { "-" } else { "" }
-  title_case("{before}{opening}{title_case(word.phrase.text)}{closing}{after}")
+  closing = if saying.joint(rest) is :syllable { "-" } else { "" }
+  title_case("{before}{opening}{title_case(word.written(saying, end).text)}{closing}{after}")
 }
 
 // Capitalizes the first letter after each space, and leaves the others as they are.

@@ -55,7 +55,7 @@ const plurals: List<Text> = [
 ]
 
 test "a word is a plural where just s or es is left, and nowhere else" {
-  follows = each("", "'", "’ Day", " Go", "-by", "!", ", 4")
+  follows = each("", "'", "'\u{301}", "’ Day", " Go", "-by", "!", ", 4")
   for pair in plurals.join(", ").split_text(", ") {
     (word, some(plural)) = pair.cut('/') else panic("it's a pair")
     for saying in [
@@ -85,19 +85,34 @@ fn bare(text: Str) -> List<u8> {
   unicode.nfd(text).lower_ascii().bytes.filter(byte => byte.is_letter() or byte.is_digit())
 }
 
-// Checks the names as they're printed, without the sounds or positions that made them.
+// Whether the text has just "s" or "es" between this end of a stretch and the end of its word.
+fn leaves_ending(saying: Phrase, end: Size) -> Bool {
+  rest = unicode.nfd(saying.text[saying.segments[end - 1].text_to..]).replace("\u{301}", "")
+  (left, _) =
+    unicode.split_prefix_where(rest, c => unicode.is_letter(c) or c is '0'..='9' | '\'' | '’')
+  (ending, _) = unicode.split_suffix_where(left, c => c is '\'' | '’')
+  ending.lower_ascii() is "s" | "es"
+}
+
+// Checks the names as they're printed. A match's position only says whether to expect a plural.
 test "a name is its saying with one word slipped in, and differs from it" (seed: u32) {
   var rng = random.new(seed)
   words = jumbled_words(edit rng)
   sayings = jumbled_sayings(edit rng)
   ranked = fast.search(words, sayings, 0)
   for found in ranked {
-    word = bare(words[found.word].phrase.text)
+    word = words[found.word]
+    written = if leaves_ending(sayings[found.saying], found.end) {
+      word.plural
+    } else {
+      word.phrase
+    }
+
     saying = bare(sayings[found.saying].text)
     name = bare(shop_name(words[found.word], sayings[found.saying], found.start, found.end))
     expect name != saying
     expect List.filled_by(name.size, at => at).any(at => {
-      name[at..].strip_prefix(word) is some(after)
+      name[at..].strip_prefix(bare(written.text)) is some(after)
         and saying.starts_with(name[..at])
         and saying[at..].ends_with(after)
     })

@@ -1,5 +1,6 @@
 // A line of text, with its sounds and where each of them is spelled.
 import unicode
+import ./endings
 import ./sounds { Sound, is_vowel }
 import ./spelling
 
@@ -18,6 +19,7 @@ pub data Segment {
   text_from: Size,     // in its text
   text_to: Size,
   is_in_minor_word: Bool,
+  starts_ending: Bool,  // all that's left of its word, from here, is "s" or "es"
 }
 
 // Words that are said so lightly that nobody would hear a pun on them.
@@ -100,7 +102,7 @@ pub fn Phrase.new(text: Str) -> Phrase {
         token.spans.push((at, end))
       }
       :unreadable => token.is_unreadable = true
-      :accent => if edit token.spans.last() is some(span) { span.1 = end }
+      :accent => if edit token.spans.last() is some(span) and span.1 == at { span.1 = end }
       :apostrophe => {}
       :space => joint = draft.finish_word(edit token, joint)
       :punctuation => {
@@ -154,6 +156,7 @@ fn Draft.add_sounds(edit self, token: Token, joint: Joint) {
         text_from: token.spans[start].0,
         text_to,
         is_in_minor_word,
+        starts_ending: token.has_ending_at(start),
       })
     }
   })
@@ -165,6 +168,13 @@ fn Draft.add_sounds(edit self, token: Token, joint: Joint) {
   is_plural =
     token.letters.size > 3 and token.letters is [.., previous, 's'] and previous is not 'i' | 'u'
   mark_cuts(edit @segments[first..], if is_plural { @letters.size - 1 } else { none })
+}
+
+// Whether the letters from here on are "s" or "es", with no apostrophe before either of them.
+fn Token.has_ending_at(self, at: Size) -> Bool {
+  at > 0
+    and @letters[at..] is ['s'] | ['e', 's']
+    and every next in at..@spans.size { @spans[next - 1].1 == @spans[next].0 }
 }
 
 // Finds where a word can be cut. `final_s` is the position of its last letter, if it's a plural.
@@ -204,6 +214,45 @@ pub fn Phrase.letters_before(self, at: Size) -> Size {
   if at == @segments.size { @letters.size } else { @segments[at].letters_from }
 }
 
+// Whether a stretch that ends here leaves just "s" or "es" of its last word.
+pub fn Phrase.has_ending_at(self, at: Size) -> Bool {
+  at < @segments.size and @segments[at].starts_ending
+}
+
+// Where a name goes on with the saying after a stretch that ends here, which is past such an
+// ending.
+pub fn Phrase.past_ending(self, at: Size) -> Size {
+  require at <= @segments.size
+
+  if not @has_ending_at(at) { return at }
+  rest = @segments[at + 1..]
+  at + 1 + (rest.find_where(segment => segment.joint.is_word_edge()) else rest.size)
+}
+
+// The phrase with its last word made plural. Any punctuation after that stays there.
+pub fn Phrase.plural(self) -> Phrase {
+  require not @letters.is_empty()
+
+  // These are the last letters that have nothing between them, so "plan y" doesn't end in "ny".
+  var letters = List<u8>(), starts = List<Size>(), end: Size = 0
+  for (at, c) in unicode.char_indices(@text) {
+    match kind_of(c) {
+      :letter(letter) => {
+        if at > end { letters.clear() }
+        letters.push(letter)
+        starts.push(at)
+        end = at + c.utf8_size()
+      }
+      :accent if at == end => end += c.utf8_size()
+      else => {}
+    }
+  }
+
+  (dropped, added) = endings.plural(letters)
+  kept = if dropped == 0 { end } else { starts[starts.size - dropped] }
+  Phrase("{@text[..kept]}{added}{@text[end..]}")
+}
+
 pub fn Joint.is_word_edge(self) -> Bool { self is :pause | :space }
 
 // Whether a word starts or ends after this many letters.
@@ -213,14 +262,19 @@ pub fn Phrase.has_word_edge(self, letter_count: Size) -> Bool {
   letter_count == @letters.size or @word_starts[letter_count].is_word_edge()
 }
 
-// The letters, with a comma for each pause and a space between other words. Sayings with the same
-// wording have the same matches, and those give names with the same letters.
+// The letters, with a comma for each pause and a space between other words, and then where the
+// endings are, which tells "cats" from "cat's". Sayings with the same wording have the same
+// matches, and those give names with the same letters.
 pub fn Phrase.wording(self) -> Text {
   var out = ""
   for at, letter in @letters {
     if @word_starts[at] is :pause { out.push(',') }
     if @word_starts[at] is :space { out.push(' ') }
     out.push(letter)
+  }
+
+  for segment in @segments {
+    if segment.starts_ending { out.add("+{segment.letters_from}") }
   }
 
   out

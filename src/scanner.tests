@@ -101,3 +101,9 @@ test "a saying with the same letters but other words or pauses is still searched
   first = each("love car, pit", "love car 4 pit", "love ca rpit")
   check_agree(words_of(["karpet", "loaf"]), ["{first}\nlove car pit"], [0], request)
 }
+
+test "a saying isn't a repeat if an apostrophe changes its name" {
+  request = Request { count: 2, per_word: 2, min_score: 65 }
+  lines = each("flies\ntrys\ntry's", "fly's\ntry's\ntrys")
+  check_agree(words_of(["fry"]), [lines], [0], request)
+}

@@ -22,6 +22,7 @@ pub data WordSound { role: Role, gap_cost: u8 }
 // One of the trade's words, which may be a term such as "cold brew".
 pub data Word {
   phrase: Phrase,
+  plural: Phrase,
   sounds: List<WordSound>,
   forms: List<List<u8>>,  // its letters, as they are and with other endings
 } where sounds.size > 0, forms.has(phrase.letters)
@@ -39,7 +40,17 @@ pub fn Word.of(text: Str) -> Word? {
     })
   }
 
-  Word { forms: endings.forms(phrase.letters), phrase, sounds: word_sounds }
+  Word {
+    forms: endings.forms(phrase.letters),
+    plural: phrase.plural(),
+    phrase,
+    sounds: word_sounds,
+  }
+}
+
+// How the word is written in place of a stretch that ends here.
+pub fn Word.written(self, saying: Phrase, end: Size) -> read Phrase {
+  if saying.has_ending_at(end) { @plural } else { @phrase }
 }
 
 pub fn Word.weight(self) -> Weight { 30 + 20 * min(@sounds.size, 11) }

@@ -30,12 +30,13 @@ pub fn Candidate.new(found: Match, word: Word, saying: Phrase, line_start: Size)
   require found.start <= found.end <= saying.segments.size
 
   before = saying.letters[..saying.letters_before(found.start)].last_items(hashed_letters)
-  after = saying.letters[saying.letters_before(found.end)..].first_items(hashed_letters)
+  rest = saying.past_ending(found.end)
+  after = saying.letters[saying.letters_before(rest)..].first_items(hashed_letters)
   Candidate {
     found: Match { ..found, saying: line_start },
     sound_count: word.sounds.size,
     saying_hash: xxh.xxh64(saying.letters.first_items(hashed_letters), u64(saying.letters.size)),
-    name_hash: xxh.xxh64(concat([before, word.phrase.letters, after])),
+    name_hash: xxh.xxh64(concat([before, word.written(saying, found.end).letters, after])),
   }
 }
 
