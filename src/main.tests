@@ -135,6 +135,19 @@ test "a plural is respelled, and other leftovers aren't" with scenarios {
   })
 }
 
+test "a plural that only spells the saying isn't a pun" with scenarios {
+  with_tool(() => {
+    search = each("-s -", "--plain -s -")
+    expect run_command("{search} berry", input: "Wild strawberries\n")
+      == refused(1, "no puns found: try more words, or a lower --min-score")
+
+    expect run_command("{search} berry", input: "Strawberries for Harry\n") == printed([
+      "Score  Shop name               Saying",
+      "   77  Strawberries For Berry  Strawberries for Harry",
+    ])
+  })
+}
+
 test "the built-in stock has the baker's sign" with scenarios {
   with_tool(() => {
     expect run_command("knead").stdout.contains("  100  All You Knead Is Love  ")
