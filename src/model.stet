@@ -224,6 +224,11 @@ pub proof fn matches_do_no_harm(found: Match, words: [Word], sayings: [Phrase]) 
   claim saying.letters[..from] + words[found.word].phrase.letters + saying.letters[to..]
     != saying.letters
 
+  // Nor does it as it's written in the name, which may be as a plural.
+  spec written = words[found.word].written(saying, found.end).letters
+  spec rest = letters_before(saying, saying.past_ending(found.end))
+  claim saying.letters[..from] + written + saying.letters[rest..] != saying.letters
+
   // Wherever the saying already has the word, it leaves that alone.
   spec word = words[found.word].phrase.letters
   claim every at: Int {

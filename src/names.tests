@@ -1,6 +1,6 @@
 import random
 import ./fast
-import ./helpers { jumbled_sayings, jumbled_words, sayings_of, words_of }
+import ./helpers { jumbled_sayings, jumbled_words, near_plurals, nouns, sayings_of, words_of }
 import ./plain
 
 fn listed(word_texts: [Str], saying_texts: [Str], count: Size = 9, per_word: Size = 9) -> Text {
@@ -95,10 +95,7 @@ fn leaves_ending(saying: Phrase, end: Size) -> Bool {
 }
 
 // Checks the names as they're printed. A match's position only says whether to expect a plural.
-test "a name is its saying with one word slipped in, and differs from it" (seed: u32) {
-  var rng = random.new(seed)
-  words = jumbled_words(edit rng)
-  sayings = jumbled_sayings(edit rng)
+fn check_names(words: [Word], take sayings: List<Phrase>) {
   ranked = fast.search(words, sayings, 0)
   for found in ranked {
     word = words[found.word]
@@ -122,5 +119,16 @@ test "a name is its saying with one word slipped in, and differs from it" (seed:
     pick(ranked, words, numbered(sayings), Request { count: 10, per_word: 2, min_score: 0 }).list
   expect list.is_empty() == ranked.is_empty()
   expect list.map(chosen => -chosen.found.score).is_sorted()
-  expect Set.of(list.map(chosen => chosen.name)).size == list.size
+  expect Set.of(list.map(chosen => bare(chosen.name))).size == list.size
+}
+
+test "a name is its saying with one word slipped in, and differs from it" (seed: u32) {
+  var rng = random.new(seed)
+  words = jumbled_words(edit rng)
+  check_names(words, jumbled_sayings(edit rng))
+}
+
+test "a name with a plural differs from its saying, and from the other names" (seed: u32) {
+  var rng = random.new(seed)
+  check_names(nouns(), List.filled_by(20, _ => Phrase(near_plurals(edit rng))))
 }
