@@ -31,7 +31,8 @@ pub spec fn has_whole(saying: Phrase, letters: [u8], at: Int) -> Bool {
 }
 
 // The words that the stretch is in don't already spell the word there, the word isn't just the
-// stretch's plural, and it doesn't replace any of itself, with whatever ending.
+// stretch's plural, a name with its plural hasn't the saying's own letters, and it doesn't replace
+// any of itself, with whatever ending.
 pub spec fn is_change(word: Word, saying: Phrase, start: Int, end: Int) -> Bool {
   opaque
 
@@ -40,6 +41,10 @@ pub spec fn is_change(word: Word, saying: Phrase, start: Int, end: Int) -> Bool 
     and (not word.phrase.letters.is_prefix_of(saying.letters[from..])
       or any at in to..from + word.phrase.letters.size { is_word_edge(saying, at) })
     and word.phrase.letters != saying.letters[from..to] + ['s']
+    and (if 0 <= end < saying.segments.size and saying.segments[end].starts_ending {
+      rest = letters_before(saying, saying.past_ending(end))
+      saying.letters[..from] + word.plural.letters + saying.letters[rest..] != saying.letters
+    })
     and every form in word.forms {
       every at in from - form.size + 1..to { not has_whole(saying, form, at) }
     }

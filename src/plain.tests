@@ -82,6 +82,11 @@ test "no form of a word is a pun on another, at any score" {
   }
 }
 
+test "a word whose plural ends a longer word isn't a pun there" {
+  (word, saying) = each(("berry", "blueberries"), ("wife", "midwives"), ("leaf", "flyleaves"))
+  expect found([word], [saying], 65) == ""
+}
+
 test "a word that only seems to have another's ending is still a pun on it" {
   pair = each(
     "seed see",

@@ -96,16 +96,19 @@ pub fn start_cost(first: Segment) -> Int {
 }
 
 // Whether putting the word in place of this stretch gives a reader something new. It doesn't if the
-// saying already spells the word there ("roll" in "rolling"), if it only adds a plural, or if the
-// word would replace any of itself, with whatever ending.
+// saying already spells the word there ("roll" in "rolling"), if it only adds a plural, if the
+// word's plural gives the saying back ("berry" in "strawberries"), or if the word would replace any
+// of itself, with whatever ending.
 pub fn changes_saying(word: Word, saying: Phrase, start: Size, end: Size) -> Bool {
   require start <= end <= saying.segments.size
 
   claim result == model.is_change(word, saying, start, end)
 
   (from, to) = (saying.letters_before(start), saying.letters_before(end))
+  rest = saying.letters_before(saying.past_ending(end))
   not is_spelled_there(word.phrase.letters, saying, from, to)
     and word.phrase.letters.strip_suffix("s") != saying.letters[from..to]
+    and word.written(saying, end).letters != saying.letters[from..rest]
     and not word.forms.any(form => overlaps_whole(form, saying, from, to))
 }
 
