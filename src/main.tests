@@ -148,6 +148,23 @@ test "a plural that only spells the saying isn't a pun" with scenarios {
   })
 }
 
+test "a word gets a capital after punctuation, even with no space" with scenarios {
+  with_tool(() => {
+    search = each("-s -", "--plain -s -")
+    expect run_command(
+      "{search} knead",
+      input: "What I need—love\nNeed it/want it\nWe need...more\nYou need a well-made plan, don't you\n",
+    )
+      == printed([
+        "Score  Shop name                              Saying",
+        "  100  What I Knead—Love                      What I need—love",
+        "  100  Knead It/Want It                       Need it/want it",
+        "  100  We Knead...More                        We need...more",
+        "  100  You Knead A Well-made Plan, Don't You  You need a well-made plan, don't you",
+      ])
+  })
+}
+
 test "the built-in stock has the baker's sign" with scenarios {
   with_tool(() => {
     expect run_command("knead").stdout.contains("  100  All You Knead Is Love  ")
