@@ -80,6 +80,32 @@ test "a word is a plural where just s or es is left, and nowhere else" {
   }
 }
 
+test "every mark but a hyphen or an apostrophe starts a word, in a saying or a term" {
+  for code in 0..0x2_0000 {
+    c = Char.of(u32(code)) else continue
+    if unicode.category(c).label[0] is not 'P' | 'S' | 'Z' { continue }
+    next = if c is '-' | '\u{2010}' | '\u{2011}' | '\'' | '’' { "él" } else { "Él" }
+    word = try Word.of("rye{c}él")
+    expect shop_name(word, Phrase("oh so{c}él so{c} él {c}él {c}2nd"), 0, 1)
+      == "Rye{c}{next} So{c}{next} So{c} Él {c}Él {c}2nd"
+  }
+}
+
+test "a quoted word gets its capital, and the rest of a word gets none" {
+  for text in [
+    "Said,'Do'",
+    "So—’Tis",
+    "Jr.'s",
+    "O.K.’d",
+    "(Yahoo!)'s",
+    "U.S.-made",
+    "Re\u{301}sume\u{301}s",
+    "Won\u{ad}der",
+  ] {
+    expect slipped_in("knead", "[need] {text.lower_ascii()}") == "Knead {text}"
+  }
+}
+
 // What a reader would notice of a text, which leaves out case, accents, spacing and punctuation.
 fn bare(text: Str) -> List<u8> {
   unicode.nfd(text).lower_ascii().bytes.filter(byte => byte.is_letter() or byte.is_digit())
