@@ -28,8 +28,12 @@
 - A stretch can run across spaces and hyphens, but not across other punctuation or such a word.
 - A word that's given twice counts once. Two sayings, or two names, count as the same if they have
   the same letters, leaving out the words that can't be sounded out.
-- A name has a capital at its start, after each space and on the trade's word. The saying's other
-  letters keep their case, as in "Well-made". "A" and "an" aren't adjusted.
+- Each word of a name starts with a capital, and so does the trade's word wherever it is. A word
+  starts after a space, or after any punctuation or symbol except a hyphen or an apostrophe. The
+  saying's other letters keep their case, as in "Well-made" and "Don't".
+- After other punctuation, a hyphen still carries the word on ("U.S.-made"), and so do 's, 'd, 'll,
+  're and 've ("Jr.'s"). Any other apostrophe there opens a quotation ("Knead—'Love'").
+- "A" and "an" aren't adjusted.
 - A plural is made from a term's last letters, and any punctuation after them stays there, so "fry!"
   becomes "Fries!".
 - A tab or another blank control character is printed as a space, and any other as U+FFFD.

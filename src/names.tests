@@ -85,9 +85,10 @@ test "every mark but a hyphen or an apostrophe starts a word, in a saying or a t
     c = Char.of(u32(code)) else continue
     if unicode.category(c).label[0] is not 'P' | 'S' | 'Z' { continue }
     next = if c is '-' | '\u{2010}' | '\u{2011}' | '\'' | '’' { "él" } else { "Él" }
+    first = unicode.title_char(c)  // A symbol such as ⓐ has a capital of its own.
     word = try Word.of("rye{c}él")
     expect shop_name(word, Phrase("oh so{c}él so{c} él {c}él {c}2nd"), 0, 1)
-      == "Rye{c}{next} So{c}{next} So{c} Él {c}Él {c}2nd"
+      == "Rye{c}{next} So{c}{next} So{c} Él {first}Él {first}2nd"
   }
 }
 
