@@ -271,6 +271,7 @@ pub fn Phrase.has_word_edge(self, letter_count: Size) -> Bool {
 // matches, and those give names with the same letters.
 pub fn Phrase.wording(self) -> Text {
   var out = ""
+  out.reserve(@text.size)
   for at, letter in @letters {
     if @word_starts[at] is :pause { out.push(',') }
     if @word_starts[at] is :space { out.push(' ') }
@@ -278,7 +279,9 @@ pub fn Phrase.wording(self) -> Text {
   }
 
   for segment in @segments {
-    if segment.starts_ending { out.add("+{segment.letters_from}") }
+    if not segment.starts_ending { continue }
+    out.push('+')
+    out.add_int(segment.letters_from)
   }
 
   out
