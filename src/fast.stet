@@ -18,6 +18,9 @@ const usual_depth = 32
 
 data Place { saying: Size, start: Size }
 
+// Which of a word's places in a saying are wanted.
+pub type Keep = best | all
+
 // What one search is for.
 data Query { words: [Word], ceilings: [Ceiling], sayings: [Phrase] }
 
@@ -34,12 +37,13 @@ type Column {
 // The costs of the stretches that are one sound shorter than a word, as long, and one longer.
 type Costs = [Row; 3]
 
-// The best match so far for each pair of a word and a saying.
+// The best match so far for each pair of a word and a saying, or else all of them.
 type Best {
+  keep: Keep,
   matches: List<Match> = [],
   latest: List<Size?>,  // for each word, where its last match is in `matches`
 }
-  claim model.has_no_rivals(@matches)
+  claim @keep is :all or model.has_no_rivals(@matches)
   claim every word, last in @latest {
     if last is some(at) { at < @matches.size and @matches[at].word == word }
   }
@@ -57,7 +61,7 @@ fn Best.offer(edit self, found: Match) {
   claim covers(@matches, found), covers_all(@matches, old @matches)
   claim every kept in @matches { kept == found or (old @matches).has(kept) }
 
-  if @latest[found.word] is some(at) and @matches[at].saying == found.saying {
+  if @keep is :best and @latest[found.word] is some(at) and @matches[at].saying == found.saying {
     if found.beats(@matches[at]) { @matches[at] = found }
   } else {
     @latest[found.word] = @matches.size
@@ -70,7 +74,7 @@ pub fn search(words: [Word], sayings: [Phrase], min_score: Score) -> List<Match>
   claim model.are_best_places(result, words, sayings, min_score), model.is_ranked(result, words)
 
   ceilings = words.map(word => scoring.ceiling(word.weight(), min_score))
-  var searcher = Searcher.new(), matches = searcher.find(words, ceilings, sayings)
+  var searcher = Searcher.new(), matches = searcher.find(words, ceilings, sayings, :best)
   proof model.ceilings_keep_scores(matches, words, ceilings, sayings, min_score)
   spec unranked = matches
   scoring.sort_by_rank(edit matches, words)
@@ -85,22 +89,30 @@ pub fn search(words: [Word], sayings: [Phrase], min_score: Score) -> List<Match>
   matches
 }
 
+// Finds what plain.all_places does, in another order.
+pub fn all_places(words: [Word], sayings: [Phrase], min_score: Score) -> List<Match> {
+  ceilings = words.map(word => scoring.ceiling(word.weight(), min_score))
+  var searcher = Searcher.new()
+  searcher.find(words, ceilings, sayings, :all)
+}
+
 // Keeps its columns from one search to the next, since they're large.
 pub type Searcher { columns: List<Column> }
 
 pub fn Searcher.new() -> Searcher { Searcher { columns: [] } }
 
-// Returns each word's best place in each saying, if it costs less than the word's ceiling. They
-// aren't in rank order.
+// Returns each word's places in each saying that cost less than its ceiling, or just the best of
+// them. They aren't in rank order.
 pub fn Searcher.find(
   edit self,
   words: [Word],
   ceilings: [Ceiling],
   sayings: [Phrase],
+  keep: Keep,
 ) -> List<Match> {
   require ceilings.size == words.size
   require every index, word in words { ceilings[index] <= word.weight() + 1 }
-  claim model.are_best_under(result, words, ceilings, sayings)
+  claim if keep is :best { model.are_best_under(result, words, ceilings, sayings) }
 
   var longest_word = 0
   for index, word in words {
@@ -111,7 +123,7 @@ pub fn Searcher.find(
   }
 
   if @columns.is_empty() { @columns.reserve_exact(min(longest_word + 1, usual_depth)) }
-  var best = Best { latest: List.filled(words.size, none) }
+  var best = Best { keep, latest: List.filled(words.size, none) }
   query = Query { words, ceilings, sayings }
   places = starting_places(sayings)
   for first in 0..places.size by lane_count {

@@ -5,6 +5,14 @@ import ./stock
 
 fn check_agree(words: [Word], sayings: [Phrase], min_score: Score) {
   expect search(words, sayings, min_score) == plain.search(words, sayings, min_score)
+  places = all_places(words, sayings, min_score)
+  expect places.sorted_by(found => (found.saying, found.word, found.start, found.end))
+    == plain.all_places(words, sayings, min_score)
+}
+
+test "all of a word's places can be found, and not just its best" {
+  places = all_places(words_of(["thyme"]), sayings_of(["time after times"]), 90)
+  expect places.map(found => (found.score, found.start)) == [(100, 0), (96, 7)]
 }
 
 test "both searches agree on jumbled words and sayings" (seed: u32, min_score: Score) {

@@ -41,6 +41,24 @@ pub fn search(words: [Word], sayings: [Phrase], min_score: Score) -> List<Match>
   matches
 }
 
+// Returns every place that earns `min_score`, for each word in each saying.
+pub fn all_places(words: [Word], sayings: [Phrase], min_score: Score) -> List<Match> {
+  var matches = List<Match>()
+  for saying_index, saying in sayings {
+    for word_index, word in words {
+      for start in 0..saying.segments.size {
+        for end in start + word.sounds.size - 1..start + word.sounds.size + 2 {
+          score = score_stretch(word, saying, start, end) else continue
+          if score < min_score { continue }
+          matches.push(Match { score, word: word_index, saying: saying_index, start, end })
+        }
+      }
+    }
+  }
+
+  matches
+}
+
 // Returns none if the word can't go there.
 fn score_stretch(word: Word, saying: Phrase, start: Size, end: Size) -> Score? {
   require (end - start - word.sounds.size).abs() <= 1

@@ -93,7 +93,7 @@ fn Scanner.add_saying(edit self, line: Str, line_start: Size) {
 
 fn Scanner.search_batch(edit self) {
   last_start = @line_starts.last() else return
-  matches = @searcher.find(@words, @known.ceilings, @sayings)
+  matches = @searcher.find(@words, @known.ceilings, @sayings, :best)
   candidates = matches.map(found => {
     Candidate(found, @words[found.word], @sayings[found.saying], @line_starts[found.saying])
   })
