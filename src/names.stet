@@ -3,6 +3,7 @@ part proofs/names
 
 import unicode
 import ./model
+import ./pairs { Pair }
 import ./phrases { Phrase }
 import ./picking { accounts_for, is_varied, letters_of_name }
 import ./scoring { Match, Score, Word }
@@ -41,20 +42,37 @@ fn name_if_any(word: Word, saying: Phrase, start: Size, end: Size) -> Text? {
   shop_name(word, saying, start, end)
 }
 
+pub fn shop_name(word: Word, saying: Phrase, start: Size, end: Size) -> Text {
+  pun = splice(word, saying, start, end)
+  title_case("{saying.text[..pun.from]}{pun.text}{saying.text[pun.to..]}")
+}
+
+pub fn double_name(pair: Pair, words: [Word], saying: Phrase) -> Text {
+  left = splice(words[pair.left.word], saying, pair.left.start, pair.left.end)
+  right = splice(words[pair.right.word], saying, pair.right.start, pair.right.end)
+  between = saying.text[left.to..right.from]
+  title_case("{saying.text[..left.from]}{left.text}{between}{right.text}{saying.text[right.to..]}")
+}
+
+// What a name has in place of `from..to` of its saying's text.
+data Splice { from: Size, to: Size, text: Text }
+
 // A word that replaces only part of another is set off by hyphens, as in "Hair-itage". If it
 // leaves just "s" or "es", its plural replaces that too.
-pub fn shop_name(word: Word, saying: Phrase, start: Size, end: Size) -> Text {
+fn splice(word: Word, saying: Phrase, start: Size, end: Size) -> Splice {
   // The searches are proved to meet these. They're checked as well, since on long input a match and
   // its saying get here by way of code that isn't proved.
   require start < end <= saying.segments.size
   require scoring.changes_saying(word, saying, start, end)
 
-  before = saying.text[..saying.segments[start].text_from]
   rest = saying.past_ending(end)
-  after = saying.text[saying.segments[rest - 1].text_to..]
   opening = if saying.joint(start) is :syllable { "-" } else { "" }
   closing = if saying.joint(rest) is :syllable { "-" } else { "" }
-  title_case("{before}{opening}{title_case(word.written(saying, end).text)}{closing}{after}")
+  Splice {
+    from: saying.segments[start].text_from,
+    to: saying.segments[rest - 1].text_to,
+    text: "{opening}{title_case(word.written(saying, end).text)}{closing}",
+  }
 }
 
 // Capitalizes the first letter after a space, or after punctuation other than a hyphen or an

@@ -1,0 +1,62 @@
+// Which two puns make a pair, and how pairs are ranked.
+import ./phrases { Phrase }
+import ./scoring { Score, Word }
+
+// One of the trade's words at one place in a saying.
+pub data Pun { score: Score, word: Size, start: Size, end: Size }
+
+// The letters of the pun's stretch, without any leftover ending.
+pub fn Pun.letters(self, saying: Phrase) -> [u8] {
+  saying.letters[saying.letters_before(@start)..saying.letters_before(@end)]
+}
+
+// Where the first word after those that the pun touches starts, or else where the saying ends.
+pub fn Pun.next_word(self, saying: Phrase) -> Size {
+  rest = saying.segments[@end..]
+  @end + (rest.find_where(segment => segment.joint.is_word_edge()) else rest.size)
+}
+
+pub data Pair { saying: Size, left: Pun, right: Pun }
+
+pub fn Pair.score(self) -> Score { (@left.score + @right.score) / 2 }
+
+// A word that's used twice has to stand for the same letters both times.
+pub fn Pair.is_consistent(self, saying: Phrase) -> Bool {
+  @left.word != @right.word or @left.letters(saying) == @right.letters(saying)
+}
+
+// Two real changes can cancel out, as "sow" and "hole" do in "so whole".
+pub fn Pair.changes_saying(self, saying: Phrase, words: [Word]) -> Bool {
+  left_rest = saying.letters_before(saying.past_ending(@left.end))
+  right_rest = saying.letters_before(saying.past_ending(@right.end))
+  replaced = saying.letters[saying.letters_before(@left.start)..right_rest]
+  between = saying.letters[left_rest..saying.letters_before(@right.start)]
+  first = words[@left.word].written(saying, @left.end).letters
+  second = words[@right.word].written(saying, @right.end).letters
+  rest = replaced.strip_prefix(first) else return true
+  rest.strip_suffix(second) != between
+}
+
+// Pairs are ranked by this, lowest first: by score, then with more sounds first, and then in the
+// order that the sayings, the left words and the right words were given.
+pub type Rank = (Int, Int, Int, Int, Int)
+
+pub fn Pair.rank(self, words: [Word]) -> Rank {
+  sound_count = words[@left.word].sounds.size + words[@right.word].sounds.size
+  (-@score(), -sound_count, @saying, @left.word, @right.word)
+}
+
+// A saying, a left word and a right word. Of the pairs that share these, just the best is kept.
+pub type Choice = (Size, Size, Size)
+
+pub fn Pair.choice(self) -> Choice { (@saying, @left.word, @right.word) }
+
+// Pairs with the same rank are the same words in other places. The better one's left stretch then
+// starts first, or is the shorter, and then the same goes for the right.
+pub fn Pair.beats(self, other: Pair, words: [Word]) -> Bool {
+  (@rank(words), @places()) < (other.rank(words), other.places())
+}
+
+fn Pair.places(self) -> (Size, Size, Size, Size) {
+  (@left.start, @left.end, @right.start, @right.end)
+}
