@@ -87,3 +87,37 @@ pub fn near_plurals(edit rng: random.Rng) -> Text {
 
   text.trim_end()
 }
+
+// Each has a trade's words, and then what they can replace. Some give the same names, some cancel
+// out, and some have scores that only tie once their mean is rounded down.
+const pun_families: List<(Text, Text)> = [
+  ("sow,sew,hole", "so,so whole,whole,sews,hull"),
+  ("thyme,vine", "time,times,TÍME,time's,dime,bedtime,fine,line"),
+  ("sole,bread", "soul,sol,sole,bed,bred,dead,red"),
+  ("fry!,berry", "flies,fly,trys,try's,harry,strawberries"),
+  ("ice cream,karpet,purr", "I scream,car pit,car,perfect,per"),
+  ("bee,pea,yew", "be,bees,you,pee,beyou"),
+]
+
+pub fn punny_words(edit rng: random.Rng) -> List<Word> {
+  all = pun_families.map(family => family.0).join(",")
+  words_of(rng.sample(all.split(',').list(), rng.between(1, 10)))
+}
+
+const gaps: List<Text> = [" ", " ", " ", "-", ", ", "'", "", " 4 "]
+
+// Lines of a few words, most of which can be replaced by some of `punny_words`.
+pub fn punny_lines(edit rng: random.Rng, line_count: Int) -> Text {
+  chosen = rng.sample(pun_families, rng.between(1, 4)).map(family => family.1).join(",")
+  parts = chosen.split(',').list()
+  var text = ""
+  for _ in 0..line_count {
+    for _ in 0..rng.between(1, 4) {
+      text.add(parts[rng.below(parts.size)] + gaps[rng.below(gaps.size)])
+    }
+
+    text.add("\n")
+  }
+
+  text
+}

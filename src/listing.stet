@@ -3,6 +3,7 @@
 import cores
 import io
 import unicode
+import ./doubles { Doubles }
 import ./fast
 import ./input
 import ./lineup { Lineup }
@@ -11,6 +12,7 @@ import ./phrases { Phrase }
 import ./picking
 import ./pieces { Dealer, NotUtf8, Pieces }
 import ./plain
+import ./prospects
 import ./scanner { Scanner, Shared }
 import ./scoring { Match, Word }
 import ./shortlist { Shortlist }
@@ -21,19 +23,56 @@ const short_size = 4096
 // A piece is large enough to be worth a read, and small enough to stay in a core's cache.
 const piece_size = 64 * 1024
 
+pub type Found = singles(Listing) | doubles(Doubles)
+
+pub fn Found.is_empty(self) -> Bool {
+  match self {
+    :singles(found) => found.list.is_empty()
+    :doubles(found) => found.list.is_empty()
+  }
+}
+
+pub fn Found.format(self) -> Text {
+  match self {
+    :singles(found) => found.format()
+    :doubles(found) => found.format()
+  }
+}
+
 // Finds every match, one stretch at a time, and then picks among them.
-pub fn plainly(words: [Word], text: Str, request: Request) -> Listing? {
+pub fn plainly(words: [Word], text: Str, request: Request) -> Found? {
   sayings = input.sayings(text)
+  if request.is_double {
+    return pair_from_all(
+      plain.all_places(words, sayings, request.min_score),
+      words,
+      sayings,
+      request,
+    )
+  }
+
   pick_from_all(plain.search(words, sayings, request.min_score), words, sayings, request)
 }
 
-pub fn of_text(words: [Word], text: Str, request: Request) -> Listing? {
-  if text.size > short_size { return of_long_text(words, text, request, piece_size) }
+pub fn of_text(words: [Word], text: Str, request: Request) -> Found? {
+  if text.size > short_size and not request.is_double {
+    return of_long_text(words, text, request, piece_size)
+  }
+
   sayings = input.sayings(text)
+  if request.is_double {
+    return pair_from_all(
+      fast.all_places(words, sayings, request.min_score),
+      words,
+      sayings,
+      request,
+    )
+  }
+
   pick_from_all(fast.search(words, sayings, request.min_score), words, sayings, request)
 }
 
-fn of_long_text(words: [Word], text: Str, request: Request, size: Size) -> Listing? {
+fn of_long_text(words: [Word], text: Str, request: Request, size: Size) -> Found? {
   shortlisted(words, request, text.size, size, (at, edit buffer) => {
     pieces.copy_out(text, at, edit buffer)
   }) catch NotUtf8(_) {
@@ -43,9 +82,9 @@ fn of_long_text(words: [Word], text: Str, request: Request, size: Size) -> Listi
 
 // Reads a long file in pieces. Anything else is read whole, and so is a file that changes
 // meanwhile.
-pub fn of_file(words: [Word], file: io.File, request: Request) -> Listing? {
+pub fn of_file(words: [Word], file: io.File, request: Request) -> Found? {
   stat = file.stat()
-  if stat.kind is :file and stat.size > piece_size {
+  if stat.kind is :file and stat.size > piece_size and not request.is_double {
     _ = {
       return file.fail_if_changed(() => {
         shortlisted(words, request, file.size(), piece_size, (at, edit buffer) => {
@@ -65,11 +104,21 @@ fn pick_from_all(
   words: [Word],
   take sayings: List<Phrase>,
   request: Request,
-) -> Listing? {
+) -> Found? {
   proved require picking.is_in_order(ranked, words)
 
   if sayings.is_empty() { return none }
-  names.pick(ranked, words, names.numbered(sayings), request)
+  :singles(names.pick(ranked, words, names.numbered(sayings), request))
+}
+
+fn pair_from_all(
+  places: [Match],
+  words: [Word],
+  take sayings: List<Phrase>,
+  request: Request,
+) -> Found? {
+  if sayings.is_empty() { return none }
+  :doubles(doubles.pick(names.numbered(prospects.gather(places, sayings)), words, request))
 }
 
 // Keeps only the matches that may make the list. In the rare case that it was wrong about one, it
@@ -80,7 +129,7 @@ fn shortlisted<E: Copy>(
   input_size: Size,
   size: Size,
   read_at: concurrent fn(Size, edit [u8]) -> Size fails E,
-) -> Listing? {
+) -> Found? {
   // A core has to learn the tokens for itself, so it only pays if it gets a good many pieces.
   useful_cores = input_size / (16 * size)
   core_count = if useful_cores < 2 { 1 } else { min(cores.count(), useful_cores) }
@@ -90,7 +139,7 @@ fn shortlisted<E: Copy>(
     with Pieces = Dealer.new(input_size, size), Shared = Shortlist.new(words, request, margin) {
       saw_sayings = cores.map(List.filled(core_count, 0), _ => scan_pieces(words, lineup, read_at))
       if not saw_sayings.has(true) { return none }
-      if Shared.finish(words) is some(found) { return found }
+      if Shared.finish(words) is some(found) { return :singles(found) }
     }
 
     margin *= 4

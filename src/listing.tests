@@ -2,7 +2,7 @@ import random
 import ./helpers { any_request, jumbled_lines, jumbled_words, near_plurals, nouns, words_of }
 import ./stock
 
-fn printed(found: Listing?) -> Text? { found.map(listing => listing.format()) }
+fn printed(found: Found?) -> Text? { found.map(listing => listing.format()) }
 
 fn check_agree(words: [Word], text: Str, request: Request, size: Size) {
   expect printed(of_long_text(words, text, request, size)) == printed(plainly(words, text, request))
@@ -35,7 +35,7 @@ test "a match that was passed over comes back if a later saying knocks a name of
   padding = "oh\n".repeat(40)
   text = "need flour\n{padding}need me\n{padding}knead flower"
   request = Request { count: 2, per_word: 1, min_score: 65 }
-  found =
+  some(:singles(found)) =
     of_long_text(words_of(["knead", "flour"]), text, request, 999) else panic("it has sayings")
   expect found.list.map(chosen => chosen.name) == ["Knead Flour", "Knead Me"]
 }

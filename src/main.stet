@@ -3,8 +3,8 @@ import cli
 import io
 import system
 import ./input
-import ./listing
-import ./names { Listing, Request }
+import ./listing { Found }
+import ./names { Request }
 import ./sample
 import ./scoring { Score, Word }
 import ./stock { Trade }
@@ -19,8 +19,9 @@ data Options {
   trade: Trade?,  // add the built-in words of a trade
   sayings_file: cli.FileOrDash?,  // read sayings, one on each line, in place of the built-in ones
   count: Count = 20,  // how many names to list
-  per_word: Count?,  // how often a word may appear (twice, or its even share of --count)
+  per_word: Count?,  // how often a word may appear (twice, or its even share of the puns)
   min_score: Score = 65,  // leave out names that score less
+  double: Bool,  // list only names with two puns
   sample: Bool,  // search 10,000 made-up sayings, with every trade's words if none are given
   plain: Bool,  // check one stretch at a time, which gives the same list slowly
   sounds: Bool,  // show how the words are sounded out, instead of listing names
@@ -51,7 +52,7 @@ fn sayings_text(options: Options) -> Text {
   io.read_stdin().into_text() else fail Problem.input_not_utf8
 }
 
-fn search(words: [Word], options: Options, request: Request) -> Listing? {
+fn search(words: [Word], options: Options, request: Request) -> Found? {
   if options.plain {
     return listing.plainly(words, sayings_text(options), request)
   }
@@ -76,10 +77,17 @@ fn run(options: Options) -> Text {
     return tables.format(rows, [])
   }
 
-  per_word = options.per_word else names.fair_share(options.count, words.size)
-  request = Request { count: options.count, per_word, min_score: options.min_score }
+  // No list is long enough to tell a saturated count from the exact one.
+  pun_count = options.count.saturating_mul(if options.double { 2 } else { 1 })
+  request = Request {
+    count: options.count,
+    per_word: options.per_word else names.fair_share(pun_count, words.size),
+    min_score: options.min_score,
+    is_double: options.double,
+  }
+
   found = search(words, options, request) else fail Problem.no_sayings
-  if found.list.is_empty() { fail Problem.no_names }
+  if found.is_empty() { fail Problem.no_names }
   found.format()
 }
 

@@ -165,6 +165,108 @@ test "a word gets a capital after punctuation, even with no space" with scenario
   })
 }
 
+test "--double lists only names with two puns" with scenarios {
+  with_tool(() => {
+    search = each("-s -", "--plain -s -")
+    lines = "Flower power\nAll you need is love\n"
+    expect run_command("--double knead loaf flour {search}", input: lines) == printed([
+      "Score  Shop name              Saying",
+      "   88  All You Knead Is Loaf  All you need is love",
+    ])
+  })
+}
+
+test "a perfect pun can't carry a poor one" with scenarios {
+  with_tool(() => {
+    search = each("-s -", "--plain -s -")
+    lines = "All you need is love\n"
+    expect run_command("--double knead loaf {search} --min-score 78", input: lines)
+      == refused(1, "no puns found: try more words, or a lower --min-score")
+  })
+}
+
+test "a word is only used twice for the same letters, and never three times" with scenarios {
+  with_tool(() => {
+    search = each("-s -", "--plain -s -")
+    lines = "A fine line\nTo be or not to be\nTime after time after time\n"
+    expect run_command("--double thyme vine bee {search} --per-word 1", input: lines) == printed([
+      "Score  Shop name                     Saying",
+      "  100  Thyme After Thyme After Time  Time after time after time",
+      "  100  To Bee Or Not To Bee          To be or not to be",
+    ])
+  })
+}
+
+test "two puns don't share a word of the saying" with scenarios {
+  with_tool(() => {
+    search = each("-s -", "--plain -s -")
+    lines = "Bedtime\nTime for bed\n"
+    expect run_command("--double bread thyme {search}", input: lines)
+      == printed(["Score  Shop name        Saying", "   92  Thyme For Bread  Time for bed"])
+  })
+}
+
+test "each of two puns keeps its plural and its hyphens" with scenarios {
+  with_tool(() => {
+    search = each("-s -", "--plain -s -")
+    lines = "The main heritage\nTime flies\n"
+    expect run_command("--double thyme fry hair mane {search}", input: lines) == printed([
+      "Score  Shop name            Saying",
+      "   93  Thyme Fries          Time flies",
+      "   92  The Mane Hair-itage  The main heritage",
+    ])
+  })
+}
+
+test "a double name counts once toward each of its words' shares" with scenarios {
+  with_tool(() => {
+    search = each("-s -", "--plain -s -")
+    lines = "Time after time\nSo be on time\nYou be you\n"
+    expect run_command("--double bee yew thyme sow {search} --per-word 1", input: lines)
+      == printed([
+        "Score  Shop name          Saying",
+        "  100  Thyme After Thyme  Time after time",
+        "  100  Sow Bee On Time    So be on time",
+        "  100  Yew Be Yew         You be you",
+      ])
+  })
+}
+
+test "the usual share is twice as large with --double" with scenarios {
+  with_tool(() => {
+    search = each("-s -", "--plain -s -")
+    lines = "Be on time\nTime for you\nTime to be going\nYou have time\n"
+    expect run_command("--double thyme bee yew {search} -n 4", input: lines) == printed([
+      "Score  Shop name           Saying",
+      "  100  Bee On Thyme        Be on time",
+      "  100  Thyme For Yew       Time for you",
+      "  100  Thyme To Bee Going  Time to be going",
+    ])
+  })
+}
+
+test "without --double a name has one pun, and only whole words are the word itself"
+    with scenarios {
+  with_tool(() => {
+    search = each("-s -", "--plain -s -")
+    lines = "Time after time\nWild strawberries\n"
+    expect run_command("thyme berry {search} --min-score 63", input: lines) == printed([
+      "Score  Shop name         Saying",
+      "  100  Thyme After Time  Time after time",
+      "   63  Wild Straw-Berry  Wild strawberries",
+    ])
+  })
+}
+
+test "--double is in the help, and goes with the other options" with scenarios {
+  with_tool(() => {
+    expect run_command("--help").stdout.contains("--double")
+    expect run_command("--double --sounds -w words") == run_command("--sounds -w words")
+    expect run_command("--double -w words -n {Int.max_value()}").stdout.contains("Knead Is Loaf")
+    expect run_command("--double rye -s blank") == refused(2, "there are no sayings to search")
+  })
+}
+
 test "the built-in stock has the baker's sign" with scenarios {
   with_tool(() => {
     expect run_command("knead").stdout.contains("  100  All You Knead Is Love  ")

@@ -12,7 +12,12 @@ import ./tables
 pub data Suggestion { found: Match, name: Text }
 
 // What the user asked of the list.
-pub data Request { count: Int, per_word: Int, min_score: Score } where count >= 1, per_word >= 1
+pub data Request {
+  count: Int,
+  per_word: Int,
+  min_score: Score,
+  is_double: Bool = false,  // whether each name has two puns
+} where count >= 1, per_word >= 1
 
 // The names to print, and the sayings that their matches refer to. Only `pick` makes one, so these
 // claims hold of whatever is printed, however it was found.
@@ -104,10 +109,10 @@ fn ends_contraction(rest: Str) -> Bool {
 
 // How often a word may appear unless the user says: twice, or more if there are too few words to
 // fill the list that way.
-pub fn fair_share(count: Int, word_count: Size) -> Int {
+pub fn fair_share(pun_count: Int, word_count: Size) -> Int {
   require word_count > 0
 
-  max(2, count.ceil_div(word_count))
+  max(2, pun_count.ceil_div(word_count))
 }
 
 // Goes down the ranking, and passes over a match if its saying or its name is already listed, or
@@ -191,17 +196,21 @@ pub fn pick(
 }
 
 // Numbers the sayings by their positions, as a search does.
-pub fn numbered(take sayings: List<Phrase>) -> Map<Size, Phrase> {
-  var by_position = Map<Size, Phrase>()
+pub fn numbered<T>(take sayings: List<T>) -> Map<Size, T> {
+  var by_position = Map<Size, T>()
   for position, saying in take sayings { by_position[position] = saying }
   by_position
 }
 
 pub fn Listing.format(self) -> Text {
-  var rows: List<List<Text>> = [["Score", "Shop name", "Saying"]]
-  for chosen in @list {
-    rows.push(["{chosen.found.score}", chosen.name, @sayings[chosen.found.saying].text])
-  }
+  format_table(
+    @list.map(chosen => (chosen.found.score, chosen.name, @sayings[chosen.found.saying].text))
+  )
+}
 
+// Each name is shown between its score and its saying.
+pub fn format_table(take list: List<(Score, Text, Text)>) -> Text {
+  var rows: List<List<Text>> = [["Score", "Shop name", "Saying"]]
+  for (score, name, saying) in take list { rows.push(["{score}", name, saying]) }
   tables.format(rows, [:right])
 }

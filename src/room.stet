@@ -17,6 +17,10 @@ pub fn Room.close(edit self, word: Size, rank: Rank) {
   @closed_at[word] = min(@closed_at[word], rank)
 }
 
+pub fn Room.close_all(edit self, rank: Rank) {
+  for edit closed in @closed_at { closed = min(closed, rank) }
+}
+
 pub fn Room.admits(self, pair: Pair, words: [Word]) -> Bool {
   rank = pair.rank(words)
   rank <= @closed_at[pair.left.word] and rank <= @closed_at[pair.right.word]

@@ -1,0 +1,141 @@
+import random
+import unicode
+import ./fast
+import ./helpers { any_request, jumbled_sayings, jumbled_words, punny_lines, punny_words }
+import ./helpers { sayings_of, words_of }
+import ./input
+import ./pairs { Pun }
+import ./plain
+import ./scoring { Match }
+
+fn picked(words: [Word], sayings: [Phrase], request: Request) -> List<Double> {
+  places = fast.all_places(words, sayings, request.min_score)
+  pick(names.numbered(prospects.gather(places, sayings)), words, request).list
+}
+
+fn listed(word_texts: [Str], saying_texts: [Str], per_word: Size = 9) -> Text {
+  picked(words_of(word_texts), sayings_of(saying_texts), Request {
+    count: 9,
+    per_word,
+    min_score: 65,
+  })
+    .map(chosen => chosen.name)
+    .join("; ")
+}
+
+test "ties go to more sounds, the earlier saying, and the earlier left and then right word" {
+  expect listed(["bee", "thyme"], ["be time", "time be", "time time"])
+    == "Thyme Thyme; Bee Thyme; Thyme Bee"
+  expect listed(["yew", "sow", "bee"], ["be so you"]) == "Be Sow Yew"
+  expect listed(["bee", "yew", "sow"], ["be so you"]) == "Bee So Yew"
+}
+
+test "a saying whose pair is passed over gets on with other words, but not with other places" {
+  expect listed(["sole", "bee"], ["soul be", "sol be be"]) == "Sole Bee; Sol Bee Bee"
+  expect listed(["sole", "loaf"], ["soul love love", "sol love love"])
+    == "Sole Loaf Love; Sol Loaf Loaf"
+  expect listed(["sole", "bee", "pea"], ["soul be", "sol be"]) == "Sole Bee; Sole Pea"
+}
+
+test "a name counts once toward the share of a word that it has twice" {
+  expect listed(["bee"], ["be a be", "be or be", "be to be"], 2) == "Bee A Bee; Bee Or Bee"
+}
+
+// What follows is a slow model, written from the ticket. It makes every pair, and goes by the
+// saying's text and by the names that each pun gives alone.
+
+fn bare(text: Str) -> List<u8> {
+  unicode.nfd(text).lower_ascii().bytes.filter(byte => byte.is_letter() or byte.is_digit())
+}
+
+fn span(found: Match, saying: Phrase) -> (Size, Size) {
+  (saying.segments[found.start].text_from, saying.segments[found.end - 1].text_to)
+}
+
+fn parts_words(c: Char) -> Bool {
+  not unicode.is_letter(c) and not unicode.is_digit(c) and c is not '\'' | '’' | '\u{301}'
+}
+
+// Joins the start of the left pun's own name to the end of the right's. In these tests, a capital
+// has as many bytes as its small letter.
+fn model_name(left: Match, right: Match, words: [Word], saying: Phrase) -> Text? {
+  ((left_from, left_to), (right_from, right_to)) = (span(left, saying), span(right, saying))
+  if left_to > right_from { return none }
+  (in_word, rest) =
+    unicode.split_prefix_where(saying.text[left_to..right_from], c => not parts_words(c))
+  if rest.is_empty() { return none }
+  if left.word == right.word
+      and bare(saying.text[left_from..left_to]) != bare(saying.text[right_from..right_to]) {
+    return none
+  }
+
+  cut = left_to + in_word.size
+  first = names.shop_name(words[left.word], saying, left.start, left.end)
+  second = names.shop_name(words[right.word], saying, right.start, right.end)
+  name = first[..first.size - (saying.text.size - cut)] + second[cut..]
+  if bare(name) == bare(saying.text) { none } else { name }
+}
+
+fn pun_of(found: Match) -> Pun {
+  Pun { score: found.score, word: found.word, start: found.start, end: found.end }
+}
+
+fn model_ranking(words: [Word], sayings: [Phrase], request: Request) -> List<Double> {
+  var ranked = List<Double>()
+  for number, saying in sayings {
+    places = plain.all_places(words, [saying], request.min_score)
+    for left in places {
+      for right in places {
+        name = model_name(left, right, words, saying) else continue
+        pair = Pair { saying: number, left: pun_of(left), right: pun_of(right) }
+        ranked.push(Double { pair, name, saying: saying.text })
+      }
+    }
+  }
+
+  ranked.sort_by(double => {
+    Pair { saying, left, right } = double.pair
+    sound_count = words[left.word].sounds.size + words[right.word].sounds.size
+    (
+      (-((left.score + right.score) / 2), -sound_count, saying, left.word, right.word),
+      (left.start, left.end - left.start, right.start, right.end - right.start),
+    )
+  })
+
+  ranked.dedup_by(double => (double.pair.saying, double.pair.left.word, double.pair.right.word))
+  ranked
+}
+
+fn model_list(words: [Word], sayings: [Phrase], request: Request) -> List<Double> {
+  var list = List<Double>(), letters = List<(List<u8>, List<u8>)>()
+  for next in model_ranking(words, sayings, request) {
+    has_had_share = [next.pair.left.word, next.pair.right.word].any(word => {
+      list.count(chosen => chosen.pair.left.word == word or chosen.pair.right.word == word)
+        >= request.per_word
+    })
+
+    saying = sayings[next.pair.saying].letters
+    if has_had_share or letters.any(seen => seen.0 == saying) { continue }
+    name = Phrase(next.name).letters
+    if letters.any(seen => seen.1 == name) { continue }
+    letters.push((saying, name))
+    list.push(next)
+  }
+
+  list.first_items(request.count)
+}
+
+test "the list is the model's, for jumbled words and sayings" (seed: u32) {
+  var rng = random.new(seed)
+  (words, sayings, request) =
+    (jumbled_words(edit rng), jumbled_sayings(edit rng), any_request(edit rng))
+  expect picked(words, sayings, request) == model_list(words, sayings, request)
+}
+
+test "the list is the model's, for sayings that are full of puns" (seed: u32, is_whole: Bool) {
+  var rng = random.new(seed), request = any_request(edit rng)
+  if is_whole { request = Request { ..request, count: 99, per_word: 99 } }
+  words = punny_words(edit rng)
+  sayings = input.sayings(punny_lines(edit rng, 20))
+  expect picked(words, sayings, request) == model_list(words, sayings, request)
+}
