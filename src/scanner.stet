@@ -46,36 +46,42 @@ pub type Scanner {
 }
 
 pub fn Scanner.new(words: [Word], lineup: read Lineup) -> Scanner {
-  known = Vocabulary(words, lineup, Shared.ceilings(0))
+  known = Vocabulary(words, lineup, words.map(word => scoring.ceiling(word.weight(), 0)))
   Scanner { words, known, sieve: Sieve.new(), searcher: Searcher.new() }
 }
 
 // Takes whole lines, which start at `offset` in the input. Each call's have to follow the last's.
 pub fn Scanner.add(edit self, lines: Str, offset: Size) {
   @known.lower_ceilings(Shared.ceilings(offset))
+  @sift(lines, offset, (edit reader) => reader.search_batch())
+}
+
+// Calls `search` on each batch of the lines that get through, which it has to leave empty.
+fn Scanner.sift(edit self, lines: Str, offset: Size, search: fn(edit Scanner)) {
   var at: Size = 0
   while at < lines.size and @known.ceilings.any(ceiling => ceiling > 0) {
     rest = lines.bytes[at..]
     size = if rest.size <= block_size { rest.size } else { sieve.line_start(rest[..block_size]) }
     if size > 0 {
-      @add_block(lines[at..at + size], offset + at)
+      @add_block(lines[at..at + size], offset + at, search)
       at += size
     } else {
       // A line that's longer than a block isn't sifted.
       end = at + rest.find_in_or_end(line_ends)
       @add_saying(lines[at..end], offset + at)
-      @search_batch()
+      search(edit self)
       at = end
     }
   }
 
-  @search_batch()
+  search(edit self)
 }
 
-fn Scanner.add_block(edit self, block: Str, offset: Size) {
+fn Scanner.add_block(edit self, block: Str, offset: Size, search: fn(edit Scanner)) {
   @sieve.load(block)
   while @sieve.next_line(block, edit @known) is some((start, end)) {
     @add_saying(block[start..end], offset + start)
+    if @sayings.size == batch_size { search(edit self) }
   }
 }
 
@@ -88,7 +94,6 @@ fn Scanner.add_saying(edit self, line: Str, line_start: Size) {
 
   @sayings.push(saying)
   @line_starts.push(line_start)
-  if @sayings.size == batch_size { @search_batch() }
 }
 
 fn Scanner.search_batch(edit self) {
