@@ -135,7 +135,8 @@ pub simd fn Lineup.continuations(self, ceilings: [GroupCeilings], token: Steps) 
     }
   }
 
-  bits
+  // Bit 0 comes from lanes that are past their word's end, where no match can be.
+  bits & ~u64(1)
 }
 
 // Which of bits 1 to 63 stands for a match that has these sounds to come. Words that end alike go

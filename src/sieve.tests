@@ -24,6 +24,10 @@ test "only the lines with a match get through" {
     == ["All you NEED is love", "my car-pit", "car ' pit", "nééd"]
 }
 
+test "a token of one sound raises no alarm just because the words differ in length" {
+  expect let_through(words_of(["biscuit", "pumpernickel"]), "a moon", 65).is_empty()
+}
+
 test "a token is found at every place in a row, and in a full block" {
   words = words_of(["knead"])
   for padding in 0..70 {
