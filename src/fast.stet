@@ -73,7 +73,7 @@ pub fn search(words: [Word], sayings: [Phrase], min_score: Score) -> List<Match>
   claim same as plain.search
   claim model.are_best_places(result, words, sayings, min_score), model.is_ranked(result, words)
 
-  ceilings = words.map(word => scoring.ceiling(word.weight(), min_score))
+  ceilings = scoring.ceilings(words, min_score)
   var searcher = Searcher.new(), matches = searcher.find(words, ceilings, sayings, :best)
   proof model.ceilings_keep_scores(matches, words, ceilings, sayings, min_score)
   spec unranked = matches
@@ -91,7 +91,7 @@ pub fn search(words: [Word], sayings: [Phrase], min_score: Score) -> List<Match>
 
 // Finds what plain.all_places does, in another order.
 pub fn all_places(words: [Word], sayings: [Phrase], min_score: Score) -> List<Match> {
-  ceilings = words.map(word => scoring.ceiling(word.weight(), min_score))
+  ceilings = scoring.ceilings(words, min_score)
   var searcher = Searcher.new()
   searcher.find(words, ceilings, sayings, :all)
 }

@@ -12,8 +12,9 @@ import ./phrases { Phrase }
 import ./picking
 import ./pieces { Dealer, NotUtf8, Pieces }
 import ./plain
+import ./pool { Pool }
 import ./prospects
-import ./scanner { Scanner, Shared }
+import ./scanner { Pooled, Scanner, Shared }
 import ./scoring { Match, Word }
 import ./shortlist { Shortlist }
 
@@ -55,9 +56,7 @@ pub fn plainly(words: [Word], text: Str, request: Request) -> Found? {
 }
 
 pub fn of_text(words: [Word], text: Str, request: Request) -> Found? {
-  if text.size > short_size and not request.is_double {
-    return of_long_text(words, text, request, piece_size)
-  }
+  if text.size > short_size { return of_long_text(words, text, request, piece_size) }
 
   sayings = input.sayings(text)
   if request.is_double {
@@ -84,7 +83,7 @@ fn of_long_text(words: [Word], text: Str, request: Request, size: Size) -> Found
 // meanwhile.
 pub fn of_file(words: [Word], file: io.File, request: Request) -> Found? {
   stat = file.stat()
-  if stat.kind is :file and stat.size > piece_size and not request.is_double {
+  if stat.kind is :file and stat.size > piece_size {
     _ = {
       return file.fail_if_changed(() => {
         shortlisted(words, request, file.size(), piece_size, (at, edit buffer) => {
@@ -121,8 +120,7 @@ fn pair_from_all(
   :doubles(doubles.pick(names.numbered(prospects.gather(places, sayings)), words, request))
 }
 
-// Keeps only the matches that may make the list. In the rare case that it was wrong about one, it
-// starts again with a wider margin, and one that's wide enough drops nothing.
+// Keeps only what may make the list, and reads the input again if it was wrong about that.
 fn shortlisted<E: Copy>(
   words: [Word],
   request: Request,
@@ -134,10 +132,32 @@ fn shortlisted<E: Copy>(
   useful_cores = input_size / (16 * size)
   core_count = if useful_cores < 2 { 1 } else { min(cores.count(), useful_cores) }
   lineup = Lineup(words)
+  if request.is_double {
+    with Pooled = Pool.new(words, request) {
+      loop {
+        with Pieces = Dealer.new(input_size, size) {
+          saw_sayings = cores.map(List.filled(core_count, 0), _ => {
+            var reader = Scanner(words, lineup)
+            scan_pieces(read_at, (lines, at) => reader.add_for_pairs(lines, at, request.min_score))
+          })
+
+          if not saw_sayings.has(true) { return none }
+          if Pooled.finish(words) is some(found) { return :doubles(found) }
+        }
+      }
+    }
+  }
+
+  // A shortlist is seldom wrong. It then starts again with a wider margin, and one that's wide
+  // enough drops nothing.
   var margin = 1
   loop {
     with Pieces = Dealer.new(input_size, size), Shared = Shortlist.new(words, request, margin) {
-      saw_sayings = cores.map(List.filled(core_count, 0), _ => scan_pieces(words, lineup, read_at))
+      saw_sayings = cores.map(List.filled(core_count, 0), _ => {
+        var reader = Scanner(words, lineup)
+        scan_pieces(read_at, (lines, at) => reader.add(lines, at))
+      })
+
       if not saw_sayings.has(true) { return none }
       if Shared.finish(words) is some(found) { return :singles(found) }
     }
@@ -147,15 +167,11 @@ fn shortlisted<E: Copy>(
 }
 
 // One core's part of the work. Returns whether any of its lines wasn't blank.
-fn scan_pieces<E>(
-  words: [Word],
-  lineup: Lineup,
-  read_at: fn(Size, edit [u8]) -> Size fails E,
-) -> Bool {
-  var reader = Scanner(words, lineup), saw_saying = false
+fn scan_pieces<E>(read_at: fn(Size, edit [u8]) -> Size fails E, add: fn(Str, Size)) -> Bool {
+  var saw_saying = false
   pieces.take_turns(read_at, (lines, offset) => {
     saw_saying = saw_saying or not unicode.trim(lines).is_empty()
-    reader.add(lines, offset)
+    add(lines, offset)
   })
 
   saw_saying

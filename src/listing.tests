@@ -1,5 +1,6 @@
 import random
 import ./helpers { any_request, jumbled_lines, jumbled_words, near_plurals, nouns, words_of }
+import ./helpers { punny_lines, punny_words }
 import ./stock
 
 fn printed(found: Found?) -> Text? { found.map(listing => listing.format()) }
@@ -41,7 +42,7 @@ test "a match that was passed over comes back if a later saying knocks a name of
 }
 
 test "blank lines aren't sayings" {
-  request = Request { count: 1, per_word: 1, min_score: 65 }
+  request = Request { count: 1, per_word: 1, min_score: 65, is_double: each(false, true) }
   text = each("", "\u{feff}", " \r\n\u{a0}\n")
   expect of_long_text(words_of(["rye"]), text, request, 2) is none
 }
@@ -61,4 +62,39 @@ test "a line that's longer than a block is searched, and so are its neighbors" {
   request = Request { count: 9, per_word: 9, min_score: 65 }
   text = "need\n{long_line}\n\nflower\n{long_line}s"
   check_agree(words_of(["knead", "loaf", "flour"]), text, request, each(100, 20_000))
+}
+
+fn double(request: Request) -> Request { Request { ..request, is_double: true } }
+
+test "a pool gives the plain list of double names, for jumbled words and sayings" (seed: u32) {
+  var rng = random.new(seed)
+  words = jumbled_words(edit rng)
+  text = jumbled_lines(edit rng, 120)
+  check_agree(words, text, double(any_request(edit rng)), 1 << rng.below(13))
+}
+
+test "a pool gives the plain list of double names, for sayings full of puns" (seed: u32) {
+  var rng = random.new(seed)
+  words = punny_words(edit rng)
+  text = punny_lines(edit rng, 60)
+  check_agree(words, text, double(any_request(edit rng)), 1 << rng.below(10))
+}
+
+// "Bee" has its share after the first line, so the second isn't kept. Then the last line takes
+// "thyme" from that name, which frees "bee" again.
+test "a pair that wasn't kept comes back if a later saying frees its word" {
+  (words, text) = (words_of(["bee", "thyme", "yew", "flour"]), "be time\nbe you\nflower time\n")
+  request = double(Request { count: 9, per_word: 1, min_score: 65 })
+  some(:doubles(found)) = of_long_text(words, text, request, 4) else panic("it has sayings")
+  expect found.list.map(chosen => chosen.name) == ["Flour Thyme", "Bee Yew"]
+}
+
+test "the double names are the same in whatever order the cores get to the pool" {
+  words = words_of(["bee", "thyme", "yew", "flour"])
+  text = "be time\nbe you\nyou be\ntime be\nflower time\nbe be\ntime flower\nyou too\n".repeat(2)
+  request = double(Request { count: 3, per_word: 1, min_score: 65 })
+  expected = printed(plainly(words, text, request))
+  simulate(only: [], () => {
+    expect printed(of_long_text(words, text, request, 2)) == expected
+  })
 }

@@ -1,6 +1,6 @@
 // How far down the ranking of pairs a list has room for each word.
 import ./pairs { Pair, Rank }
-import ./scoring { Word }
+import ./scoring { Ceiling, Score, Word }
 
 // This ranks after every pair.
 const never_closed: Rank = (1, 0, 0, 0, 0)
@@ -21,6 +21,15 @@ pub fn Room.close_all(edit self, rank: Rank) {
   for edit closed in @closed_at { closed = min(closed, rank) }
 }
 
+// Leaves only the room that both have.
+pub fn Room.narrow(edit self, other: Room) {
+  for word, rank in other.closed_at { @close(word, rank) }
+}
+
+pub fn Room.is_within(self, other: Room) -> Bool {
+  every word, rank in @closed_at { rank <= other.closed_at[word] }
+}
+
 pub fn Room.admits(self, pair: Pair, words: [Word]) -> Bool {
   rank = pair.rank(words)
   rank <= @closed_at[pair.left.word] and rank <= @closed_at[pair.right.word]
@@ -28,3 +37,26 @@ pub fn Room.admits(self, pair: Pair, words: [Word]) -> Bool {
 
 // No pair that has this word is admitted if it scores less than this.
 pub fn Room.least_score(self, word: Size) -> Int { -@closed_at[word].0 }
+
+// Both puns of an admitted pair cost less than these, as neither's partner can be over 100.
+pub fn Room.ceilings(self, words: [Word], min_score: Score) -> List<Ceiling> {
+  List.filled_by(words.size, word => {
+    scoring.ceiling(words[word].weight(), max(min_score, 2 * @least_score(word) - 100))
+  })
+}
+
+// In the lines from `line_start` on, at least one pun of an admitted pair costs less than these,
+// which are far lower. That's because the better pun would rank no worse if it were paired with
+// itself.
+pub fn Room.lead_ceilings(
+  self,
+  words: [Word],
+  min_score: Score,
+  line_start: Size,
+) -> List<Ceiling> {
+  List.filled_by(words.size, word => {
+    (_, sounds, saying, _, _) = @closed_at[word]
+    loses_tie = (-2 * words[word].sounds.size, line_start) > (sounds, saying)
+    scoring.ceiling(words[word].weight(), max(min_score, @least_score(word) + Int(loses_tie)))
+  })
+}

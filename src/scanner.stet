@@ -1,17 +1,21 @@
 // One core's work: it sifts lines of sayings, and searches those that get through a few at a time,
-// for what the shortlist still wants.
+// for what the shortlist still wants, or with two puns to a name, the pool.
 import unicode
 import ./fast { Searcher }
 import ./lineup { Lineup }
+import ./pairs { Choice }
 import ./phrases { Phrase }
 import ./pieces { line_ends }
-import ./scoring { Word }
+import ./pool { Pool }
+import ./prospects { Prospect, Wanted }
+import ./scoring { Score, Word }
 import ./shortlist { Candidate, Shortlist }
 import ./sieve { Sieve }
 import ./tokens { block_size }
 import ./vocabulary { Vocabulary }
 
 pub locked port Shared = Shortlist { add, ceilings, finish }
+pub locked port Pooled = Pool { add, room, finish }
 
 // Enough lines to fill a few blocks of the vector search.
 const batch_size = 16
@@ -46,7 +50,7 @@ pub type Scanner {
 }
 
 pub fn Scanner.new(words: [Word], lineup: read Lineup) -> Scanner {
-  known = Vocabulary(words, lineup, words.map(word => scoring.ceiling(word.weight(), 0)))
+  known = Vocabulary(words, lineup, scoring.ceilings(words, 0))
   Scanner { words, known, sieve: Sieve.new(), searcher: Searcher.new() }
 }
 
@@ -54,6 +58,12 @@ pub fn Scanner.new(words: [Word], lineup: read Lineup) -> Scanner {
 pub fn Scanner.add(edit self, lines: Str, offset: Size) {
   @known.lower_ceilings(Shared.ceilings(offset))
   @sift(lines, offset, (edit reader) => reader.search_batch())
+}
+
+// The same, for names with two puns.
+pub fn Scanner.add_for_pairs(edit self, lines: Str, offset: Size, min_score: Score) {
+  @known.lower_ceilings(Pooled.room().lead_ceilings(@words, min_score, offset))
+  @sift(lines, offset, (edit reader) => reader.pair_batch(min_score))
 }
 
 // Calls `search` on each batch of the lines that get through, which it has to leave empty.
@@ -113,5 +123,31 @@ fn Scanner.search_batch(edit self) {
   if not matches.is_empty() { Shared.add(candidates, texts) }
   @known.lower_ceilings(Shared.ceilings(last_start))
   @sayings.clear()
+  @line_starts.clear()
+}
+
+// Finds which sayings have a pair that there's room for. The pool gets those with all their puns,
+// since any of them may be needed later.
+fn Scanner.pair_batch(edit self, min_score: Score) {
+  last_start = @line_starts.last() else return
+  searched_size = @sayings.sum(saying => saying.text.size)
+  (room, passed) = (Pooled.room(), Set<Choice>())
+  likely = @searcher.find(@words, room.ceilings(@words, min_score), @sayings, :all)
+  var kept = List<Phrase>(), kept_starts = List<Size>()
+  for at, prospect in prospects.gather(likely, @sayings.take()) {
+    wanted = Wanted { saying: @line_starts[at], words: @words, room, passed }
+    if prospect.best_pair(wanted) is none { continue }
+    kept.push(prospect.saying)
+    kept_starts.push(@line_starts[at])
+  }
+
+  places = @searcher.find(@words, scoring.ceilings(@words, min_score), kept, :all)
+  var found = List<(Size, Prospect)>()
+  for at, prospect in take prospects.gather(places, kept) {
+    found.push((kept_starts[at], prospect))
+  }
+
+  Pooled.add(found, searched_size, @words)
+  @known.lower_ceilings(Pooled.room().lead_ceilings(@words, min_score, last_start))
   @line_starts.clear()
 }

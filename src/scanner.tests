@@ -1,5 +1,6 @@
 import random
 import ./helpers { any_request, jumbled_lines, jumbled_tokens, jumbled_words, words_of }
+import ./helpers { punny_lines, punny_words }
 import ./listing
 import ./names { Request }
 
@@ -106,4 +107,27 @@ test "a saying isn't a repeat if an apostrophe changes its name" {
   request = Request { count: 2, per_word: 2, min_score: 65 }
   lines = each("flies\ntrys\ntry's", "fly's\ntry's\ntrys")
   check_agree(words_of(["fry"]), [lines], [0], request)
+}
+
+test "the parts of the input can be scanned for pairs in any order" (seed: u32) {
+  var rng = random.new(seed)
+  words = punny_words(edit rng)
+  texts = List.filled_by(6, _ => punny_lines(edit rng, 1 << rng.below(5)))
+  request = Request { ..any_request(edit rng), is_double: true }
+  lineup = Lineup(words)
+  var parts = parts_of(texts)
+  with Pooled = Pool.new(words, request) {
+    loop {
+      rng.shuffle(edit parts)
+      for part in parts {
+        var reader = Scanner(words, lineup)
+        reader.add_for_pairs(part.lines, part.offset, request.min_score)
+      }
+
+      if Pooled.finish(words) is some(found) {
+        expect found.format() == listing.plainly(words, texts.join(""), request)?.format()
+        return
+      }
+    }
+  }
 }

@@ -80,6 +80,10 @@ pub fn ceiling(weight: Weight, min_score: Int) -> Ceiling {
   if min_score > 100 { 0 } else { u8((100 - min_score) * weight / 100 + 1) }
 }
 
+pub fn ceilings(words: [Word], min_score: Score) -> List<Ceiling> {
+  words.map(word => ceiling(word.weight(), min_score))
+}
+
 // What it costs for a stretch to start at a joint, to run across it, and to end at it.
 pub data JointCosts { start: u8, cross: u8, end: u8 }
 
