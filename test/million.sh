@@ -27,10 +27,21 @@ for count in 20 200; do
   cat sayings | "$PROGRAM" -w words -s - -n $count | cmp - out
 done
 
+# Double names take about 30 ms, and half a second for 200, where searching every line takes 12 s.
+for count in 20 200; do
+  timeout 10 "$PROGRAM" --double -w words -s sayings -n $count > out
+  [ "$(wc -l < out)" -eq $((count + 1)) ]
+  cat sayings | STET_CORES=1 "$PROGRAM" --double -w words -s - -n $count | cmp - out
+done
+
+# Here each saying has thousands of puns.
+timeout 10 "$PROGRAM" --double -w words -s sayings --min-score 0 > out
+[ "$(wc -l < out)" -eq 21 ]
+
 # A part that's large enough for three cores gives the plain list.
 head -n 110000 sayings > part
 head -n 1 "$stock/baker.txt" > few
-for options in '-n 5' '-n 200 --per-word 30'; do
+for options in '-n 5' '-n 200 --per-word 30' '--double' '--double -n 200 --per-word 9'; do
   "$PROGRAM" -w few -s part $options --plain > plain
   "$PROGRAM" -w few -s part $options | cmp - plain
 done

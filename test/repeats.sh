@@ -9,6 +9,8 @@ stock=$(dirname "$0")/../stock
 expect_one_name() {
   timeout 8 "$PROGRAM" -w words -s "$1" > out || { echo "$1: exit code $?"; exit 1; }
   [ "$(wc -l < out)" -eq 2 ]
+  timeout 20 "$PROGRAM" --double -w words -s "$1" > out || { echo "$1: exit code $?"; exit 1; }
+  [ "$(wc -l < out)" -eq 2 ]
 }
 
 awk 'BEGIN { for (i = 1; i <= 1000000; i++) print i ". All you need is love" }' > numbered
