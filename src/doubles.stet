@@ -1,9 +1,12 @@
 // Picks a varied list of names that have two puns.
+part proofs/doubles
+
 import ./names { Request }
-import ./pairs { Choice, Pair }
+import ./pairing { is_kept, letters_of_name, rank_of, uses_of }
+import ./pairs { Choice, Pair, Rank }
 import ./phrases { Phrase }
 import ./prospects { Prospect, Wanted }
-import ./room { Room }
+import ./room { Room, never_closed }
 import ./scoring { Word }
 
 pub data Double { pair: Pair, name: Text, saying: Text }
@@ -21,19 +24,51 @@ type Picker {
   passed: Set<Choice> = Set(),  // because the name was already listed
 }
 
+// A pair that's waiting to be listed or passed over.
+data Turn { rank: Rank, pair: Pair }
+
+fn is_sooner(a: Turn, b: Turn) -> Bool { a.rank < b.rank }
+
 // Goes down the ranking, and passes over a pair if its saying or its name is already listed, or if
 // either of its words has had its share. Each saying waits its turn with just its best pair, and
 // looks for another if that's passed over.
 pub fn pick(sayings: Map<Size, Prospect>, words: [Word], request: Request) -> Doubles {
-  var picker = Picker { room: Room(words.size), uses: List.filled(words.size, 0) }
-  var queue = Heap<Pair>()
-  for number, prospect in sayings { picker.queue_best(number, prospect, words, edit queue) }
-  while picker.list.size < request.count and queue.pop((a, b) => a.beats(b, words)) is some(pair) {
-    prospect = sayings[pair.saying]
-    picker.offer(pair, prospect.saying, words, request)
-    picker.queue_best(pair.saying, prospect, words, edit queue)
+  claim pairing.is_the_list(result.list, words, sayings, request)
+  claim result.room.closed_at.size == words.size
+  claim every word, rank in result.room.closed_at {
+    rank == never_closed or pairing.is_full_at(rank, word, result.list, words, request)
   }
 
+  var picker = Picker { room: Room(words.size), uses: List.filled(words.size, 0) }
+  var queue = Heap<Turn>()
+  for number, _ in sayings {
+    invariant is_heap(queue.items(), is_sooner)
+    invariant every turn in queue.items() { turn.is_valid(words, sayings) }
+    invariant every pair: Pair {
+      if picker.is_open(pair, words, sayings) and not _rest.has(pair.saying) {
+        is_waiting(pair, queue.items(), words)
+      }
+    }
+
+    if picker.next_turn(number, words, sayings) is some(turn) { queue.push(turn, is_sooner) }
+  }
+
+  while picker.list.size < request.count {
+    invariant picker.is_sound(words, sayings, request)
+    invariant is_heap(queue.items(), is_sooner)
+    invariant every turn in queue.items() { turn.is_valid(words, sayings) }
+    invariant every pair: Pair {
+      if picker.is_open(pair, words, sayings) { is_waiting(pair, queue.items(), words) }
+    }
+
+    first = queue.pop(is_sooner) else break
+    picker.offer(first.pair, words, sayings, request)
+    if picker.next_turn(first.pair.saying, words, sayings) is some(turn) {
+      queue.push(turn, is_sooner)
+    }
+  }
+
+  proof nothing_is_left(picker, words, sayings, request)
   Doubles { list: take picker.list, room: take picker.room }
 }
 
@@ -41,33 +76,80 @@ fn Picker.wanted(self, number: Size, words: [Word]) -> Wanted {
   Wanted { saying: number, words, room: @room, passed: @passed }
 }
 
-fn Picker.queue_best(
-  self,
-  number: Size,
-  prospect: Prospect,
-  words: [Word],
-  edit queue: Heap<Pair>,
-) {
-  if @seen_sayings.has(prospect.saying.letters) { return }
-  pair = prospect.best_pair(@wanted(number, words)) else return
-  queue.push(pair, (a, b) => a.beats(b, words))
+// The saying's best pair of those that haven't been ruled out.
+fn Picker.next_turn(self, number: Size, words: [Word], sayings: Map<Size, Prospect>) -> Turn? {
+  claim if result is some(turn) { turn.is_valid(words, sayings) and turn.pair.saying == number }
+  claim every pair: Pair {
+    if @is_open(pair, words, sayings) and pair.saying == number {
+      result is some(turn) and turn.rank <= rank_of(pair, words)
+    }
+  }
+
+  prospect = sayings[number]
+  if @seen_sayings.has(prospect.saying.letters) { return none }
+  best = try prospect.best_pair(@wanted(number, words))
+  Turn { rank: best.rank(words), pair: best }
 }
 
-fn Picker.offer(edit self, pair: Pair, saying: Phrase, words: [Word], request: Request) {
+// Lists the pair that's next in the ranking, unless it has to be passed over.
+fn Picker.offer(
+  edit self,
+  pair: Pair,
+  words: [Word],
+  sayings: Map<Size, Prospect>,
+  request: Request,
+) {
+  proved require @is_sound(words, sayings, request),
+    @list.size < request.count,
+    is_kept(pair, words, sayings)
+  proved require every other: Pair {
+    if @is_open(other, words, sayings) { rank_of(pair, words) <= rank_of(other, words) }
+  }
+
+  claim @is_sound(words, sayings, request)
+  claim every other: Pair {
+    if @is_open(other, words, sayings) { (old self).is_open(other, words, sayings) }
+  }
+
+  saying = sayings[pair.saying].saying
   if not @wanted(pair.saying, words).has(pair) or @seen_sayings.has(saying.letters) { return }
+  prove @is_open(pair, words, sayings), ranks_after(pair, @list, words)
   name = names.double_name(pair, words, saying)
-  if not @seen_names.add(Phrase(name).letters) {
+  name_letters = Phrase(name).letters
+  prove letters_of_name(pair, words, sayings) == name_letters
+  if @seen_names.has(name_letters) {
+    prove pairing.is_like_listed(pair, @list, words, sayings)
+    prove every other: Pair {
+      if is_kept(other, words, sayings) and other.choice() == pair.choice() { other == pair }
+    }
+
     @passed.add(pair.choice())
     return
   }
 
+  chosen = Double { pair, name, saying: saying.text }
+  prove pairing.is_well_made(chosen, words, sayings)
+  prove every earlier in @list { not pairing.are_alike(earlier.pair, pair, words, sayings) }
   @seen_sayings.add(saying.letters)
-  @list.push(Double { pair, name, saying: saying.text })
-  @uses[pair.left.word] += 1
-  if pair.right.word != pair.left.word { @uses[pair.right.word] += 1 }
-  rank = pair.rank(words)
-  if @uses[pair.left.word] == request.per_word { @room.close(pair.left.word, rank) }
-  if @uses[pair.right.word] == request.per_word { @room.close(pair.right.word, rank) }
+  @seen_names.add(name_letters)
+  @push(chosen, words, request)
+}
+
+fn Picker.push(edit self, take chosen: Double, words: [Word], request: Request) {
+  proved require are_counted(@list, @uses, @room, words, request)
+  proved require ranks_after(chosen.pair, @list, words), @room.has_room(chosen.pair, words)
+  claim @list == old @list + [old chosen], are_counted(@list, @uses, @room, words, request)
+  claim every word in 0..words.size {
+    @room.closed_at[word] <= (old @room).closed_at[word]
+      and @uses[word] <= max((old @uses)[word], request.per_word)
+  }
+
+  (left, right, rank) = (chosen.pair.left.word, chosen.pair.right.word, chosen.pair.rank(words))
+  @list.push(chosen)
+  @uses[left] += 1
+  if right != left { @uses[right] += 1 }
+  if @uses[left] == request.per_word { @room.close(left, rank) }
+  if @uses[right] == request.per_word { @room.close(right, rank) }
   if @list.size == request.count { @room.close_all(rank) }
 }
 

@@ -10,7 +10,7 @@ import ./scoring { Match }
 
 fn picked(words: [Word], sayings: [Phrase], request: Request) -> List<Double> {
   places = fast.all_places(words, sayings, request.min_score)
-  pick(names.numbered(prospects.gather(places, sayings)), words, request).list
+  pick(prospects.numbered(places, sayings), words, request).list
 }
 
 fn listed(word_texts: [Str], saying_texts: [Str], per_word: Size = 9) -> Text {

@@ -6,7 +6,7 @@
 part proofs/columns, proofs/offers
 
 import masks
-import ./model { are_rivals, covers }
+import ./model { are_rivals }
 import ./phrases { Phrase }
 import ./plain
 import ./rows { Row, impossible_row, lane_count, least, plus, sum }
@@ -22,7 +22,7 @@ data Place { saying: Size, start: Size }
 pub type Keep = best | all
 
 // What one search is for.
-data Query { words: [Word], ceilings: [Ceiling], sayings: [Phrase] }
+data Query { words: [Word], ceilings: [Ceiling], sayings: [Phrase], keep: Keep }
 
 // Column n is about the sound that's n after each lane's start.
 type Column {
@@ -57,8 +57,8 @@ type Best {
 fn Best.offer(edit self, found: Match) {
   // A word's matches have to be offered in the order of their sayings.
   proved require found.word < @latest.size, ends_by(@matches, found.word, found.saying)
-  claim @latest.size == (old @latest).size
-  claim covers(@matches, found), covers_all(@matches, old @matches)
+  claim @latest.size == (old @latest).size, @keep == old @keep
+  claim covers(@matches, found, @keep), covers_all(@matches, old @matches, @keep)
   claim every kept in @matches { kept == found or (old @matches).has(kept) }
 
   if @keep is :best and @latest[found.word] is some(at) and @matches[at].saying == found.saying {
@@ -91,6 +91,8 @@ pub fn search(words: [Word], sayings: [Phrase], min_score: Score) -> List<Match>
 
 // Finds what plain.all_places does, in another order.
 pub fn all_places(words: [Word], sayings: [Phrase], min_score: Score) -> List<Match> {
+  claim model.are_all_places(result, words, sayings, min_score)
+
   ceilings = scoring.ceilings(words, min_score)
   var searcher = Searcher.new()
   searcher.find(words, ceilings, sayings, :all)
@@ -113,6 +115,11 @@ pub fn Searcher.find(
   require ceilings.size == words.size
   require every index, word in words { ceilings[index] <= word.weight() + 1 }
   claim if keep is :best { model.are_best_under(result, words, ceilings, sayings) }
+  claim if keep is :all {
+    every found: Match {
+      result.has(found) == model.is_under_ceiling(found, words, ceilings, sayings)
+    }
+  }
 
   var longest_word = 0
   for index, word in words {
@@ -124,7 +131,7 @@ pub fn Searcher.find(
 
   if @columns.is_empty() { @columns.reserve_exact(min(longest_word + 1, usual_depth)) }
   var best = Best { keep, latest: List.filled(words.size, none) }
-  query = Query { words, ceilings, sayings }
+  query = Query { words, ceilings, sayings, keep }
   places = starting_places(sayings)
   for first in 0..places.size by lane_count {
     invariant covers_places(best.matches, places[..min(first, places.size)], query)
@@ -264,6 +271,7 @@ inline fn look_up(tables: Tables, heard: [Sound; lane_count]) -> Row {
 
 simd fn scan(query: Query, columns: [Column], block: [Place], edit best: Best) {
   proved require query.is_valid(),
+    best.keep == query.keep,
     0 < block.size <= lane_count,
     are_in_order(block),
     are_ready(columns, block, query.sayings)
@@ -274,7 +282,7 @@ simd fn scan(query: Query, columns: [Column], block: [Place], edit best: Best) {
   proved require best.latest.size == query.words.size,
     every kept in best.matches { kept.saying <= block[0].saying }
   spec last_saying = block[block.size - 1].saying
-  claim best.latest.size == (old best.latest).size
+  claim best.latest.size == (old best.latest).size, best.keep == query.keep
   claim adds_only(best.matches, old best.matches, 0, query.words.size, last_saying, query)
   claim covers_places(best.matches, block, query)
 
@@ -284,7 +292,7 @@ simd fn scan(query: Query, columns: [Column], block: [Place], edit best: Best) {
     // The earlier words have had all their stretches in this block offered.
     invariant every found: Match {
       if found.word < index and starts_in(found, block) and query.wants(found) {
-        covers(best.matches, found)
+        covers(best.matches, found, query.keep)
       }
     }
 
@@ -306,18 +314,19 @@ inline fn offer_lanes(costs: Costs, index: Size, query: Query, block: [Place], e
   proved require 0 < block.size <= lane_count,
     are_in_order(block),
     index < query.words.size,
-    query.is_valid()
+    query.is_valid(),
+    best.keep == query.keep
   proved require every k in 0..lane_count {
     has_lane_costs(costs, k, query.words[index], block, query.sayings)
   }
 
   proved require index < best.latest.size, ends_by(best.matches, index, block[0].saying)
   spec last_saying = block[block.size - 1].saying
-  claim best.latest.size == (old best.latest).size
+  claim best.latest.size == (old best.latest).size, best.keep == query.keep
   claim adds_only(best.matches, old best.matches, index, index + 1, last_saying, query)
   claim every found: Match {
     if found.word == index and starts_in(found, block) and query.wants(found) {
-      covers(best.matches, found)
+      covers(best.matches, found, query.keep)
     }
   }
 
@@ -350,10 +359,13 @@ inline fn offer_lane(
   block: [Place],
   edit best: Best,
 ) {
-  proved require 0 <= lane < min(block.size, lane_count), index < query.words.size, query.is_valid()
+  proved require 0 <= lane < min(block.size, lane_count),
+    index < query.words.size,
+    query.is_valid(),
+    best.keep == query.keep
   proved require has_lane_costs(costs, lane, query.words[index], block, query.sayings)
   proved require index < best.latest.size, ends_by(best.matches, index, block[lane].saying)
-  claim best.latest.size == (old best.latest).size
+  claim best.latest.size == (old best.latest).size, best.keep == query.keep
   claim adds_only(best.matches, old best.matches, index, index + 1, block[lane].saying, query)
   claim covers_place(best.matches, index, block[lane], query)
 
@@ -365,7 +377,7 @@ inline fn offer_lane(
       if (found.word, found.saying, found.start) == (index, saying, start)
           and found.end < start + word.sounds.size - 1 + extra
           and query.wants(found) {
-        covers(best.matches, found)
+        covers(best.matches, found, query.keep)
       }
     }
 

@@ -7,6 +7,7 @@ import ./doubles { Doubles }
 import ./fast
 import ./input
 import ./lineup { Lineup }
+import ./model
 import ./names { Listing, Request }
 import ./phrases { Phrase }
 import ./picking
@@ -116,8 +117,10 @@ fn pair_from_all(
   take sayings: List<Phrase>,
   request: Request,
 ) -> Found? {
+  proved require model.are_all_places(places, words, sayings, request.min_score)
+
   if sayings.is_empty() { return none }
-  :doubles(doubles.pick(names.numbered(prospects.gather(places, sayings)), words, request))
+  :doubles(doubles.pick(prospects.numbered(places, sayings), words, request))
 }
 
 // Keeps only what may make the list, and reads the input again if it was wrong about that.

@@ -198,6 +198,18 @@ pub spec fn are_best_under(
     }
 }
 
+// Whether these are all the places that earn `min_score`, and no others.
+pub spec fn are_all_places(
+  matches: [Match],
+  words: [Word],
+  sayings: [Phrase],
+  min_score: Int,
+) -> Bool {
+  every found: Match {
+    matches.has(found) == (is_match(found, words, sayings) and found.score >= min_score)
+  }
+}
+
 // By score, then with longer words first, and then by the order of the sayings and of the words.
 pub spec fn ranks_before(a: Match, b: Match, words: [Word]) -> Bool {
   a.word < words.size and b.word < words.size and a.rank(words) < b.rank(words)

@@ -1,4 +1,5 @@
 // Which two puns make a pair, and how pairs are ranked.
+import ./pairing
 import ./phrases { Phrase }
 import ./scoring { Score, Word }
 
@@ -7,6 +8,8 @@ pub data Pun { score: Score, word: Size, start: Size, end: Size }
 
 // The letters of the pun's stretch, without any leftover ending.
 pub fn Pun.letters(self, saying: Phrase) -> [u8] {
+  claim result == pairing.letters_of(self, saying)
+
   saying.letters[saying.letters_before(@start)..saying.letters_before(@end)]
 }
 
@@ -27,6 +30,10 @@ pub fn Pair.is_consistent(self, saying: Phrase) -> Bool {
 
 // Two real changes can cancel out, as "sow" and "hole" do in "so whole".
 pub fn Pair.changes_saying(self, saying: Phrase, words: [Word]) -> Bool {
+  claim if pairing.go_together(self, saying, words) {
+    result == pairing.is_change(self, saying, words)
+  }
+
   left_rest = saying.letters_before(saying.past_ending(@left.end))
   right_rest = saying.letters_before(saying.past_ending(@right.end))
   replaced = saying.letters[saying.letters_before(@left.start)..right_rest]
@@ -42,6 +49,8 @@ pub fn Pair.changes_saying(self, saying: Phrase, words: [Word]) -> Bool {
 pub type Rank = (Int, Int, Int, Int, Int)
 
 pub fn Pair.rank(self, words: [Word]) -> Rank {
+  claim result == pairing.rank_of(self, words), @left.word < words.size, @right.word < words.size
+
   sound_count = words[@left.word].sounds.size + words[@right.word].sounds.size
   (-@score(), -sound_count, @saying, @left.word, @right.word)
 }
@@ -57,6 +66,6 @@ pub fn Pair.beats(self, other: Pair, words: [Word]) -> Bool {
   (@rank(words), @places()) < (other.rank(words), other.places())
 }
 
-fn Pair.places(self) -> (Size, Size, Size, Size) {
+pub fn Pair.places(self) -> (Size, Size, Size, Size) {
   (@left.start, @left.end, @right.start, @right.end)
 }

@@ -43,11 +43,33 @@ pub fn search(words: [Word], sayings: [Phrase], min_score: Score) -> List<Match>
 
 // Returns every place that earns `min_score`, for each word in each saying.
 pub fn all_places(words: [Word], sayings: [Phrase], min_score: Score) -> List<Match> {
+  claim model.are_all_places(result, words, sayings, min_score)
+
   var matches = List<Match>()
   for saying_index, saying in sayings {
+    invariant are_all_before(matches, words, sayings, min_score, (saying_index, 0, 0, 0))
+
     for word_index, word in words {
+      invariant are_all_before(matches, words, sayings, min_score, (saying_index, word_index, 0, 0))
+
       for start in 0..saying.segments.size {
+        invariant are_all_before(
+          matches,
+          words,
+          sayings,
+          min_score,
+          (saying_index, word_index, start, 0),
+        )
+
         for end in start + word.sounds.size - 1..start + word.sounds.size + 2 {
+          invariant are_all_before(
+            matches,
+            words,
+            sayings,
+            min_score,
+            (saying_index, word_index, start, end),
+          )
+
           score = score_stretch(word, saying, start, end) else continue
           if score < min_score { continue }
           matches.push(Match { score, word: word_index, saying: saying_index, start, end })

@@ -7,6 +7,8 @@
 // nothing is the last.
 import ./doubles { Doubles }
 import ./names { Request }
+import ./pairing
+import ./pairs { Pair }
 import ./prospects { Prospect }
 import ./room { Room }
 import ./scoring { Word }
@@ -31,6 +33,13 @@ pub fn Pool.room(self) -> Room { @wanted }
 
 // Takes the sayings that were worth keeping, out of this many bytes that were searched.
 pub fn Pool.add(edit self, take found: List<(Size, Prospect)>, searched_size: Size, words: [Word]) {
+  claim @request == old @request, @wanted.closed_at.size == (old @wanted).closed_at.size
+  claim every word, rank in @wanted.closed_at { rank <= (old @wanted).closed_at[word] }
+  claim every line_start: Size {
+    @sayings.has(line_start)
+      == ((old @sayings).has(line_start) or any given in old found { given.0 == line_start })
+  }
+
   for (line_start, prospect) in take found {
     if @sayings.has(line_start) { continue }
     @size += prospect.saying.text.size
@@ -52,8 +61,46 @@ fn Pool.pick(edit self, words: [Word]) -> Doubles {
 
 // Ends a reading. Returns none if the list has room for a pair that may not have been looked for.
 pub fn Pool.finish(edit self, words: [Word]) -> Doubles? {
+  require @wanted.closed_at.size == words.size
+  claim identical(@sayings, old @sayings), @request == old @request
+  claim if result is some(done) { @wanted == old @wanted and @has_finished_with(done, words) }
+
   found = @pick(words)
   if found.room.is_within(@wanted) { return found }
   @wanted = found.room
   none
+}
+
+// The list is the one for the pool's sayings, and has no room for a pair that wasn't wanted.
+spec fn Pool.has_finished_with(self, found: Doubles, words: [Word]) -> Bool {
+  pairing.is_the_list(found.list, words, @sayings, @request) and every pair: Pair {
+    if pair.left.word < words.size
+        and pair.right.word < words.size
+        and not @wanted.has_room(pair, words) {
+      pairing.has_no_room(pair, found.list, words, @request)
+    }
+  }
+}
+
+// A pool that finishes has lost no name. Its list is the one that's picked from all the sayings, as
+// long as it was given each of those that has a pair that it wants.
+pub proof fn no_double_is_lost(
+  kept: Pool,
+  found: Doubles,
+  words: [Word],
+  sayings: Map<Size, Prospect>,
+) {
+  require kept.has_finished_with(found, words), pairing.is_part_of(kept.sayings, sayings)
+  require every pair: Pair {
+    if pairing.is_pair(pair, words, sayings) and kept.wanted.has_room(pair, words) {
+      kept.sayings.has(pair.saying)
+    }
+  }
+
+  claim if doubles.pick(sayings, words, kept.request) returns whole { found.list == whole.list }
+
+  pairing.more_sayings_change_nothing(found.list, words, kept.sayings, sayings, kept.request)
+  if doubles.pick(sayings, words, kept.request) returns whole {
+    pairing.only_one_list(found.list, whole.list, words, sayings, kept.request)
+  }
 }

@@ -1,5 +1,4 @@
 import ./helpers { sayings_of, words_of }
-import ./names
 import ./plain
 import ./scoring { Score }
 

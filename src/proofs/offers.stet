@@ -1,4 +1,5 @@
-// Why the vector search keeps each word's best place in each saying, and nothing else.
+// Why the vector search keeps each word's best place in each saying, or all of them, and nothing
+// else.
 part of fast
 
 spec fn Query.is_valid(self) -> Bool {
@@ -21,9 +22,13 @@ spec fn ends_by(matches: [Match], word: Int, saying: Int) -> Bool {
   every kept in matches { kept.word != word or kept.saying <= saying }
 }
 
-spec fn covers_all(matches: [Match], earlier: [Match]) -> Bool {
+spec fn covers(matches: [Match], found: Match, keep: Keep) -> Bool {
+  if keep is :all { matches.has(found) } else { model.covers(matches, found) }
+}
+
+spec fn covers_all(matches: [Match], earlier: [Match], keep: Keep) -> Bool {
   every found: Match {
-    if covers(earlier, found) { covers(matches, found) }
+    if covers(earlier, found, keep) { covers(matches, found, keep) }
   }
 }
 
@@ -37,7 +42,7 @@ spec fn adds_only(
   saying: Int,
   query: Query,
 ) -> Bool {
-  covers_all(matches, earlier) and every kept in matches {
+  covers_all(matches, earlier, query.keep) and every kept in matches {
     earlier.has(kept) or (from <= kept.word < to and kept.saying <= saying and query.wants(kept))
   }
 }
@@ -50,14 +55,14 @@ spec fn covers_place(matches: [Match], word: Int, place: Place, query: Query) ->
   every found: Match {
     if (found.word, found.saying, found.start) == (word, place.saying, place.start)
         and query.wants(found) {
-      covers(matches, found)
+      covers(matches, found, query.keep)
     }
   }
 }
 
 spec fn covers_places(matches: [Match], places: [Place], query: Query) -> Bool {
   every found: Match {
-    if starts_in(found, places) and query.wants(found) { covers(matches, found) }
+    if starts_in(found, places) and query.wants(found) { covers(matches, found, query.keep) }
   }
 }
 

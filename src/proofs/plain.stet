@@ -118,3 +118,19 @@ spec fn is_best_before(
       }
     }
 }
+
+// All the places that come before this saying, word, start and end.
+spec fn are_all_before(
+  matches: [Match],
+  words: [Word],
+  sayings: [Phrase],
+  min_score: Int,
+  next: (Int, Int, Int, Int),
+) -> Bool {
+  every found: Match {
+    matches.has(found)
+      == (is_match(found, words, sayings)
+        and found.score >= min_score
+        and (found.saying, found.word, found.start, found.end) < next)
+  }
+}
