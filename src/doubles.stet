@@ -43,7 +43,6 @@ pub fn pick(sayings: Map<Size, Prospect>, words: [Word], request: Request) -> Do
   var queue = Heap<Turn>()
   for number, _ in sayings {
     invariant is_heap(queue.items(), is_sooner)
-    invariant every turn in queue.items() { turn.is_valid(words, sayings) }
     invariant every pair: Pair {
       if picker.is_open(pair, words, sayings) and not _rest.has(pair.saying) {
         is_waiting(pair, queue.items(), words)

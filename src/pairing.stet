@@ -218,8 +218,6 @@ pub proof fn searches_agree(
   require a.is_whole(words, sayings, request), b.is_whole(words, sayings, request)
   claim a.list == b.list
 
-  same_places_same_puns(a, b, words, sayings, request)
-  same_places_same_puns(b, a, words, sayings, request)
   more_sayings_change_nothing(a.list, words, a.gathered, b.gathered, request)
   only_one_list(a.list, b.list, words, b.gathered, request)
 }

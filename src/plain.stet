@@ -47,20 +47,10 @@ pub fn all_places(words: [Word], sayings: [Phrase], min_score: Score) -> List<Ma
 
   var matches = List<Match>()
   for saying_index, saying in sayings {
-    invariant are_all_before(matches, words, sayings, min_score, (saying_index, 0, 0, 0))
-
     for word_index, word in words {
       invariant are_all_before(matches, words, sayings, min_score, (saying_index, word_index, 0, 0))
 
       for start in 0..saying.segments.size {
-        invariant are_all_before(
-          matches,
-          words,
-          sayings,
-          min_score,
-          (saying_index, word_index, start, 0),
-        )
-
         for end in start + word.sounds.size - 1..start + word.sounds.size + 2 {
           invariant are_all_before(
             matches,

@@ -18,9 +18,6 @@ proof fn next_is_no_later(
   claim n < a.size and rank_of(a[n].pair, words) <= rank_of(next, words)
 
   if n == a.size or rank_of(a[n].pair, words) > rank_of(next, words) {
-    prove every i in n..a.size { rank_of(a[i].pair, words) > rank_of(next, words) }
-    prove is_kept(next, words, sayings)
-    prove not is_like_listed(next, a, words, sayings)
     has_room_for(next.left.word, a, b, n, words, request)
     has_room_for(next.right.word, a, b, n, words, request)
   }
@@ -76,15 +73,4 @@ proof fn same_rank_same_name(a: Double, b: Double, words: [Word], sayings: Map<S
   require is_well_made(a, words, sayings), is_well_made(b, words, sayings)
   require rank_of(a.pair, words) == rank_of(b.pair, words)
   claim a == b
-}
-
-proof fn same_places_same_puns(
-  a: Search,
-  b: Search,
-  words: [Word],
-  sayings: [Phrase],
-  request: Request,
-) {
-  require a.is_whole(words, sayings, request), b.is_whole(words, sayings, request)
-  claim is_part_of(a.gathered, b.gathered)
 }
