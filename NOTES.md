@@ -2,9 +2,9 @@
 
 ## Open questions about the spec
 - With --double, should one word be able to replace both "place" and "places"? Its two stretches
-  need the same letters, not counting a leftover ending. Here the ending is what a single pun leaves,
-  which is "s" in "times" but "es" in "places". So "time" pairs with "times", while "place" doesn't
-  pair with the "plac" of "places".
+  need the same letters, not counting a leftover ending. Here the ending is what a single pun
+  leaves, which is "s" in "times" but "es" in "places". So "time" pairs with "times", while "place"
+  doesn't pair with the "plac" of "places".
 
 ## Rules that must always hold
 1. The fast search gives me the same scores, in the same order, as checking one stretch at a time,
@@ -30,8 +30,8 @@
 - Accents are ignored. A word with a digit or a letter of another alphabet can't be sounded out. In a
   saying it's left alone, and as one of the trade's words it's refused.
 - A stretch can run across spaces and hyphens, but not across other punctuation or such a word.
-- With --double, any punctuation but an apostrophe parts two words, as a hyphen does. A stretch that
-  runs across several words touches them all.
+- With --double, any punctuation but an apostrophe parts two words, as a hyphen does. A stretch
+  that runs across several words touches them all.
 - A word that's given twice counts once. Two sayings, or two names, count as the same if they have
   the same letters, leaving out the words that can't be sounded out. So sayings that differ only in
   a number, such as "7 deadly sins" and "9 deadly sins", count as one.
