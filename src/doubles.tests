@@ -61,19 +61,23 @@ fn parts_words(c: Char) -> Bool {
 fn model_name(left: Match, right: Match, words: [Word], saying: Phrase) -> Text? {
   ((left_from, left_to), (right_from, right_to)) = (span(left, saying), span(right, saying))
   if left_to > right_from { return none }
-  (in_word, rest) =
-    unicode.split_prefix_where(saying.text[left_to..right_from], c => not parts_words(c))
-  if rest.is_empty() { return none }
+  if not saying.text[left_to..right_from].char_list().any(c => parts_words(c)) { return none }
   if left.word == right.word
       and bare(saying.text[left_from..left_to]) != bare(saying.text[right_from..right_to]) {
     return none
   }
 
-  cut = left_to + in_word.size
+  // A pun changes no capital before it, unless it leaves what looks like the contraction "'re".
+  before = saying.text[..right_from]
+  cut = right_from - if before.ends_with("'re") or before.ends_with("’re") { 2 } else { 0 }
   first = names.shop_name(words[left.word], saying, left.start, left.end)
   second = names.shop_name(words[right.word], saying, right.start, right.end)
   name = first[..first.size - (saying.text.size - cut)] + second[cut..]
-  if bare(name) == bare(saying.text) { none } else { name }
+  if bare(name) == bare(saying.text) or Phrase(name).letters == saying.letters {
+    none
+  } else {
+    name
+  }
 }
 
 fn pun_of(found: Match) -> Pun {
@@ -102,7 +106,8 @@ fn model_ranking(words: [Word], sayings: [Phrase], request: Request) -> List<Dou
     )
   })
 
-  ranked.dedup_by(double => (double.pair.saying, double.pair.left.word, double.pair.right.word))
+  var seen = Set<(Size, Size, Size)>()
+  ranked.retain(next => seen.add((next.pair.saying, next.pair.left.word, next.pair.right.word)))
   ranked
 }
 
@@ -137,5 +142,23 @@ test "the list is the model's, for sayings that are full of puns" (seed: u32, is
   if is_whole { request = Request { ..request, count: 99, per_word: 99 } }
   words = punny_words(edit rng)
   sayings = input.sayings(punny_lines(edit rng, 20))
+  expect picked(words, sayings, request) == model_list(words, sayings, request)
+}
+
+test "a left pun gives the next word the capital that it would alone" {
+  (words, sayings) = (words_of([each("fry !", "fry "), "thyme"]), sayings_of(["fly-by time"]))
+  request = Request { count: 1, per_word: 1, min_score: 65 }
+  expect picked(words, sayings, request)[0].name.ends_with("-By Thyme")
+  expect picked(words, sayings, request) == model_list(words, sayings, request)
+}
+
+test "a number between two puns that cancel out doesn't give the name other letters" {
+  expect listed(["sow", "hole"], ["so 4 whole"]) == ""
+}
+
+test "a saying doesn't get on with a lower score for the same two words" {
+  (words, sayings) = (words_of(["berry", "purr"]), sayings_of(["pee beyou", "be 4 beyou"]))
+  request = Request { count: 9, per_word: 9, min_score: 30 }
+  expect picked(words, sayings, request).all(chosen => chosen.name != "Purr 4 Berry")
   expect picked(words, sayings, request) == model_list(words, sayings, request)
 }
