@@ -1,10 +1,9 @@
 # Notes
 
 ## Open questions about the spec
-- With --double, should one word be able to replace both "place" and "places"? Its two stretches
-  need the same letters, not counting a leftover ending. Here the ending is what a single pun
-  leaves, which is "s" in "times" but "es" in "places". So "time" pairs with "times", while "place"
-  doesn't pair with the "plac" of "places".
+- Should "nice" in "An ice house" give "A Nice House"? Once the article agrees, that name has the
+  saying's own letters, which rule 3 forbids. So the place doesn't count, and nor does "ice" in "A
+  nice day".
 
 ## Rules that must always hold
 1. The fast search gives me the same scores, in the same order, as checking one stretch at a time,
@@ -14,7 +13,8 @@
    letters.
 4. Each name is shown beside the saying that it came from, and is that saying with one of my words
    slipped in. With --double, it has exactly two puns, in different words of the saying, and each is
-   a real pun alone.
+   a real pun alone. Apart from my words and the article straight before each, a name has its
+   saying's wording.
 5. Better names come first, and no saying, name or word takes over the list.
 6. A few hundred words against ten thousand sayings, or a million, doesn't keep me waiting, with or
    without --double.
@@ -32,6 +32,8 @@
 - A stretch can run across spaces and hyphens, but not across other punctuation or such a word.
 - With --double, any punctuation but an apostrophe parts two words, as a hyphen does. A stretch
   that runs across several words touches them all.
+- With --double, one word doesn't replace both "place" and "places", though it does "time" and
+  "times". The leftover of "places" is "es", so its stretch is "plac".
 - A word that's given twice counts once. Two sayings, or two names, count as the same if they have
   the same letters, leaving out the words that can't be sounded out. So sayings that differ only in
   a number, such as "7 deadly sins" and "9 deadly sins", count as one.
@@ -40,7 +42,13 @@
   saying's other letters keep their case, as in "Well-made" and "Don't".
 - After other punctuation, a hyphen still carries the word on ("U.S.-made"), and so do 's, 'd, 'll,
   're and 've ("Jr.'s"). Any other apostrophe there opens a quotation ("Knead—'Love'").
-- "A" and "an" aren't adjusted.
+- The saying's "a" or "an" agrees with a pun that comes straight after it, with only white space
+  between them. It's "an" if my word's first sound is a vowel, and only its "n" comes or goes. An
+  article starts where a word does for capitals, and has no effect on a score or on ties.
+- An article has no accent, so the "à" of "à la mode" stays. Nor is it one if the other pun of a
+  --double name has replaced it.
+- The article isn't a pun, so a name that would differ from its saying only in an article isn't
+  listed.
 - A plural is made from a term's last letters, and any punctuation after them stays there, so "fry!"
   becomes "Fries!".
 - A tab or another blank control character is printed as a space, and any other as U+FFFD.
