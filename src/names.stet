@@ -1,7 +1,7 @@
 // Writes matches out as shop names, and picks a varied list of them.
 part proofs/names
 
-import unicode
+import ./capitals { title_case }
 import ./model
 import ./pairs { Pair }
 import ./phrases { Phrase }
@@ -78,33 +78,6 @@ fn splice(word: Word, saying: Phrase, start: Size, end: Size) -> Splice {
     to: saying.segments[rest - 1].text_to,
     text: "{opening}{title_case(word.written(saying, end).text)}{closing}",
   }
-}
-
-// Capitalizes the first letter after a space, or after punctuation other than a hyphen or an
-// apostrophe, and leaves the others as they are. "U.S.-made" and "Jr.'s" go on past their dots.
-fn title_case(text: Str) -> Text {
-  var out = "", is_after_space = true, is_after_mark = false
-  for (at, c) in unicode.char_indices(text) {
-    out.push_char(if is_after_space or is_after_mark { unicode.title_char(c) } else { c })
-    if c.is_space() {
-      is_after_space = true
-    } else if unicode.is_letter(c) or unicode.is_digit(c) {
-      (is_after_space, is_after_mark) = (false, false)
-    } else if phrases.is_hyphen(c) {
-      is_after_mark = false
-    } else if phrases.is_apostrophe(c) {
-      if ends_contraction(text[at + c.utf8_size()..]) { is_after_mark = false }
-    } else if unicode.is_punctuation_or_symbol(c) {
-      is_after_mark = true
-    }
-  }
-
-  out
-}
-
-// Whether what follows an apostrophe is the rest of a word, and not the start of a quotation.
-fn ends_contraction(rest: Str) -> Bool {
-  unicode.split_prefix_where(rest, c => unicode.is_letter(c)).0 is "s" | "d" | "ll" | "re" | "ve"
 }
 
 // How often a word may appear unless the user says: twice, or more if there are too few words to

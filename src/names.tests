@@ -1,4 +1,5 @@
 import random
+import unicode
 import ./fast
 import ./helpers { jumbled_sayings, jumbled_words, near_plurals, nouns, sayings_of, words_of }
 import ./plain
