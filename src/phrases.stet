@@ -1,5 +1,6 @@
 // A line of text, with its sounds and where each of them is spelled.
 import unicode
+import ./capitals
 import ./endings
 import ./sounds { Sound, is_vowel }
 import ./spelling
@@ -12,6 +13,8 @@ pub type Joint =
   | plural    // just before the "s" of what looks like a plural
   | fused     // anywhere else in a word
 
+pub type Article = a | an
+
 pub data Segment {
   sound: Sound,
   joint: Joint,        // between the sound before and this one
@@ -19,7 +22,8 @@ pub data Segment {
   text_from: Size,     // in its text
   text_to: Size,
   is_in_minor_word: Bool,
-  starts_ending: Bool,  // all that's left of its word, from here, is "s" or "es"
+  starts_ending: Bool,       // all that's left of its word, from here, is "s" or "es"
+  article: Article? = none,  // that comes straight before it, with only white space between
 }
 
 // Words that are said so lightly that nobody would hear a pun on them.
@@ -60,6 +64,7 @@ type Draft {
   word_starts: List<Joint> = [],
   segments: List<Segment> = [],
   has_unreadable_word: Bool = false,
+  last_article: (Article, Size)? = none,  // if the last word was one, and where it ends in the text
 }
 
 // A word that's being read. An apostrophe or an accent doesn't end one.
@@ -108,25 +113,31 @@ pub fn Phrase.new(text: Str) -> Phrase {
       :unreadable => token.is_unreadable = true
       :accent => if edit token.spans.last() is some(span) and span.1 == at { span.1 = end }
       :apostrophe => {}
-      :space => joint = draft.finish_word(edit token, joint)
+      :space => joint = draft.finish_word(text, edit token, joint)
       :punctuation => {
-        _ = draft.finish_word(edit token, joint)
+        _ = draft.finish_word(text, edit token, joint)
         joint = :pause
       }
     }
   }
 
-  _ = draft.finish_word(edit token, joint)
-  Draft { letters, word_starts, segments, has_unreadable_word } = take draft
+  _ = draft.finish_word(text, edit token, joint)
+  Draft { letters, word_starts, segments, has_unreadable_word, .. } = take draft
   Phrase { text, letters, word_starts, segments, has_unreadable_word }
 }
 
 // Adds the token's sounds after `joint`, empties the token, and returns the joint that follows it.
-fn Draft.finish_word(edit self, edit token: Token, joint: Joint) -> Joint {
+fn Draft.finish_word(edit self, text: Str, edit token: Token, joint: Joint) -> Joint {
   size_before = @segments.size
   if not token.is_unreadable { @add_sounds(token, joint) }
   var next = joint
   if @segments.size > size_before {
+    if @last_article is some((article, end))
+        and unicode.trim(text[end..token.spans[0].0]).is_empty() {
+      @segments[size_before].article = article
+    }
+
+    @last_article = token.as_article(text)
     next = :space
   } else if token.is_unreadable or not token.letters.is_empty() {
     @has_unreadable_word = true
@@ -172,6 +183,22 @@ fn Draft.add_sounds(edit self, token: Token, joint: Joint) {
   is_plural =
     token.letters.size > 3 and token.letters is [.., previous, 's'] and previous is not 'i' | 'u'
   mark_cuts(edit @segments[first..], if is_plural { @letters.size - 1 } else { none })
+}
+
+// If the token is the word "a" or "an", with no accent, returns which it is and where it ends.
+fn Token.as_article(self, text: Str) -> (Article, Size)? {
+  article: Article = match @letters {
+    ['a'] => :a
+    ['a', 'n'] => :an
+    else => return none
+  }
+
+  (from, to) = (@spans[0].0, @spans[@spans.size - 1].1)
+  if text[from..to].equals_no_case_ascii(article.name) and capitals.starts_word(text, from) {
+    (article, to)
+  } else {
+    none
+  }
 }
 
 // Whether the letters from here on are "s" or "es", with no apostrophe before either of them.
@@ -267,8 +294,8 @@ pub fn Phrase.has_word_edge(self, letter_count: Size) -> Bool {
 }
 
 // The letters, with a comma for each pause and a space between other words, and then where the
-// endings are, which tells "cats" from "cat's". Sayings with the same wording have the same
-// matches, and those give names with the same letters.
+// endings and the articles are, which tells "cats" from "cat's", and "a leg" from "a-leg". Sayings
+// with the same wording have the same matches, and those give names with the same letters.
 pub fn Phrase.wording(self) -> Text {
   var out = ""
   out.reserve(@text.size)
@@ -279,7 +306,7 @@ pub fn Phrase.wording(self) -> Text {
   }
 
   for segment in @segments {
-    if not segment.starts_ending { continue }
+    if not segment.starts_ending and segment.article is none { continue }
     out.push('+')
     out.add_int(segment.letters_from)
   }

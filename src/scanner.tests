@@ -80,12 +80,15 @@ fn count_passed_on(words: [Word], lines: Str) -> Int {
   }
 }
 
-const spaces: List<Text> = [" ", "  ", "\t", "-", "\u{a0}", "' "]
+const blanks: List<Text> = [" ", "  ", "\t", "\u{a0}"]
+const spaces: List<Text> = blanks + ["-", "' "]
 const labels: List<Text> = ["", "12. ", "a3f9 ", "寿司 ", "“", "* "]
 
-// The same saying, written in another way that sounds no different.
+// The same saying, written in another way that sounds no different. Only white space after an
+// article keeps it one.
 fn disguised(edit rng: random.Rng, tokens: [Text]) -> Text {
-  text = labels[rng.below(labels.size)] + tokens.join(spaces[rng.below(spaces.size)])
+  gaps = if tokens.any(token => token is "a" | "an") { blanks } else { spaces }
+  text = labels[rng.below(labels.size)] + tokens.join(gaps[rng.below(gaps.size)])
   if rng.below(2) == 0 { text.upper_ascii() } else { text.replace("e", "é") }
 }
 
