@@ -41,6 +41,12 @@ test "a name counts once toward the share of a word that it has twice" {
   expect listed(["bee"], ["be a be", "be or be", "be to be"], 2) == "Bee A Bee; Bee Or Bee"
 }
 
+test "an article that the left pun replaces isn't there for the right" {
+  expect listed(["flora", "egg"], ["a floor a leg"]) == "A Flora Egg"
+  expect listed(["egg", "rye"], ["a leg an eye"]) == "An Egg A Rye"
+  expect listed(["tin can", "rye"], ["think an eye"]) == "Tin Can Rye"
+}
+
 // What follows is a slow model, written from the ticket. It makes every pair, and goes by the
 // saying's text and by the names that each pun gives alone.
 
@@ -67,12 +73,23 @@ fn model_name(left: Match, right: Match, words: [Word], saying: Phrase) -> Text?
     return none
   }
 
-  // A pun changes no capital before it, unless it leaves what looks like the contraction "'re".
+  // A pun changes no capital before it, unless it leaves what looks like the contraction "'re". It
+  // may change the end of an article, if the left pun hasn't replaced that.
   before = saying.text[..right_from]
-  cut = right_from - if before.ends_with("'re") or before.ends_with("’re") { 2 } else { 0 }
+  agreed = helpers.with_article_for(words[right.word], before)
+  word_end = unicode.split_suffix_where(before, c => c.is_space()).0.size
+  (cut, second_cut) = if agreed != before and left_to < word_end {
+    same_up_to = word_end - Int(agreed.size < before.size)
+    (same_up_to, same_up_to)
+  } else if before.ends_with("'re") or before.ends_with("’re") {
+    (right_from - 2, right_from - 2)
+  } else {
+    (right_from, agreed.size)
+  }
+
   first = names.shop_name(words[left.word], saying, left.start, left.end)
   second = names.shop_name(words[right.word], saying, right.start, right.end)
-  name = first[..first.size - (saying.text.size - cut)] + second[cut..]
+  name = first[..first.size - (saying.text.size - cut)] + second[second_cut..]
   if bare(name) == bare(saying.text) or Phrase(name).letters == saying.letters {
     none
   } else {

@@ -1,7 +1,10 @@
 import random
+import unicode
+import ./capitals
 import ./names { Request }
 import ./phrases { Phrase }
 import ./scoring { Word }
+import ./sounds
 
 pub fn words_of(texts: [Str]) -> List<Word> {
   texts.map(text => Word.of(text) else panic("can't sound out {text}"))
@@ -97,6 +100,7 @@ const pun_families: List<(Text, Text)> = [
   ("fry!,berry", "flies,fly,trys,try's,harry,strawberries"),
   ("ice cream,karpet,purr", "I scream,car pit,car,perfect,per"),
   ("bee,pea,yew", "be,bees,you,pee,beyou"),
+  ("egg,rye,flora", "leg,a leg,eye,AN eye,ordeal,floor a,floor a leg"),
 ]
 
 pub fn punny_words(edit rng: random.Rng) -> List<Word> {
@@ -104,7 +108,7 @@ pub fn punny_words(edit rng: random.Rng) -> List<Word> {
   words_of(rng.sample(all.split(',').list(), rng.between(1, 10)))
 }
 
-const gaps: List<Text> = [" ", " ", " ", "-", ", ", "'", "", " 4 "]
+const gaps: List<Text> = [" ", " ", " ", "-", ", ", "'", "", " 4 ", " a ", " an ", "-An "]
 
 // Lines of a few words, most of which can be replaced by some of `punny_words`.
 pub fn punny_lines(edit rng: random.Rng, line_count: Int) -> Text {
@@ -120,4 +124,16 @@ pub fn punny_lines(edit rng: random.Rng, line_count: Int) -> Text {
   }
 
   text
+}
+
+// A slow model of the rule for articles, written from the ticket. It takes the saying's text up to
+// a pun, and makes any article at the end of that agree with the word.
+pub fn with_article_for(word: Word, before: Str) -> Text {
+  (rest, space) = unicode.split_suffix_where(before, c => c.is_space())
+  (start, last) = unicode.split_suffix_where(rest, c => unicode.is_letter(c))
+  gets_capital = capitals.title_case("{start}a").ends_with("A")
+  if space.is_empty() or last.lower_ascii() is not "a" | "an" or not gets_capital { return before }
+  first_sound = word.phrase.pronunciation().replace(" ", ".").cut('.').0
+  if sounds.Vowel.from_name(first_sound) is none { return "{start}{last[..1]}{space}" }
+  if last.size == 1 { "{rest}n{space}" } else { before }
 }

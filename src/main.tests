@@ -258,6 +258,102 @@ test "without --double a name has one pun, and only whole words are the word its
   })
 }
 
+test "\"a\" and \"an\" agree with the word" with scenarios {
+  with_tool(() => {
+    search = each("-s -", "--plain -s -")
+    lines = "An eye for an eye\n"
+    expect run_command("rye {search}", input: lines)
+      == printed(["Score  Shop name         Saying", "   77  A Rye For An Eye  An eye for an eye"])
+  })
+}
+
+test "only the article straight before a pun changes" with scenarios {
+  with_tool(() => {
+    search = each("-s -", "--plain -s -")
+    lines = "Get a leg up\nA big leg\nA real gem\n"
+    expect run_command("egg eel {search}", input: lines) == printed([
+      "Score  Shop name      Saying",
+      "   77  Get An Egg Up  Get a leg up",
+      "   77  A Big Egg      A big leg",
+      "   77  An Eel Gem     A real gem",
+    ])
+  })
+}
+
+test "an article goes by the first sound, and not the first letter" with scenarios {
+  with_tool(() => {
+    search = each("-s -", "--plain -s -")
+    lines = "A tower of strength\nAn ooh and an aah\n"
+    expect run_command("hour yew {search} --min-score 60", input: lines) == printed([
+      "Score  Shop name            Saying",
+      "   77  A Yew And An Aah     An ooh and an aah",
+      "   60  An Hour Of Strength  A tower of strength",
+    ])
+  })
+}
+
+test "a wrong article is only mended before a pun that starts a word" with scenarios {
+  with_tool(() => {
+    search = each("-s -", "--plain -s -")
+    lines = "An heritage site\nA ordeal\nA oak tree\n"
+    expect run_command("hair eel oat {search}", input: lines) == printed([
+      "Score  Shop name          Saying",
+      "   84  A Hair-itage Site  An heritage site",
+      "   72  An Oat Tree        A oak tree",
+      "   71  A Ord-Eel          A ordeal",
+    ])
+  })
+}
+
+test "an article keeps its case, and a new n is a small one" with scenarios {
+  with_tool(() => {
+    search = each("-s -", "--plain -s -")
+    lines = "GET A LEG UP\nAN EYE OPENER\n\"A leg to stand on\"\n"
+    expect run_command("egg rye {search}", input: lines) == printed([
+      "Score  Shop name             Saying",
+      "   77  GET An Egg UP         GET A LEG UP",
+      "   77  A Rye OPENER          AN EYE OPENER",
+      "   77  \"An Egg To Stand On\"  \"A leg to stand on\"",
+    ])
+  })
+}
+
+test "an article is a whole word, with only white space after it" with scenarios {
+  with_tool(() => {
+    search = each("-s -", "--plain -s -")
+    lines = "Grade-A heel\nPlan A: heel\nA \"real\" gem\nSanta heel\n"
+    expect run_command("eel {search} --per-word 4", input: lines) == printed([
+      "Score  Shop name    Saying",
+      "   77  Grade-A Eel  Grade-A heel",
+      "   77  Plan A: Eel  Plan A: heel",
+      "   77  A \"Eel\" Gem  A \"real\" gem",
+      "   77  Santa Eel    Santa heel",
+    ])
+  })
+}
+
+test "each of two puns makes its own article agree" with scenarios {
+  with_tool(() => {
+    search = each("-s -", "--plain -s -")
+    lines = "An eye for an eye\nAn eye and a leg\n"
+    expect run_command("--double rye egg {search}", input: lines) == printed([
+      "Score  Shop name         Saying",
+      "   77  A Rye For A Rye   An eye for an eye",
+      "   77  A Rye And An Egg  An eye and a leg",
+    ])
+  })
+}
+
+test "one word replaces both \"time\" and \"times\", but not \"place\" and \"places\""
+    with scenarios {
+  with_tool(() => {
+    search = each("-s -", "--plain -s -")
+    lines = "A place for places\nTime and times\n"
+    expect run_command("--double plaice thyme {search}", input: lines)
+      == printed(["Score  Shop name         Saying", "   98  Thyme And Thymes  Time and times"])
+  })
+}
+
 test "--double is in the help, and goes with the other options" with scenarios {
   with_tool(() => {
     expect run_command("--help").stdout.contains("--double")

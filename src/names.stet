@@ -6,7 +6,7 @@ import ./model
 import ./pairs { Pair }
 import ./phrases { Phrase }
 import ./picking { accounts_for, is_varied, letters_of_name }
-import ./scoring { Match, Score, Word }
+import ./scoring { Agreement, Match, Score, Word }
 import ./tables
 
 pub data Suggestion { found: Match, name: Text }
@@ -48,13 +48,14 @@ fn name_if_any(word: Word, saying: Phrase, start: Size, end: Size) -> Text? {
 }
 
 pub fn shop_name(word: Word, saying: Phrase, start: Size, end: Size) -> Text {
-  pun = splice(word, saying, start, end)
+  pun = splice(word, saying, start, end, word.agreement(saying, start))
   title_case("{saying.text[..pun.from]}{pun.text}{saying.text[pun.to..]}")
 }
 
 pub fn double_name(pair: Pair, words: [Word], saying: Phrase) -> Text {
-  left = splice(words[pair.left.word], saying, pair.left.start, pair.left.end)
-  right = splice(words[pair.right.word], saying, pair.right.start, pair.right.end)
+  (first, second) = pair.agreements(saying, words)
+  left = splice(words[pair.left.word], saying, pair.left.start, pair.left.end, first)
+  right = splice(words[pair.right.word], saying, pair.right.start, pair.right.end, second)
   between = saying.text[left.to..right.from]
   title_case("{saying.text[..left.from]}{left.text}{between}{right.text}{saying.text[right.to..]}")
 }
@@ -63,8 +64,9 @@ pub fn double_name(pair: Pair, words: [Word], saying: Phrase) -> Text {
 data Splice { from: Size, to: Size, text: Text }
 
 // A word that replaces only part of another is set off by hyphens, as in "Hair-itage". If it
-// leaves just "s" or "es", its plural replaces that too.
-fn splice(word: Word, saying: Phrase, start: Size, end: Size) -> Splice {
+// leaves just "s" or "es", its plural replaces that too. If the article before it changes, the
+// splice starts just after that article's "a".
+fn splice(word: Word, saying: Phrase, start: Size, end: Size, agreement: Agreement) -> Splice {
   // The searches are proved to meet these. They're checked as well, since on long input a match and
   // its saying get here by way of code that isn't proved.
   require start < end <= saying.segments.size
@@ -73,10 +75,13 @@ fn splice(word: Word, saying: Phrase, start: Size, end: Size) -> Splice {
   rest = saying.past_ending(end)
   opening = if saying.joint(start) is :syllable { "-" } else { "" }
   closing = if saying.joint(rest) is :syllable { "-" } else { "" }
+  from = saying.segments[start].text_from
+  gap_from = if agreement is :unchanged { from } else { saying.segments[start - 1].text_to }
+  lead = "{agreement.added}{saying.text[gap_from..from]}"
   Splice {
-    from: saying.segments[start].text_from,
+    from: gap_from - agreement.dropped,
     to: saying.segments[rest - 1].text_to,
-    text: "{opening}{title_case(word.written(saying, end).text)}{closing}",
+    text: "{lead}{opening}{title_case(word.written(saying, end).text)}{closing}",
   }
 }
 

@@ -108,6 +108,29 @@ test "a quoted word gets its capital, and the rest of a word gets none" {
   }
 }
 
+test "an article gains or loses its n, and keeps its case and the space after it" {
+  space = each(" ", "  ", "\t", "\u{a0}", "\u{2028}")
+  for (article, before_vowel, before_consonant) in [
+    ("a", "An", "A"),
+    ("A", "An", "A"),
+    ("an", "An", "A"),
+    ("AN", "AN", "A"),
+    ("aN", "AN", "A"),
+  ] {
+    saying = "an ear, {article}{space}[leg] a ear"
+    expect slipped_in("hour", saying) == "An Ear, {before_vowel}{space}Hour A Ear"
+    expect slipped_in("yew", saying) == "An Ear, {before_consonant}{space}Yew A Ear"
+  }
+}
+
+expect slipped_in("egg", "a [leg]s") == "An Eggs"
+expect slipped_in("'ello", "a [yellow]") == "An 'Ello"
+expect slipped_in("egg", "[a leg]") == "Egg" and slipped_in("egg", "a [a] leg") == "An Egg Leg"
+
+test "a name appears once, even if its sayings have different articles" {
+  expect listed(["egg"], ["a leg", "an leg"]) == "An Egg"
+}
+
 // What a reader would notice of a text, which leaves out case, accents, spacing and punctuation.
 fn bare(text: Str) -> List<u8> {
   unicode.nfd(text).lower_ascii().bytes.filter(byte => byte.is_letter() or byte.is_digit())
@@ -122,7 +145,8 @@ fn leaves_ending(saying: Phrase, end: Size) -> Bool {
   ending.lower_ascii() is "s" | "es"
 }
 
-// Checks the names as they're printed. A match's position only says whether to expect a plural.
+// Checks the names as they're printed. A match's position only says whether to expect a plural, and
+// which article may change.
 fn check_names(words: [Word], take sayings: List<Phrase>) {
   ranked = fast.search(words, sayings, 0)
   for found in ranked {
@@ -133,9 +157,11 @@ fn check_names(words: [Word], take sayings: List<Phrase>) {
       word.phrase
     }
 
-    saying = bare(sayings[found.saying].text)
+    (text, from) =
+      (sayings[found.saying].text, sayings[found.saying].segments[found.start].text_from)
+    saying = bare(helpers.with_article_for(word, text[..from]) + text[from..])
     name = bare(shop_name(words[found.word], sayings[found.saying], found.start, found.end))
-    expect name != saying
+    expect name != saying and name != bare(text)
     expect List.filled_by(name.size, at => at).any(at => {
       name[at..].strip_prefix(bare(written.text)) is some(after)
         and saying.starts_with(name[..at])

@@ -1,7 +1,7 @@
 // Which two puns make a pair, and how pairs are ranked.
 import ./pairing
 import ./phrases { Phrase }
-import ./scoring { Score, Word }
+import ./scoring { Agreement, Score, Word }
 
 // One of the trade's words at one place in a saying.
 pub data Pun { score: Score, word: Size, start: Size, end: Size }
@@ -26,6 +26,13 @@ pub fn Pair.score(self) -> Score { (@left.score + @right.score) / 2 }
 // A word that's used twice has to stand for the same letters both times.
 pub fn Pair.is_consistent(self, saying: Phrase) -> Bool {
   @left.word != @right.word or @left.letters(saying) == @right.letters(saying)
+}
+
+// What the two puns do to the articles before them. The left pun may have replaced the right's.
+pub fn Pair.agreements(self, saying: Phrase, words: [Word]) -> (Agreement, Agreement) {
+  left = words[@left.word].agreement(saying, @left.start)
+  if @left.end == @right.start { return (left, :unchanged) }
+  (left, words[@right.word].agreement(saying, @right.start))
 }
 
 // Two real changes can cancel out, as "sow" and "hole" do in "so whole".

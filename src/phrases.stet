@@ -245,6 +245,11 @@ pub fn Phrase.letters_before(self, at: Size) -> Size {
   if at == @segments.size { @letters.size } else { @segments[at].letters_from }
 }
 
+// The article that comes straight before a stretch that starts here.
+pub fn Phrase.article_before(self, at: Size) -> Article? {
+  if at < @segments.size { @segments[at].article } else { none }
+}
+
 // Whether a stretch that ends here leaves just "s" or "es" of its last word.
 pub fn Phrase.has_ending_at(self, at: Size) -> Bool {
   at < @segments.size and @segments[at].starts_ending

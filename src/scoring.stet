@@ -53,6 +53,22 @@ pub fn Word.written(self, saying: Phrase, end: Size) -> read Phrase {
   if saying.has_ending_at(end) { @plural } else { @phrase }
 }
 
+// What becomes of the article before a pun: how many letters go from its end, and what's added.
+pub table Agreement | dropped: Size | added: Str {
+  unchanged         | 0             | ""
+  gains_n           | 0             | "n"
+  loses_n           | 1             | ""
+}
+
+// How to make any article agree with the word, in place of a stretch that starts here.
+pub fn Word.agreement(self, saying: Phrase, start: Size) -> Agreement {
+  match (saying.article_before(start), is_vowel(@phrase.segments[0].sound)) {
+    (some(:a), true) => :gains_n
+    (some(:an), false) => :loses_n
+    else => :unchanged
+  }
+}
+
 pub fn Word.weight(self) -> Weight { 30 + 20 * min(@sounds.size, 11) }
 
 // Returns none if the cost is above the word's weight.

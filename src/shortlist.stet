@@ -29,14 +29,21 @@ const hashed_letters = 256
 pub fn Candidate.new(found: Match, word: Word, saying: Phrase, line_start: Size) -> Candidate {
   require found.start <= found.end <= saying.segments.size
 
-  before = saying.letters[..saying.letters_before(found.start)].last_items(hashed_letters)
+  agreement = word.agreement(saying, found.start)
+  kept = saying.letters_before(found.start) - agreement.dropped
+  before = saying.letters[..kept].last_items(hashed_letters)
   rest = saying.past_ending(found.end)
   after = saying.letters[saying.letters_before(rest)..].first_items(hashed_letters)
   Candidate {
     found: Match { ..found, saying: line_start },
     sound_count: word.sounds.size,
     saying_hash: xxh.xxh64(saying.letters.first_items(hashed_letters), u64(saying.letters.size)),
-    name_hash: xxh.xxh64(concat([before, word.written(saying, found.end).letters, after])),
+    name_hash: xxh.xxh64(concat([
+      before,
+      agreement.added,
+      word.written(saying, found.end).letters,
+      after,
+    ])),
   }
 }
 
