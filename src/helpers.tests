@@ -91,6 +91,38 @@ pub fn near_plurals(edit rng: random.Rng) -> Text {
   text.trim_end()
 }
 
+pub fn n_words() -> List<Word> {
+  words_of(["ice", "nice", "ape", "nape", "owl", "nowl", "tin can"])
+}
+
+const leads: List<Text> = [
+  "a ",
+  "an ",
+  "AN\u{a0}",
+  "a\u{2028}",
+  "x-a ",
+  "x-an ",
+  "a-",
+  "an, ",
+  "à ",
+  "",
+]
+
+const n_stems: List<Text> = [
+  "ice", "nice", "ices", "nices", "ape", "napes", "owl", "nowler", "think",
+]
+
+// A few words that are like `n_words`, each after an article or something close to one.
+pub fn near_articles(edit rng: random.Rng) -> Text {
+  var text = ""
+  for _ in 0..rng.between(1, 3) {
+    for pieces in [leads, n_stems] { text.add(pieces[rng.below(pieces.size)]) }
+    text.add(" ")
+  }
+
+  text.trim_end()
+}
+
 // Each has a trade's words, and then what they can replace. Some give the same names, some cancel
 // out, and some have scores that only tie once their mean is rounded down.
 const pun_families: List<(Text, Text)> = [

@@ -24,6 +24,15 @@ test "a shortlist gives the plain list for plurals, and sayings with their lette
   check_agree(nouns(), text, request, 1 << rng.below(13))
 }
 
+test "long input gives the plain list for articles, and sayings with their letters" (seed: u32) {
+  var rng = random.new(seed)
+  text = List.filled_by(40, _ => helpers.near_articles(edit rng)).join("\n")
+  whole_list = Request { count: 40, per_word: 40, min_score: 50 }
+  request = if rng.below(2) == 0 { whole_list } else { any_request(edit rng) }
+  check_agree(helpers.n_words(), text, request, 1 << rng.below(13))
+  check_agree(helpers.n_words(), text, double(request), 1 << rng.below(13))
+}
+
 test "a shortlist gives the plain list for the stock" {
   words = input.words(stock.Trade.baker.words())
   request = Request { count: each(5, Int.max_value()), per_word: 2, min_score: 65 }

@@ -332,6 +332,19 @@ test "an article is a whole word, with only white space after it" with scenarios
   })
 }
 
+test "a name that only moves an article's n isn't a pun" with scenarios {
+  with_tool(() => {
+    search = each("-s -", "--plain -s -")
+    lines = "An ice house\nA nice day\n"
+    expect run_command("nice ice {search} --min-score 60", input: lines)
+      == refused(1, "no puns found: try more words, or a lower --min-score")
+
+    // The word keeps the best of its other places.
+    expect run_command("nice ice {search} --min-score 50", input: lines)
+      == printed(["Score  Shop name    Saying", "   51  An Ice Nice  An ice house"])
+  })
+}
+
 test "each of two puns makes its own article agree" with scenarios {
   with_tool(() => {
     search = each("-s -", "--plain -s -")

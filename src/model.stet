@@ -30,9 +30,20 @@ pub spec fn has_whole(saying: Phrase, letters: [u8], at: Int) -> Bool {
     and is_word_edge(saying, at + letters.size)
 }
 
+// The last of a name's letters before the word, if these are the saying's. An article straight
+// before it is "an" if its first sound is a vowel, and otherwise "a".
+pub spec fn with_article(letters: [u8], word: Word, saying: Phrase, start: Int) -> [u8] {
+  is_vowel = word.phrase.segments.first() is some(first) and sounds.is_vowel(first.sound)
+  match saying.segments.get(start)?.article {
+    some(:a) if is_vowel => letters + ['n']
+    some(:an) if not is_vowel and letters.size > 0 => letters[..letters.size - 1]
+    else => letters
+  }
+}
+
 // The words that the stretch is in don't already spell the word there, the word isn't just the
-// stretch's plural, a name with its plural hasn't the saying's own letters, and it doesn't replace
-// any of itself, with whatever ending.
+// stretch's plural, a name with its plural or its article hasn't the saying's own letters, and it
+// doesn't replace any of itself, with whatever ending.
 pub spec fn is_change(word: Word, saying: Phrase, start: Int, end: Int) -> Bool {
   opaque
 
@@ -45,6 +56,10 @@ pub spec fn is_change(word: Word, saying: Phrase, start: Int, end: Int) -> Bool 
       rest = letters_before(saying, saying.past_ending(end))
       saying.letters[..from] + word.plural.letters + saying.letters[rest..] != saying.letters
     })
+    and with_article(saying.letters[..from], word, saying, start)
+        + word.written(saying, end).letters
+        + saying.letters[letters_before(saying, saying.past_ending(end))..]
+      != saying.letters
     and every form in word.forms {
       every at in from - form.size + 1..to { not has_whole(saying, form, at) }
     }
@@ -245,6 +260,10 @@ pub proof fn matches_do_no_harm(found: Match, words: [Word], sayings: [Phrase]) 
   spec written = words[found.word].written(saying, found.end).letters
   spec rest = letters_before(saying, saying.past_ending(found.end))
   claim saying.letters[..from] + written + saying.letters[rest..] != saying.letters
+
+  // Nor does it once the article before it agrees.
+  spec lead = with_article(saying.letters[..from], words[found.word], saying, found.start)
+  claim lead + written + saying.letters[rest..] != saying.letters
 
   // Wherever the saying already has the word, it leaves that alone.
   spec word = words[found.word].phrase.letters

@@ -186,3 +186,8 @@ test "a name with a plural differs from its saying, and from the other names" (s
   var rng = random.new(seed)
   check_names(nouns(), List.filled_by(20, _ => Phrase(near_plurals(edit rng))))
 }
+
+test "a name with an article differs from its saying, and from the other names" (seed: u32) {
+  var rng = random.new(seed)
+  check_names(helpers.n_words(), List.filled_by(20, _ => Phrase(helpers.near_articles(edit rng))))
+}

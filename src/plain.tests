@@ -87,6 +87,13 @@ test "a word whose plural ends a longer word isn't a pun there" {
   expect found([word], [saying], 65) == ""
 }
 
+test "a word isn't a pun where its article would give the saying back, or be all that changes" {
+  expect found(["nice"], [each("an ice", "AN\u{a0}ICE", "an ices")], 50) == ""
+  expect found(["ice"], [each("a nice", "a nices", "a ice")], 50) == ""
+  expect found(["nice"], [each("a ice", "an-ice", "pan ice")], 68) == "68 nice/ice"
+  expect found(["ice"], [each("an nice", "a, nice", "Grade-A nice")]) == "60 ice/nice"
+}
+
 test "a word that only seems to have another's ending is still a pun on it" {
   pair = each(
     "seed see",

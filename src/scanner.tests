@@ -112,6 +112,12 @@ test "a saying isn't a repeat if an apostrophe changes its name" {
   check_agree(words_of(["fry"]), [lines], [0], request)
 }
 
+test "a saying isn't a repeat if its article isn't one in the first" {
+  request = Request { count: 2, per_word: 2, min_score: 65 }
+  lines = each("a-nice\na nice", "a nice\na-nice", "an leg\na leg\na-leg", "a-peg\na-leg\na leg")
+  check_agree(words_of(["ice", "egg"]), [lines], [0], request)
+}
+
 test "the parts of the input can be scanned for pairs in any order" (seed: u32) {
   var rng = random.new(seed)
   words = punny_words(edit rng)

@@ -25,7 +25,7 @@ pub data Word {
   plural: Phrase,
   sounds: List<WordSound>,
   forms: List<List<u8>>,  // its letters, as they are and with other endings
-} where sounds.size > 0, forms.has(phrase.letters)
+} where sounds.size > 0, phrase.segments.size > 0, forms.has(phrase.letters)
 
 // Returns none if there's nothing to hear, or if a part of the text can't be sounded out.
 pub fn Word.of(text: Str) -> Word? {
@@ -117,8 +117,8 @@ pub fn start_cost(first: Segment) -> Int {
 
 // Whether putting the word in place of this stretch gives a reader something new. It doesn't if the
 // saying already spells the word there ("roll" in "rolling"), if it only adds a plural, if the
-// word's plural gives the saying back ("berry" in "strawberries"), or if the word would replace any
-// of itself, with whatever ending.
+// word's plural gives the saying back ("berry" in "strawberries"), if the word and its article do
+// ("nice" in "an ice"), or if the word would replace any of itself, with whatever ending.
 pub fn changes_saying(word: Word, saying: Phrase, start: Size, end: Size) -> Bool {
   require start <= end <= saying.segments.size
 
@@ -126,9 +126,11 @@ pub fn changes_saying(word: Word, saying: Phrase, start: Size, end: Size) -> Boo
 
   (from, to) = (saying.letters_before(start), saying.letters_before(end))
   rest = saying.letters_before(saying.past_ending(end))
+  (written, agreement) = (word.written(saying, end).letters, word.agreement(saying, start))
   not is_spelled_there(word.phrase.letters, saying, from, to)
     and word.phrase.letters.strip_suffix("s") != saying.letters[from..to]
-    and word.written(saying, end).letters != saying.letters[from..rest]
+    and written != saying.letters[from..rest]
+    and written != saying.letters[from - agreement.dropped..rest].strip_prefix(agreement.added)
     and not word.forms.any(form => overlaps_whole(form, saying, from, to))
 }
 
