@@ -90,11 +90,23 @@ fn model_name(left: Match, right: Match, words: [Word], saying: Phrase) -> Text?
   first = names.shop_name(words[left.word], saying, left.start, left.end)
   second = names.shop_name(words[right.word], saying, right.start, right.end)
   name = first[..first.size - (saying.text.size - cut)] + second[second_cut..]
-  if bare(name) == bare(saying.text) or Phrase(name).letters == saying.letters {
-    none
-  } else {
-    name
+  unchanged = [name, without_agreement(left, right, words, saying)].any(text => {
+    bare(text) == bare(saying.text) or Phrase(text).letters == saying.letters
+  })
+
+  if unchanged { none } else { name }
+}
+
+// The saying with just the two words slipped in, since an article isn't a pun.
+fn without_agreement(left: Match, right: Match, words: [Word], saying: Phrase) -> Text {
+  var text = "", done = 0
+  for found in [left, right] {
+    text.add(saying.text[done..span(found, saying).0])
+    text.add(words[found.word].written(saying, found.end).text)
+    done = saying.segments[saying.past_ending(found.end) - 1].text_to
   }
+
+  text + saying.text[done..]
 }
 
 fn pun_of(found: Match) -> Pun {
@@ -159,6 +171,13 @@ test "the list is the model's, for sayings that are full of puns" (seed: u32, is
   if is_whole { request = Request { ..request, count: 99, per_word: 99 } }
   words = punny_words(edit rng)
   sayings = input.sayings(punny_lines(edit rng, 20))
+  expect picked(words, sayings, request) == model_list(words, sayings, request)
+}
+
+test "the list is the model's, for sayings that are full of articles" (seed: u32) {
+  var rng = random.new(seed)
+  sayings = List.filled_by(10, _ => Phrase(helpers.near_articles(edit rng)))
+  (words, request) = (helpers.n_words(), Request { count: 99, per_word: 99, min_score: 50 })
   expect picked(words, sayings, request) == model_list(words, sayings, request)
 }
 

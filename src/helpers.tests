@@ -133,6 +133,7 @@ const pun_families: List<(Text, Text)> = [
   ("ice cream,karpet,purr", "I scream,car pit,car,perfect,per"),
   ("bee,pea,yew", "be,bees,you,pee,beyou"),
   ("egg,rye,flora", "leg,a leg,eye,AN eye,ordeal,floor a,floor a leg"),
+  ("ow,whey", "a no whole,an no,no,way"),
 ]
 
 pub fn punny_words(edit rng: random.Rng) -> List<Word> {

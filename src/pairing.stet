@@ -3,7 +3,7 @@
 part proofs/pairing
 
 import ./doubles { Double }
-import ./model { is_inside, letters_before }
+import ./model { is_inside, letters_before, with_article }
 import ./names { Request }
 import ./pairs { Pair, Pun, Rank }
 import ./phrases { Phrase }
@@ -28,7 +28,8 @@ pub spec fn are_apart(pair: Pair, saying: Phrase) -> Bool {
     }
 }
 
-// With both words in place, each as it's written there, the letters aren't the saying's own.
+// With both words in place, each as it's written there, the letters aren't the saying's own, either
+// before or after the articles are made to agree.
 pub spec fn is_change(pair: Pair, saying: Phrase, words: [Word]) -> Bool {
   opaque
 
@@ -37,13 +38,21 @@ pub spec fn is_change(pair: Pair, saying: Phrase, words: [Word]) -> Bool {
   Pair { left, right, .. } = pair
   left_rest = letters_before(saying, saying.past_ending(left.end))
   right_from = letters_before(saying, right.start)
-  left_rest <= right_from
-    and saying.letters[..letters_before(saying, left.start)]
-        + words[left.word].written(saying, left.end).letters
-        + saying.letters[left_rest..right_from]
-        + words[right.word].written(saying, right.end).letters
-        + saying.letters[letters_before(saying, saying.past_ending(right.end))..]
-      != saying.letters
+  if left_rest > right_from { return false }
+  before = saying.letters[..letters_before(saying, left.start)]
+  between = saying.letters[left_rest..right_from]
+  after = saying.letters[letters_before(saying, saying.past_ending(right.end))..]
+  first = words[left.word].written(saying, left.end).letters
+  second = words[right.word].written(saying, right.end).letters
+  agreed_before = with_article(before, words[left.word], saying, left.start)
+  agreed_between = if left.end == right.start {
+    between
+  } else {
+    with_article(between, words[right.word], saying, right.start)
+  }
+
+  before + first + between + second + after != saying.letters
+    and agreed_before + first + agreed_between + second + after != saying.letters
 }
 
 // Whether two puns make a pair, if they don't cancel out.

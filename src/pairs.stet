@@ -35,20 +35,36 @@ pub fn Pair.agreements(self, saying: Phrase, words: [Word]) -> (Agreement, Agree
   (left, words[@right.word].agreement(saying, @right.start))
 }
 
-// Two real changes can cancel out, as "sow" and "hole" do in "so whole".
+// Two real changes can cancel out, as "sow" and "hole" do in "so whole". An article that changes
+// doesn't make up for that, and can itself give the saying back: "An Ow Hole" for "a no whole".
 pub fn Pair.changes_saying(self, saying: Phrase, words: [Word]) -> Bool {
   claim if pairing.go_together(self, saying, words) {
     result == pairing.is_change(self, saying, words)
   }
 
+  (left, right) = @agreements(saying, words)
+  @changes_letters(saying, words, :unchanged, :unchanged)
+    and @changes_letters(saying, words, left, right)
+}
+
+// Whether the name has other letters than the saying, if this is what becomes of the two articles.
+fn Pair.changes_letters(
+  self,
+  saying: Phrase,
+  words: [Word],
+  left: Agreement,
+  right: Agreement,
+) -> Bool {
   left_rest = saying.letters_before(saying.past_ending(@left.end))
   right_rest = saying.letters_before(saying.past_ending(@right.end))
-  replaced = saying.letters[saying.letters_before(@left.start)..right_rest]
-  between = saying.letters[left_rest..saying.letters_before(@right.start)]
+  replaced = saying.letters[saying.letters_before(@left.start) - left.dropped..right_rest]
+  between = saying.letters[left_rest..saying.letters_before(@right.start) - right.dropped]
   first = words[@left.word].written(saying, @left.end).letters
   second = words[@right.word].written(saying, @right.end).letters
-  rest = replaced.strip_prefix(first) else return true
-  rest.strip_suffix(second) != between
+  from_first = replaced.strip_prefix(left.added) else return true
+  rest = from_first.strip_prefix(first) else return true
+  before_second = rest.strip_suffix(second) else return true
+  before_second.strip_suffix(right.added) != between
 }
 
 // Pairs are ranked by this, lowest first: by score, then with more sounds first, and then in the

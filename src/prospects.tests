@@ -45,6 +45,15 @@ test "two puns that cancel out aren't a pair, though each can be in another" {
   expect best(["sow", "hole"], "so whole hull") == "88 Sow Whole Hole"
 }
 
+test "two puns and their articles don't give the saying back" {
+  expect best(["ow", "hole"], "a no whole", 40) is none
+  expect best(["ow", "hole"], "an no whole", 40) == "72 An Ow Hole"
+}
+
+test "an article doesn't make up for two puns that cancel out" {
+  expect best(["sow", "hole"], "an so whole") is none
+}
+
 test "each pun is written as it would be alone" {
   expect best(["hair", "mane"], "The main heritage") == "92 The Mane Hair-itage"
   expect best(["fry!", "fish"], "flies, official", 60) == "74 Fries!, O-Fish-al"
