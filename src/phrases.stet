@@ -24,7 +24,7 @@ pub data Segment {
   is_in_minor_word: Bool,
   starts_ending: Bool,       // all that's left of its word, from here, is "s" or "es"
   article: Article? = none,  // that comes straight before it, with only white space between
-}
+} where article is none or letters_from > 0
 
 // Words that are said so lightly that nobody would hear a pun on them.
 const minor_words: List<Text> = [
