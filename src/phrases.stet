@@ -50,7 +50,12 @@ fn are_in_order(segments: [Segment], letter_count: Size) -> Bool {
   }
 
   var previous = 0
-  for segment in segments {
+  for at, segment in segments {
+    invariant every j in 0..at {
+      segments[j].letters_from <= previous
+        and every i in 0..j { segments[i].letters_from <= segments[j].letters_from }
+    }
+
     if segment.letters_from < previous { return false }
     previous = segment.letters_from
   }
