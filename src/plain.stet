@@ -48,6 +48,7 @@ pub fn all_places(words: [Word], sayings: [Phrase], min_score: Score) -> List<Ma
   var matches = List<Match>()
   for saying_index, saying in sayings {
     for word_index, word in words {
+      // It has all the places of the earlier sayings, and of the earlier words in this one.
       invariant are_all_before(matches, words, sayings, min_score, (saying_index, word_index, 0, 0))
 
       for start in 0..saying.segments.size {

@@ -82,6 +82,7 @@ pub fn Prospect.best_pair(self, wanted: Wanted) -> Pair? {
 
   var best: Pair? = none, tried = List<Pun>()
   for at, left in @puns {
+    // The best so far is a real pair, and one that was asked for.
     invariant @is_wanted_pair(best, wanted)
     invariant every earlier in tried {
       @puns.has(earlier) and @has_tried(earlier, @puns, true, best, wanted)

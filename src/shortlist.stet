@@ -278,6 +278,7 @@ pub proof fn no_name_is_lost(
       every y in whole.list { not model.are_rivals(x.found, y.found) or x.found == y.found }
     }
 
+    // Both lists write a match as the same name.
     prove every x in listing.list {
       every y in whole.list { x.found != y.found or x.name == y.name }
     }
