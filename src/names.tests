@@ -133,7 +133,12 @@ test "a name appears once, even if its sayings have different articles" {
 
 // What a reader would notice of a text, which leaves out case, accents, spacing and punctuation.
 fn bare(text: Str) -> List<u8> {
-  unicode.nfd(text).lower_ascii().bytes.filter(byte => byte.is_letter() or byte.is_digit())
+  var kept = ""
+  for c in unicode.nfd(text).lower_ascii().chars {
+    if unicode.is_letter(c) or unicode.is_digit(c) { kept.push_char(c) }
+  }
+
+  kept.into_bytes()
 }
 
 // Whether the text has just "s" or "es" between this end of a stretch and the end of its word.
@@ -190,4 +195,8 @@ test "a name with a plural differs from its saying, and from the other names" (s
 test "a name with an article differs from its saying, and from the other names" (seed: u32) {
   var rng = random.new(seed)
   check_names(helpers.n_words(), List.filled_by(20, _ => Phrase(helpers.near_articles(edit rng))))
+}
+
+test "names that differ in the letters of another alphabet are both listed" {
+  check_names(words_of(["s"]), sayings_of(["o—, h’s, ", "寿寿o-ls"]))
 }
