@@ -49,3 +49,66 @@ These follow the written rules, but could catch a user out.
 - A million sayings that were random, sorted or repeated, real prose by the line and by the
   paragraph, 10,000 sayings on one line, and 4,000 words. At the usual score, lists of up to 200
   names took a second at most.
+
+## 2027-01-07, a second review of the same code (d8eb810)
+Two more small bugs were found, both in how a name is written. Each shows at the usual `--min-score`,
+with `--plain` and with `--double`. The saying is again piped to `punshop -s - WORD`.
+
+### Bug: a possessive can leave a stray "e" in the name
+| Word | Saying | What the program listed | The right name |
+|-|-|-|-|
+| plaice | The place's history | 87 The Plaice-e's History | The Plaice's History |
+| hoarse | Straight from the horse's mouth | 87 Straight From The Hoarse-e's Mouth | Straight From The Hoarse's Mouth |
+| fudge | The judge's decision | 67 The Fudge-e's Decision | The Fudge's Decision |
+
+The word stands in for the whole noun, so only "'s" should follow it, as it does in "Tabby's First
+Step" and "Thyme's Up". "The places' history" rightly gives "The Plaices' History". `--trade
+fishmonger` lists the first name too, and `--double quince crust` gives "The Quince-e's Crust" for
+"The prince's trust".
+
+src/names.tests expects this "-e's", and it keeps to the letter of the rule that only a leftover "s"
+or "es" goes. It's still counted as a bug, since the owner's ticket on plurals (ae09c70) says that a
+misspelled name is no use, and gives "Going Plaice-es" as one.
+
+### Bug: a pun runs across a single quotation mark, and deletes it
+| Word | Saying | What the program listed |
+|-|-|-|
+| icing | There's no ‘I’ in team | 69 There's No ‘Icing Team |
+| ice cream | 'I' scream for you | 90 'Ice Cream For You |
+| ice cream | I 'scream' for you | 90 Ice Cream' For You |
+
+Each should give "no puns found", as it does with double quotes, and as "I ‘scream’ for you" does.
+NOTES.md says that a stretch can run across spaces and hyphens, but not across other punctuation.
+These names are left with half a pair of quotes. `--double "ice cream" yew` gives "'Ice Cream For
+Yew" for the second.
+
+### For the owner to decide
+These break no written rule, but could catch a user out.
+- A repeated option drops the earlier one with no warning. `-t baker -t cafe` lists only the cafe's
+  names, though the help says that `-t` adds words. `-w` and `-s` do the same. And `-s *.txt`
+  searches just the first file, and takes "b.txt" for one of the trade's words.
+- Another spelling of the same word is a top pun: "Donut Hole" for "Doughnut hole" (100), and "True
+  Colors" for "True colours" (97). Does that really change the saying?
+- Marks in a file of words get into the names. A CSV file with quotes gives `All You "Knead" Is
+  Love`, and a list with bullets gives "All You - Knead Is Love". Words that are separated by tabs
+  make one long term, and so "no puns found".
+- A dash that's typed as " - " or " -- " isn't a pause, though "—" is. So "I -- scream" gives "Ice
+  Cream".
+- In text that's copied from a page or a PDF, an unseen soft hyphen parts words. With one in
+  "Bedtime", `--double` gives what looks like "BreadThyme". A word with a ligature isn't sounded out
+  or given a capital, so "flour" in "ﬂower power" gives "ﬂower Flour", and not "Flour Power".
+- "vitamin h" is refused as a word with "spell it with the letters a to z", which it already is.
+- `--double` is slower on a million sayings that are alike. With the 312 words, the best 200 took
+  4.5 s and 235 MB where each built-in saying came with 3,400 different last words. The best 2,000
+  took 8 s from 100 copies of 10,000 sayings, and 0.4 s from one copy.
+
+### What was tried, and held
+- The fast search against `--plain` on 2,000 random inputs, in the usual build and in one with
+  `--no-avx512`, with `STET_CORES` from 1 to 16. This time the words were odd: whole sayings, long
+  compounds, single sounds and terms with marks in them, in lists of up to 129. The sayings held near
+  misses of them. The output and the exit code were always the same, and nothing panicked.
+- A file of 4.4 GB, whose best pun was on its last line. It was found in 3.5 s or less, with and
+  without `--double`.
+- A file of sayings given as the words (6 s at most), 70,000 words (14 s), a million sayings on one
+  line (20 s at most), and sayings that were numbered, had a long start in common, or had only
+  no-break spaces. Also `--double` with very few words, and with lists that can't fill.
