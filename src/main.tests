@@ -57,6 +57,39 @@ test "words can be arguments, and sayings can be piped in" with scenarios {
   })
 }
 
+test "a second trade adds its words" with scenarios {
+  with_tool(() => {
+    lines = "Flower power\nWhere have you been\n"
+    expect run_command("-t baker -t cafe -s -", input: lines) == printed([
+      "Score  Shop name            Saying",
+      "  100  Flour Power          Flower power",
+      "  100  Where Have You Bean  Where have you been",
+    ])
+  })
+}
+
+test "a second file adds its words, and the first wins ties and repeats" with scenarios {
+  with_tool(() => {
+    write_file("a.txt", "sow, FLOUR\nthyme\n")
+    write_file("b.txt", "sew\nflour\n")
+    lines = "Flower power\nSo long\nTime out\n"
+    expect run_command("-w b.txt -w a.txt -s -", input: lines) == printed([
+      "Score  Shop name    Saying",
+      "  100  Flour Power  Flower power",
+      "  100  Thyme Out    Time out",
+      "  100  Sew Long     So long",
+    ])
+  })
+}
+
+test "a second file of sayings is refused" with scenarios {
+  with_tool(() => {
+    result = run_command("knead -s sayings {each("-s blank", "--sayings sayings", "-s -")}")
+    expect result.exit_code == 2 and result.stdout == ""
+    expect result.stderr.contains("--sayings")
+  })
+}
+
 test "a tab is printed as a space" with scenarios {
   with_tool(() => {
     expect run_command("flour -s -", input: "1\tFlower power")
