@@ -1,4 +1,5 @@
 // These tests run the real main on a simulated machine.
+import random
 import sim
 import server/scenarios { CommandResult, run_command, start_command, write_file }
 
@@ -79,6 +80,55 @@ test "a second file adds its words, and the first wins ties and repeats" with sc
       "  100  Thyme Out    Time out",
       "  100  Sew Long     So long",
     ])
+  })
+}
+
+type Source = typed | file | trade
+
+// Some of these are a trade's too, or each other, in another case.
+const own_words: List<Text> = ["FLOUR", "flour", "Bean", "sew", "sow", "thyme", "cold-brew"]
+
+// The first column of --sounds has the words in the order that settles ties.
+test "every word that's given is used: typed ones, then files, then trades" (seed: u32)
+    with scenarios {
+  var rng = random.new(seed), arguments = "--sounds", given = List<(Source, Text)>()
+  with_tool(() => {
+    for n in 0..rng.between(1, 6) {
+      source = Source.all[rng.below(Source.all.size)]
+      trade = Trade.all[rng.below(Trade.all.size)]
+      list = if source is :trade { trade.words() } else { rng.sample(own_words, 2).join(",") }
+      given.push((source, list))
+      write_file("list{n}", if rng.below(2) == 0 { list } else { "\u{feff}{list}\n" })
+      arguments.add(match source {
+        :typed => " {list}"
+        :file => " -w list{n}"
+        :trade => " -t {trade.name}"
+      })
+    }
+
+    var expected = List<Text>(), seen = Set<List<u8>>()
+    for (_, list) in given.sorted_by(next => Int(next.0)) {
+      for term in list.trim().split_in(ascii_set(",\n")).map(item => item.trim()) {
+        letters = term.lower_ascii().bytes.filter(byte => byte.is_letter())
+        if not letters.is_empty() and seen.add(letters) { expected.push(term) }
+      }
+    }
+
+    expect run_command(arguments).stdout.lines().map(row => copy row.cut_text("  ").0) == expected
+  })
+}
+
+test "any other option that's repeated keeps its last value" with scenarios {
+  with_tool(() => {
+    (first, last) = each(
+      ("-n 1", "-n 2"),
+      ("--per-word 2", "--per-word 1"),
+      ("--min-score 0", "--min-score 90"),
+      ("--double", "--double"),
+    )
+
+    expect run_command("-w words -s sayings {first} {last}")
+      == run_command("-w words -s sayings {last}")
   })
 }
 
