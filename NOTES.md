@@ -18,6 +18,7 @@
 5. Better names come first, and no saying, name or word takes over the list.
 6. A few hundred words against ten thousand sayings, or a million, doesn't keep me waiting, with or
    without --double.
+7. Every trade and file of words that I give is used.
 
 ## Other rules that a user would notice
 - A stretch may be one sound longer or shorter than the word, so "bread" can stand in for "dead".

@@ -12,12 +12,15 @@ import ./tables
 
 type Count = Int where it >= 1
 
+// It's a list so that a second file is noticed, where an optional would keep just the last.
+type OneFile = List<cli.FileOrDash> where it.size <= 1, "can only be given once"
+
 // Slips a trade's words into familiar sayings, and ranks the shop names that result.
 data Options {
   words: List<Text>,  // the trade's words
-  words_file: cli.File?,  // read more words, separated by commas or lines
-  trade: Trade?,  // add the built-in words of a trade
-  sayings_file: cli.FileOrDash?,  // read sayings, one on each line, in place of the built-in ones
+  words_files: List<cli.File>,  // read more words, separated by commas or lines
+  trades: List<Trade>,  // add the built-in words of a trade
+  sayings_files: OneFile,  // read sayings, one on each line, in place of the built-in ones
   count: Count = 20,  // how many names to list
   per_word: Count?,  // how often a word may appear (twice, or its even share of the puns)
   min_score: Score = 65,  // leave out names that score less
@@ -25,29 +28,30 @@ data Options {
   sample: Bool,  // search 10,000 made-up sayings, with every trade's words if none are given
   plain: Bool,  // check one stretch at a time, which gives the same list slowly
   sounds: Bool,  // show how the words are sounded out, instead of listing names
-} where not sample or sayings_file is none, "--sample and --sayings can't be used together"
+} where not sample or sayings_files.is_empty(), "--sample and --sayings can't be used together"
 
 Options is cli.Cli {
   words as "WORD"
-  words_file as "-w --words FILE"
-  trade as "-t --trade"
-  sayings_file as "-s --sayings FILE"
+  words_files as "-w --words FILE"
+  trades as "-t --trade"
+  sayings_files as "-s --sayings FILE"
   count as "-n --count"
 }
 
 type Problem = no_words | no_sayings | no_names | input_not_utf8
 
+// The order settles ties, and which spelling of a repeated word is kept.
 fn words_text(options: Options) -> Text {
   var lists = copy options.words
-  if options.words_file is some(file) { lists.push(io.read_text(file.path())) }
-  if options.trade is some(trade) { lists.push(trade.words()) }
+  for file in options.words_files { lists.push(io.read_text(file.path())) }
+  for trade in options.trades { lists.push(trade.words()) }
   if options.sample and lists.is_empty() { return sample.words() }
   lists.map(list => list.trim_prefix("\u{feff}")).join("\n")
 }
 
 fn sayings_text(options: Options) -> Text {
   if options.sample { return sample.sayings() }
-  file = options.sayings_file else return stock.sayings()
+  file = options.sayings_files.first() else return stock.sayings()
   if file.path() is some(path) { return io.read_text(path) }
   io.read_stdin().into_text() else fail Problem.input_not_utf8
 }
@@ -57,7 +61,7 @@ fn search(words: [Word], options: Options, request: Request) -> Found? {
     return listing.plainly(words, sayings_text(options), request)
   }
 
-  if options.sayings_file is some(file) {
+  if options.sayings_files.first() is some(file) {
     if file.path() is some(path) { return listing.of_file(words, io.open(path), request) }
     if io.open_stdin() is some(redirected) {
       return listing.of_file(words, redirected, request) catch io.Error { reason: :not_utf8, .. } {
@@ -95,8 +99,22 @@ fn report(exit_code: u8, message: Str) -> u8 {
   io.report(exit_code, "punshop: {system.unquoted_line(message)}")
 }
 
+// The generated help says that every list can be repeated, which isn't so of `OneFile`.
+fn print_help(lines: [LogLine]) {
+  for line in lines {
+    text = line.unquoted()
+    is_sayings = text.trim_start().starts_with("-s,")
+    Console.print(if is_sayings { text.trim_suffix(" (can be repeated)") } else { text })
+  }
+}
+
 fn main() -> u8 {
-  options = cli.read<Options>("punshop") catch e { return cli.report(e) }
+  options = cli.read<Options>("punshop", prints_help: false) catch e {
+    if e.reason is not :help { return cli.report(e) }
+    print_help(e.help)
+    return 0
+  }
+
   output = run(options) catch e {
     return match e {
       Problem(:no_names) => report(1, "no puns found: try more words, or a lower --min-score")

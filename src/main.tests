@@ -140,6 +140,15 @@ test "a second file of sayings is refused" with scenarios {
   })
 }
 
+test "the help says just which options can be repeated" with scenarios {
+  with_tool(() => {
+    result = run_command(each("--help", "-h"))
+    expect result.exit_code == 0 and result.stderr == ""
+    repeatable = result.stdout.lines().filter(line => line.contains("repeated"))
+    expect repeatable.map(line => line.trim().cut(',').0).join(" ") == "-w -t"
+  })
+}
+
 test "a tab is printed as a space" with scenarios {
   with_tool(() => {
     expect run_command("flour -s -", input: "1\tFlower power")
