@@ -227,6 +227,28 @@ test "a plural is respelled, and other leftovers aren't" with scenarios {
   })
 }
 
+test "a possessive leaves no stray e" with scenarios {
+  with_tool(() => {
+    search = each("-s -", "--plain -s -")
+    expect run_command(
+      "{search} plaice hoarse fudge",
+      input: "The place's history\nStraight from the horse’s mouth\nTHE JUDGE'S DECISION\nThe places' future\n",
+    )
+      == printed([
+        "Score  Shop name                         Saying",
+        "   87  The Plaice's History              The place's history",
+        "   87  Straight From The Hoarse’s Mouth  Straight from the horse’s mouth",
+        "   87  The Plaices' Future               The places' future",
+        "   67  THE Fudge'S DECISION              THE JUDGE'S DECISION",
+      ])
+
+    expect run_command("{search} --double quince crust", input: "The prince's trust\n") == printed([
+      "Score  Shop name           Saying",
+      "   80  The Quince's Crust  The prince's trust",
+    ])
+  })
+}
+
 test "a plural that only spells the saying isn't a pun" with scenarios {
   with_tool(() => {
     search = each("-s -", "--plain -s -")

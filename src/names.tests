@@ -70,7 +70,14 @@ test "a word is a plural where just s or es is left, and nowhere else" {
       ("[cats]", ""),
       ("[baby]'s", "'s"),
       ("[BABY]’S", "’S"),
-      ("[plac]e's", "-e's"),
+      ("[plac]e's", "'s"),
+      ("[PLAC]E’S", "’S"),
+      ("[glac]é's", "'s"),
+      ("[glac]e\u{301}'s", "'s"),
+      ("[wast]e'd", "-e'd"),
+      ("[plac]'e's", "-'e's"),
+      ("[plac]e''s", "-e''s"),
+      ("[bab]ie's", "-ie's"),
       ("[box]'es", "-'es"),
       ("[cat]-s", "-s"),
       ("[bab]ies", "-ies"),
