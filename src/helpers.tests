@@ -78,7 +78,10 @@ pub fn nouns() -> List<Word> {
 
 const stems: List<Text> = ["berri", "berry", "harri", "leav", "wiv", "liv", "plac", "leash", "bang"]
 const prefixes: List<Text> = ["", "", "straw", "mid", "so ", "so—"]
-const suffixes: List<Text> = ["", "s", "es", "es", "ES", "és", "'s", "e’s", "'es", "es'", "es4"]
+
+const suffixes: List<Text> = [
+  "", "s", "es", "es", "ES", "és", "'s", "e’s", "E'S", "é's", "e's'", "e's4", "'es", "es'", "es4",
+]
 
 // One or two words that are like `nouns`, and have a plural's ending or something close to one.
 pub fn near_plurals(edit rng: random.Rng) -> Text {
@@ -109,7 +112,7 @@ const leads: List<Text> = [
 ]
 
 const n_stems: List<Text> = [
-  "ice", "nice", "ices", "nices", "ape", "napes", "owl", "nowler", "think",
+  "ice", "nice", "ices", "nices", "ice's", "nice's", "ape", "napes", "owl", "nowler", "think",
 ]
 
 // A few words that are like `n_words`, each after an article or something close to one.
@@ -133,6 +136,7 @@ const pun_families: List<(Text, Text)> = [
   ("ice cream,karpet,purr", "I scream,car pit,car,perfect,per"),
   ("bee,pea,yew", "be,bees,you,pee,beyou"),
   ("egg,rye,flora", "leg,a leg,eye,AN eye,ordeal,floor a,floor a leg"),
+  ("plaice,quince", "place,places,place's,PRINCE’S,princes"),
   ("ow,whey", "a no whole,an no,no,way"),
 ]
 

@@ -148,37 +148,38 @@ fn bare(text: Str) -> List<u8> {
   kept.into_bytes()
 }
 
-// Whether the text has just "s" or "es" between this end of a stretch and the end of its word.
-fn leaves_ending(saying: Phrase, end: Size) -> Bool {
-  rest = unicode.nfd(saying.text[saying.segments[end - 1].text_to..]).replace("\u{301}", "")
-  (left, _) =
-    unicode.split_prefix_where(rest, c => unicode.is_letter(c) or c is '0'..='9' | '\'' | '’')
-  (ending, _) = unicode.split_suffix_where(left, c => c is '\'' | '’')
-  ending.lower_ascii() is "s" | "es"
+// A slow model of the rules for leftovers, written from the tickets. It takes the saying's text
+// after a stretch, and gives the name's from the word on, but for capitals and a hyphen after the
+// word.
+fn from_word_on(word: Word, after: Str) -> (Text, Text) {
+  (left, _) = unicode.split_prefix_where(after, c => {
+    unicode.is_letter(c) or c is '0'..='9' | '\'' | '’' | '\u{301}'
+  })
+
+  (ending, _) = unicode.split_suffix_where(left, c => c is '\'' | '’' | '\u{301}')
+  match unicode.nfd(ending).replace("\u{301}", "").replace("’", "'").lower_ascii() {
+    "s" | "es" => (word.plural.text, after[ending.size..])
+    "e's" => (word.phrase.text, unicode.split_prefix_where(after, c => c is not '\'' | '’').1)
+    else => (word.phrase.text, after)
+  }
 }
 
-// Checks the names as they're printed. A match's position only says whether to expect a plural, and
-// which article may change.
+// Checks the names as they're printed. A match's position only says what text it replaces.
 fn check_names(words: [Word], take sayings: List<Phrase>) {
   ranked = fast.search(words, sayings, 0)
   for found in ranked {
-    word = words[found.word]
-    written = if leaves_ending(sayings[found.saying], found.end) {
-      word.plural
-    } else {
-      word.phrase
-    }
+    (word, saying) = (words[found.word], sayings[found.saying])
+    from = saying.segments[found.start].text_from
+    before = helpers.with_article_for(word, saying.text[..from])
+    (written, after) = from_word_on(word, saying.text[saying.segments[found.end - 1].text_to..])
+    name = shop_name(word, saying, found.start, found.end)
+    expect bare(name) != bare(before + saying.text[from..]) and bare(name) != bare(saying.text)
+    expect bare(name) == bare(before + written + after)
 
-    (text, from) =
-      (sayings[found.saying].text, sayings[found.saying].segments[found.start].text_from)
-    saying = bare(helpers.with_article_for(word, text[..from]) + text[from..])
-    name = bare(shop_name(words[found.word], sayings[found.saying], found.start, found.end))
-    expect name != saying and name != bare(text)
-    expect List.filled_by(name.size, at => at).any(at => {
-      name[at..].strip_prefix(bare(written.text)) is some(after)
-        and saying.starts_with(name[..at])
-        and saying[at..].ends_with(after)
-    })
+    // A hyphen only sets the word off from another syllable.
+    if after.lower_ascii() is "'s" | "’s" {
+      expect name.lower_ascii().ends_with((written + after).lower_ascii())
+    }
   }
 
   list =
