@@ -50,6 +50,7 @@
   --double name has replaced it.
 - The article isn't a pun, so a name that would differ from its saying only in an article isn't
   listed.
+- A leftover's accent is ignored too, so the "é" of "é's" goes as the "e" of "e's" does.
 - A plural is made from a term's last letters, and any punctuation after them stays there, so "fry!"
   becomes "Fries!".
 - A tab or another blank control character is printed as a space, and any other as U+FFFD.

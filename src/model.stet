@@ -52,7 +52,7 @@ pub spec fn is_change(word: Word, saying: Phrase, start: Int, end: Int) -> Bool 
     and (not word.phrase.letters.is_prefix_of(saying.letters[from..])
       or any at in to..from + word.phrase.letters.size { is_word_edge(saying, at) })
     and word.phrase.letters != saying.letters[from..to] + ['s']
-    and (if 0 <= end < saying.segments.size and saying.segments[end].starts_ending {
+    and (if 0 <= end < saying.segments.size and saying.segments[end].ending is some(:plural) {
       rest = letters_before(saying, saying.past_ending(end))
       saying.letters[..from] + word.plural.letters + saying.letters[rest..] != saying.letters
     })

@@ -64,8 +64,8 @@ pub fn double_name(pair: Pair, words: [Word], saying: Phrase) -> Text {
 data Splice { from: Size, to: Size, text: Text }
 
 // A word that replaces only part of another is set off by hyphens, as in "Hair-itage". If it
-// leaves just "s" or "es", its plural replaces that too. If the article before it changes, the
-// splice starts just after that article's "a".
+// leaves just "s" or "es", its plural replaces that too, and if it leaves just "e's", the "e" goes.
+// If the article before it changes, the splice starts just after that article's "a".
 fn splice(word: Word, saying: Phrase, start: Size, end: Size, agreement: Agreement) -> Splice {
   // The searches are proved to meet these. They're checked as well, since on long input a match and
   // its saying get here by way of code that isn't proved.

@@ -15,6 +15,11 @@ pub type Joint =
 
 pub type Article = a | an
 
+// The end of a word that a name doesn't keep as it is, if that's all that a stretch leaves.
+pub type Ending =
+  | plural      // "s" or "es", which goes
+  | possessive  // "e's", whose "e" goes
+
 pub data Segment {
   sound: Sound,
   joint: Joint,        // between the sound before and this one
@@ -22,7 +27,7 @@ pub data Segment {
   text_from: Size,     // in its text
   text_to: Size,
   is_in_minor_word: Bool,
-  starts_ending: Bool,       // all that's left of its word, from here, is "s" or "es"
+  ending: Ending?,           // that's all that's left of its word, from here
   article: Article? = none,  // that comes straight before it, with only white space between
 } where article is none or letters_from > 0
 
@@ -134,7 +139,7 @@ pub fn Phrase.new(text: Str) -> Phrase {
 // Adds the token's sounds after `joint`, empties the token, and returns the joint that follows it.
 fn Draft.finish_word(edit self, text: Str, edit token: Token, joint: Joint) -> Joint {
   size_before = @segments.size
-  if not token.is_unreadable { @add_sounds(token, joint) }
+  if not token.is_unreadable { @add_sounds(text, token, joint) }
   var next = joint
   if @segments.size > size_before {
     if @last_article is some((article, end))
@@ -156,7 +161,7 @@ fn Draft.finish_word(edit self, text: Str, edit token: Token, joint: Joint) -> J
 }
 
 // Silent letters go with the sound before them, or at the start of a word, with the one after.
-fn Draft.add_sounds(edit self, token: Token, joint: Joint) {
+fn Draft.add_sounds(edit self, text: Str, token: Token, joint: Joint) {
   first = @segments.size
   is_in_minor_word =
     token.letters.size <= 3 and minor_words.any(word => word.bytes == token.letters)
@@ -176,7 +181,7 @@ fn Draft.add_sounds(edit self, token: Token, joint: Joint) {
         text_from: token.spans[start].0,
         text_to,
         is_in_minor_word,
-        starts_ending: token.has_ending_at(start),
+        ending: token.ending_at(text, start),
       })
     }
   })
@@ -206,11 +211,18 @@ fn Token.as_article(self, text: Str) -> (Article, Size)? {
   }
 }
 
-// Whether the letters from here on are "s" or "es", with no apostrophe before either of them.
-fn Token.has_ending_at(self, at: Size) -> Bool {
-  at > 0
-    and @letters[at..] is ['s'] | ['e', 's']
-    and every next in at..@spans.size { @spans[next - 1].1 == @spans[next].0 }
+// The ending that the letters from here on make. One that follows an apostrophe doesn't count.
+fn Token.ending_at(self, text: Str, at: Size) -> Ending? {
+  if at == 0 or @letters[at..] is not ['s'] | ['e', 's'] or @spans[at - 1].1 != @spans[at].0 {
+    return none
+  }
+
+  last = @spans.size - 1
+  match text[@spans[last - 1].1..@spans[last].0] {
+    "" => :plural
+    "'" | "’" => :possessive
+    else => none
+  }
 }
 
 // Finds where a word can be cut. `final_s` is the position of its last letter, if it's a plural.
@@ -255,17 +267,18 @@ pub fn Phrase.article_before(self, at: Size) -> Article? {
   if at < @segments.size { @segments[at].article } else { none }
 }
 
-// Whether a stretch that ends here leaves just "s" or "es" of its last word.
-pub fn Phrase.has_ending_at(self, at: Size) -> Bool {
-  at < @segments.size and @segments[at].starts_ending
+// The ending that's all that a stretch that ends here leaves of its last word.
+pub fn Phrase.ending_at(self, at: Size) -> Ending? {
+  if at < @segments.size { @segments[at].ending } else { none }
 }
 
-// Where a name goes on with the saying after a stretch that ends here, which is past such an
-// ending.
+// Where a name goes on with the saying after a stretch that ends here, which is past what goes of
+// such an ending.
 pub fn Phrase.past_ending(self, at: Size) -> Size {
   require at <= @segments.size
 
-  if not @has_ending_at(at) { return at }
+  ending = @ending_at(at) else return at
+  if ending is :possessive { return at + 1 }
   rest = @segments[at + 1..]
   at + 1 + (rest.find_where(segment => segment.joint.is_word_edge()) else rest.size)
 }
@@ -316,8 +329,8 @@ pub fn Phrase.wording(self) -> Text {
   }
 
   for segment in @segments {
-    if not segment.starts_ending and segment.article is none { continue }
-    out.push('+')
+    if segment.ending is none and segment.article is none { continue }
+    out.push(if segment.ending is some(:possessive) { '\'' } else { '+' })
     out.add_int(segment.letters_from)
   }
 

@@ -94,6 +94,11 @@ test "a word isn't a pun where its article would give the saying back, or be all
   expect found(["ice"], [each("an nice", "a, nice", "Grade-A nice")]) == "60 ice/nice"
 }
 
+test "a word isn't a pun where its article and a possessive would give the saying back" {
+  expect found(["nice"], ["an ice's"], 50) == ""
+  expect found(["ice"], ["a nice’s"], 50) == ""
+}
+
 test "a word that only seems to have another's ending is still a pun on it" {
   pair = each(
     "seed see",

@@ -112,6 +112,13 @@ test "a saying isn't a repeat if an apostrophe changes its name" {
   check_agree(words_of(["fry"]), [lines], [0], request)
 }
 
+test "a saying isn't a repeat if one has a possessive where the other has a plural" {
+  request = Request { count: 3, per_word: 3, min_score: 50 }
+  endings: List<Str> = ["es", "e's", "'es"]
+  lines = "plac{each(endings)}\nplac{each(endings)}\nplac{each(endings)}"
+  check_agree(words_of(["plass"]), [lines], [0], request)
+}
+
 test "a saying isn't a repeat if its article isn't one in the first" {
   request = Request { count: 2, per_word: 2, min_score: 65 }
   lines = each("a-nice\na nice", "a nice\na-nice", "an leg\na leg\na-leg", "a-peg\na-leg\na leg")

@@ -50,7 +50,7 @@ pub fn Word.of(text: Str) -> Word? {
 
 // How the word is written in place of a stretch that ends here.
 pub fn Word.written(self, saying: Phrase, end: Size) -> read Phrase {
-  if saying.has_ending_at(end) { @plural } else { @phrase }
+  if saying.ending_at(end) is some(:plural) { @plural } else { @phrase }
 }
 
 // What becomes of the article before a pun: how many letters go from its end, and what's added.
