@@ -262,6 +262,24 @@ test "a plural that only spells the saying isn't a pun" with scenarios {
   })
 }
 
+test "a word or a term with another ending isn't a pun on itself" with scenarios {
+  with_tool(() => {
+    search = each("-s -", "--plain -s -")
+    expect run_command(
+      "{search} tie agreed seed 'iced coffee' 'cup of tea'",
+      input: "Tying the knot\nAgree to differ\nIce coffee\nCups of tea\nSee you\nIced toffee\n",
+    )
+      == printed([
+        "Score  Shop name    Saying",
+        "   80  Iced Coffee  Iced toffee",
+        "   68  Seed You     See you",
+      ])
+
+    expect run_command("{search} --double tie thyme", input: "Tying the knot in time\n")
+      == refused(1, "no puns found: try more words, or a lower --min-score")
+  })
+}
+
 test "a word gets a capital after punctuation, even with no space" with scenarios {
   with_tool(() => {
     search = each("-s -", "--plain -s -")
