@@ -94,6 +94,47 @@ pub fn near_plurals(edit rng: random.Rng) -> Text {
   text.trim_end()
 }
 
+// There's a word here for each regular way that English spells -s, -ed and -ing.
+pub const families: List<Text> = [
+  "roll rolls rolled rolling",
+  "bake bakes baked baking",
+  "brush brushes brushed brushing",
+  "mix mixes mixed mixing",
+  "buzz buzzes buzzed buzzing",
+  "press presses pressed pressing",
+  "trim trims trimmed trimming",
+  "quip quips quipped quipping",
+  "fry fries fried frying",
+  "spray sprays sprayed spraying",
+  "steam steams steamed steaming",
+  "dye dyes dyed dyeing",
+  "tie ties tied tying",
+  "untie unties untied untying",
+  "agree agrees agreed agreeing",
+  "purée purées puréed puréeing",
+  "kennel kennels kenneled kennelled kenneling kennelling",
+  "tomato tomatoes",
+  "loaf loaves",
+  "knife knives",
+]
+
+// Two to four families, in the order that a term has their words.
+pub fn any_term(edit rng: random.Rng) -> List<Text> {
+  List.filled_by(rng.between(2, 4), _ => copy families[rng.below(families.size)])
+}
+
+// The term with any ending on each of its words, and any of these between them.
+pub fn with_any_endings(edit rng: random.Rng, term: [Text], separators: [Str]) -> Text {
+  var text = ""
+  for at, family in term {
+    if at > 0 { text.add(separators[rng.below(separators.size)]) }
+    forms = family.words().list()
+    text.add(forms[rng.below(forms.size)])
+  }
+
+  text
+}
+
 pub fn n_words() -> List<Word> {
   words_of(["ice", "nice", "ape", "nape", "owl", "nowl", "tin can"])
 }

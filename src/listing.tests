@@ -33,6 +33,21 @@ test "long input gives the plain list for articles, and sayings with their lette
   check_agree(helpers.n_words(), text, double(request), 1 << rng.below(13))
 }
 
+test "long input gives the plain list for terms, and sayings with other endings" (seed: u32) {
+  var rng = random.new(seed)
+  terms = List.filled_by(3, _ => helpers.any_term(edit rng))
+  words = input.words(terms.map(term => helpers.with_any_endings(edit rng, term, [" "])).join(","))
+  var text = ""
+  for _ in 0..40 {
+    text.add(helpers.with_any_endings(edit rng, terms[rng.below(terms.size)], [" ", "-", ""]))
+    text.add(["\n", "\n", " ", "er\n", "4\n"][rng.below(5)])
+  }
+
+  request = Request { count: 40, per_word: 40, min_score: rng.between(30, 70) }
+  check_agree(words, text, request, 1 << rng.below(13))
+  check_agree(words, text, double(request), 1 << rng.below(13))
+}
+
 test "a shortlist gives the plain list for the stock" {
   words = input.words(stock.Trade.baker.words())
   request = Request { count: each(5, Int.max_value()), per_word: 2, min_score: 65 }

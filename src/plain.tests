@@ -1,5 +1,5 @@
 import random
-import ./helpers { jumbled_words, sayings_of, words_of }
+import ./helpers { families, jumbled_words, sayings_of, words_of }
 
 // Lists each match as its score, its word and the text that it replaces.
 fn found(word_texts: [Str], saying_texts: [Str], min_score: Score = 60) -> Text {
@@ -51,26 +51,6 @@ test "a word with another ending isn't a pun" {
   expect found(["rolled"], ["rock and roll"]) == ""
 }
 
-// There's a word here for each regular way that English spells -s, -ed and -ing.
-const families: List<Text> = [
-  "roll rolls rolled rolling",
-  "bake bakes baked baking",
-  "brush brushes brushed brushing",
-  "mix mixes mixed mixing",
-  "buzz buzzes buzzed buzzing",
-  "press presses pressed pressing",
-  "trim trims trimmed trimming",
-  "quip quips quipped quipping",
-  "fry fries fried frying",
-  "spray sprays sprayed spraying",
-  "steam steams steamed steaming",
-  "dye dyes dyed dyeing",
-  "kennel kennels kenneled kennelled kenneling kennelling",
-  "tomato tomatoes",
-  "loaf loaves",
-  "knife knives",
-]
-
 test "no form of a word is a pun on another, at any score" {
   for family in families {
     for word in family.words() {
@@ -80,6 +60,41 @@ test "no form of a word is a pun on another, at any score" {
       }
     }
   }
+}
+
+test "a term replaces none of itself, whichever of its words have other endings" (seed: u32) {
+  var rng = random.new(seed)
+  term = helpers.any_term(edit rng)
+  words = words_of([helpers.with_any_endings(edit rng, term, [" ", "-"])])
+  itself = helpers.with_any_endings(edit rng, term, [" ", " ", "-", ", ", ""])
+  (before, after) = (each("", "tie ", "so we "), each("", " us", " rolls"))
+  saying = Phrase(before + itself + after)
+  for place in all_places(words, [saying], 0) {
+    expect saying.segments[place.end - 1].text_to <= before.size
+      or saying.segments[place.start].text_from >= before.size + itself.size
+  }
+}
+
+test "a term is still a pun where one of its words is another word" {
+  (term, saying) = each(
+    ("iced coffee", "ice toffee"),
+    ("sliced bread", "spiced bread"),
+    ("iced coffee", "ice coffeepot"),
+    ("cup of tea", "cups of sea"),
+    ("ice cream", "ice scream"),
+    ("tea pot", "tea spot"),
+    ("hair dye", "hair dying"),
+    ("sugar freed", "sugar free"),
+    ("poppy seed", "poppy see"),
+    ("seed cake", "see cake"),
+  )
+
+  expect found([term], [saying], 0) != ""
+}
+
+test "a term that's already there is still a pun elsewhere in the saying" {
+  expect found(["iced coffee"], [each("ice coffee, iced toffee", "iced toffee, ice coffee")])
+    == "80 iced coffee/iced toffee"
 }
 
 test "a word whose plural ends a longer word isn't a pun there" {
@@ -102,6 +117,7 @@ test "a word isn't a pun where its article and a possessive would give the sayin
 test "a word that only seems to have another's ending is still a pun on it" {
   pair = each(
     "seed see",
+    "freed free",
     "shed she",
     "beard bear",
     "butter but",
