@@ -19,13 +19,16 @@
 6. A few hundred words against ten thousand sayings, or a million, doesn't keep me waiting, with or
    without --double.
 7. Every trade and file of words that I give is used.
+8. A word or term never replaces any of itself, with any ending that counts.
 
 ## Other rules that a user would notice
 - A stretch may be one sound longer or shorter than the word, so "bread" can stand in for "dead".
-- A change of case, accents, spacing or punctuation doesn't really change a saying, and a word never
-  replaces any of itself, even with another of the endings -s, -ed and -ing ("daisy" for "daisies").
-  Endings go by spelling, so "baker" for "bake" and "rose" for "rise" are changes, while "icing" for
-  "ice in" isn't.
+- A change of case, accents, spacing or punctuation doesn't really change a saying.
+- Endings go by spelling, so "baker" for "bake" and "rose" for "rise" are changes, while "daisy" for
+  "daisies" and "icing" for "ice in" aren't. The vowel letters include "y".
+- A term is still itself where a saying joins its words ("passer-by" for "passersby"). But the start
+  of the next word isn't an ending, so "ice cream" for "ice scream" is a pun. So is "sugar freed"
+  for "sugar free", since the vowel before "ee" has to be in the same word.
 - Only whole words count as the word itself, so "berry" in "Wild strawberries" gives "Wild
   Straw-Berry" at a --min-score of 63 or less.
 - Accents are ignored. A word with a digit or a letter of another alphabet can't be sounded out. In a

@@ -1,14 +1,15 @@
 // How English spells a word with -s, -ed and -ing. It goes by the letters alone, so it makes some
 // forms that aren't words, and misses irregular ones.
 
-// The word itself, and the word with its ending added, dropped or changed for another.
-pub fn forms(word: [u8]) -> List<List<u8>> {
-  var found = with_endings(word)
+// The word itself, and the word with its ending added, dropped or changed for another. The letters
+// may be those of several words together.
+pub fn forms(word: [u8], is_one_word: Bool = true) -> List<List<u8>> {
+  var found = with_endings(word, is_one_word)
   for ending in ["s", "es", "ed", "ing"] {
     stem = word.strip_suffix(ending) else continue
     if stem.is_empty() { continue }
     for base in possible_bases(stem) {
-      family = with_endings(base)
+      family = with_endings(base, is_one_word)
       if not family.has(word) { continue }
       for form in take family { found.push_unique(form) }
     }
@@ -32,10 +33,10 @@ pub fn plural(word: [u8]) -> (Size, Text) {
 // What a word may have been, if this is how it's spelled before an ending.
 fn possible_bases(stem: [u8]) -> List<List<u8>> {
   shorter = stem[..stem.size - 1]
-  joined(stem, ["", "e"]) + joined(shorter, ["", "y", "f", "fe"])
+  joined(stem, ["", "e"]) + joined(shorter, ["", "y", "f", "fe", "ie"])
 }
 
-fn with_endings(base: [u8]) -> List<List<u8>> {
+fn with_endings(base: [u8], is_one_word: Bool) -> List<List<u8>> {
   [.., previous, last] = base else return joined(base, ["", "s"])
   stem = base[..base.size - 1]
   var found: List<List<u8>> = [copy base]
@@ -45,6 +46,11 @@ fn with_endings(base: [u8]) -> List<List<u8>> {
     is_silent = has_vowel(stem) and previous != 'e'
     if is_silent { found += joined(stem, ["ed"]) }
     found += joined(if is_silent and previous is not 'o' | 'y' { stem } else { base }, ["ing"])
+
+    // "Tying" and "agreed". The earlier vowel has to be the word's own, unlike in "sugar freed".
+    start = base[..base.size - 2]
+    if previous == 'i' { found += joined(start, ["ying"]) }
+    if previous == 'e' and is_one_word and has_vowel(start) { found += joined(base, ["d"]) }
   } else if before_short_ending(base) is some(start) {
     // "Trimmed", and either "kennelled" or "kenneled".
     found += joined(concat([base, [last]]), ["ed", "ing"])

@@ -3,6 +3,7 @@
 import ./phrases { Phrase, Segment }
 import ./scoring { Ceiling, Match, Score, Word, WordSound, joint_costs }
 import ./sounds { Sound }
+import ./terms { TermWord }
 
 // Whether the stretch has sounds, and they're all this saying's.
 pub spec fn is_inside(saying: Phrase, start: Int, end: Int) -> Bool {
@@ -30,6 +31,35 @@ pub spec fn has_whole(saying: Phrase, letters: [u8], at: Int) -> Bool {
     and is_word_edge(saying, at + letters.size)
 }
 
+// Whether the saying has these letters here, either inside one word or up to the end of one.
+pub spec fn has_form(saying: Phrase, letters: [u8], at: Int) -> Bool {
+  0 <= at <= saying.letters.size
+    and letters.is_prefix_of(saying.letters[at..])
+    and (is_word_edge(saying, at + letters.size)
+      or every inside in at + 1..at + letters.size { not is_word_edge(saying, inside) })
+}
+
+// Whether the saying's letters in `start..end` are the term's words in turn, each with any ending.
+pub spec fn spells_term(saying: Phrase, term: [TermWord], start: Int, end: Int) -> Bool {
+  decreases term.size
+  claim if result { start <= end <= start + term.sum(word => word.max_size) }
+
+  last = term.last() else return start == end
+  any form in last.forms {
+    has_form(saying, form, end - form.size)
+      and spells_term(saying, term[..term.size - 1], start, end - form.size)
+  }
+}
+
+// Whether the saying has the term as whole words, with any of their letters in `from..to`.
+pub spec fn overlaps_term(saying: Phrase, term: [TermWord], from: Int, to: Int) -> Bool {
+  any start in 0..to {
+    is_word_edge(saying, start) and any end in from + 1..saying.letters.size + 1 {
+      is_word_edge(saying, end) and spells_term(saying, term, start, end)
+    }
+  }
+}
+
 // The last of a name's letters before the word, if these are the saying's. An article straight
 // before it is "an" if its first sound is a vowel, and otherwise "a".
 pub spec fn with_article(letters: [u8], word: Word, saying: Phrase, start: Int) -> [u8] {
@@ -42,8 +72,8 @@ pub spec fn with_article(letters: [u8], word: Word, saying: Phrase, start: Int) 
 }
 
 // The words that the stretch is in don't already spell the word there, the word isn't just the
-// stretch's plural, a name with its plural or its article hasn't the saying's own letters, and it
-// doesn't replace any of itself, with whatever ending.
+// stretch's plural, a name with its ending or its article hasn't the saying's own letters, and it
+// doesn't replace any of itself, with whatever ending on any of its words.
 pub spec fn is_change(word: Word, saying: Phrase, start: Int, end: Int) -> Bool {
   opaque
 
@@ -52,14 +82,16 @@ pub spec fn is_change(word: Word, saying: Phrase, start: Int, end: Int) -> Bool 
     and (not word.phrase.letters.is_prefix_of(saying.letters[from..])
       or any at in to..from + word.phrase.letters.size { is_word_edge(saying, at) })
     and word.phrase.letters != saying.letters[from..to] + ['s']
-    and (if 0 <= end < saying.segments.size and saying.segments[end].ending is some(:plural) {
+    and (if 0 <= end < saying.segments.size and saying.segments[end].ending is not none {
       rest = letters_before(saying, saying.past_ending(end))
-      saying.letters[..from] + word.plural.letters + saying.letters[rest..] != saying.letters
+      saying.letters[..from] + word.written(saying, end).letters + saying.letters[rest..]
+        != saying.letters
     })
     and with_article(saying.letters[..from], word, saying, start)
         + word.written(saying, end).letters
         + saying.letters[letters_before(saying, saying.past_ending(end))..]
       != saying.letters
+    and (if word.term is some(term) { not overlaps_term(saying, term.words, from, to) })
     and every form in word.forms {
       every at in from - form.size + 1..to { not has_whole(saying, form, at) }
     }
@@ -270,6 +302,15 @@ pub proof fn matches_do_no_harm(found: Match, words: [Word], sayings: [Phrase]) 
   claim every at: Int {
     if has_whole(saying, word, at) { at + word.size <= from or to <= at }
   }
+
+  // The same goes for the word with another ending, and for a term with one on any of its words.
+  claim every form in words[found.word].forms {
+    every at: Int {
+      if has_whole(saying, form, at) { at + form.size <= from or to <= at }
+    }
+  }
+
+  claim if words[found.word].term is some(term) { not overlaps_term(saying, term.words, from, to) }
 }
 
 // Sorting the best places by rank keeps them all, and leaves no ties.

@@ -69,10 +69,10 @@ test "a term replaces none of itself, whichever of its words have other endings"
   itself = helpers.with_any_endings(edit rng, term, [" ", " ", "-", ", ", ""])
   (before, after) = (each("", "tie ", "so we "), each("", " us", " rolls"))
   saying = Phrase(before + itself + after)
-  for place in all_places(words, [saying], 0) {
-    expect saying.segments[place.end - 1].text_to <= before.size
+  expect all_places(words, [saying], 0).all(place => {
+    saying.segments[place.end - 1].text_to <= before.size
       or saying.segments[place.start].text_from >= before.size + itself.size
-  }
+  })
 }
 
 test "a term is still a pun where one of its words is another word" {
@@ -90,6 +90,10 @@ test "a term is still a pun where one of its words is another word" {
   )
 
   expect found([term], [saying], 0) != ""
+}
+
+test "a long term is found in a saying that spells it in a great many ways" {
+  expect found(["s ".repeat(60) + "roll"], ["s ".repeat(90) + "rolling"], 0) == ""
 }
 
 test "a term that's already there is still a pun elsewhere in the saying" {

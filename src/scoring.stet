@@ -7,6 +7,7 @@ import ./endings
 import ./model
 import ./phrases { Joint, Phrase, Segment }
 import ./sounds { Role, is_vowel }
+import ./terms { Term }
 
 // A cost that no match can have. Sums that saturate here stay too high for any word.
 pub const impossible: u8 = 255
@@ -25,6 +26,7 @@ pub data Word {
   plural: Phrase,
   sounds: List<WordSound>,
   forms: List<List<u8>>,  // its letters, as they are and with other endings
+  term: Term?,            // the same for each of its words, if it has several
 } where sounds.size > 0, phrase.segments.size > 0, forms.has(phrase.letters)
 
 // Returns none if there's nothing to hear, or if a part of the text can't be sounded out.
@@ -40,8 +42,10 @@ pub fn Word.of(text: Str) -> Word? {
     })
   }
 
+  term = Term.of(phrase)
   Word {
-    forms: endings.forms(phrase.letters),
+    forms: endings.forms(phrase.letters, is_one_word: term is none),
+    term,
     plural: phrase.plural(),
     phrase,
     sounds: word_sounds,
@@ -118,7 +122,7 @@ pub fn start_cost(first: Segment) -> Int {
 // Whether putting the word in place of this stretch gives a reader something new. It doesn't if the
 // saying already spells the word there ("roll" in "rolling"), if it only adds a plural, if the
 // word's plural gives the saying back ("berry" in "strawberries"), if the word and its article do
-// ("nice" in "an ice"), or if the word would replace any of itself, with whatever ending.
+// ("nice" in "an ice"), or if the word would replace any of itself, with whatever endings.
 pub fn changes_saying(word: Word, saying: Phrase, start: Size, end: Size) -> Bool {
   require start <= end <= saying.segments.size
 
@@ -132,6 +136,7 @@ pub fn changes_saying(word: Word, saying: Phrase, start: Size, end: Size) -> Boo
     and written != saying.letters[from..rest]
     and written != saying.letters[from - agreement.dropped..rest].strip_prefix(agreement.added)
     and not word.forms.any(form => overlaps_whole(form, saying, from, to))
+    and not (word.term is some(term) and term.overlaps(saying, from, to))
 }
 
 // The spelling may go on past `to`, but not into another word, so "so what" doesn't spell "sow".
