@@ -280,6 +280,24 @@ test "a word or a term with another ending isn't a pun on itself" with scenarios
   })
 }
 
+test "a pun doesn't swallow a single quotation mark" with scenarios {
+  with_tool(() => {
+    search = each("-s -", "--plain -s -")
+    expect run_command(
+      "{search} 'ice cream' icing knead --per-word 5",
+      input: "There's no ‘I’ in team\n'I' scream for you\nI 'scream' at you\n'I scream' with joy\n'Need' is all\n",
+    )
+      == printed([
+        "Score  Shop name             Saying",
+        "  100  'Knead' Is All        'Need' is all",
+        "   90  'Ice Cream' With Joy  'I scream' with joy",
+      ])
+
+    expect run_command("{search} --double 'ice cream' yew", input: "I 'scream' for you\n")
+      == refused(1, "no puns found: try more words, or a lower --min-score")
+  })
+}
+
 test "a word gets a capital after punctuation, even with no space" with scenarios {
   with_tool(() => {
     search = each("-s -", "--plain -s -")
