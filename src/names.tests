@@ -205,6 +205,25 @@ test "a name with an article differs from its saying, and from the other names" 
   check_names(helpers.n_words(), List.filled_by(20, _ => Phrase(helpers.near_articles(edit rng))))
 }
 
+// It goes by the text alone: whatever a pun replaces, a reader sees as words.
+test "a pun removes no punctuation but hyphens, and apostrophes inside a word" (seed: u32) {
+  var rng = random.new(seed)
+  (words, sayings) = (jumbled_words(edit rng), jumbled_sayings(edit rng))
+  var removed = List<Text>()
+  for found in fast.all_places(words, sayings, 0) {
+    (word, saying) = (words[found.word], sayings[found.saying])
+    pun = splice(word, saying, found.start, found.end, word.agreement(saying, found.start))
+    text = unicode.nfd(saying.text[pun.from..pun.to]).replace("\u{301}", "").replace("’", "'")
+    for piece in text.replace("\u{a0}", " ").replace("-", " ").words() { removed.push(piece) }
+  }
+
+  expect removed.filter(piece => not is_one_word(piece)) == []
+}
+
+fn is_one_word(text: Str) -> Bool {
+  text.bytes.all(c => c.is_letter() or c == '\'') and text == text.trim_chars("'")
+}
+
 test "names that differ in the letters of another alphabet are both listed" {
   check_names(words_of(["s"]), sayings_of(["o—, h’s, ", "寿寿o-ls"]))
 }

@@ -30,6 +30,32 @@ test "a word doesn't reach across sayings, punctuation or what can't be read" {
   expect found(["karpet"], [each("car, pit", "car 54 pit")], 80) == ""
 }
 
+test "a word reaches across an apostrophe only inside a word" {
+  mark = each("'", "’")
+  expect found(["doughnut"], ["don{mark}t"], 0) != ""
+  expect found(["karpet"], ["{mark}car pit{mark}"], 80) == "90 karpet/car pit"
+  for saying in ["car' pit", "car 'pit", "car ' pit", "car'-pit", "car-'pit", "car'' pit"] {
+    expect found(["karpet"], [saying.replace("'", mark)], 80) == ""
+  }
+
+  expect found(["rokken"], ["Rock {mark}n{mark} roll"], 65) == ""
+  expect found(["babysday"], ["Babies{mark} day"], 65) == ""
+}
+
+// Each word is bare, or has a single quote before it, after it or both.
+test "single quotes give the same places as double ones" (seed: u32) {
+  var rng = random.new(seed), single = "", double = ""
+  words = jumbled_words(edit rng)
+  for token in helpers.jumbled_tokens(edit rng) {
+    gap = [" ", " ", "-", "\u{a0}", " ' "][rng.below(5)]
+    quoted = ["{token}", "{token}", "'{token}", "{token}'", "'{token}'"][rng.below(5)] + gap
+    single.add(if rng.below(2) == 0 { quoted } else { quoted.replace("'", "’") })
+    double.add(quoted.replace("'", "\""))
+  }
+
+  expect all_places(words, [Phrase(single)], 0) == all_places(words, [Phrase(double)], 0)
+}
+
 test "a word reaches across a non-breaking hyphen" {
   expect found(["karpet"], ["car\u{2011}pit"], 80) == "90 karpet/car\u{2011}pit"
 }
