@@ -20,6 +20,7 @@
    without --double.
 7. Every trade and file of words that I give is used.
 8. A word or term never replaces any of itself, with any ending that counts.
+9. A pun never removes a quotation mark from around a word.
 
 ## Other rules that a user would notice
 - A stretch may be one sound longer or shorter than the word, so "bread" can stand in for "dead".
@@ -33,7 +34,8 @@
   Straw-Berry" at a --min-score of 63 or less.
 - Accents are ignored. A word with a digit or a letter of another alphabet can't be sounded out. In a
   saying it's left alone, and as one of the trade's words it's refused.
-- A stretch can run across spaces and hyphens, but not across other punctuation or such a word.
+- A stretch can run across spaces and hyphens, but not across other punctuation or such a word. An
+  apostrophe is inside a word if there's a letter on each side with nothing but apostrophes between.
 - With --double, any punctuation but an apostrophe parts two words, as a hyphen does. A stretch
   that runs across several words touches them all.
 - With --double, one word doesn't replace both "place" and "places", though it does "time" and

@@ -77,11 +77,13 @@ type Draft {
   last_article: (Article, Size)? = none,  // if the last word was one, and where it ends in the text
 }
 
-// A word that's being read. An apostrophe or an accent doesn't end one.
+// A word that's being read. An apostrophe or an accent doesn't end one. But an apostrophe before
+// its first letter or after its last may be a quotation mark, so that's a pause.
 type Token {
   letters: List<u8> = [],
   spans: List<(Size, Size)> = [],  // where each letter is in the text
   is_unreadable: Bool = false,
+  ends_in_apostrophe: Bool = false,
 }
 
 type Kind = letter(u8) | unreadable | accent | apostrophe | space | punctuation
@@ -119,10 +121,12 @@ pub fn Phrase.new(text: Str) -> Phrase {
       :letter(letter) => {
         token.letters.push(letter)
         token.spans.push((at, end))
+        token.ends_in_apostrophe = false
       }
       :unreadable => token.is_unreadable = true
       :accent => if edit token.spans.last() is some(span) and span.1 == at { span.1 = end }
-      :apostrophe => {}
+      :apostrophe if token.letters.is_empty() => joint = :pause
+      :apostrophe => token.ends_in_apostrophe = true
       :space => joint = draft.finish_word(text, edit token, joint)
       :punctuation => {
         _ = draft.finish_word(text, edit token, joint)
@@ -148,7 +152,7 @@ fn Draft.finish_word(edit self, text: Str, edit token: Token, joint: Joint) -> J
     }
 
     @last_article = token.as_article(text)
-    next = :space
+    next = if token.ends_in_apostrophe { :pause } else { :space }
   } else if token.is_unreadable or not token.letters.is_empty() {
     @has_unreadable_word = true
     next = :pause
@@ -157,6 +161,7 @@ fn Draft.finish_word(edit self, text: Str, edit token: Token, joint: Joint) -> J
   token.letters.clear()
   token.spans.clear()
   token.is_unreadable = false
+  token.ends_in_apostrophe = false
   next
 }
 

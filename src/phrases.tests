@@ -44,6 +44,7 @@ test "the segments of any text are in order, and on its characters" (text: Text)
 }
 
 expect Phrase("1. Don't  well-made, CAFÉ 2 go!").wording() == ",dont well made,cafe,go"
+expect Phrase("Rock 'n’ roll o'er ' me").wording() == ",rock,n,roll oer,me"
 
 // Each article that's found, with the text of the sound that it comes before.
 fn articles(text: Str) -> Text {

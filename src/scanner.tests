@@ -81,7 +81,7 @@ fn count_passed_on(words: [Word], lines: Str) -> Int {
 }
 
 const blanks: List<Text> = [" ", "  ", "\t", "\u{a0}"]
-const spaces: List<Text> = blanks + ["-", "' "]
+const spaces: List<Text> = blanks + ["-", " - "]
 const labels: List<Text> = ["", "12. ", "a3f9 ", "寿司 ", "“", "* "]
 
 // The same saying, written in another way that sounds no different. Only white space after an
@@ -102,7 +102,7 @@ test "a saying's matches are passed on once, however it's written again" (seed: 
 
 test "a saying with the same letters but other words or pauses is still searched" {
   request = Request { count: 1, per_word: 1, min_score: 50 }
-  first = each("love car, pit", "love car 4 pit", "love ca rpit")
+  first = each("love car, pit", "love car' pit", "love car ’pit", "love car 4 pit", "love ca rpit")
   check_agree(words_of(["karpet", "loaf"]), ["{first}\nlove car pit"], [0], request)
 }
 
