@@ -89,15 +89,19 @@ fn Sieve.may_match_from(
   known.add_leaving(token, bits, edit @under_way)
   for at in first + 1..@tokens.count {
     @effort += @under_way.size
-    if @under_way.is_empty()
-        or block.bytes[@tokens.start(at - 1)..@tokens.start(at)].find_in(pauses) is not none {
-      break
-    }
-
+    if @under_way.is_empty() or @has_pause_before(at, block) { break }
     if known.carry_through(@token(at, block, edit known), edit @under_way) { return true }
   }
 
   false
+}
+
+// Whether there's sure to be a pause between this token and the one before it. An apostrophe is
+// part of a token, but makes a pause at either end of one.
+fn Sieve.has_pause_before(self, at: Size, block: [u8]) -> Bool {
+  if block[@tokens.start(at - 1)..@tokens.start(at)].find_in(pauses) is not none { return true }
+  (before, after) = (block[..@tokens.end(at - 1)], block[@tokens.start(at)..])
+  before.ends_with("'") or before.ends_with("’") or after.starts_with("'") or after.starts_with("’")
 }
 
 // Moves on past the line that has this token, and returns where that starts and ends.

@@ -19,9 +19,15 @@ fn let_through(words: [Word], text: Str, min_score: Score) -> List<Text> {
 }
 
 test "only the lines with a match get through" {
-  text = "All you NEED is love\rknead\ncar, pit\ncar\npit\nmy car-pit\r\ncar ' pit\ncar moon\nnééd"
+  text =
+    "All you NEED is love\rknead\ncar, pit\ncar\npit\nmy car-pit\r\ncar \u{a0} pit\ncar moon\nnééd"
   expect let_through(words_of(["knead", "karpet"]), text, 85)
-    == ["All you NEED is love", "my car-pit", "car ' pit", "nééd"]
+    == ["All you NEED is love", "my car-pit", "car \u{a0} pit", "nééd"]
+}
+
+test "a line is held back if its only match would run across a quotation mark" {
+  text = "car' pit\ncar 'pit\ncar ' pit\n'car pit'\nc'ar pi't".replace("'", each("'", "’"))
+  expect let_through(words_of(["karpet"]), text, 85).join("\n") == text.lines()[3..].join("\n")
 }
 
 test "a token of one sound raises no alarm just because the words differ in length" {
@@ -99,7 +105,7 @@ fn near_misses(text: Str, at: Size) -> List<Text> {
 
 test "a near miss gets through at its very ceiling, wherever it's split" {
   word = each("red", "ink", "elk", "crab", "loaf")
-  space = each(" ", "\t", "-", " ' ")
+  space = each(" ", "\t", "-", " \u{a0} ", " ' ")
   words = words_of([word])
   for at in 0..=word.size {
     for text in near_misses(word, at) {

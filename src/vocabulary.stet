@@ -101,7 +101,7 @@ pub fn Vocabulary.find(edit self, text: Str) -> Token {
 fn Vocabulary.learn(edit self, token: Phrase, hash: u64) {
   if token.segments.size > max_heard { return @add_unheard(hash, inside_bit) }
 
-  // A match may be able to run across a token that makes no sound, such as an apostrophe.
+  // A match may be able to run across a token that makes no sound, such as a no-break space.
   if token.segments.is_empty() { return @add_unheard(hash, ~inside_bit) }
 
   (heard_from, partials_from) = (u32(@heard.size), u32(@partials.size))

@@ -46,7 +46,7 @@ test "a match is carried from token to token until it ends" {
   expect known.entry_of("car").opens & known.entry_of("pet").closes != 0
   known.add_leaving(known.find("car"), known.entry_of("pet").closes, edit under_way)
   expect not known.carry_through(known.find("pet"), edit under_way)
-  expect not known.carry_through(known.find("'"), edit under_way)
+  expect not known.carry_through(known.find("\u{a0}"), edit under_way)
   expect known.carry_through(known.find("oh"), edit under_way)
 }
 
