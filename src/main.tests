@@ -557,6 +557,13 @@ test "each way to get no names says why" with scenarios {
   })
 }
 
+test "a term with a word that makes no sound is refused for that" with scenarios {
+  with_tool(() => {
+    expect run_command("'vitamin h' -s -", input: "Flower power\n")
+      == refused(2, "can't sound out \"vitamin h\": \"h\" has no sound")
+  })
+}
+
 // It's longer than one of the pieces that a file is read in.
 fn long_file(last_line: Str) -> Text { "{" ".repeat(999)}\n".repeat(70) + last_line }
 
