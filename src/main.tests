@@ -564,6 +564,41 @@ test "a term with a word that makes no sound is refused for that" with scenarios
   })
 }
 
+const heard_words: List<Text> = ["vitamin", "Café", "h's"]
+const silent_words: List<Text> = ["h", "H", "gh", "h'H", "ĥ", "h\u{302}"]
+const unreadable_words: List<Text> = ["7up", "h2", "smørrebrød", "寿司"]
+
+test "a refusal names the first silent word, unless the term has another fault" (seed: u32)
+    with scenarios {
+  var rng = random.new(seed), term = ""
+  all = heard_words + heard_words + silent_words + unreadable_words
+  words = rng.sample(all, rng.between(1, 4))
+  for word in words {
+    term.add([" {word}", "-{word}", " ({word})", " '{word}'"][rng.below(4)])
+  }
+
+  term = copy term.trim()
+  expected = if words.any(word => unreadable_words.has(word)) {
+    refused(2, "can't sound out \"{term}\": spell it with the letters a to z")
+  } else if words.first_where(word => silent_words.has(word)) is some(word) {
+    refused(2, "can't sound out \"{term}\": \"{word}\" has no sound")
+  } else {
+    CommandResult {}
+  }
+
+  with_tool(() => {
+    write_file("term", term)
+    expect CommandResult { ..run_command("--sounds -w term"), stdout: "" } == expected
+  })
+}
+
+test "a term with no words is told to use letters" with scenarios {
+  with_tool(() => {
+    expect run_command("'?!'")
+      == refused(2, "can't sound out \"?!\": spell it with the letters a to z")
+  })
+}
+
 // It's longer than one of the pieces that a file is read in.
 fn long_file(last_line: Str) -> Text { "{" ".repeat(999)}\n".repeat(70) + last_line }
 
