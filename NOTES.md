@@ -34,6 +34,8 @@
   Straw-Berry" at a --min-score of 63 or less.
 - Accents are ignored. A word with a digit or a letter of another alphabet can't be sounded out. In a
   saying it's left alone, and as one of the trade's words it's refused.
+- The same goes for a word that makes no sound, such as "h". If that's all that's wrong with a term,
+  the refusal names the first such word as it was typed, without any marks around it.
 - A stretch can run across spaces and hyphens, but not across other punctuation or such a word. An
   apostrophe is inside a word if there's a letter on each side with nothing but apostrophes between.
 - With --double, any punctuation but an apostrophe parts two words, as a hyphen does. A stretch

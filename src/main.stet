@@ -123,6 +123,8 @@ fn main() -> u8 {
       Problem(:input_not_utf8) => report(2, "standard input isn't UTF-8 text")
       input.UnreadableWord(word) =>
         report(2, "can't sound out \"{word.text}\": spell it with the letters a to z")
+      input.SilentWord(silent) =>
+        report(2, "can't sound out \"{silent.term}\": \"{silent.word}\" has no sound")
       io.Error(reason) => report(2, "{reason}")
     }
   }

@@ -565,7 +565,7 @@ test "a term with a word that makes no sound is refused for that" with scenarios
 }
 
 const heard_words: List<Text> = ["vitamin", "Café", "h's"]
-const silent_words: List<Text> = ["h", "H", "gh", "h'H", "ĥ", "h\u{302}"]
+const silent_words: List<Text> = ["h", "H", "hh", "h'H", "ĥ", "h\u{302}"]
 const unreadable_words: List<Text> = ["7up", "h2", "smørrebrød", "寿司"]
 
 test "a refusal names the first silent word, unless the term has another fault" (seed: u32)

@@ -20,6 +20,11 @@ pub type Ending =
   | plural      // "s" or "es", which goes
   | possessive  // "e's", whose "e" goes
 
+// Why some of a phrase can't be sounded out.
+pub type Fault =
+  | unreadable                    // a word has a digit, or a letter of another alphabet
+  | silent(from: Size, to: Size)  // none has, but this part of the text is the first with no sound
+
 pub data Segment {
   sound: Sound,
   joint: Joint,        // between the sound before and this one
@@ -43,7 +48,7 @@ pub type Phrase {
   // For each letter, the joint before it if it starts a word, and otherwise :fused.
   pub readonly word_starts: List<Joint>,
   pub readonly segments: List<Segment>,
-  pub readonly has_unreadable_word: Bool,
+  pub readonly fault: Fault?,
 } where are_in_order(segments, letters.size), word_starts.size == letters.size
 
 fn are_in_order(segments: [Segment], letter_count: Size) -> Bool {
@@ -73,7 +78,7 @@ type Draft {
   letters: List<u8> = [],
   word_starts: List<Joint> = [],
   segments: List<Segment> = [],
-  has_unreadable_word: Bool = false,
+  fault: Fault? = none,
   last_article: (Article, Size)? = none,  // if the last word was one, and where it ends in the text
 }
 
@@ -136,8 +141,8 @@ pub fn Phrase.new(text: Str) -> Phrase {
   }
 
   _ = draft.finish_word(text, edit token, joint)
-  Draft { letters, word_starts, segments, has_unreadable_word, .. } = take draft
-  Phrase { text, letters, word_starts, segments, has_unreadable_word }
+  Draft { letters, word_starts, segments, fault, .. } = take draft
+  Phrase { text, letters, word_starts, segments, fault }
 }
 
 // Adds the token's sounds after `joint`, empties the token, and returns the joint that follows it.
@@ -153,8 +158,14 @@ fn Draft.finish_word(edit self, text: Str, edit token: Token, joint: Joint) -> J
 
     @last_article = token.as_article(text)
     next = if token.ends_in_apostrophe { :pause } else { :space }
-  } else if token.is_unreadable or not token.letters.is_empty() {
-    @has_unreadable_word = true
+  } else if token.is_unreadable {
+    @fault = :unreadable
+    next = :pause
+  } else if not token.letters.is_empty() {
+    if @fault is none {
+      @fault = :silent(token.spans[0].0, token.spans[token.spans.size - 1].1)
+    }
+
     next = :pause
   }
 

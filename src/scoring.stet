@@ -32,7 +32,7 @@ pub data Word {
 // Returns none if there's nothing to hear, or if a part of the text can't be sounded out.
 pub fn Word.of(text: Str) -> Word? {
   phrase = Phrase(text)
-  if phrase.segments.is_empty() or phrase.has_unreadable_word { return none }
+  if phrase.segments.is_empty() or phrase.fault is not none { return none }
   var word_sounds = List<WordSound>(), opens_word = true
   for segment in phrase.segments {
     if is_vowel(segment.sound) { opens_word = false }
