@@ -1,23 +1,22 @@
 # Notes
 
 ## Open questions about the spec
-- Should "nice" in "An ice house" give "A Nice House"? Once the article agrees, that name has the
-  saying's own letters, which rule 3 forbids. So the place doesn't count, and nor does "ice" in "A
-  nice day".
+None.
 
 ## Rules that must always hold
 1. The fast search gives me the same scores, in the same order, as checking one stretch at a time,
    ties included, on short input and long, with or without --double.
 2. A word never takes the place of the end of one saying and the start of the next.
 3. Every name, as it's printed, really differs from its saying, and no two on a list have the same
-   letters.
+   letters. This outranks making an article agree, so "nice" in "An ice house" and "ocean" in "A
+   notion" give no name.
 4. Each name is shown beside the saying that it came from, and is that saying with one of my words
    slipped in. With --double, it has exactly two puns, in different words of the saying, and each is
    a real pun alone. Apart from my words and the article straight before each, a name has its
    saying's wording.
 5. Better names come first, and no saying, name or word takes over the list.
-6. A few hundred words against ten thousand sayings, or a million, doesn't keep me waiting, with or
-   without --double.
+6. A few hundred words against ten thousand varied sayings, or a million, doesn't keep me waiting at
+   the usual score, with or without --double.
 7. Every trade and file of words that I give is used.
 8. A word or term never replaces any of itself, with any ending that counts.
 9. A pun never removes a quotation mark from around a word.

@@ -1,4 +1,6 @@
 # Reviews
+The three bugs below have been fixed, and so have the repeated `-t`, `-w` and `-s` and the message for
+"vitamin h". The owner has decided that the other points stay as they are.
 
 ## 2027-01-07, after "a" and "an" were made to agree (f62640c)
 One small bug was found. In the examples, the saying is piped to `punshop -s - WORD`.
