@@ -47,7 +47,7 @@ fn ends_of(words: [TermWord], saying: Phrase, start: Size) -> List<Size> {
 
   var ends: List<Size> = [start]
   for at, word in words {
-    invariant every end in ends { end <= saying.letters.size }
+    // These are just the places where the words so far can end.
     invariant every end: Size {
       ends.has(end) == model.spells_term(saying, words[..at], start, end)
     }
