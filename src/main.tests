@@ -22,6 +22,21 @@ fn refused(exit_code: u8, message: Str) -> CommandResult {
   CommandResult { exit_code, stderr: "punshop: {message}\n" }
 }
 
+fn no_puns() -> CommandResult {
+  refused(1, "no puns found: try more words, or a lower --min-score")
+}
+
+// Pipes the sayings to the fast search and to the plain one, which have to give the same result.
+fn run_both_searches(arguments: Str, sayings: Str) -> CommandResult {
+  var result = CommandResult {}
+  with_tool(() => {
+    result = run_command("{arguments} -s -", input: sayings)
+    expect run_command("{arguments} --plain -s -", input: sayings) == result
+  })
+
+  result
+}
+
 test "names are ranked, each beside its saying" with scenarios {
   with_tool(() => {
     expect run_command("-w words -s sayings") == printed([
@@ -173,348 +188,270 @@ test "no kind of blank is printed as a broken character, in either table" with s
 }
 
 test "a plural is respelled, and other leftovers aren't" with scenarios {
-  with_tool(() => {
-    search = each("-s -", "--plain -s -")
-    expect run_command(
-      "{search} fry puppy buoy",
-      input: "Time flies\nTall poppies\nBoys will be boys\n",
-    )
-      == printed([
-        "Score  Shop name           Saying",
-        "   95  Buoys Will Be Boys  Boys will be boys",
-        "   86  Time Fries          Time flies",
-        "   76  Tall Puppies        Tall poppies",
-      ])
+  expect run_both_searches("fry puppy buoy", "Time flies\nTall poppies\nBoys will be boys\n")
+    == printed([
+      "Score  Shop name           Saying",
+      "   95  Buoys Will Be Boys  Boys will be boys",
+      "   86  Time Fries          Time flies",
+      "   76  Tall Puppies        Tall poppies",
+    ])
 
-    expect run_command(
-      "{search} leash leaf knife proof",
-      input: "Autumn leaves\nThick as thieves\nNine lives\nRaise the roofs\n",
-    )
-      == printed([
-        "Score  Shop name         Saying",
-        "   76  Nine Knives       Nine lives",
-        "   75  Thick As Leaves   Thick as thieves",
-        "   71  Raise The Proofs  Raise the roofs",
-        "   68  Autumn Leashes    Autumn leaves",
-      ])
+  expect run_both_searches(
+    "leash leaf knife proof",
+    "Autumn leaves\nThick as thieves\nNine lives\nRaise the roofs\n",
+  )
+    == printed([
+      "Score  Shop name         Saying",
+      "   76  Nine Knives       Nine lives",
+      "   75  Thick As Leaves   Thick as thieves",
+      "   71  Raise The Proofs  Raise the roofs",
+      "   68  Autumn Leashes    Autumn leaves",
+    ])
 
-    expect run_command(
-      "{search} plaice bangs brush tress",
-      input: "Going places\nSecond chances\nTeenage crushes\nParty dresses\n",
-    )
-      == printed([
-        "Score  Shop name        Saying",
-        "   87  Going Plaices    Going places",
-        "   79  Party Tresses    Party dresses",
-        "   73  Teenage Brushes  Teenage crushes",
-        "   66  Second Bangs     Second chances",
-      ])
+  expect run_both_searches(
+    "plaice bangs brush tress",
+    "Going places\nSecond chances\nTeenage crushes\nParty dresses\n",
+  )
+    == printed([
+      "Score  Shop name        Saying",
+      "   87  Going Plaices    Going places",
+      "   79  Party Tresses    Party dresses",
+      "   73  Teenage Brushes  Teenage crushes",
+      "   66  Second Bangs     Second chances",
+    ])
 
-    expect run_command(
-      "{search} tabby hair",
-      input: "Babies' day out\nBaby's first step\nThere's no place like home\nA proud heritage\n",
-    )
-      == printed([
-        "Score  Shop name                  Saying",
-        "   85  Tabbies' Day Out           Babies' day out",
-        "   85  Tabby's First Step         Baby's first step",
-        "   84  A Proud Hair-itage         A proud heritage",
-        "   80  Hair's No Place Like Home  There's no place like home",
-      ])
+  expect run_both_searches(
+    "tabby hair",
+    "Babies' day out\nBaby's first step\nThere's no place like home\nA proud heritage\n",
+  )
+    == printed([
+      "Score  Shop name                  Saying",
+      "   85  Tabbies' Day Out           Babies' day out",
+      "   85  Tabby's First Step         Baby's first step",
+      "   84  A Proud Hair-itage         A proud heritage",
+      "   80  Hair's No Place Like Home  There's no place like home",
+    ])
 
-    expect run_command("{search} fry", input: "TIME FLIES\n")
-      == printed(["Score  Shop name   Saying", "   86  TIME Fries  TIME FLIES"])
-  })
+  expect run_both_searches("fry", "TIME FLIES\n")
+    == printed(["Score  Shop name   Saying", "   86  TIME Fries  TIME FLIES"])
 }
 
 test "a possessive leaves no stray e" with scenarios {
-  with_tool(() => {
-    search = each("-s -", "--plain -s -")
-    expect run_command(
-      "{search} plaice hoarse fudge",
-      input: "The place's history\nStraight from the horse’s mouth\nTHE JUDGE'S DECISION\nThe places' future\n",
-    )
-      == printed([
-        "Score  Shop name                         Saying",
-        "   87  The Plaice's History              The place's history",
-        "   87  Straight From The Hoarse’s Mouth  Straight from the horse’s mouth",
-        "   87  The Plaices' Future               The places' future",
-        "   67  THE Fudge'S DECISION              THE JUDGE'S DECISION",
-      ])
-
-    expect run_command("{search} --double quince crust", input: "The prince's trust\n") == printed([
-      "Score  Shop name           Saying",
-      "   80  The Quince's Crust  The prince's trust",
+  expect run_both_searches(
+    "plaice hoarse fudge",
+    "The place's history\nStraight from the horse’s mouth\nTHE JUDGE'S DECISION\nThe places' future\n",
+  )
+    == printed([
+      "Score  Shop name                         Saying",
+      "   87  The Plaice's History              The place's history",
+      "   87  Straight From The Hoarse’s Mouth  Straight from the horse’s mouth",
+      "   87  The Plaices' Future               The places' future",
+      "   67  THE Fudge'S DECISION              THE JUDGE'S DECISION",
     ])
-  })
+
+  expect run_both_searches("--double quince crust", "The prince's trust\n") == printed([
+    "Score  Shop name           Saying",
+    "   80  The Quince's Crust  The prince's trust",
+  ])
 }
 
 test "a plural that only spells the saying isn't a pun" with scenarios {
-  with_tool(() => {
-    search = each("-s -", "--plain -s -")
-    expect run_command("{search} berry", input: "Wild strawberries\n")
-      == refused(1, "no puns found: try more words, or a lower --min-score")
+  expect run_both_searches("berry", "Wild strawberries\n") == no_puns()
 
-    expect run_command("{search} berry", input: "Strawberries for Harry\n") == printed([
-      "Score  Shop name               Saying",
-      "   77  Strawberries For Berry  Strawberries for Harry",
-    ])
-  })
+  expect run_both_searches("berry", "Strawberries for Harry\n") == printed([
+    "Score  Shop name               Saying",
+    "   77  Strawberries For Berry  Strawberries for Harry",
+  ])
 }
 
 test "a word or a term with another ending isn't a pun on itself" with scenarios {
-  with_tool(() => {
-    search = each("-s -", "--plain -s -")
-    expect run_command(
-      "{search} tie agreed seed 'iced coffee' 'cup of tea'",
-      input: "Tying the knot\nAgree to differ\nIce coffee\nCups of tea\nSee you\nIced toffee\n",
-    )
-      == printed([
-        "Score  Shop name    Saying",
-        "   80  Iced Coffee  Iced toffee",
-        "   68  Seed You     See you",
-      ])
+  expect run_both_searches(
+    "tie agreed seed 'iced coffee' 'cup of tea'",
+    "Tying the knot\nAgree to differ\nIce coffee\nCups of tea\nSee you\nIced toffee\n",
+  )
+    == printed([
+      "Score  Shop name    Saying",
+      "   80  Iced Coffee  Iced toffee",
+      "   68  Seed You     See you",
+    ])
 
-    expect run_command("{search} --double tie thyme", input: "Tying the knot in time\n")
-      == refused(1, "no puns found: try more words, or a lower --min-score")
-  })
+  expect run_both_searches("--double tie thyme", "Tying the knot in time\n") == no_puns()
 }
 
 test "a pun doesn't swallow a single quotation mark" with scenarios {
-  with_tool(() => {
-    search = each("-s -", "--plain -s -")
-    expect run_command(
-      "{search} 'ice cream' icing knead --per-word 5",
-      input: "There's no ‘I’ in team\n'I' scream for you\nI 'scream' at you\n'I scream' with joy\n'Need' is all\n",
-    )
-      == printed([
-        "Score  Shop name             Saying",
-        "  100  'Knead' Is All        'Need' is all",
-        "   90  'Ice Cream' With Joy  'I scream' with joy",
-      ])
+  expect run_both_searches(
+    "'ice cream' icing knead --per-word 5",
+    "There's no ‘I’ in team\n'I' scream for you\nI 'scream' at you\n'I scream' with joy\n'Need' is all\n",
+  )
+    == printed([
+      "Score  Shop name             Saying",
+      "  100  'Knead' Is All        'Need' is all",
+      "   90  'Ice Cream' With Joy  'I scream' with joy",
+    ])
 
-    expect run_command("{search} --double 'ice cream' yew", input: "I 'scream' for you\n")
-      == refused(1, "no puns found: try more words, or a lower --min-score")
-  })
+  expect run_both_searches("--double 'ice cream' yew", "I 'scream' for you\n") == no_puns()
 }
 
 test "a word gets a capital after punctuation, even with no space" with scenarios {
-  with_tool(() => {
-    search = each("-s -", "--plain -s -")
-    expect run_command(
-      "{search} knead",
-      input: "What I need—love\nNeed it/want it\nWe need...more\nYou need a well-made plan, don't you\n",
-    )
-      == printed([
-        "Score  Shop name                              Saying",
-        "  100  What I Knead—Love                      What I need—love",
-        "  100  Knead It/Want It                       Need it/want it",
-        "  100  We Knead...More                        We need...more",
-        "  100  You Knead A Well-made Plan, Don't You  You need a well-made plan, don't you",
-      ])
-  })
+  expect run_both_searches(
+    "knead",
+    "What I need—love\nNeed it/want it\nWe need...more\nYou need a well-made plan, don't you\n",
+  )
+    == printed([
+      "Score  Shop name                              Saying",
+      "  100  What I Knead—Love                      What I need—love",
+      "  100  Knead It/Want It                       Need it/want it",
+      "  100  We Knead...More                        We need...more",
+      "  100  You Knead A Well-made Plan, Don't You  You need a well-made plan, don't you",
+    ])
 }
 
 test "--double lists only names with two puns" with scenarios {
-  with_tool(() => {
-    search = each("-s -", "--plain -s -")
-    lines = "Flower power\nAll you need is love\n"
-    expect run_command("--double knead loaf flour {search}", input: lines) == printed([
-      "Score  Shop name              Saying",
-      "   88  All You Knead Is Loaf  All you need is love",
-    ])
-  })
+  sayings = "Flower power\nAll you need is love\n"
+  expect run_both_searches("--double knead loaf flour", sayings) == printed([
+    "Score  Shop name              Saying",
+    "   88  All You Knead Is Loaf  All you need is love",
+  ])
 }
 
 test "a perfect pun can't carry a poor one" with scenarios {
-  with_tool(() => {
-    search = each("-s -", "--plain -s -")
-    lines = "All you need is love\n"
-    expect run_command("--double knead loaf {search} --min-score 78", input: lines)
-      == refused(1, "no puns found: try more words, or a lower --min-score")
-  })
+  sayings = "All you need is love\n"
+  expect run_both_searches("--double knead loaf --min-score 78", sayings) == no_puns()
 }
 
 test "a word is only used twice for the same letters, and never three times" with scenarios {
-  with_tool(() => {
-    search = each("-s -", "--plain -s -")
-    lines = "A fine line\nTo be or not to be\nTime after time after time\n"
-    expect run_command("--double thyme vine bee {search} --per-word 1", input: lines) == printed([
-      "Score  Shop name                     Saying",
-      "  100  Thyme After Thyme After Time  Time after time after time",
-      "  100  To Bee Or Not To Bee          To be or not to be",
-    ])
-  })
+  sayings = "A fine line\nTo be or not to be\nTime after time after time\n"
+  expect run_both_searches("--double thyme vine bee --per-word 1", sayings) == printed([
+    "Score  Shop name                     Saying",
+    "  100  Thyme After Thyme After Time  Time after time after time",
+    "  100  To Bee Or Not To Bee          To be or not to be",
+  ])
 }
 
 test "two puns don't share a word of the saying" with scenarios {
-  with_tool(() => {
-    search = each("-s -", "--plain -s -")
-    lines = "Bedtime\nTime for bed\n"
-    expect run_command("--double bread thyme {search}", input: lines)
-      == printed(["Score  Shop name        Saying", "   92  Thyme For Bread  Time for bed"])
-  })
+  sayings = "Bedtime\nTime for bed\n"
+  expect run_both_searches("--double bread thyme", sayings)
+    == printed(["Score  Shop name        Saying", "   92  Thyme For Bread  Time for bed"])
 }
 
 test "each of two puns keeps its plural and its hyphens" with scenarios {
-  with_tool(() => {
-    search = each("-s -", "--plain -s -")
-    lines = "The main heritage\nTime flies\n"
-    expect run_command("--double thyme fry hair mane {search}", input: lines) == printed([
-      "Score  Shop name            Saying",
-      "   93  Thyme Fries          Time flies",
-      "   92  The Mane Hair-itage  The main heritage",
-    ])
-  })
+  sayings = "The main heritage\nTime flies\n"
+  expect run_both_searches("--double thyme fry hair mane", sayings) == printed([
+    "Score  Shop name            Saying",
+    "   93  Thyme Fries          Time flies",
+    "   92  The Mane Hair-itage  The main heritage",
+  ])
 }
 
 test "a double name counts once toward each of its words' shares" with scenarios {
-  with_tool(() => {
-    search = each("-s -", "--plain -s -")
-    lines = "Time after time\nSo be on time\nYou be you\n"
-    expect run_command("--double bee yew thyme sow {search} --per-word 1", input: lines)
-      == printed([
-        "Score  Shop name          Saying",
-        "  100  Thyme After Thyme  Time after time",
-        "  100  Sow Bee On Time    So be on time",
-        "  100  Yew Be Yew         You be you",
-      ])
-  })
+  sayings = "Time after time\nSo be on time\nYou be you\n"
+  expect run_both_searches("--double bee yew thyme sow --per-word 1", sayings) == printed([
+    "Score  Shop name          Saying",
+    "  100  Thyme After Thyme  Time after time",
+    "  100  Sow Bee On Time    So be on time",
+    "  100  Yew Be Yew         You be you",
+  ])
 }
 
 test "the usual share is twice as large with --double" with scenarios {
-  with_tool(() => {
-    search = each("-s -", "--plain -s -")
-    lines = "Be on time\nTime for you\nTime to be going\nYou have time\n"
-    expect run_command("--double thyme bee yew {search} -n 4", input: lines) == printed([
-      "Score  Shop name           Saying",
-      "  100  Bee On Thyme        Be on time",
-      "  100  Thyme For Yew       Time for you",
-      "  100  Thyme To Bee Going  Time to be going",
-    ])
-  })
+  sayings = "Be on time\nTime for you\nTime to be going\nYou have time\n"
+  expect run_both_searches("--double thyme bee yew -n 4", sayings) == printed([
+    "Score  Shop name           Saying",
+    "  100  Bee On Thyme        Be on time",
+    "  100  Thyme For Yew       Time for you",
+    "  100  Thyme To Bee Going  Time to be going",
+  ])
 }
 
 test "without --double a name has one pun, and only whole words are the word itself"
     with scenarios {
-  with_tool(() => {
-    search = each("-s -", "--plain -s -")
-    lines = "Time after time\nWild strawberries\n"
-    expect run_command("thyme berry {search} --min-score 63", input: lines) == printed([
-      "Score  Shop name         Saying",
-      "  100  Thyme After Time  Time after time",
-      "   63  Wild Straw-Berry  Wild strawberries",
-    ])
-  })
+  sayings = "Time after time\nWild strawberries\n"
+  expect run_both_searches("thyme berry --min-score 63", sayings) == printed([
+    "Score  Shop name         Saying",
+    "  100  Thyme After Time  Time after time",
+    "   63  Wild Straw-Berry  Wild strawberries",
+  ])
 }
 
 test "\"a\" and \"an\" agree with the word" with scenarios {
-  with_tool(() => {
-    search = each("-s -", "--plain -s -")
-    lines = "An eye for an eye\n"
-    expect run_command("rye {search}", input: lines)
-      == printed(["Score  Shop name         Saying", "   77  A Rye For An Eye  An eye for an eye"])
-  })
+  sayings = "An eye for an eye\n"
+  expect run_both_searches("rye", sayings)
+    == printed(["Score  Shop name         Saying", "   77  A Rye For An Eye  An eye for an eye"])
 }
 
 test "only the article straight before a pun changes" with scenarios {
-  with_tool(() => {
-    search = each("-s -", "--plain -s -")
-    lines = "Get a leg up\nA big leg\nA real gem\n"
-    expect run_command("egg eel {search}", input: lines) == printed([
-      "Score  Shop name      Saying",
-      "   77  Get An Egg Up  Get a leg up",
-      "   77  A Big Egg      A big leg",
-      "   77  An Eel Gem     A real gem",
-    ])
-  })
+  sayings = "Get a leg up\nA big leg\nA real gem\n"
+  expect run_both_searches("egg eel", sayings) == printed([
+    "Score  Shop name      Saying",
+    "   77  Get An Egg Up  Get a leg up",
+    "   77  A Big Egg      A big leg",
+    "   77  An Eel Gem     A real gem",
+  ])
 }
 
 test "an article goes by the first sound, and not the first letter" with scenarios {
-  with_tool(() => {
-    search = each("-s -", "--plain -s -")
-    lines = "A tower of strength\nAn ooh and an aah\n"
-    expect run_command("hour yew {search} --min-score 60", input: lines) == printed([
-      "Score  Shop name            Saying",
-      "   77  A Yew And An Aah     An ooh and an aah",
-      "   60  An Hour Of Strength  A tower of strength",
-    ])
-  })
+  sayings = "A tower of strength\nAn ooh and an aah\n"
+  expect run_both_searches("hour yew --min-score 60", sayings) == printed([
+    "Score  Shop name            Saying",
+    "   77  A Yew And An Aah     An ooh and an aah",
+    "   60  An Hour Of Strength  A tower of strength",
+  ])
 }
 
 test "a wrong article is only mended before a pun that starts a word" with scenarios {
-  with_tool(() => {
-    search = each("-s -", "--plain -s -")
-    lines = "An heritage site\nA ordeal\nA oak tree\n"
-    expect run_command("hair eel oat {search}", input: lines) == printed([
-      "Score  Shop name          Saying",
-      "   84  A Hair-itage Site  An heritage site",
-      "   72  An Oat Tree        A oak tree",
-      "   71  A Ord-Eel          A ordeal",
-    ])
-  })
+  sayings = "An heritage site\nA ordeal\nA oak tree\n"
+  expect run_both_searches("hair eel oat", sayings) == printed([
+    "Score  Shop name          Saying",
+    "   84  A Hair-itage Site  An heritage site",
+    "   72  An Oat Tree        A oak tree",
+    "   71  A Ord-Eel          A ordeal",
+  ])
 }
 
 test "an article keeps its case, and a new n is a small one" with scenarios {
-  with_tool(() => {
-    search = each("-s -", "--plain -s -")
-    lines = "GET A LEG UP\nAN EYE OPENER\n\"A leg to stand on\"\n"
-    expect run_command("egg rye {search}", input: lines) == printed([
-      "Score  Shop name             Saying",
-      "   77  GET An Egg UP         GET A LEG UP",
-      "   77  A Rye OPENER          AN EYE OPENER",
-      "   77  \"An Egg To Stand On\"  \"A leg to stand on\"",
-    ])
-  })
+  sayings = "GET A LEG UP\nAN EYE OPENER\n\"A leg to stand on\"\n"
+  expect run_both_searches("egg rye", sayings) == printed([
+    "Score  Shop name             Saying",
+    "   77  GET An Egg UP         GET A LEG UP",
+    "   77  A Rye OPENER          AN EYE OPENER",
+    "   77  \"An Egg To Stand On\"  \"A leg to stand on\"",
+  ])
 }
 
 test "an article is a whole word, with only white space after it" with scenarios {
-  with_tool(() => {
-    search = each("-s -", "--plain -s -")
-    lines = "Grade-A heel\nPlan A: heel\nA \"real\" gem\nSanta heel\n"
-    expect run_command("eel {search} --per-word 4", input: lines) == printed([
-      "Score  Shop name    Saying",
-      "   77  Grade-A Eel  Grade-A heel",
-      "   77  Plan A: Eel  Plan A: heel",
-      "   77  A \"Eel\" Gem  A \"real\" gem",
-      "   77  Santa Eel    Santa heel",
-    ])
-  })
+  sayings = "Grade-A heel\nPlan A: heel\nA \"real\" gem\nSanta heel\n"
+  expect run_both_searches("eel --per-word 4", sayings) == printed([
+    "Score  Shop name    Saying",
+    "   77  Grade-A Eel  Grade-A heel",
+    "   77  Plan A: Eel  Plan A: heel",
+    "   77  A \"Eel\" Gem  A \"real\" gem",
+    "   77  Santa Eel    Santa heel",
+  ])
 }
 
 test "a name that only moves an article's n isn't a pun" with scenarios {
-  with_tool(() => {
-    search = each("-s -", "--plain -s -")
-    lines = "An ice house\nA nice day\n"
-    expect run_command("nice ice {search} --min-score 60", input: lines)
-      == refused(1, "no puns found: try more words, or a lower --min-score")
+  sayings = "An ice house\nA nice day\n"
+  expect run_both_searches("nice ice --min-score 60", sayings) == no_puns()
 
-    // The word keeps the best of its other places.
-    expect run_command("nice ice {search} --min-score 50", input: lines)
-      == printed(["Score  Shop name    Saying", "   51  An Ice Nice  An ice house"])
-  })
+  // The word keeps the best of its other places.
+  expect run_both_searches("nice ice --min-score 50", sayings)
+    == printed(["Score  Shop name    Saying", "   51  An Ice Nice  An ice house"])
 }
 
 test "each of two puns makes its own article agree" with scenarios {
-  with_tool(() => {
-    search = each("-s -", "--plain -s -")
-    lines = "An eye for an eye\nAn eye and a leg\n"
-    expect run_command("--double rye egg {search}", input: lines) == printed([
-      "Score  Shop name         Saying",
-      "   77  A Rye For A Rye   An eye for an eye",
-      "   77  A Rye And An Egg  An eye and a leg",
-    ])
-  })
+  sayings = "An eye for an eye\nAn eye and a leg\n"
+  expect run_both_searches("--double rye egg", sayings) == printed([
+    "Score  Shop name         Saying",
+    "   77  A Rye For A Rye   An eye for an eye",
+    "   77  A Rye And An Egg  An eye and a leg",
+  ])
 }
 
 test "one word replaces both \"time\" and \"times\", but not \"place\" and \"places\""
     with scenarios {
-  with_tool(() => {
-    search = each("-s -", "--plain -s -")
-    lines = "A place for places\nTime and times\n"
-    expect run_command("--double plaice thyme {search}", input: lines)
-      == printed(["Score  Shop name         Saying", "   98  Thyme And Thymes  Time and times"])
-  })
+  sayings = "A place for places\nTime and times\n"
+  expect run_both_searches("--double plaice thyme", sayings)
+    == printed(["Score  Shop name         Saying", "   98  Thyme And Thymes  Time and times"])
 }
 
 test "--double is in the help, and goes with the other options" with scenarios {
@@ -541,8 +478,7 @@ test "--sounds shows what was heard" with scenarios {
 
 test "each way to get no names says why" with scenarios {
   with_tool(() => {
-    expect run_command("pumpernickel -s sayings")
-      == refused(1, "no puns found: try more words, or a lower --min-score")
+    expect run_command("pumpernickel -s sayings") == no_puns()
     expect run_command("-w blank -s sayings")
       == refused(2, "give some words, or try --trade baker (see --help)")
     expect run_command("rye -s blank") == refused(2, "there are no sayings to search")
