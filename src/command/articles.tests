@@ -66,3 +66,7 @@ test "a name that only moves an article's n isn't a pun" with scenarios {
   expect run_both_searches("nice ice --min-score 50", sayings)
     == printed(["Score  Shop name    Saying", "   51  An Ice Nice  An ice house"])
 }
+
+test "an article doesn't give or take an n to spell the saying again" with scenarios {
+  expect run_both_searches("nice ocean", "An ice house\nA notion\n") == no_puns()
+}

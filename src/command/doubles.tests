@@ -83,3 +83,8 @@ test "--double is in the help, and goes with the other options" with scenarios {
     expect run_command("--double rye -s blank") == refused(2, "there are no sayings to search")
   })
 }
+
+test "two puns that together give the saying back aren't a pair" with scenarios {
+  expect run_both_searches("--double sow hole", "So whole\nSo very whole\n")
+    == printed(["Score  Shop name      Saying", "  100  Sow Very Hole  So very whole"])
+}

@@ -54,3 +54,10 @@ test "--sounds shows what was heard" with scenarios {
     expect run_command("--sounds -w words") == printed(["knead  n.ee.d", "loaf   l.oh.f"])
   })
 }
+
+test "--sounds parts a term's words, and shows a repeated word once" with scenarios {
+  with_tool(() => {
+    expect run_command("--sounds knead 'cold brew' KNEAD loaf")
+      == printed(["knead      n.ee.d", "cold brew  k.oh.l.d b.r.oo", "loaf       l.oh.f"])
+  })
+}

@@ -1,6 +1,6 @@
 // The table that's printed.
 import server/scenarios { run_command, start_command, write_file }
-import ../main { printed, with_tool }
+import ../main { printed, run_both_searches, with_tool }
 
 test "names are ranked, each beside its saying" with scenarios {
   with_tool(() => {
@@ -42,4 +42,13 @@ test "a reader that goes away ends the tool with 141" with scenarios {
     process.close_output()
     expect process.wait_for_exit(1m) == 141
   })
+}
+
+test "sayings that differ only in a number count as one, and a name comes once" with scenarios {
+  sayings = "7 deadly sins\n9 deadly sins\nMy soul\nMy sol\n"
+  expect run_both_searches("fin sole", sayings) == printed([
+    "Score  Shop name      Saying",
+    "  100  My Sole        My soul",
+    "   82  7 Deadly Fins  7 deadly sins",
+  ])
 }

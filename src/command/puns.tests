@@ -48,3 +48,9 @@ test "without --double a name has one pun, and only whole words are the word its
     "   63  Wild Straw-Berry  Wild strawberries",
   ])
 }
+
+test "a term is itself where its words are joined, but the next word isn't an ending"
+    with scenarios {
+  expect run_both_searches("'ice cream' passer-by", "Ice scream\nPassersby\nIced cream\n")
+    == printed(["Score  Shop name  Saying", "   77  Ice Cream  Ice scream"])
+}

@@ -1,7 +1,7 @@
 // The messages and exit codes when there's no list to print.
 import random
 import server/scenarios { CommandResult, run_command, write_file }
-import ../main { no_puns, refused, with_tool }
+import ../main { no_puns, refused, run_both_searches, with_tool }
 
 test "each way to get no names says why" with scenarios {
   with_tool(() => {
@@ -60,4 +60,13 @@ test "a term with no words is told to use letters" with scenarios {
     expect run_command("'?!'")
       == refused(2, "can't sound out \"?!\": spell it with the letters a to z")
   })
+}
+
+test "a digit in a term is the reason that's given, and not its silent word" with scenarios {
+  expect run_both_searches("flour '7up h'", "Flower power\n")
+    == refused(2, "can't sound out \"7up h\": spell it with the letters a to z")
+}
+
+test "blank lines that are piped in aren't sayings" with scenarios {
+  expect run_both_searches("flour", " \n\n") == refused(2, "there are no sayings to search")
 }

@@ -79,3 +79,15 @@ test "the built-in stock has the baker's sign" with scenarios {
     expect run_command("--trade baker -s sayings").stdout.contains("Loaf At First Sight")
   })
 }
+
+test "a file may have a byte-order mark, CR LF, blank lines and spaces" with scenarios {
+  with_tool(() => {
+    write_file("words.txt", "\u{feff}flour, loaf\r\n\r\nFlour\r\n")
+    write_file("sayings.txt", "\u{feff}1\tFlower power\r\n\r\n  Love at first sight \r\n")
+    expect run_command("-w words.txt -s sayings.txt") == printed([
+      "Score  Shop name            Saying",
+      "  100  1 Flour Power        1 Flower power",
+      "   77  Loaf At First Sight  Love at first sight",
+    ])
+  })
+}
