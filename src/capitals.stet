@@ -1,7 +1,7 @@
 // Where the words of a name start: after a space, or after punctuation other than a hyphen or an
 // apostrophe. "U.S.-made" and "Jr.'s" go on past their dots.
 import unicode
-import ./phrases
+import ./characters
 
 // What has come since the last letter or digit.
 data Gap { has_space: Bool = false, has_mark: Bool = false }
@@ -14,9 +14,9 @@ fn Gap.pass(edit self, c: Char, rest: Str) {
     @has_space = true
   } else if is_letter_or_digit(c) {
     self = Gap {}
-  } else if phrases.is_hyphen(c) {
+  } else if characters.is_hyphen(c) {
     @has_mark = false
-  } else if phrases.is_apostrophe(c) {
+  } else if characters.is_apostrophe(c) {
     if ends_contraction(rest) { @has_mark = false }
   } else if unicode.is_punctuation_or_symbol(c) {
     @has_mark = true
