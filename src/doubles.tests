@@ -103,7 +103,7 @@ fn without_agreement(left: Match, right: Match, words: [Word], saying: Phrase) -
   for found in [left, right] {
     text.add(saying.text[done..span(found, saying).0])
     text.add(words[found.word].written(saying, found.end).text)
-    done = saying.segments[saying.past_ending(found.end) - 1].text_to
+    done = saying.segments[saying.past_leftover(found.end) - 1].text_to
   }
 
   text + saying.text[done..]

@@ -72,7 +72,7 @@ pub spec fn with_article(letters: [u8], word: Word, saying: Phrase, start: Int) 
 }
 
 // The words that the stretch is in don't already spell the word there, the word isn't just the
-// stretch's plural, a name with its ending or its article hasn't the saying's own letters, and it
+// stretch's plural, a name with its leftover or its article hasn't the saying's own letters, and it
 // doesn't replace any of itself, with whatever ending on any of its words.
 pub spec fn is_change(word: Word, saying: Phrase, start: Int, end: Int) -> Bool {
   opaque
@@ -82,14 +82,14 @@ pub spec fn is_change(word: Word, saying: Phrase, start: Int, end: Int) -> Bool 
     and (not word.phrase.letters.is_prefix_of(saying.letters[from..])
       or any at in to..from + word.phrase.letters.size { is_word_edge(saying, at) })
     and word.phrase.letters != saying.letters[from..to] + ['s']
-    and (if 0 <= end < saying.segments.size and saying.segments[end].ending is not none {
-      rest = letters_before(saying, saying.past_ending(end))
+    and (if 0 <= end < saying.segments.size and saying.segments[end].leftover is not none {
+      rest = letters_before(saying, saying.past_leftover(end))
       saying.letters[..from] + word.written(saying, end).letters + saying.letters[rest..]
         != saying.letters
     })
     and with_article(saying.letters[..from], word, saying, start)
         + word.written(saying, end).letters
-        + saying.letters[letters_before(saying, saying.past_ending(end))..]
+        + saying.letters[letters_before(saying, saying.past_leftover(end))..]
       != saying.letters
     and (if word.term is some(term) { not overlaps_term(saying, term.words, from, to) })
     and every form in word.forms {
@@ -290,7 +290,7 @@ pub proof fn matches_do_no_harm(found: Match, words: [Word], sayings: [Phrase]) 
 
   // Nor does it as it's written in the name, which may be as a plural.
   spec written = words[found.word].written(saying, found.end).letters
-  spec rest = letters_before(saying, saying.past_ending(found.end))
+  spec rest = letters_before(saying, saying.past_leftover(found.end))
   claim saying.letters[..from] + written + saying.letters[rest..] != saying.letters
 
   // Nor does it once the article before it agrees.

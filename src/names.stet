@@ -72,7 +72,7 @@ fn splice(word: Word, saying: Phrase, start: Size, end: Size, agreement: Agreeme
   require start < end <= saying.segments.size
   require scoring.changes_saying(word, saying, start, end)
 
-  rest = saying.past_ending(end)
+  rest = saying.past_leftover(end)
   opening = if saying.joint(start) is :syllable { "-" } else { "" }
   closing = if saying.joint(rest) is :syllable { "-" } else { "" }
   from = saying.segments[start].text_from

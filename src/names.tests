@@ -156,9 +156,9 @@ fn from_word_on(word: Word, after: Str) -> (Text, Text) {
     unicode.is_letter(c) or c is '0'..='9' | '\'' | '’' | '\u{301}'
   })
 
-  (ending, _) = unicode.split_suffix_where(left, c => c is '\'' | '’' | '\u{301}')
-  match unicode.nfd(ending).replace("\u{301}", "").replace("’", "'").lower_ascii() {
-    "s" | "es" => (word.plural.text, after[ending.size..])
+  (leftover, _) = unicode.split_suffix_where(left, c => c is '\'' | '’' | '\u{301}')
+  match unicode.nfd(leftover).replace("\u{301}", "").replace("’", "'").lower_ascii() {
+    "s" | "es" => (word.plural.text, after[leftover.size..])
     "e's" => (word.phrase.text, unicode.split_prefix_where(after, c => c is not '\'' | '’').1)
     else => (word.phrase.text, after)
   }

@@ -36,12 +36,12 @@ pub spec fn is_change(pair: Pair, saying: Phrase, words: [Word]) -> Bool {
   require are_apart(pair, saying), pair.left.word < words.size, pair.right.word < words.size
 
   Pair { left, right, .. } = pair
-  left_rest = letters_before(saying, saying.past_ending(left.end))
+  left_rest = letters_before(saying, saying.past_leftover(left.end))
   right_from = letters_before(saying, right.start)
   if left_rest > right_from { return false }
   before = saying.letters[..letters_before(saying, left.start)]
   between = saying.letters[left_rest..right_from]
-  after = saying.letters[letters_before(saying, saying.past_ending(right.end))..]
+  after = saying.letters[letters_before(saying, saying.past_leftover(right.end))..]
   first = words[left.word].written(saying, left.end).letters
   second = words[right.word].written(saying, right.end).letters
   agreed_before = with_article(before, words[left.word], saying, left.start)

@@ -6,17 +6,11 @@ import ./scoring { Agreement, Score, Word }
 // One of the trade's words at one place in a saying.
 pub data Pun { score: Score, word: Size, start: Size, end: Size }
 
-// The letters of the pun's stretch, without any leftover ending.
+// The letters of the pun's stretch, without any leftover.
 pub fn Pun.letters(self, saying: Phrase) -> [u8] {
   claim result == pairing.letters_of(self, saying)
 
   saying.letters[saying.letters_before(@start)..saying.letters_before(@end)]
-}
-
-// Where the first word after those that the pun touches starts, or else where the saying ends.
-pub fn Pun.next_word(self, saying: Phrase) -> Size {
-  rest = saying.segments[@end..]
-  @end + (rest.find_where(segment => segment.joint.is_word_edge()) else rest.size)
 }
 
 pub data Pair { saying: Size, left: Pun, right: Pun }
@@ -55,8 +49,8 @@ fn Pair.changes_letters(
   left: Agreement,
   right: Agreement,
 ) -> Bool {
-  left_rest = saying.letters_before(saying.past_ending(@left.end))
-  right_rest = saying.letters_before(saying.past_ending(@right.end))
+  left_rest = saying.letters_before(saying.past_leftover(@left.end))
+  right_rest = saying.letters_before(saying.past_leftover(@right.end))
   replaced = saying.letters[saying.letters_before(@left.start) - left.dropped..right_rest]
   between = saying.letters[left_rest..saying.letters_before(@right.start) - right.dropped]
   first = words[@left.word].written(saying, @left.end).letters

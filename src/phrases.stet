@@ -1,8 +1,9 @@
 // A line of text, with its sounds and where each of them is spelled.
 import unicode
-import ./capitals
+import ./articles { Article }
 import ./characters { kind_of }
 import ./endings
+import ./leftovers { Leftover }
 import ./sounds { Sound, is_vowel }
 import ./spelling
 
@@ -13,13 +14,6 @@ pub type Joint =
   | syllable  // the start of a syllable, inside a word
   | plural    // just before the "s" of what looks like a plural
   | fused     // anywhere else in a word
-
-pub type Article = a | an
-
-// The end of a word that a name doesn't keep as it is, if that's all that a stretch leaves.
-pub type Ending =
-  | plural      // "s" or "es", which goes
-  | possessive  // "e's", whose "e" goes
 
 // Why some of a phrase can't be sounded out.
 pub type Fault =
@@ -33,7 +27,7 @@ pub data Segment {
   text_from: Size,     // in its text
   text_to: Size,
   is_in_minor_word: Bool,
-  ending: Ending?,           // that's all that's left of its word, from here
+  leftover: Leftover?,       // that's all that's left of its word, from here
   article: Article? = none,  // that comes straight before it, with only white space between
 } where article is none or letters_from > 0
 
@@ -92,6 +86,9 @@ type Token {
   ends_in_apostrophe: Bool = false,
 }
 
+// Where its letters start and end in the text.
+fn Token.span(self) -> (Size, Size) { (@spans[0].0, @spans[@spans.size - 1].1) }
+
 pub fn Phrase.new(text: Str) -> Phrase {
   var draft = Draft {}, token = Token {}, joint = Joint.pause
   draft.letters.reserve(text.size)
@@ -128,21 +125,19 @@ fn Draft.finish_word(edit self, text: Str, edit token: Token, joint: Joint) -> J
   if not token.is_unreadable { @add_sounds(text, token, joint) }
   var next = joint
   if @segments.size > size_before {
-    if @last_article is some((article, end))
-        and unicode.trim(text[end..token.spans[0].0]).is_empty() {
+    (from, to) = token.span()
+    if @last_article is some((article, end)) and unicode.trim(text[end..from]).is_empty() {
       @segments[size_before].article = article
     }
 
-    @last_article = token.as_article(text)
+    @last_article = Article.of(text, from, to).map(article => (article, to))
     next = if token.ends_in_apostrophe { :pause } else { :space }
   } else if token.is_unreadable {
     @fault = :unreadable
     next = :pause
   } else if not token.letters.is_empty() {
-    if @fault is none {
-      @fault = :silent(token.spans[0].0, token.spans[token.spans.size - 1].1)
-    }
-
+    (from, to) = token.span()
+    if @fault is none { @fault = :silent(from, to) }
     next = :pause
   }
 
@@ -174,7 +169,7 @@ fn Draft.add_sounds(edit self, text: Str, token: Token, joint: Joint) {
         text_from: token.spans[start].0,
         text_to,
         is_in_minor_word,
-        ending: token.ending_at(text, start),
+        leftover: Leftover.of(text, token.letters, token.spans, start),
       })
     }
   })
@@ -186,36 +181,6 @@ fn Draft.add_sounds(edit self, text: Str, token: Token, joint: Joint) {
   is_plural =
     token.letters.size > 3 and token.letters is [.., previous, 's'] and previous is not 'i' | 'u'
   mark_cuts(edit @segments[first..], if is_plural { @letters.size - 1 } else { none })
-}
-
-// If the token is the word "a" or "an", with no accent, returns which it is and where it ends.
-fn Token.as_article(self, text: Str) -> (Article, Size)? {
-  article: Article = match @letters {
-    ['a'] => :a
-    ['a', 'n'] => :an
-    else => return none
-  }
-
-  (from, to) = (@spans[0].0, @spans[@spans.size - 1].1)
-  if text[from..to].equals_no_case_ascii(article.name) and capitals.starts_word(text, from) {
-    (article, to)
-  } else {
-    none
-  }
-}
-
-// The ending that the letters from here on make. One that follows an apostrophe doesn't count.
-fn Token.ending_at(self, text: Str, at: Size) -> Ending? {
-  if at == 0 or @letters[at..] is not ['s'] | ['e', 's'] or @spans[at - 1].1 != @spans[at].0 {
-    return none
-  }
-
-  last = @spans.size - 1
-  match text[@spans[last - 1].1..@spans[last].0] {
-    "" => :plural
-    "'" | "’" => :possessive
-    else => none
-  }
 }
 
 // Finds where a word can be cut. `final_s` is the position of its last letter, if it's a plural.
@@ -260,20 +225,27 @@ pub fn Phrase.article_before(self, at: Size) -> Article? {
   if at < @segments.size { @segments[at].article } else { none }
 }
 
-// The ending that's all that a stretch that ends here leaves of its last word.
-pub fn Phrase.ending_at(self, at: Size) -> Ending? {
-  if at < @segments.size { @segments[at].ending } else { none }
+// What a stretch that ends here leaves of its last word, if a name doesn't keep that as it is.
+pub fn Phrase.leftover_at(self, at: Size) -> Leftover? {
+  if at < @segments.size { @segments[at].leftover } else { none }
 }
 
 // Where a name goes on with the saying after a stretch that ends here, which is past what goes of
-// such an ending.
-pub fn Phrase.past_ending(self, at: Size) -> Size {
+// any leftover.
+pub fn Phrase.past_leftover(self, at: Size) -> Size {
   require at <= @segments.size
 
-  ending = @ending_at(at) else return at
-  if ending is :possessive { return at + 1 }
-  rest = @segments[at + 1..]
-  at + 1 + (rest.find_where(segment => segment.joint.is_word_edge()) else rest.size)
+  match @leftover_at(at) {
+    some(:plural) => @next_word(at + 1)
+    some(:possessive) => at + 1
+    none => at
+  }
+}
+
+// The first sound from here on that starts a word, or else where the phrase ends.
+pub fn Phrase.next_word(self, at: Size) -> Size {
+  rest = @segments[at..]
+  at + (rest.find_where(segment => segment.joint.is_word_edge()) else rest.size)
 }
 
 // The phrase with its last word made plural. Any punctuation after that stays there.
@@ -310,7 +282,7 @@ pub fn Phrase.has_word_edge(self, letter_count: Size) -> Bool {
 }
 
 // The letters, with a comma for each pause and a space between other words, and then where the
-// endings and the articles are, which tells "cats" from "cat's", and "a leg" from "a-leg". Sayings
+// leftovers and articles are, which tells "cats" from "cat's", and "a leg" from "a-leg". Sayings
 // with the same wording have the same matches, and those give names with the same letters.
 pub fn Phrase.wording(self) -> Text {
   var out = ""
@@ -322,8 +294,8 @@ pub fn Phrase.wording(self) -> Text {
   }
 
   for segment in @segments {
-    if segment.ending is none and segment.article is none { continue }
-    out.push(if segment.ending is some(:possessive) { '\'' } else { '+' })
+    if segment.leftover is none and segment.article is none { continue }
+    out.push(if segment.leftover is some(:possessive) { '\'' } else { '+' })
     out.add_int(segment.letters_from)
   }
 

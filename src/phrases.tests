@@ -46,40 +46,6 @@ test "the segments of any text are in order, and on its characters" (text: Text)
 expect Phrase("1. Don't  well-made, CAFÉ 2 go!").wording() == ",dont well made,cafe,go"
 expect Phrase("Rock 'n’ roll o'er ' me").wording() == ",rock,n,roll oer,me"
 
-// Each article that's found, with the text of the sound that it comes before.
-fn articles(text: Str) -> Text {
-  Phrase(text).segments
-    .filter_map(
-      next => next.article.map(found => "{found.name} {text[next.text_from..next.text_to]}")
-    )
-    .join(", ")
-}
-
-expect articles("A knee, an hour, AN eye, aN a a b") == "a kn, an hour, an eye, an a, a a, a b"
-
-test "an article has only white space between it and the next word" {
-  for code in 0..0x3100 {
-    c = Char.of(u32(code)) else continue
-    if c.is_space() {
-      expect articles("a{c}leg, an {c} eye") == "a l, an eye"
-    } else if not unicode.is_letter(c) and code != 0x345 {  // That mark's capital is a letter.
-      expect articles("a{c} leg, an {c}eye, a {c} leg, an{c}eye") == ""
-    }
-  }
-}
-
-test "an article starts where a word would get a capital" {
-  article = each("a", "An")
-  for before in ["", "so ", "\"", "so,", "so—", "so -", "so '", "said,'", "4 ", "寿司/"] {
-    expect articles("{before}{article} leg") == "{article.lower_ascii()} l"
-  }
-
-  for before in ["Sant", "Grade-", "U.S.-", "rock'", "4", "4-", "寿", "so\u{ad}", "e\u{301}"] {
-    expect articles("{before}{article} leg") == ""
-  }
-}
-
-expect articles("à la, a\u{300} la, a'n eye, and eye, a 4 leg, a h leg, a") == ""
 expect Phrase("a leg").wording() != Phrase(each("a-leg", "a 'leg", "à leg")).wording()
 
 test "a capital is read like its small letter" {

@@ -118,7 +118,7 @@ fn Prospect.try_rights(self, left: Pun, wanted: Wanted, edit best: Pair?) -> Boo
   claim @is_wanted_pair(best, wanted), @has_tried(left, @puns, result, best, wanted)
   claim if old best is some(earlier) { is_no_worse(best, earlier, wanted.words) }
 
-  next_word = left.next_word(@saying)
+  next_word = @saying.next_word(left.end)
   var is_typical = true
   for at, right in @puns {
     invariant @is_wanted_pair(best, wanted), @has_tried(left, @puns[..at], is_typical, best, wanted)

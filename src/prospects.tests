@@ -27,7 +27,7 @@ test "a stretch touches every word that it runs into" {
   expect best(["karpet", "thyme"], "car pit time") == "95 Karpet Thyme"
 }
 
-test "a word that's used twice stands for the same letters, whatever ending is left" {
+test "a word that's used twice stands for the same letters, whatever is left over" {
   expect best(["vine"], "A fine line") is none
   expect best(["vine"], "Line, fine, LÍNE") == "76 Vine, Fine, Vine"
   expect best(["thyme"], "Time after times") == "98 Thyme After Thymes"

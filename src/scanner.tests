@@ -114,8 +114,8 @@ test "a saying isn't a repeat if an apostrophe changes its name" {
 
 test "a saying isn't a repeat if one has a possessive where the other has a plural" {
   request = Request { count: 3, per_word: 3, min_score: 50 }
-  endings: List<Str> = ["es", "e's", "'es"]
-  lines = "plac{each(endings)}\nplac{each(endings)}\nplac{each(endings)}"
+  leftovers: List<Str> = ["es", "e's", "'es"]
+  lines = "plac{each(leftovers)}\nplac{each(leftovers)}\nplac{each(leftovers)}"
   check_agree(words_of(["plass"]), [lines], [0], request)
 }
 

@@ -54,7 +54,7 @@ pub fn Word.of(text: Str) -> Word? {
 
 // How the word is written in place of a stretch that ends here.
 pub fn Word.written(self, saying: Phrase, end: Size) -> read Phrase {
-  if saying.ending_at(end) is some(:plural) { @plural } else { @phrase }
+  if saying.leftover_at(end) is some(:plural) { @plural } else { @phrase }
 }
 
 // What becomes of the article before a pun: how many letters go from its end, and what's added.
@@ -129,7 +129,7 @@ pub fn changes_saying(word: Word, saying: Phrase, start: Size, end: Size) -> Boo
   claim result == model.is_change(word, saying, start, end)
 
   (from, to) = (saying.letters_before(start), saying.letters_before(end))
-  rest = saying.letters_before(saying.past_ending(end))
+  rest = saying.letters_before(saying.past_leftover(end))
   (written, agreement) = (word.written(saying, end).letters, word.agreement(saying, start))
   not is_spelled_there(word.phrase.letters, saying, from, to)
     and word.phrase.letters.strip_suffix("s") != saying.letters[from..to]

@@ -32,7 +32,7 @@ pub fn Candidate.new(found: Match, word: Word, saying: Phrase, line_start: Size)
   agreement = word.agreement(saying, found.start)
   kept = saying.letters_before(found.start) - agreement.dropped
   before = saying.letters[..kept].last_items(hashed_letters)
-  rest = saying.past_ending(found.end)
+  rest = saying.past_leftover(found.end)
   after = saying.letters[saying.letters_before(rest)..].first_items(hashed_letters)
   Candidate {
     found: Match { ..found, saying: line_start },
