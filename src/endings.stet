@@ -18,18 +18,6 @@ pub fn forms(word: [u8], is_one_word: Bool = true) -> List<List<u8>> {
   found
 }
 
-// How to make a word plural: how many letters to drop from its end, and what to add.
-pub fn plural(word: [u8]) -> (Size, Text) {
-  match word {
-    [.., 's' | 'i' | 'u', 's'] | [.., 'x' | 'z'] | [.., 'c' | 's', 'h'] => (0, "es")
-    [.., 's'] => (0, "")
-    [.., previous, 'y'] if not is_vowel(previous) => (1, "ies")
-    [.., 'a' | 'l', 'f'] => (1, "ves")
-    [.., 'i', 'f', 'e'] => (2, "ves")
-    else => (0, "s")
-  }
-}
-
 // What a word may have been, if this is how it's spelled before an ending.
 fn possible_bases(stem: [u8]) -> List<List<u8>> {
   shorter = stem[..stem.size - 1]
@@ -80,6 +68,6 @@ fn joined(stem: [u8], endings: [Str]) -> List<List<u8>> {
   endings.map(ending => concat([stem, ending]))
 }
 
-fn is_vowel(letter: u8) -> Bool { letter is 'a' | 'e' | 'i' | 'o' | 'u' | 'y' }
+pub fn is_vowel(letter: u8) -> Bool { letter is 'a' | 'e' | 'i' | 'o' | 'u' | 'y' }
 
 fn has_vowel(letters: [u8]) -> Bool { letters.any(letter => is_vowel(letter)) }

@@ -2,7 +2,6 @@
 import unicode
 import ./articles { Article }
 import ./characters { kind_of }
-import ./endings
 import ./leftovers { Leftover }
 import ./sounds { Sound, is_vowel }
 import ./spelling
@@ -248,30 +247,6 @@ pub fn Phrase.next_word(self, at: Size) -> Size {
   at + (rest.find_where(segment => segment.joint.is_word_edge()) else rest.size)
 }
 
-// The phrase with its last word made plural. Any punctuation after that stays there.
-pub fn Phrase.plural(self) -> Phrase {
-  require not @letters.is_empty()
-
-  // These are the last letters that have nothing between them, so "plan y" doesn't end in "ny".
-  var letters = List<u8>(), starts = List<Size>(), end: Size = 0
-  for (at, c) in unicode.char_indices(@text) {
-    match kind_of(c) {
-      :letter(letter) => {
-        if at > end { letters.clear() }
-        letters.push(letter)
-        starts.push(at)
-        end = at + c.utf8_size()
-      }
-      :accent if at == end => end += c.utf8_size()
-      else => {}
-    }
-  }
-
-  (dropped, added) = endings.plural(letters)
-  kept = if dropped == 0 { end } else { starts[starts.size - dropped] }
-  Phrase("{@text[..kept]}{added}{@text[end..]}")
-}
-
 pub fn Joint.is_word_edge(self) -> Bool { self is :pause | :space }
 
 // Whether a word starts or ends after this many letters.
@@ -279,27 +254,6 @@ pub fn Phrase.has_word_edge(self, letter_count: Size) -> Bool {
   require letter_count <= @letters.size
 
   letter_count == @letters.size or @word_starts[letter_count].is_word_edge()
-}
-
-// The letters, with a comma for each pause and a space between other words, and then where the
-// leftovers and articles are, which tells "cats" from "cat's", and "a leg" from "a-leg". Sayings
-// with the same wording have the same matches, and those give names with the same letters.
-pub fn Phrase.wording(self) -> Text {
-  var out = ""
-  out.reserve(@text.size)
-  for at, letter in @letters {
-    if @word_starts[at] is :pause { out.push(',') }
-    if @word_starts[at] is :space { out.push(' ') }
-    out.push(letter)
-  }
-
-  for segment in @segments {
-    if segment.leftover is none and segment.article is none { continue }
-    out.push(if segment.leftover is some(:possessive) { '\'' } else { '+' })
-    out.add_int(segment.letters_from)
-  }
-
-  out
 }
 
 // The sounds by name, with dots inside a word.

@@ -1,3 +1,5 @@
+import ./repeats { wording }
+
 // Spells the phrase again from its segments, with a mark for each joint where it can be cut.
 fn cuts(text: Str) -> Text {
   phrase = Phrase(text)
@@ -43,17 +45,12 @@ test "the segments of any text are in order, and on its characters" (text: Text)
   }
 }
 
-expect Phrase("1. Don't  well-made, CAFÉ 2 go!").wording() == ",dont well made,cafe,go"
-expect Phrase("Rock 'n’ roll o'er ' me").wording() == ",rock,n,roll oer,me"
-
-expect Phrase("a leg").wording() != Phrase(each("a-leg", "a 'leg", "à leg")).wording()
-
 test "a capital is read like its small letter" {
   for code in 0..0x2_0000 {
     c = Char.of(u32(code)) else continue
     capital = unicode.title_char(c)
     if capital != c {
-      expect Phrase("a{c}b").wording() == Phrase("a{capital}b").wording()
+      expect wording(Phrase("a{c}b")) == wording(Phrase("a{capital}b"))
     }
   }
 }
@@ -62,7 +59,7 @@ test "every kind of space and hyphen parts two words without a pause" {
   for code in 0..0x1_0000 {
     c = Char.of(u32(code)) else continue
     if unicode.category(c).label == "Zs" or c is '-' | '\u{2010}' | '\u{2011}' {
-      expect Phrase("car{c}pit").wording() == ",car pit"
+      expect wording(Phrase("car{c}pit")) == ",car pit"
     }
   }
 }

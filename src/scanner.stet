@@ -8,6 +8,7 @@ import ./phrases { Phrase }
 import ./pieces { line_ends }
 import ./pool { Pool }
 import ./prospects { Prospect, Wanted }
+import ./repeats { Recent }
 import ./scoring { Score, Word }
 import ./shortlist { Candidate, Shortlist }
 import ./sieve { Sieve }
@@ -20,31 +21,13 @@ pub locked port Pooled = Pool { add, room, finish }
 // Enough lines to fill a few blocks of the vector search.
 const batch_size = 16
 
-const max_remembered = 4096
-const max_remembered_bytes = max_remembered * block_size
-
-// A set that starts afresh whenever it's full.
-type Recent { keys: Set<Text> = Set(), bytes: Int = 0 }
-
-// Returns false if it remembers the key.
-fn Recent.add(edit self, key: Str) -> Bool {
-  if @keys.has(key) { return false }
-  if @keys.size == max_remembered or @bytes > max_remembered_bytes {
-    @keys.clear()
-    @bytes = 0
-  }
-
-  @bytes += key.size
-  @keys.add(key)
-}
-
 pub type Scanner {
   words: [Word],
   known: Vocabulary,
   sieve: Sieve,
   searcher: Searcher,
-  seen_lines: Recent = Recent {},
-  seen_wordings: Recent = Recent {},
+  seen_lines: Recent = Recent.new(),
+  seen_wordings: Recent = Recent.new(),
   sayings: List<Phrase> = [],  // the batch that's waiting to be searched
   line_starts: List<Size> = [],
 }
@@ -100,7 +83,7 @@ fn Scanner.add_saying(edit self, line: Str, line_start: Size) {
   // exact one needn't even be sounded out.
   if not @seen_lines.add(line) { return }
   saying = Phrase(unicode.trim(line))
-  if not @seen_wordings.add(saying.wording()) { return }
+  if not @seen_wordings.add(repeats.wording(saying)) { return }
 
   @sayings.push(saying)
   @line_starts.push(line_start)

@@ -6,6 +6,7 @@
 import ./endings
 import ./model
 import ./phrases { Joint, Phrase, Segment }
+import ./plurals
 import ./sounds { Role, is_vowel }
 import ./terms { Term }
 
@@ -46,7 +47,7 @@ pub fn Word.of(text: Str) -> Word? {
   Word {
     forms: endings.forms(phrase.letters, is_one_word: term is none),
     term,
-    plural: phrase.plural(),
+    plural: plurals.plural_of(phrase),
     phrase,
     sounds: word_sounds,
   }
