@@ -7,7 +7,7 @@ import ./scoring { Word }
 import ./sounds
 
 pub fn words_of(texts: [Str]) -> List<Word> {
-  texts.map(text => Word.of(text) else panic("can't sound out {text}"))
+  texts.map(text => Word(text) catch _ { panic("can't sound out {text}") })
 }
 
 pub fn sayings_of(texts: [Str]) -> List<Phrase> { texts.map(text => Phrase(text)) }
@@ -29,7 +29,8 @@ fn jumble(edit rng: random.Rng, pieces: [Text], max_pieces: Int) -> Text {
 pub fn jumbled_words(edit rng: random.Rng) -> List<Word> {
   var words = List<Word>()
   for _ in 0..6 {
-    if Word.of(jumble(edit rng, word_pieces, 6)) is some(word) { words.push(word) }
+    word = Word(jumble(edit rng, word_pieces, 6)) catch _ { continue }
+    words.push(word)
   }
 
   words

@@ -3,9 +3,6 @@ import unicode
 import ./phrases { Phrase }
 import ./scoring { Word }
 
-pub data UnreadableWord { text: Text }
-pub data SilentWord { term: Text, word: Text }
-
 // Words are separated by commas or lines, so that a term can have a space in it. A word that's
 // given again is left out, or it would get a second share of the list.
 pub fn words(text: Str) -> List<Word> {
@@ -14,14 +11,7 @@ pub fn words(text: Str) -> List<Word> {
     for item in line.split(',') {
       term = unicode.trim(item)
       if term.is_empty() { continue }
-      word = Word.of(term) else {
-        if Phrase(term).fault is some(:silent(from, to)) {
-          fail SilentWord { term, word: term[from..to] }
-        }
-
-        fail UnreadableWord { text: term }
-      }
-
+      word = Word(term)
       if seen.has(word.phrase.letters) { continue }
       seen.add(word.phrase.letters)
       list.push(word)

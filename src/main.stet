@@ -121,9 +121,9 @@ fn main() -> u8 {
       Problem(:no_words) => report(2, "give some words, or try --trade baker (see --help)")
       Problem(:no_sayings) => report(2, "there are no sayings to search")
       Problem(:input_not_utf8) => report(2, "standard input isn't UTF-8 text")
-      input.UnreadableWord(word) =>
+      scoring.UnreadableWord(word) =>
         report(2, "can't sound out \"{word.text}\": spell it with the letters a to z")
-      input.SilentWord(silent) =>
+      scoring.SilentWord(silent) =>
         report(2, "can't sound out \"{silent.term}\": \"{silent.word}\" has no sound")
       io.Error(reason) => report(2, "{reason}")
     }

@@ -42,7 +42,7 @@ fn slipped_in(word: Str, marked: Str) -> Text? {
   saying = Phrase(marked.replace("[", "").replace("]", ""))
   start = try saying.segments.find_where(segment => segment.text_from == from)
   last = try saying.segments.find_last_where(segment => segment.text_to == to)
-  shop_name(try Word.of(word), saying, start, last + 1)
+  shop_name(Word(word), saying, start, last + 1)
 }
 
 // Each line has words that one of the five rules fits, and the last two have near misses too.
@@ -94,7 +94,7 @@ test "every mark but a hyphen or an apostrophe starts a word, in a saying or a t
     if unicode.category(c).label[0] is not 'P' | 'S' | 'Z' { continue }
     next = if c is '-' | '\u{2010}' | '\u{2011}' | '\'' | '’' { "él" } else { "Él" }
     first = unicode.title_char(c)  // A symbol such as ⓐ has a capital of its own.
-    word = try Word.of("rye{c}él")
+    word = Word("rye{c}él")
     expect shop_name(word, Phrase("oh so{c}él so{c} él {c}él {c}2nd"), 0, 1)
       == "Rye{c}{next} So{c}{next} So{c} Él {first}Él {first}2nd"
   }

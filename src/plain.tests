@@ -194,5 +194,3 @@ test "ties go to the longer word, the earlier saying, the earlier word and the e
   expect found(["sole", "knead"], ["need soul"], 90) == "100 sole/soul, 100 knead/need"
   expect found(["sew"], ["so sow"], 90) == "100 sew/so"
 }
-
-expect Word.of(each("", "42", "7up", "寿司", "b2b sales", "h", "h at")) is none

@@ -30,10 +30,17 @@ pub data Word {
   term: Term?,            // the same for each of its words, if it has several
 } where sounds.size > 0, phrase.segments.size > 0, forms.has(phrase.letters)
 
-// Returns none if there's nothing to hear, or if a part of the text can't be sounded out.
-pub fn Word.of(text: Str) -> Word? {
+// Why a text can't be one of the trade's words. One with nothing to hear is unreadable too.
+pub data UnreadableWord { text: Text }
+pub data SilentWord { term: Text, word: Text }
+
+pub fn Word.new(text: Str) -> Word {
   phrase = Phrase(text)
-  if phrase.segments.is_empty() or phrase.fault is not none { return none }
+  if phrase.fault is some(:silent(from, to)) {
+    fail SilentWord { term: text, word: text[from..to] }
+  }
+
+  if phrase.fault is not none or phrase.segments.is_empty() { fail UnreadableWord { text } }
   var word_sounds = List<WordSound>(), opens_word = true
   for segment in phrase.segments {
     if is_vowel(segment.sound) { opens_word = false }
