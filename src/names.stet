@@ -6,7 +6,8 @@ import ./model
 import ./pairs { Pair }
 import ./phrases { Phrase }
 import ./picking { accounts_for, is_varied, letters_of_name }
-import ./scoring { Agreement, Match, Score, Word }
+import ./scoring { Match, Score, Word }
+import ./swaps { Swap }
 import ./tables
 
 pub data Suggestion { found: Match, name: Text }
@@ -48,41 +49,26 @@ fn name_if_any(word: Word, saying: Phrase, start: Size, end: Size) -> Text? {
 }
 
 pub fn shop_name(word: Word, saying: Phrase, start: Size, end: Size) -> Text {
-  pun = splice(word, saying, start, end, word.agreement(saying, start))
+  require is_pun(word, saying, start, end)
+
+  pun = Swap(word, saying, start, end).splice()
   title_case("{saying.text[..pun.from]}{pun.text}{saying.text[pun.to..]}")
 }
 
 pub fn double_name(pair: Pair, words: [Word], saying: Phrase) -> Text {
-  (first, second) = pair.agreements(saying, words)
-  left = splice(words[pair.left.word], saying, pair.left.start, pair.left.end, first)
-  right = splice(words[pair.right.word], saying, pair.right.start, pair.right.end, second)
+  require is_pun(words[pair.left.word], saying, pair.left.start, pair.left.end)
+  require is_pun(words[pair.right.word], saying, pair.right.start, pair.right.end)
+
+  (first, second) = pair.swaps(saying, words)
+  (left, right) = (first.splice(), second.splice())
   between = saying.text[left.to..right.from]
   title_case("{saying.text[..left.from]}{left.text}{between}{right.text}{saying.text[right.to..]}")
 }
 
-// What a name has in place of `from..to` of its saying's text.
-data Splice { from: Size, to: Size, text: Text }
-
-// A word that replaces only part of another is set off by hyphens, as in "Hair-itage". If it
-// leaves just "s" or "es", its plural replaces that too, and if it leaves just "e's", the "e" goes.
-// If the article before it changes, the splice starts just after that article's "a".
-fn splice(word: Word, saying: Phrase, start: Size, end: Size, agreement: Agreement) -> Splice {
-  // The searches are proved to meet these. They're checked as well, since on long input a match and
-  // its saying get here by way of code that isn't proved.
-  require start < end <= saying.segments.size
-  require scoring.changes_saying(word, saying, start, end)
-
-  rest = saying.past_leftover(end)
-  opening = if saying.joint(start) is :syllable { "-" } else { "" }
-  closing = if saying.joint(rest) is :syllable { "-" } else { "" }
-  from = saying.segments[start].text_from
-  gap_from = if agreement is :unchanged { from } else { saying.segments[start - 1].text_to }
-  lead = "{agreement.added}{saying.text[gap_from..from]}"
-  Splice {
-    from: gap_from - agreement.dropped,
-    to: saying.segments[rest - 1].text_to,
-    text: "{lead}{opening}{title_case(word.written(saying, end).text)}{closing}",
-  }
+// The searches are proved to meet this. It's checked as well, since on long input a match and its
+// saying get here by way of code that isn't proved.
+fn is_pun(word: Word, saying: Phrase, start: Size, end: Size) -> Bool {
+  start < end <= saying.segments.size and scoring.changes_saying(word, saying, start, end)
 }
 
 // How often a word may appear unless the user says: twice, or more if there are too few words to

@@ -212,7 +212,7 @@ test "a pun removes no punctuation but hyphens, and apostrophes inside a word" (
   var removed = List<Text>()
   for found in fast.all_places(words, sayings, 0) {
     (word, saying) = (words[found.word], sayings[found.saying])
-    pun = splice(word, saying, found.start, found.end, word.agreement(saying, found.start))
+    pun = Swap(word, saying, found.start, found.end).splice()
     text = unicode.nfd(saying.text[pun.from..pun.to]).replace("\u{301}", "").replace("’", "'")
     for piece in text.replace("\u{a0}", " ").replace("-", " ").words() { removed.push(piece) }
   }

@@ -1,7 +1,8 @@
 // Which two puns make a pair, and how pairs are ranked.
 import ./pairing
 import ./phrases { Phrase }
-import ./scoring { Agreement, Score, Word }
+import ./scoring { Score, Word }
+import ./swaps { Swap, cancel_out }
 
 // One of the trade's words at one place in a saying.
 pub data Pun { score: Score, word: Size, start: Size, end: Size }
@@ -22,11 +23,11 @@ pub fn Pair.is_consistent(self, saying: Phrase) -> Bool {
   @left.word != @right.word or @left.letters(saying) == @right.letters(saying)
 }
 
-// What the two puns do to the articles before them. The left pun may have replaced the right's.
-pub fn Pair.agreements(self, saying: Phrase, words: [Word]) -> (Agreement, Agreement) {
-  left = words[@left.word].agreement(saying, @left.start)
-  if @left.end == @right.start { return (left, :unchanged) }
-  (left, words[@right.word].agreement(saying, @right.start))
+// If the left pun has replaced the right one's article, there's none to make agree.
+pub fn Pair.swaps(self, saying: read Phrase, words: [Word]) -> (Swap, Swap) {
+  left = Swap(words[@left.word], saying, @left.start, @left.end)
+  right = Swap(words[@right.word], saying, @right.start, @right.end)
+  (left, if @left.end == @right.start { right.without_agreement() } else { right })
 }
 
 // Two real changes can cancel out, as "sow" and "hole" do in "so whole". An article that changes
@@ -36,29 +37,9 @@ pub fn Pair.changes_saying(self, saying: Phrase, words: [Word]) -> Bool {
     result == pairing.is_change(self, saying, words)
   }
 
-  (left, right) = @agreements(saying, words)
-  @changes_letters(saying, words, :unchanged, :unchanged)
-    and @changes_letters(saying, words, left, right)
-}
-
-// Whether the name has other letters than the saying, if this is what becomes of the two articles.
-fn Pair.changes_letters(
-  self,
-  saying: Phrase,
-  words: [Word],
-  left: Agreement,
-  right: Agreement,
-) -> Bool {
-  left_rest = saying.letters_before(saying.past_leftover(@left.end))
-  right_rest = saying.letters_before(saying.past_leftover(@right.end))
-  replaced = saying.letters[saying.letters_before(@left.start) - left.dropped..right_rest]
-  between = saying.letters[left_rest..saying.letters_before(@right.start) - right.dropped]
-  first = words[@left.word].written(saying, @left.end).letters
-  second = words[@right.word].written(saying, @right.end).letters
-  from_first = replaced.strip_prefix(left.added) else return true
-  rest = from_first.strip_prefix(first) else return true
-  before_second = rest.strip_suffix(second) else return true
-  before_second.strip_suffix(right.added) != between
+  (left, right) = @swaps(saying, words)
+  not cancel_out(left.without_agreement(), right.without_agreement())
+    and not cancel_out(left, right)
 }
 
 // Pairs are ranked by this, lowest first: by score, then with more sounds first, and then in the

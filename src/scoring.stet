@@ -8,6 +8,7 @@ import ./model
 import ./phrases { Joint, Phrase, Segment }
 import ./plurals
 import ./sounds { Role, is_vowel }
+import ./swaps { Swap }
 import ./terms { Term }
 
 // A cost that no match can have. Sums that saturate here stay too high for any word.
@@ -63,22 +64,6 @@ pub fn Word.new(text: Str) -> Word {
 // How the word is written in place of a stretch that ends here.
 pub fn Word.written(self, saying: Phrase, end: Size) -> read Phrase {
   if saying.leftover_at(end) is some(:plural) { @plural } else { @phrase }
-}
-
-// What becomes of the article before a pun: how many letters go from its end, and what's added.
-pub table Agreement | dropped: Size | added: Str {
-  unchanged         | 0             | ""
-  gains_n           | 0             | "n"
-  loses_n           | 1             | ""
-}
-
-// How to make any article agree with the word, in place of a stretch that starts here.
-pub fn Word.agreement(self, saying: Phrase, start: Size) -> Agreement {
-  match (saying.article_before(start), is_vowel(@phrase.segments[0].sound)) {
-    (some(:a), true) => :gains_n
-    (some(:an), false) => :loses_n
-    else => :unchanged
-  }
 }
 
 pub fn Word.weight(self) -> Weight { 30 + 20 * min(@sounds.size, 11) }
@@ -137,12 +122,11 @@ pub fn changes_saying(word: Word, saying: Phrase, start: Size, end: Size) -> Boo
   claim result == model.is_change(word, saying, start, end)
 
   (from, to) = (saying.letters_before(start), saying.letters_before(end))
-  rest = saying.letters_before(saying.past_leftover(end))
-  (written, agreement) = (word.written(saying, end).letters, word.agreement(saying, start))
+  swap = Swap(word, saying, start, end)
   not is_spelled_there(word.phrase.letters, saying, from, to)
     and word.phrase.letters.strip_suffix("s") != saying.letters[from..to]
-    and written != saying.letters[from..rest]
-    and written != saying.letters[from - agreement.dropped..rest].strip_prefix(agreement.added)
+    and not swap.without_agreement().gives_saying_back()
+    and not swap.gives_saying_back()
     and not word.forms.any(form => overlaps_whole(form, saying, from, to))
     and not (word.term is some(term) and term.overlaps(saying, from, to))
 }

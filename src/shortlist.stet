@@ -13,6 +13,7 @@ import ./names { Listing, Request, Suggestion }
 import ./phrases { Phrase }
 import ./picking
 import ./scoring { Ceiling, Match, Rank, Word }
+import ./swaps { Swap }
 
 // A match, whose saying is known by where its line starts in the input.
 pub type Candidate {
@@ -27,23 +28,12 @@ pub type Candidate {
 const hashed_letters = 256
 
 pub fn Candidate.new(found: Match, word: Word, saying: Phrase, line_start: Size) -> Candidate {
-  require found.start <= found.end <= saying.segments.size
-
-  agreement = word.agreement(saying, found.start)
-  kept = saying.letters_before(found.start) - agreement.dropped
-  before = saying.letters[..kept].last_items(hashed_letters)
-  rest = saying.past_leftover(found.end)
-  after = saying.letters[saying.letters_before(rest)..].first_items(hashed_letters)
+  swap = Swap(word, saying, found.start, found.end)
   Candidate {
     found: Match { ..found, saying: line_start },
     sound_count: word.sounds.size,
     saying_hash: xxh.xxh64(saying.letters.first_items(hashed_letters), u64(saying.letters.size)),
-    name_hash: xxh.xxh64(concat([
-      before,
-      agreement.added,
-      word.written(saying, found.end).letters,
-      after,
-    ])),
+    name_hash: xxh.xxh64(swap.letters_around(hashed_letters)),
   }
 }
 
