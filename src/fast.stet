@@ -6,6 +6,7 @@
 part proofs/columns, proofs/offers
 
 import masks
+import ./changes
 import ./model { are_rivals }
 import ./phrases { Phrase }
 import ./plain
@@ -384,7 +385,7 @@ inline fn offer_lane(
     cost = costs[extra][lane]
     end = start + word.sounds.size - 1 + extra
     if cost >= query.ceilings[index]
-        or not scoring.changes_saying(word, query.sayings[saying], start, end) {
+        or not changes.changes_saying(word, query.sayings[saying], start, end) {
       continue
     }
 

@@ -3,7 +3,7 @@
 import ./phrases { Phrase, Segment }
 import ./scoring { Ceiling, Match, Score, Word, WordSound, joint_costs }
 import ./sounds { Sound }
-import ./terms { TermWord }
+import ./word_forms { TermWord }
 
 // Whether the stretch has sounds, and they're all this saying's.
 pub spec fn is_inside(saying: Phrase, start: Int, end: Int) -> Bool {
@@ -91,8 +91,8 @@ pub spec fn is_change(word: Word, saying: Phrase, start: Int, end: Int) -> Bool 
         + word.written(saying, end).letters
         + saying.letters[letters_before(saying, saying.past_leftover(end))..]
       != saying.letters
-    and (if word.term is some(term) { not overlaps_term(saying, term.words, from, to) })
-    and every form in word.forms {
+    and (if word.forms.term is some(term) { not overlaps_term(saying, term.words, from, to) })
+    and every form in word.forms.whole {
       every at in from - form.size + 1..to { not has_whole(saying, form, at) }
     }
 }
@@ -304,13 +304,15 @@ pub proof fn matches_do_no_harm(found: Match, words: [Word], sayings: [Phrase]) 
   }
 
   // The same goes for the word with another ending, and for a term with one on any of its words.
-  claim every form in words[found.word].forms {
+  claim every form in words[found.word].forms.whole {
     every at: Int {
       if has_whole(saying, form, at) { at + form.size <= from or to <= at }
     }
   }
 
-  claim if words[found.word].term is some(term) { not overlaps_term(saying, term.words, from, to) }
+  claim if words[found.word].forms.term is some(term) {
+    not overlaps_term(saying, term.words, from, to)
+  }
 }
 
 // Sorting the best places by rank keeps them all, and leaves no ties.

@@ -2,6 +2,7 @@
 part proofs/names
 
 import ./capitals { title_case }
+import ./changes
 import ./model
 import ./pairs { Pair }
 import ./phrases { Phrase }
@@ -68,7 +69,7 @@ pub fn double_name(pair: Pair, words: [Word], saying: Phrase) -> Text {
 // The searches are proved to meet this. It's checked as well, since on long input a match and its
 // saying get here by way of code that isn't proved.
 fn is_pun(word: Word, saying: Phrase, start: Size, end: Size) -> Bool {
-  start < end <= saying.segments.size and scoring.changes_saying(word, saying, start, end)
+  start < end <= saying.segments.size and changes.changes_saying(word, saying, start, end)
 }
 
 // How often a word may appear unless the user says: twice, or more if there are too few words to

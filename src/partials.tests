@@ -1,4 +1,5 @@
 import random
+import ./changes
 import ./helpers { jumbled_tokens, jumbled_words, words_of }
 import ./plain
 import ./scoring { Score, Word }
@@ -22,7 +23,7 @@ fn best_score(word: Word, tokens: [Text], min_score: Score) -> Score? {
       follow(partial, word.sounds, heard[max(start - token_start, 0)..], ceiling, (next, left) => {
         if not next.has_ended {
           under_way.push((next, start))
-        } else if scoring.changes_saying(word, saying, start, token_start + heard.size - left) {
+        } else if changes.changes_saying(word, saying, start, token_start + heard.size - left) {
           scores.push(scoring.score(next.cost, word.weight()) else panic("it's under the ceiling"))
         }
       })

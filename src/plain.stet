@@ -2,6 +2,7 @@
 // find, so keep it obvious, and don't share its loops.
 part proofs/plain
 
+import ./changes
 import ./model { covers, is_match, sounds_of }
 import ./phrases { Phrase, Segment }
 import ./scoring { Match, Score, Word, WordSound, joint_costs }
@@ -83,7 +84,7 @@ fn score_stretch(word: Word, saying: Phrase, start: Size, end: Size) -> Score? {
   if start == end or end > saying.segments.size { return none }
   cost = cutting_cost(saying, start, end) + sound_cost(word.sounds, saying.segments[start..end])
   score = try scoring.score(cost, word.weight())
-  if scoring.changes_saying(word, saying, start, end) { score } else { none }
+  if changes.changes_saying(word, saying, start, end) { score } else { none }
 }
 
 fn cutting_cost(saying: Phrase, start: Size, end: Size) -> Int {

@@ -3,13 +3,11 @@
 // A *stretch* is a run of one saying's sounds, as long as the word or one longer or shorter. Its
 // cost is the distance between the sounds that pair up, plus the gap cost of the one that's left
 // over, plus the cost of cutting the saying there.
-import ./endings
 import ./model
 import ./phrases { Joint, Phrase, Segment }
 import ./plurals
 import ./sounds { Role, is_vowel }
-import ./swaps { Swap }
-import ./terms { Term }
+import ./word_forms { Forms }
 
 // A cost that no match can have. Sums that saturate here stay too high for any word.
 pub const impossible: u8 = 255
@@ -23,13 +21,8 @@ pub type Weight = Int where 0 < it < impossible
 pub data WordSound { role: Role, gap_cost: u8 }
 
 // One of the trade's words, which may be a term such as "cold brew".
-pub data Word {
-  phrase: Phrase,
-  plural: Phrase,
-  sounds: List<WordSound>,
-  forms: List<List<u8>>,  // its letters, as they are and with other endings
-  term: Term?,            // the same for each of its words, if it has several
-} where sounds.size > 0, phrase.segments.size > 0, forms.has(phrase.letters)
+pub data Word { phrase: Phrase, plural: Phrase, sounds: List<WordSound>, forms: Forms }
+  where sounds.size > 0, phrase.segments.size > 0, forms.whole.has(phrase.letters)
 
 // Why a text can't be one of the trade's words. One with nothing to hear is unreadable too.
 pub data UnreadableWord { text: Text }
@@ -51,14 +44,7 @@ pub fn Word.new(text: Str) -> Word {
     })
   }
 
-  term = Term.of(phrase)
-  Word {
-    forms: endings.forms(phrase.letters, is_one_word: term is none),
-    term,
-    plural: plurals.plural_of(phrase),
-    phrase,
-    sounds: word_sounds,
-  }
+  Word { forms: Forms(phrase), plural: plurals.plural_of(phrase), phrase, sounds: word_sounds }
 }
 
 // How the word is written in place of a stretch that ends here.
@@ -110,45 +96,6 @@ pub table joint_costs(joint: Joint) -> JointCosts {
 
 pub fn start_cost(first: Segment) -> Int {
   Int(joint_costs(first.joint).start) + if first.is_in_minor_word { 16 } else { 0 }
-}
-
-// Whether putting the word in place of this stretch gives a reader something new. It doesn't if the
-// saying already spells the word there ("roll" in "rolling"), if it only adds a plural, if the
-// word's plural gives the saying back ("berry" in "strawberries"), if the word and its article do
-// ("nice" in "an ice"), or if the word would replace any of itself, with whatever endings.
-pub fn changes_saying(word: Word, saying: Phrase, start: Size, end: Size) -> Bool {
-  require start <= end <= saying.segments.size
-
-  claim result == model.is_change(word, saying, start, end)
-
-  (from, to) = (saying.letters_before(start), saying.letters_before(end))
-  swap = Swap(word, saying, start, end)
-  not is_spelled_there(word.phrase.letters, saying, from, to)
-    and word.phrase.letters.strip_suffix("s") != saying.letters[from..to]
-    and not swap.without_agreement().gives_saying_back()
-    and not swap.gives_saying_back()
-    and not word.forms.any(form => overlaps_whole(form, saying, from, to))
-    and not (word.term is some(term) and term.overlaps(saying, from, to))
-}
-
-// The spelling may go on past `to`, but not into another word, so "so what" doesn't spell "sow".
-fn is_spelled_there(word: [u8], saying: Phrase, from: Size, to: Size) -> Bool {
-  require from <= to <= saying.letters.size
-
-  saying.letters[from..].starts_with(word)
-    and every at in to..from + word.size { not saying.has_word_edge(at) }
-}
-
-// Whether whole words of the saying spell this one, and have any letters in `from..to`.
-fn overlaps_whole(word: [u8], saying: Phrase, from: Size, to: Size) -> Bool {
-  require to <= saying.letters.size
-  claim result == any at in from - word.size + 1..to { model.has_whole(saying, word, at) }
-
-  any at in max(from - word.size + 1, 0)..to {
-    saying.has_word_edge(at)
-      and saying.letters[at..].starts_with(word)
-      and saying.has_word_edge(at + word.size)
-  }
 }
 
 // A word, and the stretch of a saying that it can replace. Both are positions in their lists.

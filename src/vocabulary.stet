@@ -1,5 +1,6 @@
 // What each token that a core has met can do for the trade's words. A million sayings use the same
 // few thousand tokens again and again, so each is sounded out and tried just once.
+import ./changes
 import ./lineup { GroupCeilings, Lineup, Steps, bit_of, max_heard }
 import ./partials { Heard, Partial }
 import ./phrases { Phrase }
@@ -138,7 +139,7 @@ fn Vocabulary.add_partials(edit self, token: Phrase, heard: Span, steps: Steps, 
         // words, a digit after it may silence the last, so that its letters don't count.
         if not partial.has_ended
             or token.segments[1..].any(segment => segment.joint.is_word_edge())
-            or scoring.changes_saying(word, token, start, token.segments.size - left) {
+            or changes.changes_saying(word, token, start, token.segments.size - left) {
           @partials.push(partial)
         }
       },

@@ -1,8 +1,39 @@
-// Finds a term of several words in a saying, where each of those words may have another ending. A
-// term has too many such spellings to list, so it's followed a word at a time.
+// Finds where a saying has one of the trade's words itself, with any of the endings that count.
 import ./endings
 import ./model
 import ./phrases { Phrase }
+
+// The ways that a saying can spell a word. A term may have another ending on each of its words.
+// That makes too many spellings to list, so it's also followed a word at a time.
+pub data Forms {
+  whole: List<List<u8>>,  // all its letters, as they are and with another ending on the last
+  term: Term?,            // if it has several words
+}
+
+pub fn Forms.new(phrase: Phrase) -> Forms {
+  term = Term.of(phrase)
+  Forms { whole: endings.forms(phrase.letters, is_one_word: term is none), term }
+}
+
+// Whether whole words of the saying spell any of these, and have a letter in `from..to`.
+pub fn Forms.overlaps(self, saying: Phrase, from: Size, to: Size) -> Bool {
+  require to <= saying.letters.size
+
+  @whole.any(form => overlaps_whole(form, saying, from, to))
+    or (@term is some(term) and term.overlaps(saying, from, to))
+}
+
+// Whether whole words of the saying spell this one, and have any letters in `from..to`.
+fn overlaps_whole(word: [u8], saying: Phrase, from: Size, to: Size) -> Bool {
+  require to <= saying.letters.size
+  claim result == any at in from - word.size + 1..to { model.has_whole(saying, word, at) }
+
+  any at in max(from - word.size + 1, 0)..to {
+    saying.has_word_edge(at)
+      and saying.letters[at..].starts_with(word)
+      and saying.has_word_edge(at + word.size)
+  }
+}
 
 pub data TermWord {
   forms: List<List<u8>>,  // its letters, as they are and with other endings
@@ -13,7 +44,7 @@ pub data Term { words: List<TermWord>, max_size: Size }
   where max_size == words.sum(word => word.max_size)
 
 // Returns none if the phrase is just one word.
-pub fn Term.of(phrase: Phrase) -> Term? {
+fn Term.of(phrase: Phrase) -> Term? {
   var words = List<TermWord>(), start: Size = 0
   for end in 1..=phrase.letters.size {
     if not phrase.has_word_edge(end) { continue }
@@ -27,7 +58,7 @@ pub fn Term.of(phrase: Phrase) -> Term? {
 }
 
 // Whether whole words of the saying spell the term, and have any letters in `from..to`.
-pub fn Term.overlaps(self, saying: Phrase, from: Size, to: Size) -> Bool {
+fn Term.overlaps(self, saying: Phrase, from: Size, to: Size) -> Bool {
   require to <= saying.letters.size
   claim result == model.overlaps_term(saying, @words, from, to)
 
