@@ -1,11 +1,12 @@
 // Picks a varied list of names that have two puns.
 part proofs/doubles
 
-import ./names { Request }
+import ./names
 import ./pairing { is_kept, letters_of_name, rank_of, uses_of }
 import ./pairs { Choice, Pair, Rank }
 import ./phrases { Phrase }
 import ./prospects { Prospect, Wanted }
+import ./requests
 import ./room { Room, never_closed }
 import ./scoring { Word }
 
@@ -32,7 +33,7 @@ fn is_sooner(a: Turn, b: Turn) -> Bool { a.rank < b.rank }
 // Goes down the ranking, and passes over a pair if its saying or its name is already listed, or if
 // either of its words has had its share. Each saying waits its turn with just its best pair, and
 // looks for another if that's passed over.
-pub fn pick(sayings: Map<Size, Prospect>, words: [Word], request: Request) -> Doubles {
+pub fn pick(sayings: Map<Size, Prospect>, words: [Word], request: requests.Request) -> Doubles {
   claim pairing.is_the_list(result.list, words, sayings, request)
   claim result.room.closed_at.size == words.size
   claim every word, rank in result.room.closed_at {
@@ -96,7 +97,7 @@ fn Picker.offer(
   pair: Pair,
   words: [Word],
   sayings: Map<Size, Prospect>,
-  request: Request,
+  request: requests.Request,
 ) {
   proved require @is_sound(words, sayings, request),
     @list.size < request.count,
@@ -134,7 +135,7 @@ fn Picker.offer(
   @push(chosen, words, request)
 }
 
-fn Picker.push(edit self, take chosen: Double, words: [Word], request: Request) {
+fn Picker.push(edit self, take chosen: Double, words: [Word], request: requests.Request) {
   proved require are_counted(@list, @uses, @room, words, request)
   proved require ranks_after(chosen.pair, @list, words), @room.has_room(chosen.pair, words)
   claim @list == old @list + [old chosen], are_counted(@list, @uses, @room, words, request)
@@ -150,8 +151,4 @@ fn Picker.push(edit self, take chosen: Double, words: [Word], request: Request) 
   if @uses[left] == request.per_word { @room.close(left, rank) }
   if @uses[right] == request.per_word { @room.close(right, rank) }
   if @list.size == request.count { @room.close_all(rank) }
-}
-
-pub fn Doubles.format(self) -> Text {
-  names.format_table(@list.map(chosen => (chosen.pair.score(), chosen.name, chosen.saying)))
 }

@@ -31,3 +31,12 @@ fn lines(text: Str) -> List<Str> {
     .map(line => unicode.trim(line))
     .filter(line => not line.is_empty())
 }
+
+// Numbers the sayings by their positions, as a search does.
+pub fn numbered<T>(take sayings: List<T>) -> Map<Size, T> {
+  claim every position: Size { identical(result.get(position), (old sayings).get(position)) }
+
+  var by_position = Map<Size, T>()
+  for position, saying in take sayings { by_position[position] = saying }
+  by_position
+}

@@ -3,21 +3,23 @@
 import cores
 import io
 import unicode
-import ./doubles { Doubles }
+import ./doubles { Double, Doubles }
 import ./fast
 import ./input
 import ./lineup { Lineup }
 import ./model
-import ./names { Listing, Request }
 import ./phrases { Phrase }
 import ./picking
 import ./pieces { Dealer, NotUtf8, Pieces }
 import ./plain
 import ./pool { Pool }
 import ./prospects
+import ./requests
 import ./scanner { Pooled, Scanner, Shared }
 import ./scoring { Match, Word }
 import ./shortlist { Shortlist }
+import ./singles { Single, Singles }
+import ./tables
 
 // Up to this many bytes of sayings, it's quickest to find every match.
 const short_size = 4096
@@ -25,24 +27,32 @@ const short_size = 4096
 // A piece is large enough to be worth a read, and small enough to stay in a core's cache.
 const piece_size = 64 * 1024
 
-pub type Found = singles(Listing) | doubles(Doubles)
+pub type Listing = singles(Singles) | doubles(Doubles)
 
-pub fn Found.is_empty(self) -> Bool {
+pub fn Listing.is_empty(self) -> Bool {
   match self {
-    :singles(found) => found.list.is_empty()
-    :doubles(found) => found.list.is_empty()
+    :singles(picked) => picked.list.is_empty()
+    :doubles(picked) => picked.list.is_empty()
   }
 }
 
-pub fn Found.format(self) -> Text {
+// Each name is shown between its score and its saying.
+pub fn Listing.format(self) -> Text {
+  var rows: List<List<Text>> = [["Score", "Shop name", "Saying"]]
   match self {
-    :singles(found) => found.format()
-    :doubles(found) => found.format()
+    :singles(picked) => for Single { found, name } in picked.list {
+      rows.push(["{found.score}", name, picked.sayings[found.saying].text])
+    }
+    :doubles(picked) => for Double { pair, name, saying } in picked.list {
+      rows.push(["{pair.score()}", name, saying])
+    }
   }
+
+  tables.format(rows, [:right])
 }
 
 // Finds every match, one stretch at a time, and then picks among them.
-pub fn plainly(words: [Word], text: Str, request: Request) -> Found? {
+pub fn plainly(words: [Word], text: Str, request: requests.Request) -> Listing? {
   sayings = input.sayings(text)
   if request.is_double {
     return pair_from_all(
@@ -56,7 +66,7 @@ pub fn plainly(words: [Word], text: Str, request: Request) -> Found? {
   pick_from_all(plain.search(words, sayings, request.min_score), words, sayings, request)
 }
 
-pub fn of_text(words: [Word], text: Str, request: Request) -> Found? {
+pub fn of_text(words: [Word], text: Str, request: requests.Request) -> Listing? {
   if text.size > short_size { return of_long_text(words, text, request, piece_size) }
 
   sayings = input.sayings(text)
@@ -72,7 +82,7 @@ pub fn of_text(words: [Word], text: Str, request: Request) -> Found? {
   pick_from_all(fast.search(words, sayings, request.min_score), words, sayings, request)
 }
 
-fn of_long_text(words: [Word], text: Str, request: Request, size: Size) -> Found? {
+fn of_long_text(words: [Word], text: Str, request: requests.Request, size: Size) -> Listing? {
   shortlisted(words, request, text.size, size, (at, edit buffer) => {
     pieces.copy_out(text, at, edit buffer)
   }) catch NotUtf8(_) {
@@ -82,7 +92,7 @@ fn of_long_text(words: [Word], text: Str, request: Request, size: Size) -> Found
 
 // Reads a long file in pieces. Anything else is read whole, and so is a file that changes
 // meanwhile.
-pub fn of_file(words: [Word], file: io.File, request: Request) -> Found? {
+pub fn of_file(words: [Word], file: io.File, request: requests.Request) -> Listing? {
   stat = file.stat()
   if stat.kind is :file and stat.size > piece_size {
     _ = {
@@ -103,20 +113,20 @@ fn pick_from_all(
   ranked: [Match],
   words: [Word],
   take sayings: List<Phrase>,
-  request: Request,
-) -> Found? {
+  request: requests.Request,
+) -> Listing? {
   proved require picking.is_in_order(ranked, words)
 
   if sayings.is_empty() { return none }
-  :singles(names.pick(ranked, words, names.numbered(sayings), request))
+  :singles(singles.pick(ranked, words, input.numbered(sayings), request))
 }
 
 fn pair_from_all(
   places: [Match],
   words: [Word],
   take sayings: List<Phrase>,
-  request: Request,
-) -> Found? {
+  request: requests.Request,
+) -> Listing? {
   proved require model.are_all_places(places, words, sayings, request.min_score)
 
   if sayings.is_empty() { return none }
@@ -126,11 +136,11 @@ fn pair_from_all(
 // Keeps only what may make the list, and reads the input again if it was wrong about that.
 fn shortlisted<E: Copy>(
   words: [Word],
-  request: Request,
+  request: requests.Request,
   input_size: Size,
   size: Size,
   read_at: concurrent fn(Size, edit [u8]) -> Size fails E,
-) -> Found? {
+) -> Listing? {
   // A core has to learn the tokens for itself, so it only pays if it gets a good many pieces.
   useful_cores = input_size / (16 * size)
   core_count = if useful_cores < 2 { 1 } else { min(cores.count(), useful_cores) }

@@ -3,8 +3,8 @@ import cli
 import io
 import system
 import ./input
-import ./listing { Found }
-import ./names { Request }
+import ./listing { Listing }
+import ./requests
 import ./sample
 import ./scoring { Score, Word }
 import ./stock { Trade }
@@ -56,7 +56,7 @@ fn sayings_text(options: Options) -> Text {
   io.read_stdin().into_text() else fail Problem.input_not_utf8
 }
 
-fn search(words: [Word], options: Options, request: Request) -> Found? {
+fn search(words: [Word], options: Options, request: requests.Request) -> Listing? {
   if options.plain {
     return listing.plainly(words, sayings_text(options), request)
   }
@@ -83,16 +83,16 @@ fn run(options: Options) -> Text {
 
   // No list is long enough to tell a saturated count from the exact one.
   pun_count = options.count.saturating_mul(if options.double { 2 } else { 1 })
-  request = Request {
+  request = requests.Request {
     count: options.count,
-    per_word: options.per_word else names.fair_share(pun_count, words.size),
+    per_word: options.per_word else requests.fair_share(pun_count, words.size),
     min_score: options.min_score,
     is_double: options.double,
   }
 
-  found = search(words, options, request) else fail Problem.no_sayings
-  if found.is_empty() { fail Problem.no_names }
-  found.format()
+  list = search(words, options, request) else fail Problem.no_sayings
+  if list.is_empty() { fail Problem.no_names }
+  list.format()
 }
 
 fn report(exit_code: u8, message: Str) -> u8 {

@@ -2,15 +2,9 @@ import random
 import unicode
 import ./fast
 import ./helpers { jumbled_sayings, jumbled_words, near_plurals, nouns, sayings_of, words_of }
-import ./plain
-
-fn listed(word_texts: [Str], saying_texts: [Str], count: Size = 9, per_word: Size = 9) -> Text {
-  words = words_of(word_texts)
-  sayings = sayings_of(saying_texts)
-  ranked = plain.search(words, sayings, 60)
-  request = Request { count, per_word, min_score: 60 }
-  pick(ranked, words, numbered(sayings), request).list.map(chosen => chosen.name).join("; ")
-}
+import ./input
+import ./requests
+import ./singles { listed }
 
 expect listed(["knead"], ["All you need is love"]) == "All You Knead Is Love"
 expect listed(["knead"], ["\"needs must,\" she said"]) == "\"Kneads Must,\" She Said"
@@ -19,22 +13,6 @@ expect listed(["bean"], ["don't be a has-been"]) == "Don't Be A Has-Bean"
 expect listed(["fish"], ["it's official"]) == "It's O-Fish-al"
 expect listed(["thyme"], ["élan, 2nd time"]) == "Élan, 2nd Thyme"
 expect listed(["ice cream"], ["I scream"]) == "Ice Cream"
-
-test "a saying appears once, even if it's given twice" {
-  expect listed(["knead", "flour"], ["need a flower", "Need a flower!"]) == "Need A Flour"
-}
-
-test "a name appears once, even if two sayings lead to it" {
-  expect listed(["sole"], ["my soul", "my sol"]) == "My Sole"
-}
-
-test "a word that has had its share makes room for a weaker one" {
-  sayings: List<Str> = ["need me", "need you", "need us", "love me"]
-  expect listed(["knead", "loaf"], sayings, count: 3) == "Knead Me; Knead You; Knead Us"
-  expect listed(["knead", "loaf"], sayings, 3, 2) == "Knead Me; Knead You; Loaf Me"
-}
-
-expect fair_share(20, 50) == 2 and fair_share(20, 3) == 7
 
 // The name in which the word takes the place of the part of the saying that's in square brackets.
 fn slipped_in(word: Str, marked: Str) -> Text? {
@@ -134,10 +112,6 @@ expect slipped_in("egg", "a [leg]s") == "An Eggs"
 expect slipped_in("'ello", "a [yellow]") == "An 'Ello"
 expect slipped_in("egg", "[a leg]") == "Egg" and slipped_in("egg", "a [a] leg") == "An Egg Leg"
 
-test "a name appears once, even if its sayings have different articles" {
-  expect listed(["egg"], ["a leg", "an leg"]) == "An Egg"
-}
-
 // What a reader would notice of a text, which leaves out case, accents, spacing and punctuation.
 fn bare(text: Str) -> List<u8> {
   var kept = ""
@@ -182,8 +156,12 @@ fn check_names(words: [Word], take sayings: List<Phrase>) {
     }
   }
 
-  list =
-    pick(ranked, words, numbered(sayings), Request { count: 10, per_word: 2, min_score: 0 }).list
+  list = singles.pick(ranked, words, input.numbered(sayings), requests.Request {
+    count: 10,
+    per_word: 2,
+    min_score: 0,
+  }).list
+
   expect list.is_empty() == ranked.is_empty()
   expect list.map(chosen => -chosen.found.score).is_sorted()
   expect Set.of(list.map(chosen => bare(chosen.name))).size == list.size

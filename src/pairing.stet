@@ -4,10 +4,11 @@ part proofs/pairing
 
 import ./doubles { Double }
 import ./model { is_inside, letters_before, with_article }
-import ./names { Request }
+import ./names
 import ./pairs { Pair, Pun, Rank }
 import ./phrases { Phrase }
 import ./prospects { Prospect }
+import ./requests
 import ./scoring { Match, Word }
 
 pub spec fn match_of(pun: Pun, saying: Size) -> Match {
@@ -141,7 +142,7 @@ pub spec fn is_varied(
   list: [Double],
   words: [Word],
   sayings: Map<Size, Prospect>,
-  request: Request,
+  request: requests.Request,
 ) -> Bool {
   list.size <= request.count
     and (every chosen in list { is_well_made(chosen, words, sayings) })
@@ -160,7 +161,7 @@ pub spec fn is_full_at(
   word: Int,
   list: [Double],
   words: [Word],
-  request: Request,
+  request: requests.Request,
 ) -> Bool {
   (list.size >= request.count and every chosen in list { rank_of(chosen.pair, words) <= rank })
     or (uses_of(word, list) >= request.per_word and every chosen in list {
@@ -181,7 +182,12 @@ pub spec fn is_like_listed(
   }
 }
 
-pub spec fn has_no_room(pair: Pair, list: [Double], words: [Word], request: Request) -> Bool {
+pub spec fn has_no_room(
+  pair: Pair,
+  list: [Double],
+  words: [Word],
+  request: requests.Request,
+) -> Bool {
   is_full_at(rank_of(pair, words), pair.left.word, list, words, request)
     or is_full_at(rank_of(pair, words), pair.right.word, list, words, request)
 }
@@ -191,7 +197,7 @@ pub spec fn is_the_list(
   list: [Double],
   words: [Word],
   sayings: Map<Size, Prospect>,
-  request: Request,
+  request: requests.Request,
 ) -> Bool {
   is_varied(list, words, sayings, request) and every pair: Pair {
     if is_kept(pair, words, sayings) {
@@ -206,7 +212,7 @@ pub proof fn only_one_list(
   b: [Double],
   words: [Word],
   sayings: Map<Size, Prospect>,
-  request: Request,
+  request: requests.Request,
 ) {
   require is_the_list(a, words, sayings, request), is_the_list(b, words, sayings, request)
   claim a == b
@@ -222,7 +228,7 @@ pub proof fn searches_agree(
   b: Search,
   words: [Word],
   sayings: [Phrase],
-  request: Request,
+  request: requests.Request,
 ) {
   require a.is_whole(words, sayings, request), b.is_whole(words, sayings, request)
   claim a.list == b.list
@@ -235,7 +241,12 @@ pub proof fn searches_agree(
 pub spec data Search { places: List<Match>, gathered: Map<Size, Prospect>, list: List<Double> }
 
 // This is what those three claim.
-pub spec fn Search.is_whole(self, words: [Word], sayings: [Phrase], request: Request) -> Bool {
+pub spec fn Search.is_whole(
+  self,
+  words: [Word],
+  sayings: [Phrase],
+  request: requests.Request,
+) -> Bool {
   model.are_all_places(@places, words, sayings, request.min_score)
     and prospects.are_gathered(@gathered, @places, sayings)
     and is_the_list(@list, words, @gathered, request)
@@ -247,7 +258,7 @@ pub proof fn doubles_do_no_harm(
   chosen: Double,
   words: [Word],
   sayings: [Phrase],
-  request: Request,
+  request: requests.Request,
 ) {
   require search.is_whole(words, sayings, request), search.list.has(chosen)
 
@@ -284,7 +295,7 @@ pub proof fn more_sayings_change_nothing(
   words: [Word],
   part: Map<Size, Prospect>,
   whole: Map<Size, Prospect>,
-  request: Request,
+  request: requests.Request,
 ) {
   require is_the_list(list, words, part, request), is_part_of(part, whole)
   require every pair: Pair {

@@ -3,9 +3,11 @@
 part proofs/picking
 
 import ./model { ranks_before }
-import ./names { Request, Suggestion }
+import ./names
 import ./phrases { Phrase }
+import ./requests
 import ./scoring { Match, Word }
+import ./singles { Single }
 
 // To a proof, this is none if the calls don't return.
 fn name_letters(found: Match, word: Word, saying: Phrase) -> List<u8>? {
@@ -35,16 +37,16 @@ pub spec fn is_in_order(matches: [Match], words: [Word]) -> Bool {
   }
 }
 
-pub spec fn uses_of(word: Int, list: [Suggestion]) -> Int {
+pub spec fn uses_of(word: Int, list: [Single]) -> Int {
   list.count(chosen => chosen.found.word == word)
 }
 
 // The list is in rank order and within its limits, and has no saying or name twice.
 pub spec fn is_varied(
-  list: [Suggestion],
+  list: [Single],
   words: [Word],
   sayings: Map<Size, Phrase>,
-  request: Request,
+  request: requests.Request,
 ) -> Bool {
   list.size <= request.count
     and (every word: Size { uses_of(word, list) <= request.per_word })
@@ -56,12 +58,17 @@ pub spec fn is_varied(
     }
 }
 
-pub spec fn is_ahead(chosen: Suggestion, found: Match, words: [Word]) -> Bool {
+pub spec fn is_ahead(chosen: Single, found: Match, words: [Word]) -> Bool {
   not ranks_before(found, chosen.found, words)
 }
 
 // Whether the names that rank ahead of this match fill the list, or its word's share.
-pub spec fn has_no_room(found: Match, list: [Suggestion], words: [Word], request: Request) -> Bool {
+pub spec fn has_no_room(
+  found: Match,
+  list: [Single],
+  words: [Word],
+  request: requests.Request,
+) -> Bool {
   (list.size >= request.count and every chosen in list { is_ahead(chosen, found, words) })
     or (uses_of(found.word, list) >= request.per_word and every chosen in list {
       chosen.found.word != found.word or is_ahead(chosen, found, words)
@@ -72,10 +79,10 @@ pub spec fn has_no_room(found: Match, list: [Suggestion], words: [Word], request
 // name that ranks ahead of it is like it.
 pub spec fn accounts_for(
   found: Match,
-  list: [Suggestion],
+  list: [Single],
   words: [Word],
   sayings: Map<Size, Phrase>,
-  request: Request,
+  request: requests.Request,
 ) -> Bool {
   has_no_room(found, list, words, request) or any chosen in list {
     is_ahead(chosen, found, words) and are_alike(chosen.found, found, words, sayings)
@@ -84,11 +91,11 @@ pub spec fn accounts_for(
 
 // Whether each of the first list's matches is on the second, or has a reason to be left off.
 pub spec fn accounts_for_all(
-  other: [Suggestion],
-  list: [Suggestion],
+  other: [Single],
+  list: [Single],
   words: [Word],
   sayings: Map<Size, Phrase>,
-  request: Request,
+  request: requests.Request,
 ) -> Bool {
   every chosen in other {
     chosen.found.word < words.size and accounts_for(chosen.found, list, words, sayings, request)
@@ -98,11 +105,11 @@ pub spec fn accounts_for_all(
 // Two varied lists that account for each other's matches are the same list, as long as they agree
 // on a word's place in a saying.
 pub proof fn only_one_list(
-  a: [Suggestion],
-  b: [Suggestion],
+  a: [Single],
+  b: [Single],
   words: [Word],
   sayings: Map<Size, Phrase>,
-  request: Request,
+  request: requests.Request,
 ) {
   require is_varied(a, words, sayings, request), accounts_for_all(b, a, words, sayings, request)
   require is_varied(b, words, sayings, request), accounts_for_all(a, b, words, sayings, request)

@@ -6,15 +6,15 @@
 // list has now. The pool keeps every saying, so each reading has less to add, and one that adds
 // nothing is the last.
 import ./doubles { Doubles }
-import ./names { Request }
 import ./pairing
 import ./pairs { Pair }
 import ./prospects { Prospect }
+import ./requests
 import ./room { Room }
 import ./scoring { Word }
 
 pub type Pool {
-  request: Request,
+  request: requests.Request,
   sayings: Map<Size, Prospect> = Map(),  // by where each line starts in the input
   wanted: Room,
   // In bytes of text: the pool's sayings, those that it last picked from, and the sayings that have
@@ -24,7 +24,7 @@ pub type Pool {
   searched_size: Int = 0,
 }
 
-pub fn Pool.new(words: [Word], request: Request) -> Pool {
+pub fn Pool.new(words: [Word], request: requests.Request) -> Pool {
   Pool { request, wanted: Room(words.size) }
 }
 

@@ -2,8 +2,8 @@
 // why a pair is only made when it's asked for.
 part proofs/prospects
 
+import ./input
 import ./model
-import ./names
 import ./pairing { go_together, is_pair_in, rank_of }
 import ./pairs { Choice, Pair, Pun }
 import ./phrases { Phrase }
@@ -61,7 +61,7 @@ pub fn numbered(places: [Match], take sayings: List<Phrase>) -> Map<Size, Prospe
   proved require are_scored_once(places)
   claim are_gathered(result, places, old sayings)
 
-  names.numbered(gather(places, sayings))
+  input.numbered(gather(places, sayings))
 }
 
 // What's asked of a saying, which is known by this number: a pair that there's room for, and that

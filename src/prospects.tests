@@ -1,4 +1,5 @@
 import ./helpers { sayings_of, words_of }
+import ./names
 import ./plain
 import ./scoring { Score }
 

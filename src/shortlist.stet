@@ -9,17 +9,18 @@ part proofs/shortlist
 import xxh
 import ./cutoffs { Cutoffs, no_cutoff }
 import ./model
-import ./names { Listing, Request, Suggestion }
 import ./phrases { Phrase }
 import ./picking
+import ./requests
 import ./scoring { Ceiling, Match, Rank, Word }
+import ./singles { Singles, Single }
 import ./swaps { Swap }
 
 // A match, whose saying is known by where its line starts in the input.
 pub type Candidate {
   found: Match,
   sound_count: Size,
-  // Hashes of the letters, which are near enough to what `names.pick` compares to bet on.
+  // Hashes of the letters, which are near enough to what `singles.pick` compares to bet on.
   saying_hash: u64,
   name_hash: u64,
 }
@@ -42,7 +43,7 @@ fn Candidate.rank(self) -> Rank {
 }
 
 pub type Shortlist {
-  request: Request,
+  request: requests.Request,
   margin: Int,  // cutoffs are set for a list, and for shares, this many times as large
   pub readonly cutoffs: Cutoffs,
   candidates: List<Candidate> = [],
@@ -62,7 +63,7 @@ fn Candidate.is_for(self, limits: Cutoffs) -> Bool {
     and limits.standings.get(@found.word)?.sound_count == @sound_count
 }
 
-pub fn Shortlist.new(words: [Word], request: Request, margin: Int) -> Shortlist {
+pub fn Shortlist.new(words: [Word], request: requests.Request, margin: Int) -> Shortlist {
   claim result.request == request, result.given.is_empty()
   claim result.cutoffs.is_for(words), result.cutoffs.min_score == request.min_score
 
@@ -98,7 +99,7 @@ pub fn Shortlist.add(edit self, candidates: [Candidate], take sayings: List<(Siz
   if @candidates.size - @tried_count > max(@tried_count / 4, @tried_count - 2000) { @try_picking() }
 }
 
-// Follows `names.pick` to bring the cutoffs forward, and drops the candidates that are past them.
+// Follows `singles.pick` to bring the cutoffs forward, and drops the candidates that are past them.
 fn Shortlist.try_picking(edit self) {
   claim are_in_order(@candidates), @cutoffs.follows(old @cutoffs)
   claim @given == old @given, @request == old @request, identical(@sayings, old @sayings)
@@ -156,10 +157,10 @@ fn Shortlist.try_picking(edit self) {
 }
 
 // Picks the list. Returns none if a match that was passed over might have belonged in it.
-pub fn Shortlist.finish(edit self, words: [Word]) -> Listing? {
+pub fn Shortlist.finish(edit self, words: [Word]) -> Singles? {
   require @cutoffs.is_for(words)
   claim @given == old @given
-  claim if result is some(listing) { @has_finished_with(listing, words) }
+  claim if result is some(picked) { @has_finished_with(picked, words) }
 
   // It only gives up because of a cutoff.
   claim if result is none {
@@ -179,13 +180,13 @@ pub fn Shortlist.finish(edit self, words: [Word]) -> Listing? {
     found.word < words.size and found.rank(words) == @candidates[index].rank()
   }
 
-  listing = names.pick(ranked, words, sayings, @request)
-  if @cutoffs_hold(listing.list, words) { listing } else { none }
+  picked = singles.pick(ranked, words, sayings, @request)
+  if @cutoffs_hold(picked.list, words) { picked } else { none }
 }
 
-// Whether, by each cutoff, the list was full or the word had its share, so that `names.pick` would
-// have refused all that came after. No pick is past its cutoffs, as those have been dropped.
-fn Shortlist.cutoffs_hold(self, list: [Suggestion], words: [Word]) -> Bool {
+// Whether, by each cutoff, the list was full or the word had its share, so that `singles.pick`
+// would have refused all that came after. No pick is past its cutoffs, as those have been dropped.
+fn Shortlist.cutoffs_hold(self, list: [Single], words: [Word]) -> Bool {
   proved require @cutoffs.is_for(words),
     picking.is_in_order(list.map(chosen => chosen.found), words)
   proved require every chosen in list { not @cutoffs.excludes(chosen.found) }
@@ -223,14 +224,14 @@ fn Shortlist.cutoffs_hold(self, list: [Suggestion], words: [Word]) -> Bool {
 
 // The list is of matches that were given. Every other match that was given, or that's past a cutoff
 // and so may never have been looked for, has a reason to be left off.
-spec fn Shortlist.has_finished_with(self, listing: Listing, words: [Word]) -> Bool {
-  listing.words == words
-    and picking.is_varied(listing.list, words, listing.sayings, @request)
-    and @has_texts_of(listing.sayings)
-    and (every chosen in listing.list { @given.has(chosen.found) })
+spec fn Shortlist.has_finished_with(self, picked: Singles, words: [Word]) -> Bool {
+  picked.words == words
+    and picking.is_varied(picked.list, words, picked.sayings, @request)
+    and @has_texts_of(picked.sayings)
+    and (every chosen in picked.list { @given.has(chosen.found) })
     and every found: Match {
       if @given.has(found) or @cutoffs.excludes(found) {
-        picking.accounts_for(found, listing.list, words, listing.sayings, @request)
+        picking.accounts_for(found, picked.list, words, picked.sayings, @request)
       }
     }
 }
@@ -248,31 +249,31 @@ fn phrase_if_any(text: Str) -> Phrase? { Phrase(text) }
 // matches, as long as it was given each of those that isn't past a cutoff, and their sayings.
 pub proof fn no_name_is_lost(
   kept: Shortlist,
-  listing: Listing,
+  picked: Singles,
   ranked: [Match],
   words: [Word],
   sayings: Map<Size, Phrase>,
 ) {
-  require kept.has_finished_with(listing, words)
+  require kept.has_finished_with(picked, words)
   require picking.is_in_order(ranked, words), model.has_no_rivals(ranked)
   require every found in kept.given { ranked.has(found) }
   require every found in ranked { kept.given.has(found) or kept.cutoffs.excludes(found) }
   require every line_start, text in kept.sayings { sayings.get(line_start) == phrase_if_any(text) }
-  claim if names.pick(ranked, words, sayings, kept.request) returns whole {
-    listing.list == whole.list
+  claim if singles.pick(ranked, words, sayings, kept.request) returns whole {
+    picked.list == whole.list
   }
 
-  if names.pick(ranked, words, sayings, kept.request) returns whole {
-    more_sayings_change_nothing(listing, whole.list, words, sayings, kept.request)
-    prove every x in listing.list {
+  if singles.pick(ranked, words, sayings, kept.request) returns whole {
+    more_sayings_change_nothing(picked, whole.list, words, sayings, kept.request)
+    prove every x in picked.list {
       every y in whole.list { not model.are_rivals(x.found, y.found) or x.found == y.found }
     }
 
     // Both lists write a match as the same name.
-    prove every x in listing.list {
+    prove every x in picked.list {
       every y in whole.list { x.found != y.found or x.name == y.name }
     }
 
-    picking.only_one_list(listing.list, whole.list, words, sayings, kept.request)
+    picking.only_one_list(picked.list, whole.list, words, sayings, kept.request)
   }
 }

@@ -1,6 +1,8 @@
 // Why `pick` gives the one list that the rules allow.
 part of doubles
 
+import ../requests
+
 // Whether nothing has ruled this pair out so far.
 spec fn Picker.is_open(self, pair: Pair, words: [Word], sayings: Map<Size, Prospect>) -> Bool {
   pairing.is_pair(pair, words, sayings)
@@ -39,7 +41,7 @@ spec fn are_counted(
   uses: [Int],
   left: Room,
   words: [Word],
-  request: Request,
+  request: requests.Request,
 ) -> Bool {
   uses.size == words.size and left.closed_at.size == words.size and every word in 0..words.size {
     uses[word] == uses_of(word, list)
@@ -58,7 +60,7 @@ spec fn Picker.is_sound(
   self,
   words: [Word],
   sayings: Map<Size, Prospect>,
-  request: Request,
+  request: requests.Request,
 ) -> Bool {
   pairing.is_varied(@list, words, sayings, request)
     and have_been_seen(@list, words, sayings, @seen_sayings, @seen_names)
@@ -94,7 +96,7 @@ proof fn nothing_is_left(
   picker: Picker,
   words: [Word],
   sayings: Map<Size, Prospect>,
-  request: Request,
+  request: requests.Request,
 ) {
   require picker.is_sound(words, sayings, request)
   require picker.list.size >= request.count

@@ -1,15 +1,17 @@
 // Why there's only one list.
 part of picking
 
+import ../requests
+
 // After the same start, nothing there rules the second list's next match out. So the first has that
 // match next too, or a better one.
 proof fn next_is_no_later(
-  a: [Suggestion],
-  b: [Suggestion],
+  a: [Single],
+  b: [Single],
   n: Int,
   words: [Word],
   sayings: Map<Size, Phrase>,
-  request: Request,
+  request: requests.Request,
 ) {
   require 0 <= n <= a.size, n < b.size, a[..n] == b[..n]
   require is_varied(a, words, sayings, request), is_varied(b, words, sayings, request)
@@ -30,12 +32,12 @@ proof fn next_is_no_later(
 }
 
 proof fn lists_start_alike(
-  a: [Suggestion],
-  b: [Suggestion],
+  a: [Single],
+  b: [Single],
   n: Int,
   words: [Word],
   sayings: Map<Size, Phrase>,
-  request: Request,
+  request: requests.Request,
 ) {
   require 0 <= n <= min(a.size, b.size)
   require is_varied(a, words, sayings, request), accounts_for_all(b, a, words, sayings, request)

@@ -1,6 +1,8 @@
 // Why a shortlist loses no name.
 part of shortlist
 
+import ../requests
+
 spec fn are_in_order(candidates: [Candidate]) -> Bool {
   every j in 0..candidates.size {
     every i in 0..j { candidates[i].rank() <= candidates[j].rank() }
@@ -13,19 +15,19 @@ spec fn has_kept(candidates: [Candidate], given: [Match], limits: Cutoffs) -> Bo
   }
 }
 
-// A listing only holds the sayings of its candidates, but the others would make no difference.
+// A picked list only holds the sayings of its candidates, but the others would make no difference.
 proof fn more_sayings_change_nothing(
-  listing: Listing,
-  other: [Suggestion],
+  picked: Singles,
+  other: [Single],
   words: [Word],
   sayings: Map<Size, Phrase>,
-  request: Request,
+  request: requests.Request,
 ) {
-  require every line_start, saying in listing.sayings { sayings.get(line_start) == saying }
-  require picking.is_varied(listing.list, words, listing.sayings, request)
-  require picking.accounts_for_all(other, listing.list, words, listing.sayings, request)
-  claim picking.is_varied(listing.list, words, sayings, request)
-  claim picking.accounts_for_all(other, listing.list, words, sayings, request)
+  require every line_start, saying in picked.sayings { sayings.get(line_start) == saying }
+  require picking.is_varied(picked.list, words, picked.sayings, request)
+  require picking.accounts_for_all(other, picked.list, words, picked.sayings, request)
+  claim picking.is_varied(picked.list, words, sayings, request)
+  claim picking.accounts_for_all(other, picked.list, words, sayings, request)
 
-  prove every chosen in listing.list { listing.sayings.has(chosen.found.saying) }
+  prove every chosen in picked.list { picked.sayings.has(chosen.found.saying) }
 }

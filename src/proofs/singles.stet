@@ -1,9 +1,11 @@
 // Why `pick` leaves no match off without a reason.
-part of names
+part of singles
+
+import ../requests
 
 // The two sets have the letters of the list's sayings and names, and no others.
 spec fn have_been_seen(
-  list: [Suggestion],
+  list: [Single],
   words: [Word],
   sayings: Map<Size, Phrase>,
   seen_sayings: Set<List<u8>>,
@@ -25,11 +27,11 @@ spec fn have_been_seen(
 
 proof fn adding_keeps_reasons(
   done: [Match],
-  list: [Suggestion],
-  next: Suggestion,
+  list: [Single],
+  next: Single,
   words: [Word],
   sayings: Map<Size, Phrase>,
-  request: Request,
+  request: requests.Request,
 ) {
   require list.size < request.count, picking.uses_of(next.found.word, list) < request.per_word
   require every found in done { accounts_for(found, list, words, sayings, request) }
