@@ -1,8 +1,8 @@
 // Picks a varied list of names that have two puns.
 part proofs/doubles
 
+import ./doubles_model { is_kept, letters_of_name, rank_of, uses_of }
 import ./names
-import ./pairing { is_kept, letters_of_name, rank_of, uses_of }
 import ./pairs { Choice, Pair, Rank }
 import ./phrases { Phrase }
 import ./prospects { Prospect, Wanted }
@@ -34,10 +34,10 @@ fn is_sooner(a: Turn, b: Turn) -> Bool { a.rank < b.rank }
 // either of its words has had its share. Each saying waits its turn with just its best pair, and
 // looks for another if that's passed over.
 pub fn pick(sayings: Map<Size, Prospect>, words: [Word], request: requests.Request) -> Doubles {
-  claim pairing.is_the_list(result.list, words, sayings, request)
+  claim doubles_model.is_the_list(result.list, words, sayings, request)
   claim result.room.closed_at.size == words.size
   claim every word, rank in result.room.closed_at {
-    rank == never_closed or pairing.is_full_at(rank, word, result.list, words, request)
+    rank == never_closed or doubles_model.is_full_at(rank, word, result.list, words, request)
   }
 
   var picker = Picker { room: Room(words.size), uses: List.filled(words.size, 0) }
@@ -118,7 +118,7 @@ fn Picker.offer(
   name_letters = Phrase(name).letters
   prove letters_of_name(pair, words, sayings) == name_letters
   if @seen_names.has(name_letters) {
-    prove pairing.is_like_listed(pair, @list, words, sayings)
+    prove doubles_model.is_like_listed(pair, @list, words, sayings)
     prove every other: Pair {
       if is_kept(other, words, sayings) and other.choice() == pair.choice() { other == pair }
     }
@@ -128,8 +128,11 @@ fn Picker.offer(
   }
 
   chosen = Double { pair, name, saying: saying.text }
-  prove pairing.is_well_made(chosen, words, sayings)
-  prove every earlier in @list { not pairing.are_alike(earlier.pair, pair, words, sayings) }
+  prove doubles_model.is_well_made(chosen, words, sayings)
+  prove every earlier in @list {
+    not doubles_model.are_alike(earlier.pair, pair, words, sayings)
+  }
+
   @seen_sayings.add(saying.letters)
   @seen_names.add(name_letters)
   @push(chosen, words, request)

@@ -9,7 +9,6 @@ import ./input
 import ./lineup { Lineup }
 import ./model
 import ./phrases { Phrase }
-import ./picking
 import ./pieces { Dealer, NotUtf8, Pieces }
 import ./plain
 import ./pool { Pool }
@@ -19,6 +18,7 @@ import ./scanner { Pooled, Scanner, Shared }
 import ./scoring { Match, Word }
 import ./shortlist { Shortlist }
 import ./singles { Single, Singles }
+import ./singles_model
 import ./tables
 
 // Up to this many bytes of sayings, it's quickest to find every match.
@@ -115,7 +115,7 @@ fn pick_from_all(
   take sayings: List<Phrase>,
   request: requests.Request,
 ) -> Listing? {
-  proved require picking.is_in_order(ranked, words)
+  proved require singles_model.is_in_order(ranked, words)
 
   if sayings.is_empty() { return none }
   :singles(singles.pick(ranked, words, input.numbered(sayings), request))

@@ -1,5 +1,5 @@
 // Which two puns make a pair, and how pairs are ranked.
-import ./pairing
+import ./doubles_model
 import ./phrases { Phrase }
 import ./scoring { Score, Word }
 import ./swaps { Swap, cancel_out }
@@ -9,7 +9,7 @@ pub data Pun { score: Score, word: Size, start: Size, end: Size }
 
 // The letters of the pun's stretch, without any leftover.
 pub fn Pun.letters(self, saying: Phrase) -> [u8] {
-  claim result == pairing.letters_of(self, saying)
+  claim result == doubles_model.letters_of(self, saying)
 
   saying.letters[saying.letters_before(@start)..saying.letters_before(@end)]
 }
@@ -33,8 +33,8 @@ pub fn Pair.swaps(self, saying: read Phrase, words: [Word]) -> (Swap, Swap) {
 // Two real changes can cancel out, as "sow" and "hole" do in "so whole". An article that changes
 // doesn't make up for that, and can itself give the saying back: "An Ow Hole" for "a no whole".
 pub fn Pair.changes_saying(self, saying: Phrase, words: [Word]) -> Bool {
-  claim if pairing.go_together(self, saying, words) {
-    result == pairing.is_change(self, saying, words)
+  claim if doubles_model.go_together(self, saying, words) {
+    result == doubles_model.is_change(self, saying, words)
   }
 
   (left, right) = @swaps(saying, words)
@@ -47,7 +47,9 @@ pub fn Pair.changes_saying(self, saying: Phrase, words: [Word]) -> Bool {
 pub type Rank = (Int, Int, Int, Int, Int)
 
 pub fn Pair.rank(self, words: [Word]) -> Rank {
-  claim result == pairing.rank_of(self, words), @left.word < words.size, @right.word < words.size
+  claim result == doubles_model.rank_of(self, words),
+    @left.word < words.size,
+    @right.word < words.size
 
   sound_count = words[@left.word].sounds.size + words[@right.word].sounds.size
   (-@score(), -sound_count, @saying, @left.word, @right.word)

@@ -6,7 +6,7 @@
 // list has now. The pool keeps every saying, so each reading has less to add, and one that adds
 // nothing is the last.
 import ./doubles { Doubles }
-import ./pairing
+import ./doubles_model
 import ./pairs { Pair }
 import ./prospects { Prospect }
 import ./requests
@@ -73,11 +73,11 @@ pub fn Pool.finish(edit self, words: [Word]) -> Doubles? {
 
 // The list is the one for the pool's sayings, and has no room for a pair that wasn't wanted.
 spec fn Pool.has_finished_with(self, found: Doubles, words: [Word]) -> Bool {
-  pairing.is_the_list(found.list, words, @sayings, @request) and every pair: Pair {
+  doubles_model.is_the_list(found.list, words, @sayings, @request) and every pair: Pair {
     if pair.left.word < words.size
         and pair.right.word < words.size
         and not @wanted.has_room(pair, words) {
-      pairing.has_no_room(pair, found.list, words, @request)
+      doubles_model.has_no_room(pair, found.list, words, @request)
     }
   }
 }
@@ -90,17 +90,17 @@ pub proof fn no_double_is_lost(
   words: [Word],
   sayings: Map<Size, Prospect>,
 ) {
-  require kept.has_finished_with(found, words), pairing.is_part_of(kept.sayings, sayings)
+  require kept.has_finished_with(found, words), doubles_model.is_part_of(kept.sayings, sayings)
   require every pair: Pair {
-    if pairing.is_pair(pair, words, sayings) and kept.wanted.has_room(pair, words) {
+    if doubles_model.is_pair(pair, words, sayings) and kept.wanted.has_room(pair, words) {
       kept.sayings.has(pair.saying)
     }
   }
 
   claim if doubles.pick(sayings, words, kept.request) returns whole { found.list == whole.list }
 
-  pairing.more_sayings_change_nothing(found.list, words, kept.sayings, sayings, kept.request)
+  doubles_model.more_sayings_change_nothing(found.list, words, kept.sayings, sayings, kept.request)
   if doubles.pick(sayings, words, kept.request) returns whole {
-    pairing.only_one_list(found.list, whole.list, words, sayings, kept.request)
+    doubles_model.only_one_list(found.list, whole.list, words, sayings, kept.request)
   }
 }

@@ -2,9 +2,9 @@
 // why a pair is only made when it's asked for.
 part proofs/prospects
 
+import ./doubles_model { go_together, is_pair_in, rank_of }
 import ./input
 import ./model
-import ./pairing { go_together, is_pair_in, rank_of }
 import ./pairs { Choice, Pair, Pun }
 import ./phrases { Phrase }
 import ./room { Room }

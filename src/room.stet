@@ -1,5 +1,5 @@
 // How far down the ranking of pairs a list has room for each word.
-import ./pairing
+import ./doubles_model
 import ./pairs { Pair, Pun, Rank }
 import ./scoring { Ceiling, Score, Word }
 
@@ -34,8 +34,8 @@ pub fn Room.is_within(self, other: Room) -> Bool {
 pub spec fn Room.has_room(self, pair: Pair, words: [Word]) -> Bool {
   pair.left.word < @closed_at.size
     and pair.right.word < @closed_at.size
-    and pairing.rank_of(pair, words) <= @closed_at[pair.left.word]
-    and pairing.rank_of(pair, words) <= @closed_at[pair.right.word]
+    and doubles_model.rank_of(pair, words) <= @closed_at[pair.left.word]
+    and doubles_model.rank_of(pair, words) <= @closed_at[pair.right.word]
 }
 
 pub fn Room.admits(self, pair: Pair, words: [Word]) -> Bool {

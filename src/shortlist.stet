@@ -10,10 +10,10 @@ import xxh
 import ./cutoffs { Cutoffs, no_cutoff }
 import ./model
 import ./phrases { Phrase }
-import ./picking
 import ./requests
 import ./scoring { Ceiling, Match, Rank, Word }
 import ./singles { Singles, Single }
+import ./singles_model
 import ./swaps { Swap }
 
 // A match, whose saying is known by where its line starts in the input.
@@ -188,11 +188,11 @@ pub fn Shortlist.finish(edit self, words: [Word]) -> Singles? {
 // would have refused all that came after. No pick is past its cutoffs, as those have been dropped.
 fn Shortlist.cutoffs_hold(self, list: [Single], words: [Word]) -> Bool {
   proved require @cutoffs.is_for(words),
-    picking.is_in_order(list.map(chosen => chosen.found), words)
+    singles_model.is_in_order(list.map(chosen => chosen.found), words)
   proved require every chosen in list { not @cutoffs.excludes(chosen.found) }
   claim if result {
     every found: Match {
-      if @cutoffs.excludes(found) { picking.has_no_room(found, list, words, @request) }
+      if @cutoffs.excludes(found) { singles_model.has_no_room(found, list, words, @request) }
     }
   }
 
@@ -206,7 +206,7 @@ fn Shortlist.cutoffs_hold(self, list: [Single], words: [Word]) -> Bool {
 
   var uses = List.filled(words.size, 0)
   for at, chosen in list {
-    invariant every word in 0..words.size { uses[word] == picking.uses_of(word, list[..at]) }
+    invariant every word in 0..words.size { uses[word] == singles_model.uses_of(word, list[..at]) }
 
     uses[chosen.found.word] += 1
   }
@@ -226,12 +226,12 @@ fn Shortlist.cutoffs_hold(self, list: [Single], words: [Word]) -> Bool {
 // and so may never have been looked for, has a reason to be left off.
 spec fn Shortlist.has_finished_with(self, picked: Singles, words: [Word]) -> Bool {
   picked.words == words
-    and picking.is_varied(picked.list, words, picked.sayings, @request)
+    and singles_model.is_varied(picked.list, words, picked.sayings, @request)
     and @has_texts_of(picked.sayings)
     and (every chosen in picked.list { @given.has(chosen.found) })
     and every found: Match {
       if @given.has(found) or @cutoffs.excludes(found) {
-        picking.accounts_for(found, picked.list, words, picked.sayings, @request)
+        singles_model.accounts_for(found, picked.list, words, picked.sayings, @request)
       }
     }
 }
@@ -255,7 +255,7 @@ pub proof fn no_name_is_lost(
   sayings: Map<Size, Phrase>,
 ) {
   require kept.has_finished_with(picked, words)
-  require picking.is_in_order(ranked, words), model.has_no_rivals(ranked)
+  require singles_model.is_in_order(ranked, words), model.has_no_rivals(ranked)
   require every found in kept.given { ranked.has(found) }
   require every found in ranked { kept.given.has(found) or kept.cutoffs.excludes(found) }
   require every line_start, text in kept.sayings { sayings.get(line_start) == phrase_if_any(text) }
@@ -274,6 +274,6 @@ pub proof fn no_name_is_lost(
       every y in whole.list { x.found != y.found or x.name == y.name }
     }
 
-    picking.only_one_list(picked.list, whole.list, words, sayings, kept.request)
+    singles_model.only_one_list(picked.list, whole.list, words, sayings, kept.request)
   }
 }

@@ -4,9 +4,9 @@ part proofs/singles
 import ./model
 import ./names { shop_name }
 import ./phrases { Phrase }
-import ./picking { accounts_for, is_varied, letters_of_name }
 import ./requests { Request }
 import ./scoring { Match, Word }
+import ./singles_model { accounts_for, is_varied, letters_of_name }
 
 pub data Single { found: Match, name: Text }
 
@@ -46,7 +46,7 @@ pub fn pick(
   take sayings: Map<Size, Phrase>,
   request: requests.Request,
 ) -> Singles {
-  proved require picking.is_in_order(ranked, words)
+  proved require singles_model.is_in_order(ranked, words)
   claim result.list.size <= request.count
   claim every chosen in result.list { ranked.has(chosen.found) }
   claim every saying: Size {
@@ -89,7 +89,7 @@ pub fn pick(
         <= request.per_word
     }
 
-    prove every chosen in list { picking.is_ahead(chosen, found, words) }
+    prove every chosen in list { singles_model.is_ahead(chosen, found, words) }
     if list.size == request.count { break }
     if uses[found.word] >= request.per_word or taken.has(found.saying) { continue }
 

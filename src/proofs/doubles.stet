@@ -5,7 +5,7 @@ import ../requests
 
 // Whether nothing has ruled this pair out so far.
 spec fn Picker.is_open(self, pair: Pair, words: [Word], sayings: Map<Size, Prospect>) -> Bool {
-  pairing.is_pair(pair, words, sayings)
+  doubles_model.is_pair(pair, words, sayings)
     and @room.has_room(pair, words)
     and not @passed.has(pair.choice())
     and not @seen_sayings.has(sayings[pair.saying].saying.letters)
@@ -48,7 +48,7 @@ spec fn are_counted(
       and if left.closed_at[word] == never_closed {
         uses[word] < request.per_word and list.size < request.count
       } else {
-        pairing.is_full_at(left.closed_at[word], word, list, words, request)
+        doubles_model.is_full_at(left.closed_at[word], word, list, words, request)
           and list.size > 0
           and left.closed_at[word] <= rank_of(list[list.size - 1].pair, words)
       }
@@ -62,7 +62,7 @@ spec fn Picker.is_sound(
   sayings: Map<Size, Prospect>,
   request: requests.Request,
 ) -> Bool {
-  pairing.is_varied(@list, words, sayings, request)
+  doubles_model.is_varied(@list, words, sayings, request)
     and have_been_seen(@list, words, sayings, @seen_sayings, @seen_names)
     and are_counted(@list, @uses, @room, words, request)
     and (every pair: Pair {
@@ -72,7 +72,7 @@ spec fn Picker.is_sound(
       if is_kept(pair, words, sayings)
           and @room.has_room(pair, words)
           and not @is_open(pair, words, sayings) {
-        pairing.is_like_listed(pair, @list, words, sayings)
+        doubles_model.is_like_listed(pair, @list, words, sayings)
       }
     }
 }
@@ -101,5 +101,5 @@ proof fn nothing_is_left(
   require picker.is_sound(words, sayings, request)
   require picker.list.size >= request.count
     or every pair: Pair { not picker.is_open(pair, words, sayings) }
-  claim pairing.is_the_list(picker.list, words, sayings, request)
+  claim doubles_model.is_the_list(picker.list, words, sayings, request)
 }

@@ -32,7 +32,9 @@ pub spec fn are_gathered(
 
 // Whether these are just the places that are in this saying.
 pub spec fn are_puns_of(puns: [Pun], saying: Size, places: [Match]) -> Bool {
-  every pun: Pun { puns.has(pun) == places.has(pairing.match_of(pun, saying)) }
+  every pun: Pun {
+    puns.has(pun) == places.has(doubles_model.match_of(pun, saying))
+  }
 }
 
 pub spec fn Wanted.includes(self, pair: Pair) -> Bool {
@@ -64,7 +66,7 @@ spec fn Prospect.has_tried(
     pair = Pair { saying: wanted.saying, left, right }
     if wanted.includes(pair)
         and go_together(pair, @saying, wanted.words)
-        and (is_typical or pairing.is_change(pair, @saying, wanted.words)) {
+        and (is_typical or doubles_model.is_change(pair, @saying, wanted.words)) {
       is_no_worse(best, pair, wanted.words)
     }
   }

@@ -24,10 +24,10 @@ proof fn more_sayings_change_nothing(
   request: requests.Request,
 ) {
   require every line_start, saying in picked.sayings { sayings.get(line_start) == saying }
-  require picking.is_varied(picked.list, words, picked.sayings, request)
-  require picking.accounts_for_all(other, picked.list, words, picked.sayings, request)
-  claim picking.is_varied(picked.list, words, sayings, request)
-  claim picking.accounts_for_all(other, picked.list, words, sayings, request)
+  require singles_model.is_varied(picked.list, words, picked.sayings, request)
+  require singles_model.accounts_for_all(other, picked.list, words, picked.sayings, request)
+  claim singles_model.is_varied(picked.list, words, sayings, request)
+  claim singles_model.accounts_for_all(other, picked.list, words, sayings, request)
 
   prove every chosen in picked.list { picked.sayings.has(chosen.found.saying) }
 }

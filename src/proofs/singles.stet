@@ -33,7 +33,7 @@ proof fn adding_keeps_reasons(
   sayings: Map<Size, Phrase>,
   request: requests.Request,
 ) {
-  require list.size < request.count, picking.uses_of(next.found.word, list) < request.per_word
+  require list.size < request.count, singles_model.uses_of(next.found.word, list) < request.per_word
   require every found in done { accounts_for(found, list, words, sayings, request) }
   claim every found in done { accounts_for(found, list + [next], words, sayings, request) }
 }

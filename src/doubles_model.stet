@@ -1,6 +1,6 @@
 // Which pairs count, and which of them a list of double names has to hold, in terms that only
 // claims use. A pair is only left off for a reason, and that leaves just one list.
-part proofs/pairing
+part proofs/doubles_model
 
 import ./doubles { Double }
 import ./model { is_inside, letters_before, with_article }

@@ -1,5 +1,5 @@
 // Why there's only one list of double names.
-part of pairing
+part of doubles_model
 
 import ../requests
 

@@ -1,6 +1,6 @@
-// Which matches a list has to hold, in terms that only claims use. A match is only left off for a
-// reason, and that leaves just one list.
-part proofs/picking
+// Which matches a list of single names has to hold, in terms that only claims use. A match is only
+// left off for a reason, and that leaves just one list.
+part proofs/singles_model
 
 import ./model { ranks_before }
 import ./names

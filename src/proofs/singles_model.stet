@@ -1,5 +1,5 @@
 // Why there's only one list.
-part of picking
+part of singles_model
 
 import ../requests
 
