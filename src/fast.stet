@@ -39,7 +39,7 @@ type Column {
 type Costs = [Row; 3]
 
 // The best match so far for each pair of a word and a saying, or else all of them.
-type Best {
+type Collector {
   keep: Keep,
   matches: List<Match> = [],
   latest: List<Size?>,  // for each word, where its last match is in `matches`
@@ -55,7 +55,7 @@ type Best {
       and kept.saying <= @matches[at].saying
   }
 
-fn Best.offer(edit self, found: Match) {
+fn Collector.offer(edit self, found: Match) {
   // A word's matches have to be offered in the order of their sayings.
   proved require found.word < @latest.size, ends_by(@matches, found.word, found.saying)
   claim @latest.size == (old @latest).size, @keep == old @keep
@@ -131,19 +131,19 @@ pub fn Searcher.find(
   }
 
   if @columns.is_empty() { @columns.reserve_exact(min(longest_word + 1, usual_depth)) }
-  var best = Best { keep, latest: List.filled(words.size, none) }
+  var collector = Collector { keep, latest: List.filled(words.size, none) }
   query = Query { words, ceilings, sayings, keep }
   places = starting_places(sayings)
   for first in 0..places.size by lane_count {
-    invariant covers_places(best.matches, places[..min(first, places.size)], query)
+    invariant covers_places(collector.matches, places[..min(first, places.size)], query)
 
     block = places[first..].first_items(lane_count)
     depth = fill_columns(edit @columns, block, sayings, longest_word + 1)
     look_up_costs(edit @columns[..depth])
-    scan(query, @columns[..depth], block, edit best)
+    scan(query, @columns[..depth], block, edit collector)
   }
 
-  take best.matches
+  take collector.matches
 }
 
 fn starting_places(sayings: [Phrase]) -> List<Place> {
@@ -270,9 +270,9 @@ inline fn look_up(tables: Tables, heard: [Sound; lane_count]) -> Row {
   row
 }
 
-simd fn scan(query: Query, columns: [Column], block: [Place], edit best: Best) {
+simd fn scan(query: Query, columns: [Column], block: [Place], edit collector: Collector) {
   proved require query.is_valid(),
-    best.keep == query.keep,
+    collector.keep == query.keep,
     0 < block.size <= lane_count,
     are_in_order(block),
     are_ready(columns, block, query.sayings)
@@ -280,20 +280,20 @@ simd fn scan(query: Query, columns: [Column], block: [Place], edit best: Best) {
     is_deep_enough(columns.size, word, block, query.sayings)
   }
 
-  proved require best.latest.size == query.words.size,
-    every kept in best.matches { kept.saying <= block[0].saying }
+  proved require collector.latest.size == query.words.size,
+    every kept in collector.matches { kept.saying <= block[0].saying }
   spec last_saying = block[block.size - 1].saying
-  claim best.latest.size == (old best.latest).size, best.keep == query.keep
-  claim adds_only(best.matches, old best.matches, 0, query.words.size, last_saying, query)
-  claim covers_places(best.matches, block, query)
+  claim collector.latest.size == (old collector.latest).size, collector.keep == query.keep
+  claim adds_only(collector.matches, old collector.matches, 0, query.words.size, last_saying, query)
+  claim covers_places(collector.matches, block, query)
 
   for index, word in query.words {
-    invariant adds_only(best.matches, old best.matches, 0, index, last_saying, query)
+    invariant adds_only(collector.matches, old collector.matches, 0, index, last_saying, query)
 
     // The earlier words have had all their stretches in this block offered.
     invariant every found: Match {
       if found.word < index and starts_in(found, block) and query.wants(found) {
-        covers(best.matches, found, query.keep)
+        covers(collector.matches, found, query.keep)
       }
     }
 
@@ -306,28 +306,34 @@ simd fn scan(query: Query, columns: [Column], block: [Place], edit best: Best) {
       lane_is_stretch(word, columns, k, word.sounds.size + 1, block, query.sayings)
     }
 
-    offer_lanes(costs, index, query, block, edit best)
+    offer_lanes(costs, index, query, block, edit collector)
   }
 }
 
 // Offers one word's stretches, from the lanes in which any of them is under its ceiling.
-inline fn offer_lanes(costs: Costs, index: Size, query: Query, block: [Place], edit best: Best) {
+inline fn offer_lanes(
+  costs: Costs,
+  index: Size,
+  query: Query,
+  block: [Place],
+  edit collector: Collector,
+) {
   proved require 0 < block.size <= lane_count,
     are_in_order(block),
     index < query.words.size,
     query.is_valid(),
-    best.keep == query.keep
+    collector.keep == query.keep
   proved require every k in 0..lane_count {
     has_lane_costs(costs, k, query.words[index], block, query.sayings)
   }
 
-  proved require index < best.latest.size, ends_by(best.matches, index, block[0].saying)
+  proved require index < collector.latest.size, ends_by(collector.matches, index, block[0].saying)
   spec last_saying = block[block.size - 1].saying
-  claim best.latest.size == (old best.latest).size, best.keep == query.keep
-  claim adds_only(best.matches, old best.matches, index, index + 1, last_saying, query)
+  claim collector.latest.size == (old collector.latest).size, collector.keep == query.keep
+  claim adds_only(collector.matches, old collector.matches, index, index + 1, last_saying, query)
   claim every found: Match {
     if found.word == index and starts_in(found, block) and query.wants(found) {
-      covers(best.matches, found, query.keep)
+      covers(collector.matches, found, query.keep)
     }
   }
 
@@ -340,15 +346,15 @@ inline fn offer_lanes(costs: Costs, index: Size, query: Query, block: [Place], e
 
     spec reached = block[max(from - 1, 0)].saying
 
-    invariant adds_only(best.matches, old best.matches, index, index + 1, reached, query)
+    invariant adds_only(collector.matches, old collector.matches, index, index + 1, reached, query)
     invariant every k in 0..from {
-      if lowest[k] < ceiling { covers_place(best.matches, index, block[k], query) }
+      if lowest[k] < ceiling { covers_place(collector.matches, index, block[k], query) }
     }
 
     lane = masks.first_set_bit(lanes)
     lanes = masks.clear_first_set_bit(lanes)
     spec from = lane + 1
-    offer_lane(costs, lane, index, query, block, edit best)
+    offer_lane(costs, lane, index, query, block, edit collector)
   }
 }
 
@@ -358,27 +364,35 @@ inline fn offer_lane(
   index: Size,
   query: Query,
   block: [Place],
-  edit best: Best,
+  edit collector: Collector,
 ) {
   proved require 0 <= lane < min(block.size, lane_count),
     index < query.words.size,
     query.is_valid(),
-    best.keep == query.keep
+    collector.keep == query.keep
   proved require has_lane_costs(costs, lane, query.words[index], block, query.sayings)
-  proved require index < best.latest.size, ends_by(best.matches, index, block[lane].saying)
-  claim best.latest.size == (old best.latest).size, best.keep == query.keep
-  claim adds_only(best.matches, old best.matches, index, index + 1, block[lane].saying, query)
-  claim covers_place(best.matches, index, block[lane], query)
+  proved require index < collector.latest.size,
+    ends_by(collector.matches, index, block[lane].saying)
+  claim collector.latest.size == (old collector.latest).size, collector.keep == query.keep
+  claim adds_only(
+    collector.matches,
+    old collector.matches,
+    index,
+    index + 1,
+    block[lane].saying,
+    query,
+  )
+  claim covers_place(collector.matches, index, block[lane], query)
 
   word = query.words[index]
   Place { saying, start } = block[lane]
   for extra in 0..3 {
-    invariant adds_only(best.matches, old best.matches, index, index + 1, saying, query)
+    invariant adds_only(collector.matches, old collector.matches, index, index + 1, saying, query)
     invariant every found: Match {
       if (found.word, found.saying, found.start) == (index, saying, start)
           and found.end < start + word.sounds.size - 1 + extra
           and query.wants(found) {
-        covers(best.matches, found, query.keep)
+        covers(collector.matches, found, query.keep)
       }
     }
 
@@ -390,7 +404,7 @@ inline fn offer_lane(
     }
 
     score = scoring.score(cost, word.weight()) else panic("a ceiling is within its weight")
-    best.offer(Match { score, word: index, saying, start, end })
+    collector.offer(Match { score, word: index, saying, start, end })
   }
 }
 
