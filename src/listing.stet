@@ -14,7 +14,7 @@ import ./plain
 import ./pool { Pool }
 import ./prospects
 import ./requests
-import ./scanner { Pooled, Scanner, Shared }
+import ./scanner { SharedPool, Scanner, SharedShortlist }
 import ./scoring { Match, Word }
 import ./shortlist { Shortlist }
 import ./singles { Single, Singles }
@@ -55,7 +55,7 @@ pub fn Listing.format(self) -> Text {
 pub fn plainly(words: [Word], text: Str, request: requests.Request) -> Listing? {
   sayings = input.sayings(text)
   if request.is_double {
-    return pair_from_all(
+    return pick_doubles(
       plain.all_places(words, sayings, request.min_score),
       words,
       sayings,
@@ -63,7 +63,7 @@ pub fn plainly(words: [Word], text: Str, request: requests.Request) -> Listing? 
     )
   }
 
-  pick_from_all(plain.search(words, sayings, request.min_score), words, sayings, request)
+  pick_singles(plain.search(words, sayings, request.min_score), words, sayings, request)
 }
 
 pub fn of_text(words: [Word], text: Str, request: requests.Request) -> Listing? {
@@ -71,19 +71,14 @@ pub fn of_text(words: [Word], text: Str, request: requests.Request) -> Listing? 
 
   sayings = input.sayings(text)
   if request.is_double {
-    return pair_from_all(
-      fast.all_places(words, sayings, request.min_score),
-      words,
-      sayings,
-      request,
-    )
+    return pick_doubles(fast.all_places(words, sayings, request.min_score), words, sayings, request)
   }
 
-  pick_from_all(fast.search(words, sayings, request.min_score), words, sayings, request)
+  pick_singles(fast.search(words, sayings, request.min_score), words, sayings, request)
 }
 
 fn of_long_text(words: [Word], text: Str, request: requests.Request, size: Size) -> Listing? {
-  shortlisted(words, request, text.size, size, (at, edit buffer) => {
+  of_pieces(words, request, Sizes { input: text.size, piece: size }, (at, edit buffer) => {
     pieces.copy_out(text, at, edit buffer)
   }) catch NotUtf8(_) {
     panic("whole lines of text are UTF-8")
@@ -97,7 +92,8 @@ pub fn of_file(words: [Word], file: io.File, request: requests.Request) -> Listi
   if stat.kind is :file and stat.size > piece_size {
     _ = {
       return file.fail_if_changed(() => {
-        shortlisted(words, request, file.size(), piece_size, (at, edit buffer) => {
+        sizes = Sizes { input: file.size(), piece: piece_size }
+        of_pieces(words, request, sizes, (at, edit buffer) => {
           file.read_at(at, edit buffer)
         }) catch NotUtf8(_) {
           fail file.error(:not_utf8)
@@ -109,7 +105,7 @@ pub fn of_file(words: [Word], file: io.File, request: requests.Request) -> Listi
   of_text(words, file.read_all().into_text() else fail file.error(:not_utf8), request)
 }
 
-fn pick_from_all(
+fn pick_singles(
   ranked: [Match],
   words: [Word],
   take sayings: List<Phrase>,
@@ -121,7 +117,7 @@ fn pick_from_all(
   :singles(singles.pick(ranked, words, input.numbered(sayings), request))
 }
 
-fn pair_from_all(
+fn pick_doubles(
   places: [Match],
   words: [Word],
   take sayings: List<Phrase>,
@@ -133,59 +129,94 @@ fn pair_from_all(
   :doubles(doubles.pick(prospects.numbered(places, sayings), words, request))
 }
 
+// In bytes, of a long input and of the pieces that it's read in.
+data Sizes { input: Size, piece: Size }
+
+// A core has to learn the tokens for itself, so it only pays if it gets a good many pieces.
+fn Sizes.core_count(self) -> Int {
+  useful_cores = @input / (16 * @piece)
+  if useful_cores < 2 { 1 } else { min(cores.count(), useful_cores) }
+}
+
 // Keeps only what may make the list, and reads the input again if it was wrong about that.
-fn shortlisted<E: Copy>(
+fn of_pieces<E: Copy>(
   words: [Word],
   request: requests.Request,
-  input_size: Size,
-  size: Size,
+  sizes: Sizes,
   read_at: concurrent fn(Size, edit [u8]) -> Size fails E,
 ) -> Listing? {
-  // A core has to learn the tokens for itself, so it only pays if it gets a good many pieces.
-  useful_cores = input_size / (16 * size)
-  core_count = if useful_cores < 2 { 1 } else { min(cores.count(), useful_cores) }
-  lineup = Lineup(words)
   if request.is_double {
-    with Pooled = Pool.new(words, request) {
-      loop {
-        with Pieces = Dealer.new(input_size, size) {
-          saw_sayings = cores.map(List.filled(core_count, 0), _ => {
-            var reader = Scanner(words, lineup)
-            scan_pieces(read_at, (lines, at) => reader.add_for_pairs(lines, at, request.min_score))
-          })
-
-          if not saw_sayings.has(true) { return none }
-          if Pooled.finish(words) is some(found) { return :doubles(found) }
-        }
-      }
-    }
+    :doubles(try doubles_of_pieces(words, request, sizes, read_at))
+  } else {
+    :singles(try singles_of_pieces(words, request, sizes, read_at))
   }
+}
+
+fn singles_of_pieces<E: Copy>(
+  words: [Word],
+  request: requests.Request,
+  sizes: Sizes,
+  read_at: concurrent fn(Size, edit [u8]) -> Size fails E,
+) -> Singles? {
+  lineup = Lineup(words)
 
   // A shortlist is seldom wrong. It then starts again with a wider margin, and one that's wide
   // enough drops nothing.
   var margin = 1
   loop {
-    with Pieces = Dealer.new(input_size, size), Shared = Shortlist.new(words, request, margin) {
-      saw_sayings = cores.map(List.filled(core_count, 0), _ => {
-        var reader = Scanner(words, lineup)
-        scan_pieces(read_at, (lines, at) => reader.add(lines, at))
+    with SharedShortlist = Shortlist.new(words, request, margin) {
+      has_sayings = scan_input(words, lineup, sizes, read_at, (edit reader, lines, at) => {
+        reader.add_for_singles(lines, at)
       })
 
-      if not saw_sayings.has(true) { return none }
-      if Shared.finish(words) is some(found) { return :singles(found) }
+      if not has_sayings { return none }
+      if SharedShortlist.finish(words) is some(picked) { return picked }
     }
 
     margin *= 4
   }
 }
 
-// One core's part of the work. Returns whether any of its lines wasn't blank.
-fn scan_pieces<E>(read_at: fn(Size, edit [u8]) -> Size fails E, add: fn(Str, Size)) -> Bool {
-  var saw_saying = false
-  pieces.take_turns(read_at, (lines, offset) => {
-    saw_saying = saw_saying or not unicode.trim(lines).is_empty()
-    add(lines, offset)
-  })
+// The pool keeps its sayings from one reading to the next.
+fn doubles_of_pieces<E: Copy>(
+  words: [Word],
+  request: requests.Request,
+  sizes: Sizes,
+  read_at: concurrent fn(Size, edit [u8]) -> Size fails E,
+) -> Doubles? {
+  lineup = Lineup(words)
+  with SharedPool = Pool.new(words, request) {
+    loop {
+      has_sayings = scan_input(words, lineup, sizes, read_at, (edit reader, lines, at) => {
+        reader.add_for_doubles(lines, at, request.min_score)
+      })
 
-  saw_saying
+      if not has_sayings { return none }
+      if SharedPool.finish(words) is some(picked) { return picked }
+    }
+  }
+}
+
+// Reads the input once. Each core has its own scanner, and calls `add` with it for each piece that
+// it takes. Returns whether any line wasn't blank.
+fn scan_input<E: Copy>(
+  words: [Word],
+  lineup: Lineup,
+  sizes: Sizes,
+  read_at: concurrent fn(Size, edit [u8]) -> Size fails E,
+  add: concurrent fn(edit Scanner, Str, Size),
+) -> Bool {
+  with Pieces = Dealer.new(sizes.input, sizes.piece) {
+    saw_sayings = cores.map(List.filled(sizes.core_count(), 0), _ => {
+      var reader = Scanner(words, lineup), saw_saying = false
+      pieces.take_turns(read_at, (lines, offset) => {
+        saw_saying = saw_saying or not unicode.trim(lines).is_empty()
+        add(edit reader, lines, offset)
+      })
+
+      saw_saying
+    })
+
+    saw_sayings.has(true)
+  }
 }

@@ -15,8 +15,8 @@ import ./sieve { Sieve }
 import ./tokens { block_size }
 import ./vocabulary { Vocabulary }
 
-pub locked port Shared = Shortlist { add, ceilings, finish }
-pub locked port Pooled = Pool { add, room, finish }
+pub locked port SharedShortlist = Shortlist { add, ceilings, finish }
+pub locked port SharedPool = Pool { add, room, finish }
 
 // Enough lines to fill a few blocks of the vector search.
 const batch_size = 16
@@ -38,15 +38,15 @@ pub fn Scanner.new(words: [Word], lineup: read Lineup) -> Scanner {
 }
 
 // Takes whole lines, which start at `offset` in the input. Each call's have to follow the last's.
-pub fn Scanner.add(edit self, lines: Str, offset: Size) {
-  @known.lower_ceilings(Shared.ceilings(offset))
-  @sift(lines, offset, (edit reader) => reader.search_batch())
+pub fn Scanner.add_for_singles(edit self, lines: Str, offset: Size) {
+  @known.lower_ceilings(SharedShortlist.ceilings(offset))
+  @sift(lines, offset, (edit reader) => reader.search_for_singles())
 }
 
 // The same, for names with two puns.
-pub fn Scanner.add_for_pairs(edit self, lines: Str, offset: Size, min_score: Score) {
-  @known.lower_ceilings(Pooled.room().lead_ceilings(@words, min_score, offset))
-  @sift(lines, offset, (edit reader) => reader.pair_batch(min_score))
+pub fn Scanner.add_for_doubles(edit self, lines: Str, offset: Size, min_score: Score) {
+  @known.lower_ceilings(SharedPool.room().lead_ceilings(@words, min_score, offset))
+  @sift(lines, offset, (edit reader) => reader.search_for_doubles(min_score))
 }
 
 // Calls `search` on each batch of the lines that get through, which it has to leave empty.
@@ -89,7 +89,7 @@ fn Scanner.add_saying(edit self, line: Str, line_start: Size) {
   @line_starts.push(line_start)
 }
 
-fn Scanner.search_batch(edit self) {
+fn Scanner.search_for_singles(edit self) {
   last_start = @line_starts.last() else return
   matches = @searcher.find(@words, @known.ceilings, @sayings, :best)
   candidates = matches.map(found => {
@@ -103,18 +103,18 @@ fn Scanner.search_batch(edit self) {
     }
   }
 
-  if not matches.is_empty() { Shared.add(candidates, texts) }
-  @known.lower_ceilings(Shared.ceilings(last_start))
+  if not matches.is_empty() { SharedShortlist.add(candidates, texts) }
+  @known.lower_ceilings(SharedShortlist.ceilings(last_start))
   @sayings.clear()
   @line_starts.clear()
 }
 
 // Finds which sayings have a pair that there's room for. The pool gets those with all their puns,
 // since any of them may be needed later.
-fn Scanner.pair_batch(edit self, min_score: Score) {
+fn Scanner.search_for_doubles(edit self, min_score: Score) {
   last_start = @line_starts.last() else return
   searched_size = @sayings.sum(saying => saying.text.size)
-  (room, passed) = (Pooled.room(), Set<Choice>())
+  (room, passed) = (SharedPool.room(), Set<Choice>())
   likely = @searcher.find(@words, room.ceilings(@words, min_score), @sayings, :all)
   var kept = List<Phrase>(), kept_starts = List<Size>()
   for at, prospect in prospects.gather(likely, @sayings.take()) {
@@ -130,7 +130,7 @@ fn Scanner.pair_batch(edit self, min_score: Score) {
     found.push((kept_starts[at], prospect))
   }
 
-  Pooled.add(found, searched_size, @words)
-  @known.lower_ceilings(Pooled.room().lead_ceilings(@words, min_score, last_start))
+  SharedPool.add(found, searched_size, @words)
+  @known.lower_ceilings(SharedPool.room().lead_ceilings(@words, min_score, last_start))
   @line_starts.clear()
 }

@@ -19,13 +19,13 @@ fn check_agree(words: [Word], texts: [Text], order: [Size], request: requests.Re
   parts = parts_of(texts)
   var margin = 1
   loop {
-    with Shared = Shortlist.new(words, request, margin) {
+    with SharedShortlist = Shortlist.new(words, request, margin) {
       for at in order {
         var reader = Scanner(words, lineup)
-        reader.add(parts[at].lines, parts[at].offset)
+        reader.add_for_singles(parts[at].lines, parts[at].offset)
       }
 
-      if Shared.finish(words) is some(found) {
+      if SharedShortlist.finish(words) is some(found) {
         expect Listing.singles(found).format()
           == listing.plainly(words, texts.join(""), request)?.format()
         return
@@ -73,11 +73,11 @@ test "it goes on looking while only a perfect match will do" {
 fn count_passed_on(words: [Word], lines: Str) -> Int {
   lineup = Lineup(words)
   request = requests.Request { count: 1000, per_word: 1000, min_score: 50 }
-  with Shared = Shortlist.new(words, request, 1) {
-    earlier = Shared.add.calls.size
+  with SharedShortlist = Shortlist.new(words, request, 1) {
+    earlier = SharedShortlist.add.calls.size
     var reader = Scanner(words, lineup)
-    reader.add(lines, 0)
-    Shared.add.calls[earlier..].sum(call => call.args.candidates.size)
+    reader.add_for_singles(lines, 0)
+    SharedShortlist.add.calls[earlier..].sum(call => call.args.candidates.size)
   }
 }
 
@@ -133,15 +133,15 @@ test "the parts of the input can be scanned for pairs in any order" (seed: u32) 
   request = requests.Request { ..any_request(edit rng), is_double: true }
   lineup = Lineup(words)
   var parts = parts_of(texts)
-  with Pooled = Pool.new(words, request) {
+  with SharedPool = Pool.new(words, request) {
     loop {
       rng.shuffle(edit parts)
       for part in parts {
         var reader = Scanner(words, lineup)
-        reader.add_for_pairs(part.lines, part.offset, request.min_score)
+        reader.add_for_doubles(part.lines, part.offset, request.min_score)
       }
 
-      if Pooled.finish(words) is some(found) {
+      if SharedPool.finish(words) is some(found) {
         expect Listing.doubles(found).format()
           == listing.plainly(words, texts.join(""), request)?.format()
         return
