@@ -6,7 +6,7 @@ import ./names
 import ./pairs { Choice, Pair, Rank }
 import ./phrases { Phrase }
 import ./prospects { Prospect, Wanted }
-import ./requests
+import ./requests { Request }
 import ./room { Room, never_closed }
 import ./scoring { Word }
 
@@ -33,7 +33,7 @@ fn is_sooner(a: Turn, b: Turn) -> Bool { a.rank < b.rank }
 // Goes down the ranking, and passes over a pair if its saying or its name is already listed, or if
 // either of its words has had its share. Each saying waits its turn with just its best pair, and
 // looks for another if that's passed over.
-pub fn pick(sayings: Map<Size, Prospect>, words: [Word], request: requests.Request) -> Doubles {
+pub fn pick(sayings: Map<Size, Prospect>, words: [Word], request: Request) -> Doubles {
   claim doubles_model.is_the_list(result.list, words, sayings, request)
   claim result.room.closed_at.size == words.size
   claim every word, rank in result.room.closed_at {
@@ -97,7 +97,7 @@ fn Picker.offer(
   pair: Pair,
   words: [Word],
   sayings: Map<Size, Prospect>,
-  request: requests.Request,
+  request: Request,
 ) {
   proved require @is_sound(words, sayings, request),
     @list.size < request.count,
@@ -138,7 +138,7 @@ fn Picker.offer(
   @push(chosen, words, request)
 }
 
-fn Picker.push(edit self, take chosen: Double, words: [Word], request: requests.Request) {
+fn Picker.push(edit self, take chosen: Double, words: [Word], request: Request) {
   proved require are_counted(@list, @uses, @room, words, request)
   proved require ranks_after(chosen.pair, @list, words), @room.has_room(chosen.pair, words)
   claim @list == old @list + [old chosen], are_counted(@list, @uses, @room, words, request)

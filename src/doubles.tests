@@ -6,16 +6,15 @@ import ./helpers { sayings_of, words_of }
 import ./input
 import ./pairs { Pun }
 import ./plain
-import ./requests
 import ./scoring { Match }
 
-fn picked(words: [Word], sayings: [Phrase], request: requests.Request) -> List<Double> {
+fn picked(words: [Word], sayings: [Phrase], request: Request) -> List<Double> {
   places = fast.all_places(words, sayings, request.min_score)
   pick(prospects.numbered(places, sayings), words, request).list
 }
 
 fn listed(word_texts: [Str], saying_texts: [Str], per_word: Size = 9) -> Text {
-  picked(words_of(word_texts), sayings_of(saying_texts), requests.Request {
+  picked(words_of(word_texts), sayings_of(saying_texts), Request {
     count: 9,
     per_word,
     min_score: 65,
@@ -114,7 +113,7 @@ fn pun_of(found: Match) -> Pun {
   Pun { score: found.score, word: found.word, start: found.start, end: found.end }
 }
 
-fn model_ranking(words: [Word], sayings: [Phrase], request: requests.Request) -> List<Double> {
+fn model_ranking(words: [Word], sayings: [Phrase], request: Request) -> List<Double> {
   var ranked = List<Double>()
   for number, saying in sayings {
     places = plain.all_places(words, [saying], request.min_score)
@@ -141,7 +140,7 @@ fn model_ranking(words: [Word], sayings: [Phrase], request: requests.Request) ->
   ranked
 }
 
-fn model_list(words: [Word], sayings: [Phrase], request: requests.Request) -> List<Double> {
+fn model_list(words: [Word], sayings: [Phrase], request: Request) -> List<Double> {
   var list = List<Double>(), letters = List<(List<u8>, List<u8>)>()
   for next in model_ranking(words, sayings, request) {
     has_had_share = [next.pair.left.word, next.pair.right.word].any(word => {
@@ -169,9 +168,7 @@ test "the list is the model's, for jumbled words and sayings" (seed: u32) {
 
 test "the list is the model's, for sayings that are full of puns" (seed: u32, is_whole: Bool) {
   var rng = random.new(seed), request = any_request(edit rng)
-  if is_whole {
-    request = requests.Request { ..request, count: 99, per_word: 99 }
-  }
+  if is_whole { request = Request { ..request, count: 99, per_word: 99 } }
 
   words = punny_words(edit rng)
   sayings = input.sayings(punny_lines(edit rng, 20))
@@ -181,14 +178,13 @@ test "the list is the model's, for sayings that are full of puns" (seed: u32, is
 test "the list is the model's, for sayings that are full of articles" (seed: u32) {
   var rng = random.new(seed)
   sayings = List.filled_by(10, _ => Phrase(helpers.near_articles(edit rng)))
-  (words, request) =
-    (helpers.n_words(), requests.Request { count: 99, per_word: 99, min_score: 50 })
+  (words, request) = (helpers.n_words(), Request { count: 99, per_word: 99, min_score: 50 })
   expect picked(words, sayings, request) == model_list(words, sayings, request)
 }
 
 test "a left pun gives the next word the capital that it would alone" {
   (words, sayings) = (words_of([each("fry !", "fry "), "thyme"]), sayings_of(["fly-by time"]))
-  request = requests.Request { count: 1, per_word: 1, min_score: 65 }
+  request = Request { count: 1, per_word: 1, min_score: 65 }
   expect picked(words, sayings, request)[0].name.ends_with("-By Thyme")
   expect picked(words, sayings, request) == model_list(words, sayings, request)
 }
@@ -199,7 +195,7 @@ test "a number between two puns that cancel out doesn't give the name other lett
 
 test "a saying doesn't get on with a lower score for the same two words" {
   (words, sayings) = (words_of(["berry", "purr"]), sayings_of(["pee beyou", "be 4 beyou"]))
-  request = requests.Request { count: 9, per_word: 9, min_score: 30 }
+  request = Request { count: 9, per_word: 9, min_score: 30 }
   expect picked(words, sayings, request).all(chosen => chosen.name != "Purr 4 Berry")
   expect picked(words, sayings, request) == model_list(words, sayings, request)
 }

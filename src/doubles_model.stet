@@ -8,7 +8,7 @@ import ./names
 import ./pairs { Pair, Pun, Rank }
 import ./phrases { Phrase }
 import ./prospects { Prospect }
-import ./requests
+import ./requests { Request }
 import ./scoring { Match, Word }
 
 pub spec fn match_of(pun: Pun, saying: Size) -> Match {
@@ -142,7 +142,7 @@ pub spec fn is_varied(
   list: [Double],
   words: [Word],
   sayings: Map<Size, Prospect>,
-  request: requests.Request,
+  request: Request,
 ) -> Bool {
   list.size <= request.count
     and (every chosen in list { is_well_made(chosen, words, sayings) })
@@ -161,7 +161,7 @@ pub spec fn is_full_at(
   word: Int,
   list: [Double],
   words: [Word],
-  request: requests.Request,
+  request: Request,
 ) -> Bool {
   (list.size >= request.count and every chosen in list { rank_of(chosen.pair, words) <= rank })
     or (uses_of(word, list) >= request.per_word and every chosen in list {
@@ -182,12 +182,7 @@ pub spec fn is_like_listed(
   }
 }
 
-pub spec fn has_no_room(
-  pair: Pair,
-  list: [Double],
-  words: [Word],
-  request: requests.Request,
-) -> Bool {
+pub spec fn has_no_room(pair: Pair, list: [Double], words: [Word], request: Request) -> Bool {
   is_full_at(rank_of(pair, words), pair.left.word, list, words, request)
     or is_full_at(rank_of(pair, words), pair.right.word, list, words, request)
 }
@@ -197,7 +192,7 @@ pub spec fn is_the_list(
   list: [Double],
   words: [Word],
   sayings: Map<Size, Prospect>,
-  request: requests.Request,
+  request: Request,
 ) -> Bool {
   is_varied(list, words, sayings, request) and every pair: Pair {
     if is_kept(pair, words, sayings) {
@@ -212,7 +207,7 @@ pub proof fn only_one_list(
   b: [Double],
   words: [Word],
   sayings: Map<Size, Prospect>,
-  request: requests.Request,
+  request: Request,
 ) {
   require is_the_list(a, words, sayings, request), is_the_list(b, words, sayings, request)
   claim a == b
@@ -228,7 +223,7 @@ pub proof fn searches_agree(
   b: Search,
   words: [Word],
   sayings: [Phrase],
-  request: requests.Request,
+  request: Request,
 ) {
   require a.is_whole(words, sayings, request), b.is_whole(words, sayings, request)
   claim a.list == b.list
@@ -241,12 +236,7 @@ pub proof fn searches_agree(
 pub spec data Search { places: List<Match>, gathered: Map<Size, Prospect>, list: List<Double> }
 
 // This is what those three claim.
-pub spec fn Search.is_whole(
-  self,
-  words: [Word],
-  sayings: [Phrase],
-  request: requests.Request,
-) -> Bool {
+pub spec fn Search.is_whole(self, words: [Word], sayings: [Phrase], request: Request) -> Bool {
   model.are_all_places(@places, words, sayings, request.min_score)
     and prospects.are_gathered(@gathered, @places, sayings)
     and is_the_list(@list, words, @gathered, request)
@@ -258,7 +248,7 @@ pub proof fn doubles_do_no_harm(
   chosen: Double,
   words: [Word],
   sayings: [Phrase],
-  request: requests.Request,
+  request: Request,
 ) {
   require search.is_whole(words, sayings, request), search.list.has(chosen)
 
@@ -295,7 +285,7 @@ pub proof fn more_sayings_change_nothing(
   words: [Word],
   part: Map<Size, Prospect>,
   whole: Map<Size, Prospect>,
-  request: requests.Request,
+  request: Request,
 ) {
   require is_the_list(list, words, part, request), is_part_of(part, whole)
   require every pair: Pair {

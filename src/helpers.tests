@@ -2,7 +2,7 @@ import random
 import unicode
 import ./capitals
 import ./phrases { Phrase }
-import ./requests
+import ./requests { Request }
 import ./scoring { Word }
 import ./sounds
 
@@ -61,9 +61,9 @@ pub fn jumbled_lines(edit rng: random.Rng, max_lines: Int) -> Text {
   if rng.below(2) == 0 { text.trim_end() } else { text }
 }
 
-pub fn any_request(edit rng: random.Rng) -> requests.Request {
+pub fn any_request(edit rng: random.Rng) -> Request {
   min_score = if rng.below(2) == 0 { 65 } else { rng.between(0, 100) }
-  requests.Request { count: rng.between(1, 12), per_word: rng.between(1, 3), min_score }
+  Request { count: rng.between(1, 12), per_word: rng.between(1, 3), min_score }
 }
 
 // Short runs of letters, each of which makes a sound.

@@ -13,7 +13,7 @@ import ./pieces { Dealer, NotUtf8, Pieces }
 import ./plain
 import ./pool { Pool }
 import ./prospects
-import ./requests
+import ./requests { Request }
 import ./scanner { SharedPool, Scanner, SharedShortlist }
 import ./scoring { Match, Word }
 import ./shortlist { Shortlist }
@@ -52,7 +52,7 @@ pub fn Listing.format(self) -> Text {
 }
 
 // Finds every match, one stretch at a time, and then picks among them.
-pub fn plainly(words: [Word], text: Str, request: requests.Request) -> Listing? {
+pub fn plainly(words: [Word], text: Str, request: Request) -> Listing? {
   sayings = input.sayings(text)
   if request.is_double {
     return pick_doubles(
@@ -66,7 +66,7 @@ pub fn plainly(words: [Word], text: Str, request: requests.Request) -> Listing? 
   pick_singles(plain.search(words, sayings, request.min_score), words, sayings, request)
 }
 
-pub fn of_text(words: [Word], text: Str, request: requests.Request) -> Listing? {
+pub fn of_text(words: [Word], text: Str, request: Request) -> Listing? {
   if text.size > short_size { return of_long_text(words, text, request, piece_size) }
 
   sayings = input.sayings(text)
@@ -77,7 +77,7 @@ pub fn of_text(words: [Word], text: Str, request: requests.Request) -> Listing? 
   pick_singles(fast.search(words, sayings, request.min_score), words, sayings, request)
 }
 
-fn of_long_text(words: [Word], text: Str, request: requests.Request, size: Size) -> Listing? {
+fn of_long_text(words: [Word], text: Str, request: Request, size: Size) -> Listing? {
   of_pieces(words, request, Sizes { input: text.size, piece: size }, (at, edit buffer) => {
     pieces.copy_out(text, at, edit buffer)
   }) catch NotUtf8(_) {
@@ -87,7 +87,7 @@ fn of_long_text(words: [Word], text: Str, request: requests.Request, size: Size)
 
 // Reads a long file in pieces. Anything else is read whole, and so is a file that changes
 // meanwhile.
-pub fn of_file(words: [Word], file: io.File, request: requests.Request) -> Listing? {
+pub fn of_file(words: [Word], file: io.File, request: Request) -> Listing? {
   stat = file.stat()
   if stat.kind is :file and stat.size > piece_size {
     _ = {
@@ -109,7 +109,7 @@ fn pick_singles(
   ranked: [Match],
   words: [Word],
   take sayings: List<Phrase>,
-  request: requests.Request,
+  request: Request,
 ) -> Listing? {
   proved require singles_model.is_in_order(ranked, words)
 
@@ -121,7 +121,7 @@ fn pick_doubles(
   places: [Match],
   words: [Word],
   take sayings: List<Phrase>,
-  request: requests.Request,
+  request: Request,
 ) -> Listing? {
   proved require model.are_all_places(places, words, sayings, request.min_score)
 
@@ -141,7 +141,7 @@ fn Sizes.core_count(self) -> Int {
 // Keeps only what may make the list, and reads the input again if it was wrong about that.
 fn of_pieces<E: Copy>(
   words: [Word],
-  request: requests.Request,
+  request: Request,
   sizes: Sizes,
   read_at: concurrent fn(Size, edit [u8]) -> Size fails E,
 ) -> Listing? {
@@ -154,7 +154,7 @@ fn of_pieces<E: Copy>(
 
 fn singles_of_pieces<E: Copy>(
   words: [Word],
-  request: requests.Request,
+  request: Request,
   sizes: Sizes,
   read_at: concurrent fn(Size, edit [u8]) -> Size fails E,
 ) -> Singles? {
@@ -180,7 +180,7 @@ fn singles_of_pieces<E: Copy>(
 // The pool keeps its sayings from one reading to the next.
 fn doubles_of_pieces<E: Copy>(
   words: [Word],
-  request: requests.Request,
+  request: Request,
   sizes: Sizes,
   read_at: concurrent fn(Size, edit [u8]) -> Size fails E,
 ) -> Doubles? {

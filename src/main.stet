@@ -4,7 +4,7 @@ import io
 import system
 import ./input
 import ./listing { Listing }
-import ./requests
+import ./requests { Request }
 import ./sample
 import ./scoring { Score, Word }
 import ./stock { Trade }
@@ -56,7 +56,7 @@ fn sayings_text(options: Options) -> Text {
   io.read_stdin().into_text() else fail Problem.input_not_utf8
 }
 
-fn search(words: [Word], options: Options, request: requests.Request) -> Listing? {
+fn search(words: [Word], options: Options, request: Request) -> Listing? {
   if options.plain {
     return listing.plainly(words, sayings_text(options), request)
   }
@@ -83,7 +83,7 @@ fn run(options: Options) -> Text {
 
   // No list is long enough to tell a saturated count from the exact one.
   pun_count = options.count.saturating_mul(if options.double { 2 } else { 1 })
-  request = requests.Request {
+  request = Request {
     count: options.count,
     per_word: options.per_word else requests.fair_share(pun_count, words.size),
     min_score: options.min_score,

@@ -3,7 +3,7 @@ import unicode
 import ./fast
 import ./helpers { jumbled_sayings, jumbled_words, near_plurals, nouns, sayings_of, words_of }
 import ./input
-import ./requests
+import ./requests { Request }
 import ./singles { listed }
 
 expect listed(["knead"], ["All you need is love"]) == "All You Knead Is Love"
@@ -156,7 +156,7 @@ fn check_names(words: [Word], take sayings: List<Phrase>) {
     }
   }
 
-  list = singles.pick(ranked, words, input.numbered(sayings), requests.Request {
+  list = singles.pick(ranked, words, input.numbered(sayings), Request {
     count: 10,
     per_word: 2,
     min_score: 0,

@@ -9,12 +9,12 @@ import ./doubles { Doubles }
 import ./doubles_model
 import ./pairs { Pair }
 import ./prospects { Prospect }
-import ./requests
+import ./requests { Request }
 import ./room { Room }
 import ./scoring { Word }
 
 pub type Pool {
-  request: requests.Request,
+  request: Request,
   sayings: Map<Size, Prospect> = Map(),  // by where each line starts in the input
   wanted: Room,
   // In bytes of text: the pool's sayings, those that it last picked from, and the sayings that have
@@ -24,7 +24,7 @@ pub type Pool {
   searched_size: Int = 0,
 }
 
-pub fn Pool.new(words: [Word], request: requests.Request) -> Pool {
+pub fn Pool.new(words: [Word], request: Request) -> Pool {
   Pool { request, wanted: Room(words.size) }
 }
 

@@ -2,7 +2,7 @@ import random
 import ./helpers { any_request, jumbled_lines, jumbled_tokens, jumbled_words, words_of }
 import ./helpers { punny_lines, punny_words }
 import ./listing { Listing }
-import ./requests
+import ./requests { Request }
 
 // Whole lines, and where they start in the input.
 type Part { lines: Text, offset: Size }
@@ -14,7 +14,7 @@ fn parts_of(texts: [Text]) -> List<Part> {
 }
 
 // Gives each part to a scanner of its own, in this order, as if that many cores had raced.
-fn check_agree(words: [Word], texts: [Text], order: [Size], request: requests.Request) {
+fn check_agree(words: [Word], texts: [Text], order: [Size], request: Request) {
   lineup = Lineup(words)
   parts = parts_of(texts)
   var margin = 1
@@ -49,30 +49,30 @@ test "the parts of the input can be scanned in any order" (seed: u32) {
 test "an earlier line wins a tie with one that another core has already found" {
   weaker = List.filled_by(each(0, 2 * batch_size), n => "love {n}\n").join("")
   texts: List<Text> = ["{weaker}need me\n", "need you\nneed us\n"]
-  request = requests.Request { count: 3, per_word: 2, min_score: 65 }
+  request = Request { count: 3, per_word: 2, min_score: 65 }
   check_agree(words_of(["knead", "loaf"]), texts, [1, 0], request)
 }
 
 test "an earlier line wins a tie with the very next one, even for a later word" {
-  request = requests.Request { count: 1, per_word: 1, min_score: 65 }
+  request = Request { count: 1, per_word: 1, min_score: 65 }
   check_agree(words_of(["knead", "sole"]), ["soul\n", "need\n"], [1, 0], request)
 }
 
 test "a line that's longer than a block keeps its place among ties" {
   long_line = "oh ".repeat(block_size / 3) + "need\n"
   texts: List<Text> = ["oh\nneed me\n", long_line, "need you\n"]
-  request = requests.Request { count: 3, per_word: 3, min_score: 65 }
+  request = Request { count: 3, per_word: 3, min_score: 65 }
   check_agree(words_of(["knead"]), texts, [2, 1, 0], request)
 }
 
 test "it goes on looking while only a perfect match will do" {
-  request = requests.Request { count: 2, per_word: 2, min_score: 100 }
+  request = Request { count: 2, per_word: 2, min_score: 100 }
   check_agree(words_of(["knead"]), ["neat\nneed me\n", "need you\n"], [0, 1], request)
 }
 
 fn count_passed_on(words: [Word], lines: Str) -> Int {
   lineup = Lineup(words)
-  request = requests.Request { count: 1000, per_word: 1000, min_score: 50 }
+  request = Request { count: 1000, per_word: 1000, min_score: 50 }
   with SharedShortlist = Shortlist.new(words, request, 1) {
     earlier = SharedShortlist.add.calls.size
     var reader = Scanner(words, lineup)
@@ -102,26 +102,26 @@ test "a saying's matches are passed on once, however it's written again" (seed: 
 }
 
 test "a saying with the same letters but other words or pauses is still searched" {
-  request = requests.Request { count: 1, per_word: 1, min_score: 50 }
+  request = Request { count: 1, per_word: 1, min_score: 50 }
   first = each("love car, pit", "love car' pit", "love car ’pit", "love car 4 pit", "love ca rpit")
   check_agree(words_of(["karpet", "loaf"]), ["{first}\nlove car pit"], [0], request)
 }
 
 test "a saying isn't a repeat if an apostrophe changes its name" {
-  request = requests.Request { count: 2, per_word: 2, min_score: 65 }
+  request = Request { count: 2, per_word: 2, min_score: 65 }
   lines = each("flies\ntrys\ntry's", "fly's\ntry's\ntrys")
   check_agree(words_of(["fry"]), [lines], [0], request)
 }
 
 test "a saying isn't a repeat if one has a possessive where the other has a plural" {
-  request = requests.Request { count: 3, per_word: 3, min_score: 50 }
+  request = Request { count: 3, per_word: 3, min_score: 50 }
   leftovers: List<Str> = ["es", "e's", "'es"]
   lines = "plac{each(leftovers)}\nplac{each(leftovers)}\nplac{each(leftovers)}"
   check_agree(words_of(["plass"]), [lines], [0], request)
 }
 
 test "a saying isn't a repeat if its article isn't one in the first" {
-  request = requests.Request { count: 2, per_word: 2, min_score: 65 }
+  request = Request { count: 2, per_word: 2, min_score: 65 }
   lines = each("a-nice\na nice", "a nice\na-nice", "an leg\na leg\na-leg", "a-peg\na-leg\na leg")
   check_agree(words_of(["ice", "egg"]), [lines], [0], request)
 }
@@ -130,7 +130,7 @@ test "the parts of the input can be scanned for pairs in any order" (seed: u32) 
   var rng = random.new(seed)
   words = punny_words(edit rng)
   texts = List.filled_by(6, _ => punny_lines(edit rng, 1 << rng.below(5)))
-  request = requests.Request { ..any_request(edit rng), is_double: true }
+  request = Request { ..any_request(edit rng), is_double: true }
   lineup = Lineup(words)
   var parts = parts_of(texts)
   with SharedPool = Pool.new(words, request) {

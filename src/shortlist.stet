@@ -10,7 +10,7 @@ import xxh
 import ./cutoffs { Cutoffs, no_cutoff }
 import ./model
 import ./phrases { Phrase }
-import ./requests
+import ./requests { Request }
 import ./scoring { Ceiling, Match, Rank, Word }
 import ./singles { Singles, Single }
 import ./singles_model
@@ -43,7 +43,7 @@ fn Candidate.rank(self) -> Rank {
 }
 
 pub type Shortlist {
-  request: requests.Request,
+  request: Request,
   margin: Int,  // cutoffs are set for a list, and for shares, this many times as large
   pub readonly cutoffs: Cutoffs,
   candidates: List<Candidate> = [],
@@ -63,7 +63,7 @@ fn Candidate.is_for(self, limits: Cutoffs) -> Bool {
     and limits.standings.get(@found.word)?.sound_count == @sound_count
 }
 
-pub fn Shortlist.new(words: [Word], request: requests.Request, margin: Int) -> Shortlist {
+pub fn Shortlist.new(words: [Word], request: Request, margin: Int) -> Shortlist {
   claim result.request == request, result.given.is_empty()
   claim result.cutoffs.is_for(words), result.cutoffs.min_score == request.min_score
 

@@ -1,6 +1,5 @@
 import ./helpers { sayings_of, words_of }
 import ./plain
-import ./requests
 
 fn Shortlist.add_line(edit self, words: [Word], text: Str, line_start: Size) {
   sayings = sayings_of([text])
@@ -15,7 +14,7 @@ fn ceilings_for(words: [Word], min_scores: [Int]) -> List<Ceiling> {
 
 test "a word that has its share has to do better, unless its saying comes earlier" {
   words = words_of(["loaf", "knead"])
-  var kept = Shortlist.new(words, requests.Request { count: 9, per_word: 1, min_score: 65 }, 1)
+  var kept = Shortlist.new(words, Request { count: 9, per_word: 1, min_score: 65 }, 1)
   expect kept.ceilings(0) == ceilings_for(words, [65, 65])
   kept.add_line(words, "love", 50)
   expect kept.ceilings(51) == ceilings_for(words, [78, 65])
@@ -26,7 +25,7 @@ test "a word that has its share has to do better, unless its saying comes earlie
 
 test "once the list is full, only a longer word can tie with its last name" {
   words = words_of(["dough", "knead", "flour"])
-  var kept = Shortlist.new(words, requests.Request { count: 1, per_word: 2, min_score: 65 }, 1)
+  var kept = Shortlist.new(words, Request { count: 1, per_word: 2, min_score: 65 }, 1)
   kept.add_line(words, "need", 0)
   expect kept.ceilings(5) == ceilings_for(words, [101, 101, 100])
 }
@@ -34,7 +33,7 @@ test "once the list is full, only a longer word can tie with its last name" {
 test "it won't finish if a cutoff may have cost a name" {
   words = words_of(["knead", "flour"])
   margin = each(1, 2)
-  var kept = Shortlist.new(words, requests.Request { count: 2, per_word: 1, min_score: 65 }, margin)
+  var kept = Shortlist.new(words, Request { count: 2, per_word: 1, min_score: 65 }, margin)
   kept.add_line(words, "need flour", 0)
   kept.add_line(words, "need me", 20)
   kept.add_line(words, "knead flower", 40)

@@ -44,7 +44,7 @@ pub fn pick(
   ranked: [Match],
   words: [Word],
   take sayings: Map<Size, Phrase>,
-  request: requests.Request,
+  request: Request,
 ) -> Singles {
   proved require singles_model.is_in_order(ranked, words)
   claim result.list.size <= request.count

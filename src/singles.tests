@@ -7,7 +7,7 @@ pub fn listed(word_texts: [Str], saying_texts: [Str], count: Size = 9, per_word:
   words = words_of(word_texts)
   sayings = sayings_of(saying_texts)
   ranked = plain.search(words, sayings, 60)
-  request = requests.Request { count, per_word, min_score: 60 }
+  request = Request { count, per_word, min_score: 60 }
   pick(ranked, words, input.numbered(sayings), request).list.map(chosen => chosen.name).join("; ")
 }
 

@@ -5,7 +5,7 @@ part proofs/singles_model
 import ./model { ranks_before }
 import ./names
 import ./phrases { Phrase }
-import ./requests
+import ./requests { Request }
 import ./scoring { Match, Word }
 import ./singles { Single }
 
@@ -46,7 +46,7 @@ pub spec fn is_varied(
   list: [Single],
   words: [Word],
   sayings: Map<Size, Phrase>,
-  request: requests.Request,
+  request: Request,
 ) -> Bool {
   list.size <= request.count
     and (every word: Size { uses_of(word, list) <= request.per_word })
@@ -63,12 +63,7 @@ pub spec fn is_ahead(chosen: Single, found: Match, words: [Word]) -> Bool {
 }
 
 // Whether the names that rank ahead of this match fill the list, or its word's share.
-pub spec fn has_no_room(
-  found: Match,
-  list: [Single],
-  words: [Word],
-  request: requests.Request,
-) -> Bool {
+pub spec fn has_no_room(found: Match, list: [Single], words: [Word], request: Request) -> Bool {
   (list.size >= request.count and every chosen in list { is_ahead(chosen, found, words) })
     or (uses_of(found.word, list) >= request.per_word and every chosen in list {
       chosen.found.word != found.word or is_ahead(chosen, found, words)
@@ -82,7 +77,7 @@ pub spec fn accounts_for(
   list: [Single],
   words: [Word],
   sayings: Map<Size, Phrase>,
-  request: requests.Request,
+  request: Request,
 ) -> Bool {
   has_no_room(found, list, words, request) or any chosen in list {
     is_ahead(chosen, found, words) and are_alike(chosen.found, found, words, sayings)
@@ -95,7 +90,7 @@ pub spec fn accounts_for_all(
   list: [Single],
   words: [Word],
   sayings: Map<Size, Phrase>,
-  request: requests.Request,
+  request: Request,
 ) -> Bool {
   every chosen in other {
     chosen.found.word < words.size and accounts_for(chosen.found, list, words, sayings, request)
@@ -109,7 +104,7 @@ pub proof fn only_one_list(
   b: [Single],
   words: [Word],
   sayings: Map<Size, Phrase>,
-  request: requests.Request,
+  request: Request,
 ) {
   require is_varied(a, words, sayings, request), accounts_for_all(b, a, words, sayings, request)
   require is_varied(b, words, sayings, request), accounts_for_all(a, b, words, sayings, request)

@@ -1,8 +1,6 @@
 // Why `pick` gives the one list that the rules allow.
 part of doubles
 
-import ../requests
-
 // Whether nothing has ruled this pair out so far.
 spec fn Picker.is_open(self, pair: Pair, words: [Word], sayings: Map<Size, Prospect>) -> Bool {
   doubles_model.is_pair(pair, words, sayings)
@@ -41,7 +39,7 @@ spec fn are_counted(
   uses: [Int],
   left: Room,
   words: [Word],
-  request: requests.Request,
+  request: Request,
 ) -> Bool {
   uses.size == words.size and left.closed_at.size == words.size and every word in 0..words.size {
     uses[word] == uses_of(word, list)
@@ -60,7 +58,7 @@ spec fn Picker.is_sound(
   self,
   words: [Word],
   sayings: Map<Size, Prospect>,
-  request: requests.Request,
+  request: Request,
 ) -> Bool {
   doubles_model.is_varied(@list, words, sayings, request)
     and have_been_seen(@list, words, sayings, @seen_sayings, @seen_names)
@@ -96,7 +94,7 @@ proof fn nothing_is_left(
   picker: Picker,
   words: [Word],
   sayings: Map<Size, Prospect>,
-  request: requests.Request,
+  request: Request,
 ) {
   require picker.is_sound(words, sayings, request)
   require picker.list.size >= request.count

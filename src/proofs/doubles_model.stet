@@ -1,8 +1,6 @@
 // Why there's only one list of double names.
 part of doubles_model
 
-import ../requests
-
 // After the same start, nothing there rules the second list's next pair out. So the first has that
 // pair next too, or a better one.
 proof fn next_is_no_later(
@@ -11,7 +9,7 @@ proof fn next_is_no_later(
   n: Int,
   words: [Word],
   sayings: Map<Size, Prospect>,
-  request: requests.Request,
+  request: Request,
 ) {
   require 0 <= n <= a.size, n < b.size, a[..n] == b[..n]
   require is_the_list(a, words, sayings, request), is_varied(b, words, sayings, request)
@@ -31,7 +29,7 @@ proof fn has_room_for(
   b: [Double],
   n: Int,
   words: [Word],
-  request: requests.Request,
+  request: Request,
 ) {
   require 0 <= n <= a.size, n < b.size <= request.count, a[..n] == b[..n]
   require has_word(b[n].pair, word), uses_of(word, b) <= request.per_word
@@ -56,7 +54,7 @@ proof fn lists_start_alike(
   n: Int,
   words: [Word],
   sayings: Map<Size, Prospect>,
-  request: requests.Request,
+  request: Request,
 ) {
   require 0 <= n <= min(a.size, b.size)
   require is_the_list(a, words, sayings, request), is_the_list(b, words, sayings, request)

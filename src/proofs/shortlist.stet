@@ -1,8 +1,6 @@
 // Why a shortlist loses no name.
 part of shortlist
 
-import ../requests
-
 spec fn are_in_order(candidates: [Candidate]) -> Bool {
   every j in 0..candidates.size {
     every i in 0..j { candidates[i].rank() <= candidates[j].rank() }
@@ -21,7 +19,7 @@ proof fn more_sayings_change_nothing(
   other: [Single],
   words: [Word],
   sayings: Map<Size, Phrase>,
-  request: requests.Request,
+  request: Request,
 ) {
   require every line_start, saying in picked.sayings { sayings.get(line_start) == saying }
   require singles_model.is_varied(picked.list, words, picked.sayings, request)

@@ -1,8 +1,6 @@
 // Why `pick` leaves no match off without a reason.
 part of singles
 
-import ../requests
-
 // The two sets have the letters of the list's sayings and names, and no others.
 spec fn have_been_seen(
   list: [Single],
@@ -31,7 +29,7 @@ proof fn adding_keeps_reasons(
   next: Single,
   words: [Word],
   sayings: Map<Size, Phrase>,
-  request: requests.Request,
+  request: Request,
 ) {
   require list.size < request.count, singles_model.uses_of(next.found.word, list) < request.per_word
   require every found in done { accounts_for(found, list, words, sayings, request) }

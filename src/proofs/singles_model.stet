@@ -1,8 +1,6 @@
 // Why there's only one list.
 part of singles_model
 
-import ../requests
-
 // After the same start, nothing there rules the second list's next match out. So the first has that
 // match next too, or a better one.
 proof fn next_is_no_later(
@@ -11,7 +9,7 @@ proof fn next_is_no_later(
   n: Int,
   words: [Word],
   sayings: Map<Size, Phrase>,
-  request: requests.Request,
+  request: Request,
 ) {
   require 0 <= n <= a.size, n < b.size, a[..n] == b[..n]
   require is_varied(a, words, sayings, request), is_varied(b, words, sayings, request)
@@ -37,7 +35,7 @@ proof fn lists_start_alike(
   n: Int,
   words: [Word],
   sayings: Map<Size, Phrase>,
-  request: requests.Request,
+  request: Request,
 ) {
   require 0 <= n <= min(a.size, b.size)
   require is_varied(a, words, sayings, request), accounts_for_all(b, a, words, sayings, request)
