@@ -1,5 +1,6 @@
 // Tries one token against 64 of the trade's words at a time, to find the few that it may be part of
 // a match for. It can name too many, but never too few.
+import ./hashing
 import ./partials { Heard, Partial }
 import ./rows { Row, impossible_row, lane_count, least, plus, sum }
 import ./scoring { Ceiling, Word, WordSound, impossible, joint_costs }
@@ -143,9 +144,7 @@ pub simd fn Lineup.continuations(self, ceilings: [GroupCeilings], token: Steps) 
 // on in the same tokens, so giving them one bit leaves the others clear.
 fn bit_number(rest: [WordSound]) -> u8 {
   var hash: u64 = 0
-  for sound in rest.first_items(3) {
-    hash = (hash +% u64(sound.role + 1)) *% 0x9e37_79b9_7f4a_7c15
-  }
+  for sound in rest.first_items(3) { hash = (hash +% u64(sound.role + 1)) *% hashing.multiplier }
 
   u8(1 + hash.mul_high(63))
 }

@@ -94,10 +94,16 @@ pub fn Shortlist.add(edit self, candidates: [Candidate], take sayings: List<(Siz
   // No cutoff can be set until there are sayings enough to fill the list or a share.
   if @sayings.size < min(@request.count, @request.per_word) { return }
 
-  // A try holds the other cores up, so it waits for a quarter more candidates, or for a long
-  // shortlist to about double.
-  if @candidates.size - @tried_count > max(@tried_count / 4, @tried_count - 2000) { @try_picking() }
+  if @candidates.size - @tried_count > wait_after(@tried_count) { @try_picking() }
 }
+
+// A try with about this many candidates is quick, as it mostly just sorts them.
+const quick_try_size = 2000
+
+// How many new candidates to wait for, after a try that left this many. A try holds the other cores
+// up, so it waits for a quarter more, or once tries aren't quick, for the shortlist to about
+// double.
+fn wait_after(tried_count: Size) -> Int { max(tried_count / 4, tried_count - quick_try_size) }
 
 // Follows `singles.pick` to bring the cutoffs forward, and drops the candidates that are past them.
 fn Shortlist.try_picking(edit self) {

@@ -2,7 +2,7 @@
 // searched. It can let through a line that has no match, but never holds back one that has.
 import ./partials { Partial }
 import ./pieces { line_ends }
-import ./token_index { Token, TokenIndex }
+import ./token_index { Token, TokenIndex, no_token }
 import ./tokens { Tokens, block_size, pauses }
 import ./vocabulary { Entry, Vocabulary, inside_bit }
 
@@ -70,7 +70,7 @@ pub fn Sieve.next_line(edit self, block: Str, edit known: Vocabulary) -> (Size, 
 
 fn Sieve.token(self, at: Size, block: Str, edit known: Vocabulary) -> Token {
   guess = known.index.guess(@tokens.hashes[at])
-  if guess != 0 and known.entries[guess].hash == @tokens.hashes[at] { return guess }
+  if guess != no_token and known.entries[guess].hash == @tokens.hashes[at] { return guess }
   known.find(block[@tokens.start(at)..@tokens.end(at)])
 }
 

@@ -1,8 +1,9 @@
 import random
+import ./hashing
 
 test "every token is found, and guessed, as the index grows" {
   var rng = random.new(1), index = TokenIndex.new()
-  hashes = List.filled_by(2500, _ => u64(rng.below(1 << 60) + 1) *% 0x9e37_79b9_7f4a_7c15)
+  hashes = List.filled_by(2500, _ => u64(rng.below(1 << 60) + 1) *% hashing.multiplier)
   for at, hash in hashes {
     expect index.find(hash) is none
     expect index.add(hash) == 2 * at + 1 and index.add(none) == 2 * at + 2

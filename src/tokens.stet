@@ -2,6 +2,7 @@
 part proofs/hashes, proofs/starts
 
 import masks
+import ./hashing
 import ./rows { lane_count }
 
 // A block is small enough to stay in the fastest cache.
@@ -36,16 +37,22 @@ pub const pauses = ascii_set_where(c => code_of(c) == 0 and c is not ' ' | '\t' 
 // codes and loses none of their bits, so no other token has a simple one's hash.
 const hashed_size = 12
 
-// `low` has the first eight codes, and `high` has the next four twice. Those go in the spare bits.
+// `low` has the first eight codes, and `high` has the next four twice.
 inline fn hash_of(low: u64, high: u64) -> u64 {
   proved require are_codes(low, high)
   claim every at in 0..8 { code_in(result, at) == byte_of(low, at) }
   claim every at in 0..4 { code_in(result, 8 + at) == byte_of(high, at) }
 
-  spec packed = low | (high & 0x0707_0707) << 5 | (high & 0x1818_1818_0000_0000) << 2
+  packed = pack(low, high)
   proof unmixing_undoes(packed)
   proof packing_loses_nothing(low, high, packed)
-  (low | (high & 0x0707_0707) << 5 | (high & 0x1818_1818_0000_0000) << 2) *% 0x9e37_79b9_7f4a_7c15
+  packed *% hashing.multiplier
+}
+
+// Each of `low`'s codes leaves the top three bits of its byte spare. The first four bytes take the
+// lower three bits of each of `high`'s codes, and the last four take the other two.
+inline fn pack(low: u64, high: u64) -> u64 {
+  low | (high & 0x0707_0707) << 5 | (high & 0x1818_1818_0000_0000) << 2
 }
 
 type Offset = u16

@@ -29,7 +29,7 @@ fn check_load(edit tokens: Tokens, block: [u8]) {
 
 // Undoes a hash, to see whether a simple token could have it.
 fn is_simple_hash(hash: u64) -> Bool {
-  bytes = (hash *% 0xf1de_83e1_9937_733d).le_bytes()
+  bytes = (hash *% inverse).le_bytes()
   codes = List.filled_by(hashed_size, at => {
     if at < 8 { bytes[at] & 31 } else { bytes[at - 8] >> 5 | bytes[at - 4] >> 5 << 3 }
   })

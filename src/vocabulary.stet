@@ -5,7 +5,7 @@ import ./lineup { GroupCeilings, Lineup, Steps, bit_of, max_heard }
 import ./partials { Heard, Partial }
 import ./phrases { Phrase }
 import ./scoring { Ceiling, Word }
-import ./token_index { Token, TokenIndex, max_tokens }
+import ./token_index { Token, TokenIndex, max_tokens, no_hash, no_token }
 import ./tokens
 
 // Two neighbors can only be part of a match if the first's `opens` and the second's `closes` have a
@@ -14,8 +14,11 @@ pub data Entry { hash: u64, opens: u64 = inside_bit, closes: u64 }
 
 pub const inside_bit: u64 = 1
 
-// This is token 0's, which stands for any that's too long.
-const unjudged_entry = Entry { hash: 0, closes: inside_bit }
+// This stands for any token that's too long to judge, and its entry always raises an alarm. It has
+// the number that marks an empty slot, so that the sieve's hot loop can look up the entry for any
+// guess, with no test for that.
+const unjudged_token = no_token
+const unjudged_entry = Entry { hash: no_hash, closes: inside_bit }
 
 data Span { from: u32 = 0, to: u32 = 0 }
 
@@ -75,7 +78,7 @@ pub fn Vocabulary.lower_ceilings(edit self, take ceilings: List<Ceiling>) {
   @version += 1
 }
 
-// Forgets every token if there may not be room for this many more.
+// Forgets every token but `unjudged_token`, if there may not be room for this many more.
 pub fn Vocabulary.make_room(edit self, token_count: Size) {
   if @entries.size + token_count <= max_tokens and @partials.size <= max_partials { return }
   @index = TokenIndex.new()
@@ -88,14 +91,14 @@ pub fn Vocabulary.make_room(edit self, token_count: Size) {
 
 // Learns the token if it's new.
 pub fn Vocabulary.find(edit self, text: Str) -> Token {
-  if text.size > max_token_size { return 0 }
+  if text.size > max_token_size { return unjudged_token }
   hash = tokens.simple_hash(text)
   found = if hash is some(simple) { @index.find(simple) } else { @others.get(text) }
   if found is some(token) { return token }
 
   token = @index.add(hash)
   if hash is none { @others[text] = token }
-  @learn(Phrase(text), hash else 0)
+  @learn(Phrase(text), hash else no_hash)
   token
 }
 

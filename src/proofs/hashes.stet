@@ -8,20 +8,24 @@ spec fn are_codes(low: u64, high: u64) -> Bool {
     and every at in 0..4 { byte_of(high, at + 4) == byte_of(high, at) }
 }
 
-// This is the inverse of the number that `hash_of` multiplies by.
+// Multiplying by this undoes `hashing.multiplier`, as their product is 1 once it has wrapped around
+// `inverse_wraps` times.
+const inverse: u64 = 0xf1de_83e1_9937_733d
+const inverse_wraps: u64 = 0x957b_bf35_006e_d677
+
 spec fn unmixed(hash: u64) -> u64 {
   opaque
 
-  hash *% 0xf1de_83e1_9937_733d
+  hash *% inverse
 }
 
 proof fn unmixing_undoes(packed: u64) {
-  claim unmixed(packed *% 0x9e37_79b9_7f4a_7c15) == packed
+  claim unmixed(packed *% hashing.multiplier) == packed
 
-  spec hash = packed *% 0x9e37_79b9_7f4a_7c15
-  spec wraps = Int(packed) * 0x9e37_79b9_7f4a_7c15 / (1 << 64)
-  spec total_wraps = Int(packed) * 0x957b_bf35_006e_d677 - wraps * 0xf1de_83e1_9937_733d
-  wraps_to(hash, 0xf1de_83e1_9937_733d, packed, total_wraps)
+  spec hash = packed *% hashing.multiplier
+  spec wraps = Int(packed) * hashing.multiplier / (1 << 64)
+  spec total_wraps = Int(packed) * inverse_wraps - wraps * inverse
+  wraps_to(hash, inverse, packed, total_wraps)
 }
 
 proof fn wraps_to(a: u64, b: u64, rest: u64, wraps: Int) {
@@ -41,7 +45,7 @@ spec fn unpacked(packed: u64, at: Int) -> u8 {
 
 proof fn packing_loses_nothing(low: u64, high: u64, packed: u64) {
   require are_codes(low, high)
-  require packed == low | (high & 0x0707_0707) << 5 | (high & 0x1818_1818_0000_0000) << 2
+  require packed == pack(low, high)
   claim every at in 0..8 { unpacked(packed, at) == byte_of(low, at) }
   claim every at in 0..4 { unpacked(packed, 8 + at) == byte_of(high, at) }
 
