@@ -50,6 +50,8 @@ pub fn Swap.without_agreement(self) -> Swap { Swap { ..self, agreement: :unchang
 fn Swap.from(self) -> Int { @saying.letters_before(@start) - @agreement.dropped }
 fn Swap.to(self) -> Size { @saying.letters_before(@rest) }
 
+spec fn Swap.put_in(self) -> [u8] { @agreement.added.bytes + @written.letters }
+
 // If these letters start with those that are put in, returns the rest of them.
 fn Swap.strip_from_start(self, letters: [u8]) -> [u8]? {
   (try letters.strip_prefix(@agreement.added)).strip_prefix(@written.letters)
@@ -66,9 +68,19 @@ pub fn Swap.gives_saying_back(self) -> Bool {
 
 // The same for two swaps in one saying, along with the letters that are kept between them.
 pub fn cancel_out(left: Swap, right: Swap) -> Bool {
+  spec whole = left.saying.letters
+  claim result
+    == (whole[..left.from()]
+        + left.put_in()
+        + whole[left.to()..right.from()]
+        + right.put_in()
+        + whole[right.to()..]
+      == whole)
+
   letters = left.saying.letters
-  after_left = left.strip_from_start(letters[left.from()..right.to()]) else return false
-  right.strip_from_end(after_left) == letters[left.to()..right.from()]
+  (replaced, between) = (letters[left.from()..right.to()], letters[left.to()..right.from()])
+  after_left = left.strip_from_start(replaced) else return false
+  right.strip_from_end(after_left) == between
 }
 
 // The name's letters, with up to `reach` of the saying's on each side of those that are put in.
