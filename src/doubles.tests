@@ -2,7 +2,7 @@ import random
 import unicode
 import ./fast
 import ./helpers { any_request, jumbled_sayings, jumbled_words, punny_lines, punny_words }
-import ./helpers { sayings_of, words_of }
+import ./helpers { bare, sayings_of, words_of }
 import ./input
 import ./pairs { Pun }
 import ./plain
@@ -47,12 +47,8 @@ test "an article that the left pun replaces isn't there for the right" {
   expect listed(["tin can", "rye"], ["think an eye"]) == "Tin Can Rye"
 }
 
-// What follows is a slow model, written from the ticket. It makes every pair, and goes by the
-// saying's text and by the names that each pun gives alone.
-
-fn bare(text: Str) -> List<u8> {
-  unicode.nfd(text).lower_ascii().bytes.filter(byte => byte.is_letter() or byte.is_digit())
-}
+// What follows is a slow model of the rules for --double in README.md and NOTES.md. It makes every
+// pair, and goes by the saying's text and by the names that each pun gives alone.
 
 fn span(found: Match, saying: Phrase) -> (Size, Size) {
   (saying.segments[found.start].text_from, saying.segments[found.end - 1].text_to)
@@ -177,8 +173,9 @@ test "the list is the model's, for sayings that are full of puns" (seed: u32, is
 
 test "the list is the model's, for sayings that are full of articles" (seed: u32) {
   var rng = random.new(seed)
-  sayings = List.filled_by(10, _ => Phrase(helpers.near_articles(edit rng)))
-  (words, request) = (helpers.n_words(), Request { count: 99, per_word: 99, min_score: 50 })
+  sayings = List.filled_by(10, _ => Phrase(helpers.saying_with_articles(edit rng)))
+  (words, request) =
+    (helpers.words_for_articles(), Request { count: 99, per_word: 99, min_score: 50 })
   expect picked(words, sayings, request) == model_list(words, sayings, request)
 }
 

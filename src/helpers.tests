@@ -73,7 +73,19 @@ pub fn jumbled_tokens(edit rng: random.Rng) -> List<Text> {
     .filter(token => not Phrase(token).segments.is_empty())
 }
 
-pub fn nouns() -> List<Word> {
+// Each of its words has one piece from each of the lists.
+fn assembled_saying(edit rng: random.Rng, lists: [List<Text>], max_words: Int) -> Text {
+  var text = ""
+  for _ in 0..rng.between(1, max_words) {
+    for pieces in lists { text.add(pieces[rng.below(pieces.size)]) }
+    text.add(" ")
+  }
+
+  text.trim_end()
+}
+
+// Between them, these are made plural by every rule.
+pub fn words_for_leftovers() -> List<Word> {
   words_of(["berry", "ferry", "leaf", "wife", "leash", "plaice", "bangs"])
 }
 
@@ -84,19 +96,15 @@ const suffixes: List<Text> = [
   "", "s", "es", "es", "ES", "és", "'s", "e’s", "E'S", "é's", "e's'", "e's4", "'es", "es'", "es4",
 ]
 
-// One or two words that are like `nouns`, and have a plural's ending or something close to one.
-pub fn near_plurals(edit rng: random.Rng) -> Text {
-  var text = ""
-  for _ in 0..rng.between(1, 2) {
-    for pieces in [prefixes, stems, suffixes] { text.add(pieces[rng.below(pieces.size)]) }
-    text.add(" ")
-  }
-
-  text.trim_end()
+// One or two words that are like `words_for_leftovers`, and end in a plural's "s" or "es", a
+// possessive, or something close to one of those.
+pub fn saying_with_leftovers(edit rng: random.Rng) -> Text {
+  assembled_saying(edit rng, [prefixes, stems, suffixes], max_words: 2)
 }
 
-// There's a word here for each regular way that English spells -s, -ed and -ing.
-pub const families: List<Text> = [
+// Each line has the forms of one word. There's a word for each regular way that English spells -s,
+// -ed and -ing.
+pub const words_with_endings: List<Text> = [
   "roll rolls rolled rolling",
   "bake bakes baked baking",
   "brush brushes brushed brushing",
@@ -119,24 +127,28 @@ pub const families: List<Text> = [
   "knife knives",
 ]
 
-// Two to four families, in the order that a term has their words.
+// Two to four lines of `words_with_endings`, in the order that a term has their words.
 pub fn any_term(edit rng: random.Rng) -> List<Text> {
-  List.filled_by(rng.between(2, 4), _ => copy families[rng.below(families.size)])
+  List.filled_by(
+    rng.between(2, 4),
+    _ => copy words_with_endings[rng.below(words_with_endings.size)],
+  )
 }
 
 // The term with any ending on each of its words, and any of these between them.
 pub fn with_any_endings(edit rng: random.Rng, term: [Text], separators: [Str]) -> Text {
   var text = ""
-  for at, family in term {
+  for at, line in term {
     if at > 0 { text.add(separators[rng.below(separators.size)]) }
-    forms = family.words().list()
+    forms = line.words().list()
     text.add(forms[rng.below(forms.size)])
   }
 
   text
 }
 
-pub fn n_words() -> List<Word> {
+// With an article's "n", or without their own, most of these spell another: "an ice", "a nice".
+pub fn words_for_articles() -> List<Word> {
   words_of(["ice", "nice", "ape", "nape", "owl", "nowl", "tin can"])
 }
 
@@ -153,24 +165,18 @@ const leads: List<Text> = [
   "",
 ]
 
-const n_stems: List<Text> = [
+const stems_after_articles: List<Text> = [
   "ice", "nice", "ices", "nices", "ice's", "nice's", "ape", "napes", "owl", "nowler", "think",
 ]
 
-// A few words that are like `n_words`, each after an article or something close to one.
-pub fn near_articles(edit rng: random.Rng) -> Text {
-  var text = ""
-  for _ in 0..rng.between(1, 3) {
-    for pieces in [leads, n_stems] { text.add(pieces[rng.below(pieces.size)]) }
-    text.add(" ")
-  }
-
-  text.trim_end()
+// A few words that are like `words_for_articles`, each after an article or something close to one.
+pub fn saying_with_articles(edit rng: random.Rng) -> Text {
+  assembled_saying(edit rng, [leads, stems_after_articles], max_words: 3)
 }
 
 // Each has a trade's words, and then what they can replace. Some give the same names, some cancel
 // out, and some have scores that only tie once their mean is rounded down.
-const pun_families: List<(Text, Text)> = [
+const words_and_their_targets: List<(Text, Text)> = [
   ("sow,sew,hole", "so,so whole,whole,sews,hull"),
   ("thyme,vine", "time,times,TÍME,time's,dime,bedtime,fine,line"),
   ("sole,bread", "soul,sol,sole,bed,bred,dead,red"),
@@ -183,7 +189,7 @@ const pun_families: List<(Text, Text)> = [
 ]
 
 pub fn punny_words(edit rng: random.Rng) -> List<Word> {
-  all = pun_families.map(family => family.0).join(",")
+  all = words_and_their_targets.map(((words, _)) => words).join(",")
   words_of(rng.sample(all.split(',').list(), rng.between(1, 10)))
 }
 
@@ -191,7 +197,8 @@ const gaps: List<Text> = [" ", " ", " ", "-", ", ", "'", "", " 4 ", " a ", " an 
 
 // Lines of a few words, most of which can be replaced by some of `punny_words`.
 pub fn punny_lines(edit rng: random.Rng, line_count: Int) -> Text {
-  chosen = rng.sample(pun_families, rng.between(1, 4)).map(family => family.1).join(",")
+  chosen =
+    rng.sample(words_and_their_targets, rng.between(1, 4)).map(((_, targets)) => targets).join(",")
   parts = chosen.split(',').list()
   var text = ""
   for _ in 0..line_count {
@@ -205,8 +212,18 @@ pub fn punny_lines(edit rng: random.Rng, line_count: Int) -> Text {
   text
 }
 
-// A slow model of the rule for articles, written from the ticket. It takes the saying's text up to
-// a pun, and makes any article at the end of that agree with the word.
+// What a reader would notice of a text, which leaves out case, accents, spacing and punctuation.
+pub fn bare(text: Str) -> List<u8> {
+  var kept = ""
+  for c in unicode.nfd(text).lower_ascii().chars {
+    if unicode.is_letter(c) or unicode.is_digit(c) { kept.push_char(c) }
+  }
+
+  kept.into_bytes()
+}
+
+// A slow model of README.md's rule for articles. It takes the saying's text up to a pun, and
+// makes any article at the end of that agree with the word.
 pub fn with_article_for(word: Word, before: Str) -> Text {
   (rest, space) = unicode.split_suffix_where(before, c => c.is_space())
   (start, last) = unicode.split_suffix_where(rest, c => unicode.is_letter(c))

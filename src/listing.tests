@@ -1,5 +1,5 @@
 import random
-import ./helpers { any_request, jumbled_lines, jumbled_words, near_plurals, nouns, words_of }
+import ./helpers { any_request, jumbled_lines, jumbled_words, words_of }
 import ./helpers { punny_lines, punny_words }
 import ./stock
 
@@ -18,19 +18,19 @@ test "a shortlist gives the plain list for jumbled words and sayings" (seed: u32
 
 test "a shortlist gives the plain list for plurals, and sayings with their letters" (seed: u32) {
   var rng = random.new(seed)
-  text = List.filled_by(40, _ => near_plurals(edit rng)).join("\n")
+  text = List.filled_by(40, _ => helpers.saying_with_leftovers(edit rng)).join("\n")
   whole_list = Request { count: 40, per_word: 40, min_score: 50 }
   request = if rng.below(2) == 0 { whole_list } else { any_request(edit rng) }
-  check_agree(nouns(), text, request, 1 << rng.below(13))
+  check_agree(helpers.words_for_leftovers(), text, request, 1 << rng.below(13))
 }
 
 test "long input gives the plain list for articles, and sayings with their letters" (seed: u32) {
   var rng = random.new(seed)
-  text = List.filled_by(40, _ => helpers.near_articles(edit rng)).join("\n")
+  text = List.filled_by(40, _ => helpers.saying_with_articles(edit rng)).join("\n")
   whole_list = Request { count: 40, per_word: 40, min_score: 50 }
   request = if rng.below(2) == 0 { whole_list } else { any_request(edit rng) }
-  check_agree(helpers.n_words(), text, request, 1 << rng.below(13))
-  check_agree(helpers.n_words(), text, double(request), 1 << rng.below(13))
+  check_agree(helpers.words_for_articles(), text, request, 1 << rng.below(13))
+  check_agree(helpers.words_for_articles(), text, double(request), 1 << rng.below(13))
 }
 
 test "long input gives the plain list for terms, and sayings with other endings" (seed: u32) {

@@ -1,7 +1,7 @@
 import random
 import unicode
 import ./fast
-import ./helpers { jumbled_sayings, jumbled_words, near_plurals, nouns, sayings_of, words_of }
+import ./helpers { bare, jumbled_sayings, jumbled_words, sayings_of, words_of }
 import ./input
 import ./requests { Request }
 import ./singles { listed }
@@ -112,17 +112,7 @@ expect slipped_in("egg", "a [leg]s") == "An Eggs"
 expect slipped_in("'ello", "a [yellow]") == "An 'Ello"
 expect slipped_in("egg", "[a leg]") == "Egg" and slipped_in("egg", "a [a] leg") == "An Egg Leg"
 
-// What a reader would notice of a text, which leaves out case, accents, spacing and punctuation.
-fn bare(text: Str) -> List<u8> {
-  var kept = ""
-  for c in unicode.nfd(text).lower_ascii().chars {
-    if unicode.is_letter(c) or unicode.is_digit(c) { kept.push_char(c) }
-  }
-
-  kept.into_bytes()
-}
-
-// A slow model of the rules for leftovers, written from the tickets. It takes the saying's text
+// A slow model of README.md's rules for a leftover "s", "es" or "e's". It takes the saying's text
 // after a stretch, and gives the name's from the word on, but for capitals and a hyphen after the
 // word.
 fn from_word_on(word: Word, after: Str) -> (Text, Text) {
@@ -175,12 +165,18 @@ test "a name is its saying with one word slipped in, and differs from it" (seed:
 
 test "a name with a plural differs from its saying, and from the other names" (seed: u32) {
   var rng = random.new(seed)
-  check_names(nouns(), List.filled_by(20, _ => Phrase(near_plurals(edit rng))))
+  check_names(
+    helpers.words_for_leftovers(),
+    List.filled_by(20, _ => Phrase(helpers.saying_with_leftovers(edit rng))),
+  )
 }
 
 test "a name with an article differs from its saying, and from the other names" (seed: u32) {
   var rng = random.new(seed)
-  check_names(helpers.n_words(), List.filled_by(20, _ => Phrase(helpers.near_articles(edit rng))))
+  check_names(
+    helpers.words_for_articles(),
+    List.filled_by(20, _ => Phrase(helpers.saying_with_articles(edit rng))),
+  )
 }
 
 // It goes by the text alone: whatever a pun replaces, a reader sees as words.

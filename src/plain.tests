@@ -1,5 +1,5 @@
 import random
-import ./helpers { families, jumbled_words, sayings_of, words_of }
+import ./helpers { jumbled_words, sayings_of, words_of, words_with_endings }
 
 // Lists each match as its score, its word and the text that it replaces.
 fn found(word_texts: [Str], saying_texts: [Str], min_score: Score = 60) -> Text {
@@ -78,9 +78,9 @@ test "a word with another ending isn't a pun" {
 }
 
 test "no form of a word is a pun on another, at any score" {
-  for family in families {
-    for word in family.words() {
-      for form in family.words() {
+  for line in words_with_endings {
+    for word in line.words() {
+      for form in line.words() {
         expect found([word], [form], 0) == ""
         expect found(["hot {word}"], ["hot {form}"], 0) == ""
       }

@@ -7,12 +7,23 @@ import ./plain
 import ./scoring { Score, Word }
 
 fn let_through(words: [Word], text: Str, min_score: Score) -> List<Text> {
+  let_through_forgetting(words, text, min_score, () => false)
+}
+
+// After each line that gets through, it forgets all its tokens if `should_forget` says so.
+fn let_through_forgetting(
+  words: [Word],
+  text: Str,
+  min_score: Score,
+  should_forget: fn() -> Bool,
+) -> List<Text> {
   lineup = Lineup(words)
   ceilings = words.map(word => scoring.ceiling(word.weight(), min_score))
   var known = Vocabulary(words, lineup, ceilings), sieve = Sieve.new(), lines = List<Text>()
   sieve.load(text)
   while sieve.next_line(text, edit known) is some((start, end)) {
     lines.push(unicode.trim(text[start..end]))
+    if should_forget() { known.make_room(token_index.max_tokens) }
   }
 
   lines
@@ -58,16 +69,8 @@ test "no line with a match is held back" (seed: u32, min_score: Score) {
 test "no line is held back once the tokens have been forgotten" (seed: u32, min_score: Score) {
   var rng = random.new(seed)
   words = jumbled_words(edit rng)
-  lineup = Lineup(words)
-  ceilings = words.map(word => scoring.ceiling(word.weight(), min_score))
-  var known = Vocabulary(words, lineup, ceilings), sieve = Sieve.new(), passed = List<Text>()
   text = jumbled_lines(edit rng, 20).repeat(2).replace("\u{feff}", "")
-  sieve.load(text)
-  while sieve.next_line(text, edit known) is some((start, end)) {
-    passed.push(unicode.trim(text[start..end]))
-    if rng.below(3) == 0 { known.make_room(token_index.max_tokens) }
-  }
-
+  passed = let_through_forgetting(words, text, min_score, () => rng.below(3) == 0)
   sayings = input.sayings(text)
   for found in plain.search(words, sayings, min_score) {
     line = sayings[found.saying].text
