@@ -1,6 +1,7 @@
 #!/bin/sh
 # Runs the built program on long input that's full of articles, and of near misses for them.
 set -eu
+. "$(dirname "$0")/common.sh"
 
 awk 'BEGIN {
   leads = split("a |an |AN |x-a |x-an |a-|an, |so ", lead, "|")
@@ -15,8 +16,7 @@ awk 'BEGIN {
 
 words='ice nice egg rye eel ow hole flora hour'
 for options in '' '-n 99999 --per-word 99999' '--double' '--double -n 99999 --per-word 99999'; do
-  "$PROGRAM" $words -s sayings --min-score 45 $options --plain > plain
-  "$PROGRAM" $words -s sayings --min-score 45 $options | cmp - plain
+  expect_plain_list $words -s sayings --min-score 45 $options
 done
 
 # Every line has to be searched, to find that "A Nice" would only give it back. It takes about 1 s.
@@ -30,7 +30,7 @@ awk 'BEGIN {
   }
   print "an rice"
 }' > sayings
-timeout 20 "$PROGRAM" nice -s sayings > out
+run_within 20 nice -s sayings > out
 [ "$(wc -l < out)" -eq 2 ]
 grep -q '  A Nice  *an rice$' out
 
@@ -42,5 +42,5 @@ awk 'BEGIN {
   for (i = 0; i < 100000; i++) printf "leg an eye a "
   print ""
 }' > sayings
-timeout 20 "$PROGRAM" --double egg rye -s sayings > out
+run_within 20 --double egg rye -s sayings > out
 grep -q -- '-An  *Egg An Eye An Egg An Eye A Leg' out

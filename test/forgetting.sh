@@ -2,6 +2,7 @@
 # Compares whole lists with the plain ones, on sayings that make a core's vocabulary fill up and
 # forget its tokens several times.
 set -eu
+. "$(dirname "$0")/common.sh"
 
 # Each line has two tokens that no other line has, out of the 65,535 that a vocabulary holds. Among
 # them are a few that come again and again, and so have to be learned anew, with other numbers. Some
@@ -21,10 +22,10 @@ BEGIN {
 }' > sayings
 [ "$(tr ' ' '\n' < sayings | LC_ALL=C sort -u | wc -l)" -gt 200000 ]
 
+# One core meets every token, and so forgets more often than each of several does.
 compare() {
-  "$PROGRAM" "$@" --plain > plain
+  expect_plain_list "$@"
   STET_CORES=1 "$PROGRAM" "$@" | cmp - plain
-  "$PROGRAM" "$@" | cmp - plain
 }
 
 # The first list never fills, so every line counts. The others lower the ceilings on the way.
@@ -36,7 +37,6 @@ compare $words -s sayings -n 3000 --per-word 400
 
 # A vocabulary also forgets once it holds a million partial matches, which takes far fewer tokens if
 # there are many words and any score will do.
-stock=$(dirname "$0")/../stock
-(cd "$stock" && cat baker.txt barber.txt cafe.txt fishmonger.txt florist.txt groomer.txt) > words
+stock_words > words
 tail -n 10000 sayings > part
 compare -w words -s part -n 1000000 --per-word 1000000 --min-score 0

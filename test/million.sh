@@ -1,9 +1,9 @@
 #!/bin/sh
 # Runs the built program on a million sayings, with real threads.
 set -eu
+. "$(dirname "$0")/common.sh"
 
-stock=$(dirname "$0")/../stock
-(cd "$stock" && cat baker.txt barber.txt cafe.txt fishmonger.txt florist.txt groomer.txt) > words
+stock_words > words
 
 # Each line has three to ten words from the stock's sayings, which often follow on as they do there.
 awk '{ for (i = 1; i <= NF; i++) word[count++] = $i }
@@ -20,7 +20,7 @@ END {
 # It takes about 10 ms, where searching every line takes seconds. The list doesn't depend on the
 # number of cores, or on how the sayings come in.
 for count in 20 200; do
-  timeout 2 "$PROGRAM" -w words -s sayings -n $count > out
+  run_within 2 -w words -s sayings -n $count > out
   [ "$(wc -l < out)" -eq $((count + 1)) ]
   STET_CORES=1 "$PROGRAM" -w words -s sayings -n $count | cmp - out
   "$PROGRAM" -w words -s - -n $count < sayings | cmp - out
@@ -29,21 +29,20 @@ done
 
 # Double names take about 30 ms, and half a second for 200, where searching every line takes 12 s.
 for count in 20 200; do
-  timeout 10 "$PROGRAM" --double -w words -s sayings -n $count > out
+  run_within 10 --double -w words -s sayings -n $count > out
   [ "$(wc -l < out)" -eq $((count + 1)) ]
   cat sayings | STET_CORES=1 "$PROGRAM" --double -w words -s - -n $count | cmp - out
 done
 
 # Here each saying has thousands of puns.
-timeout 10 "$PROGRAM" --double -w words -s sayings --min-score 0 > out
+run_within 10 --double -w words -s sayings --min-score 0 > out
 [ "$(wc -l < out)" -eq 21 ]
 
 # A part that's large enough for three cores gives the plain list.
 head -n 110000 sayings > part
 head -n 1 "$stock/baker.txt" > few
 for options in '-n 5' '-n 200 --per-word 30' '--double' '--double -n 200 --per-word 9'; do
-  "$PROGRAM" -w few -s part $options --plain > plain
-  "$PROGRAM" -w few -s part $options | cmp - plain
+  expect_plain_list -w few -s part $options
 done
 
 # A bad byte is noticed even after the list can no longer change.

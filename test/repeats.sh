@@ -1,15 +1,15 @@
 #!/bin/sh
 # Sayings that come again and again never fill the list, but they mustn't keep anyone waiting.
 set -eu
+. "$(dirname "$0")/common.sh"
 
-stock=$(dirname "$0")/../stock
-(cd "$stock" && cat baker.txt barber.txt cafe.txt fishmonger.txt florist.txt groomer.txt) > words
+stock_words > words
 
 # Each of these takes under a second.
 expect_one_name() {
-  timeout 8 "$PROGRAM" -w words -s "$1" > out || { echo "$1: exit code $?"; exit 1; }
+  run_within 8 -w words -s "$1" > out || { echo "$1: exit code $?"; exit 1; }
   [ "$(wc -l < out)" -eq 2 ]
-  timeout 20 "$PROGRAM" --double -w words -s "$1" > out || { echo "$1: exit code $?"; exit 1; }
+  run_within 20 --double -w words -s "$1" > out || { echo "$1: exit code $?"; exit 1; }
   [ "$(wc -l < out)" -eq 2 ]
 }
 

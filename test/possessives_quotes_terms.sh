@@ -2,6 +2,7 @@
 # Runs the built program on long input that's full of possessives, quotes and terms with other
 # endings.
 set -eu
+. "$(dirname "$0")/common.sh"
 
 awk -v q="'" 'BEGIN {
   leads = split("|||a |an |" q "|‘|-", lead, "|")
@@ -19,8 +20,7 @@ awk -v q="'" 'BEGIN {
 echo 'plaice, quince, nice, tie, agreed, seed' > words
 echo 'iced coffee, ice cream, cup of tea' > terms
 for options in '' '-n 99999 --per-word 99999' '--double' '--double -n 99999 --per-word 99999'; do
-  "$PROGRAM" -w words -w terms -s sayings --min-score 60 $options --plain > plain
-  "$PROGRAM" -w words -w terms -s sayings --min-score 60 $options | cmp - plain
+  expect_plain_list -w words -w terms -s sayings --min-score 60 $options
 done
 
 # A huge saying has the term 100,000 times, and a pun on it only at its end.
@@ -28,5 +28,5 @@ awk 'BEGIN {
   for (i = 0; i < 100000; i++) printf "cups of tea "
   print "cup of sea"
 }' > sayings
-timeout 20 "$PROGRAM" 'cup of tea' -s sayings > out
+run_within 20 'cup of tea' -s sayings > out
 grep -q 'Cups Of Tea Cup Of Tea  ' out
