@@ -31,10 +31,11 @@ fn only_adds_plural(word: Word, stretch: [u8]) -> Bool {
   word.phrase.letters.strip_suffix("s") == stretch
 }
 
-// Whether the name has the saying's own letters, either before its article agrees ("berry" in
-// "strawberries") or after ("nice" in "an ice").
+// Whether the name has the saying's own letters, as with "berry" in "strawberries" or "nice" in "an
+// ice", or would have but for its article.
 fn respells_saying(swap: Swap) -> Bool {
-  swap.without_agreement().gives_saying_back() or swap.gives_saying_back()
+  swap.gives_saying_back()
+    or (swap.changes_article() and swap.without_agreement().gives_saying_back())
 }
 
 // As "tie" would in "tying", or "cup of tea" in "cups of tea".

@@ -43,6 +43,8 @@ pub fn Swap.new(word: read Word, saying: read Phrase, start: Size, end: Size) ->
   }
 }
 
+pub fn Swap.changes_article(self) -> Bool { @agreement is not :unchanged }
+
 // The same swap, with any article left as it is.
 pub fn Swap.without_agreement(self) -> Swap { Swap { ..self, agreement: :unchanged } }
 
@@ -100,11 +102,7 @@ pub fn Swap.splice(self) -> Splice {
   opening = if @saying.joint(@start) is :syllable { "-" } else { "" }
   closing = if @saying.joint(@rest) is :syllable { "-" } else { "" }
   word_from = @saying.segments[@start].text_from
-  space_from = if @agreement is :unchanged {
-    word_from
-  } else {
-    @saying.segments[@start - 1].text_to
-  }
+  space_from = if @changes_article() { @saying.segments[@start - 1].text_to } else { word_from }
 
   space = @saying.text[space_from..word_from]
   Splice {
