@@ -222,8 +222,8 @@ pub fn bare(text: Str) -> List<u8> {
   kept.into_bytes()
 }
 
-// A slow model of README.md's rule for articles. It takes the saying's text up to a pun, and
-// makes any article at the end of that agree with the word.
+// A slow model of the rules for articles in README.md and NOTES.md. It takes the saying's text up
+// to a pun, and makes any article at the end of that agree with the word.
 pub fn with_article_for(word: Word, before: Str) -> Text {
   (rest, space) = unicode.split_suffix_where(before, c => c.is_space())
   (start, last) = unicode.split_suffix_where(rest, c => unicode.is_letter(c))

@@ -112,9 +112,9 @@ expect slipped_in("egg", "a [leg]s") == "An Eggs"
 expect slipped_in("'ello", "a [yellow]") == "An 'Ello"
 expect slipped_in("egg", "[a leg]") == "Egg" and slipped_in("egg", "a [a] leg") == "An Egg Leg"
 
-// A slow model of README.md's rules for a leftover "s", "es" or "e's". It takes the saying's text
-// after a stretch, and gives the name's from the word on, but for capitals and a hyphen after the
-// word.
+// A slow model of the rules in README.md and NOTES.md for a leftover "s", "es" or "e's". It takes
+// the saying's text after a stretch, and gives the name's from the word on, but for capitals and a
+// hyphen after the word.
 fn from_word_on(word: Word, after: Str) -> (Text, Text) {
   (left, _) = unicode.split_prefix_where(after, c => {
     unicode.is_letter(c) or c is '0'..='9' | '\'' | '’' | '\u{301}'
