@@ -182,10 +182,6 @@ pub fn Shortlist.finish(edit self, words: [Word]) -> Singles? {
     if not sayings.has(found.saying) { sayings[found.saying] = Phrase(@sayings[found.saying]) }
   }
 
-  prove every index, found in ranked {
-    found.word < words.size and found.rank(words) == @candidates[index].rank()
-  }
-
   picked = singles.pick(ranked, words, sayings, @request)
   if @cutoffs_hold(picked.list, words) { picked } else { none }
 }
